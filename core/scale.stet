@@ -1,0 +1,29 @@
+// The lengths that the stretcher works with, in samples. Each is a multiple of one unit of about
+// 0.25 ms, so they last about as long at every sample rate.
+
+// Samples per second, from a telephone's to the highest that recorders use.
+pub type SampleRate = Int where 8000 <= it <= 384_000
+
+pub const max_unit = 96
+pub const hop_units = 40
+pub const frame_units = 80
+pub const reach_units = 64
+
+// A unit is the number of samples that make one sample of the reduced-rate copy.
+pub type Unit = Int where 1 <= it <= max_unit
+pub data Scale { unit: Unit }
+
+// The unit is rounded up, so that the search never reaches less far than 16 ms.
+pub fn Scale.new(rate: SampleRate) -> Scale { Scale { unit: rate.ceil_div(4000) } }
+
+// 10 ms: the distance between frames in the output, and the length of their overlap.
+pub fn Scale.hop(self) -> Int { hop_units * @unit }
+
+// 20 ms.
+pub fn Scale.frame(self) -> Int { frame_units * @unit }
+
+// 16 ms: the width of a search, which holds a whole period of any voice above 62.5 Hz.
+pub fn Scale.reach(self) -> Int { reach_units * @unit }
+
+expect Scale(8000).frame() == 160 and Scale(48_000).frame() == 960
+expect Scale(44_100).frame() == 960
