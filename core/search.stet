@@ -1,0 +1,91 @@
+// Finds the frame of input that is most like another, first in a copy at a rate of about 4 kHz, and
+// then at the full rate around the best candidate.
+
+must not panic
+
+import ./scale { Scale, Unit, frame_units, max_unit, reach_units }
+
+// Returns where in `sound` the frame that is most like `target` starts. Ties go to the earliest.
+pub fn best_match(target: [i16], sound: [i16], scale: Scale) -> Int {
+  require target.size == scale.frame()
+  require scale.frame() <= sound.size <= scale.frame() + scale.reach()
+  claim 0 <= result <= sound.size - scale.frame()
+
+  refine(target, sound, coarse_match(target, sound, scale.unit), scale.unit)
+}
+
+// Tries one candidate in each unit, at the reduced rate.
+simd fn coarse_match(target: [i16], sound: [i16], unit: Unit) -> Int {
+  require target.size == frame_units * unit
+  require target.size <= sound.size <= target.size + reach_units * unit
+  claim 0 <= result <= sound.size - target.size
+
+  last = (sound.size - target.size) / unit
+  var small_target = [i16(0); frame_units], small_sound = [i16(0); frame_units + reach_units]
+  reduce(target, unit, edit small_target)
+  reduce(sound, unit, edit small_sound[..last + frame_units])
+
+  var best = 0, least = Int.max_value()
+  for at in 0..=last {
+    distance = squared_distance(small_target, small_sound[at..at + frame_units])
+    if distance < least { (best, least) = (at, distance) }
+  }
+
+  best * unit
+}
+
+// Moves to whichever neighbour is better, in steps that halve from half a unit down to one sample.
+simd fn refine(target: [i16], sound: [i16], start: Int, unit: Unit) -> Int {
+  require target.size <= frame_units * max_unit, 0 <= start <= sound.size - target.size
+  claim 0 <= result <= sound.size - target.size
+
+  var best = start, step: Int = unit
+  var least = squared_distance(target, sound[best..best + target.size])
+  while step > 1 {
+    step = (step + 1) / 2
+    centre = best
+    for side in 0..2 {
+      at = if side == 0 { centre - step } else { centre + step }
+      if at < 0 or at > sound.size - target.size { continue }
+      distance = squared_distance(target, sound[at..at + target.size])
+      if distance < least { (best, least) = (at, distance) }
+    }
+  }
+
+  best
+}
+
+// Writes the mean of each unit of samples, which also filters out most of what would alias.
+inline fn reduce(sound: [i16], unit: Unit, edit small: [i16]) {
+  require small.size * unit <= sound.size
+
+  for i in 0..small.size { small[i] = mean(sound[i * unit..i * unit + unit]) }
+}
+
+inline fn mean(samples: [i16]) -> i16 {
+  require 1 <= samples.size <= max_unit
+
+  var total: i32 = 0
+  for i, sample in samples {
+    invariant -32_768 * i <= total <= 32_767 * i
+
+    total += sample
+  }
+
+  i16(total / i32(samples.size))
+}
+
+// The sum of the squared differences. One square needs all of 32 bits, so the sum needs 64.
+inline fn squared_distance(a: [i16], b: [i16]) -> Int {
+  require a.size == b.size, a.size <= frame_units * max_unit
+
+  var total = 0
+  for i in 0..a.size {
+    invariant 0 <= total <= i << 32
+
+    difference = u32((i32(a[i]) - i32(b[i])).abs())
+    total += Int(difference * difference)
+  }
+
+  total
+}

@@ -1,0 +1,45 @@
+import ../demo/speech { Speech, Vowel }
+
+fn plain_distance(a: [i16], b: [i16]) -> Int {
+  var total = 0
+  for i, sample in a { total += (Int(sample) - Int(b[i])).pow(2) }
+  total
+}
+
+test "a frame is found at the very sample that it came from" {
+  rate = each(8000, 11_025, 48_000)
+  scale = Scale(rate)
+  var speech = Speech(rate)
+  speech.vowel(each(Vowel.all), 120, 50.0, 55.0)
+  sound = speech.samples[rate / 25..][..scale.frame() + scale.reach()]
+  for at in [0, 1, scale.unit / 2, 17 * scale.unit - 1, scale.reach() - 1, scale.reach()] {
+    expect best_match(sound[at..at + scale.frame()], sound, scale) == at
+  }
+}
+
+test "the search does nearly as well as trying every sample" {
+  scale = Scale(16_000)
+  var speech = Speech(16_000)
+  pitch = each(70.0, 113.0, 190.0, 310.0)
+  speech.vowel(each(Vowel.all), 300, pitch, pitch * 1.1)
+  for start in 500..3500 by 331 {
+    sound = speech.samples[start..][..scale.frame() + scale.reach()]
+    target = speech.samples[start + 300..][..scale.frame()]
+    distances = List.filled_by(scale.reach() + 1, at => plain_distance(target, sound[at..]))
+    energy = plain_distance(target, [i16(0); 320])
+    found = distances[best_match(target, sound, scale)]
+    expect found <= (distances.min() else 0) + energy / 20
+  }
+}
+
+test "in silence, the earliest frame wins" {
+  expect best_match([i16(0); 160], [i16(0); 288], Scale(8000)) == 0
+}
+
+test "the loudest difference in the longest frame doesn't wrap" {
+  low = List.filled(7680, i16.min_value())
+  high = List.filled(7680, i16.max_value())
+  expect squared_distance(low, high) == 7680 * 65_535 * 65_535
+  expect mean(low[..96]) == -32_768 and mean(high[..96]) == 32_767
+  expect best_match(high, low[..1000] + high + low[..1000], Scale(384_000)) == 1000
+}
