@@ -16,6 +16,9 @@ pub data Scale { unit: Unit }
 // The unit is rounded up, so that the search never reaches less far than 16 ms.
 pub fn Scale.new(rate: SampleRate) -> Scale { Scale { unit: rate.ceil_div(4000) } }
 
+// 2 ms: the input is handled a block at a time, however it arrives.
+pub fn Scale.block(self) -> Int { 8 * @unit }
+
 // 10 ms: the distance between frames in the output, and the length of their overlap.
 pub fn Scale.hop(self) -> Int { hop_units * @unit }
 
@@ -24,6 +27,10 @@ pub fn Scale.frame(self) -> Int { frame_units * @unit }
 
 // 16 ms: the width of a search, which holds a whole period of any voice above 62.5 Hz.
 pub fn Scale.reach(self) -> Int { reach_units * @unit }
+
+// 36 ms: the least sound that can be made to last for as long as we like. It holds a search's
+// width, a hop to fade in and a hop to fade out again.
+pub fn Scale.gap(self) -> Int { @reach() + 2 * @hop() }
 
 expect Scale(8000).frame() == 160 and Scale(48_000).frame() == 960
 expect Scale(44_100).frame() == 960

@@ -1,0 +1,54 @@
+// Sounds and measurements that the other tests share.
+
+import math { tau }
+import random
+import ../demo/speech { Speech }
+
+pub fn phrase(rate: Int, pitch_hz: F64) -> List<i16> {
+  var speech = Speech(rate)
+  speech.phrase(pitch_hz)
+  speech.samples
+}
+
+pub fn tone(rate: Int, hz: F64, size: Int) -> List<i16> {
+  List.filled_by(size, i => {
+    i16((20_000.0 * (tau * hz * F64(i) / F64(rate)).sin()).to_int() else panic("a sine is finite"))
+  })
+}
+
+// A short stretch of sound at 8 kHz. A list of them makes input that no voice would.
+pub type Piece = silence(u8) | long_silence(u8) | noise(u8) | click | square(u8) | level(i16, u8)
+pub type Pieces = List<Piece> where it.size <= 40
+
+pub fn render(pieces: [Piece]) -> List<i16> {
+  var out = List<i16>(), rng = random.new(1)
+  for piece in pieces {
+    match piece {
+      :silence(size) => out.grow_by(size, 0)
+      :long_silence(size) => out.grow_by(200 + 2 * Int(size), 0)
+      :noise(size) => for _ in 0..size { out.push(i16.wrap(rng.next())) }
+      :click => for _ in 0..8 { out.push(i16.wrap(rng.next())) }
+      :square(half) => for i in 0..300 {
+        out.push(if i / (Int(half) + 1) % 2 == 0 { 32_767 } else { -32_768 })
+      }
+      :level(value, size) => out.grow_by(size, value)
+    }
+  }
+
+  out
+}
+
+// The pitch in Hz, taken from the shift between two periods at which the sound best matches itself.
+pub fn pitch(sound: [i16], rate: Int, near_hz: F64) -> F64 {
+  two_periods = (2.0 * F64(rate) / near_hz).to_int() else panic("the pitch is positive")
+  shifts = List.filled_by(two_periods / 2, i => two_periods * 3 / 4 + i)
+  best = shifts.min_by(shift => {
+    var total = 0
+    for i in 0..sound.size - 2 * two_periods { total += (Int(sound[i]) - sound[i + shift]).abs() }
+    total
+  })
+
+  2.0 * F64(rate) / F64(best else panic("a period has several samples"))
+}
+
+pub fn energy(sound: [i16]) -> Int { sound.sum(sample => Int(sample) * sample) }

@@ -1,0 +1,91 @@
+// Pitch, length and chunks, as a user of the package sees them.
+
+import slowspeech { Speed, Stretcher, stretch, stretched_size }
+import ../demo/speech { Speech, Vowel }
+import ./sounds { Pieces, energy, phrase, pitch, render, tone }
+
+test stretched_size {
+  0, 50    => 0
+  1, 50    => 2
+  1000, 75 => 1333
+  999, 100 => 999
+}
+
+test "a vowel keeps its pitch and its loudness" {
+  hz = each(65.0, 110.0, 220.0, 400.0)
+  var speech = Speech(16_000)
+  speech.vowel(each(Vowel.all), 300, hz, hz)
+  out = stretch(speech.samples, 16_000, each(50, 70, 95))
+  middle = out[out.size / 2 - 1000..][..2000]
+  expect (pitch(middle, 16_000, hz) / hz - 1.0).abs() < 0.01
+  expect 90 <= 100 * energy(middle) / energy(speech.samples[1400..3400]) <= 110
+}
+
+fn upward_crossings(sound: [i16]) -> List<Int> {
+  List.filled_by(sound.size - 1, i => i).filter(i => sound[i] < 0 and sound[i + 1] >= 0)
+}
+
+test "every cycle of a tone is as long as it was, up to the last frame" {
+  rate = each(8000, 22_050, 44_100)
+  hz = each(63.0, 100.0, 347.0)
+  out = stretch(tone(rate, hz, rate * 3 / 10), rate, each(50, 80, 97))
+  crossings = upward_crossings(out)
+  for i in 1..crossings.size - 1 {
+    expect (F64(crossings[i] - crossings[i - 1]) - F64(rate) / hz).abs() < 1.5
+  }
+
+  last_sound = out.find_last_where(sample => sample != 0) else 0
+  expect out.size - last_sound <= rate / 50
+}
+
+test "at full speed the output is the input" (pieces: Pieces) {
+  input = render(pieces)
+  expect stretch(input, 8000, 100) == input
+}
+
+test "the output has the requested length" (pieces: Pieces, speed: Speed) {
+  input = render(pieces)
+  expect stretch(input, 8000, speed).size == input.size * 100 / speed
+}
+
+test "so does that of an input of any small size" {
+  input = tone(8000, 200.0, 500)
+  speed = each(50, 67, 99)
+  for size in 0..500 {
+    expect stretch(input[..size], 8000, speed).size == size * 100 / speed
+  }
+}
+
+// Pushes chunks of the given sizes, and then the rest, with a new list for each chunk's output.
+fn in_chunks(input: [i16], sizes: [u8], rate: Int, speed: Speed) -> List<i16> {
+  var stretcher = Stretcher(rate, speed), out = List<i16>(), at = 0
+  for size in sizes {
+    chunk = input[at..].first_items(size)
+    var ready = List<i16>()
+    stretcher.push(chunk, edit ready)
+    out.extend(ready)
+    at += chunk.size
+  }
+
+  stretcher.push(input[at..], edit out)
+  stretcher.finish(edit out)
+  out
+}
+
+test "the output is the same for any chunks" (pieces: Pieces, sizes: [u8], speed: Speed) {
+  input = render(pieces)
+  expect in_chunks(input, sizes, 8000, speed) == stretch(input, 8000, speed)
+}
+
+test "a phrase is the same in chunks of one sample, or of about a block" {
+  input = phrase(8000, 120.0)
+  sizes = List.filled(input.size, u8(each(1, 15, 16, 17, 255)))
+  expect in_chunks(input, sizes, 8000, 55) == stretch(input, 8000, 55)
+}
+
+test "a signal that's stuck at full scale stays there" {
+  rate = each(8000, 384_000)
+  level = each(i16.min_value(), i16.max_value())
+  out = stretch(List.filled(rate / 5, level), rate, 50)
+  expect out[..out.size - rate / 50].all(sample => sample == level)
+}
