@@ -8,12 +8,16 @@ pub module
 import ./core/buffer { Buffer }
 import ./core/player { Player }
 import ./core/scale { Scale }
+import ./core/transients { Detector }
 
 // Samples per second, from 8,000 to 384,000.
 pub type SampleRate = scale.SampleRate
 
 // A percentage of the original speed, from 50 to 100.
 pub type Speed = player.Speed
+
+// The samples from `start` up to, but not including, `end`.
+pub type Span = buffer.Span
 
 // About half a second.
 const buffer_blocks = 256
@@ -28,6 +32,22 @@ pub fn stretch(samples: [i16], rate: SampleRate, speed: Speed) -> List<i16> {
 
 // The number of samples that `size` samples become.
 pub fn stretched_size(size: Size, speed: Speed) -> Int { size + player.added_length(size, speed) }
+
+// Returns the transients in a recording, in order.
+pub fn find_transients(samples: [i16], rate: SampleRate) -> List<Span> {
+  lengths = Scale(rate)
+  var detector = Detector(lengths), found = List<Span>()
+  while detector.position + lengths.block() <= samples.size {
+    block = samples[detector.position..][..lengths.block()]
+    if detector.examine(block) is some(span) { found.push(span) }
+  }
+
+  if detector.open is some(span) {
+    found.push(Span { ..span, end: min(span.end, samples.size) })
+  }
+
+  found
+}
 
 // Slows one stream. Its buffers are allocated when it's made, and never grow.
 pub unique type Stretcher { scale: Scale, input: Buffer, examined: Size = 0, player: Player }

@@ -16,6 +16,17 @@ pub fn tone(rate: Int, hz: F64, size: Int) -> List<i16> {
   })
 }
 
+// Full-scale clicks at 8 kHz, each 1 ms long and different from the others.
+pub fn clicks(count: Int, spacing: Int) -> List<i16> {
+  var pieces = List<Piece>()
+  for _ in 0..count {
+    pieces.push(:click)
+    for _ in 0..spacing / 8 - 1 { pieces.push(:silence(8)) }
+  }
+
+  render(pieces)
+}
+
 // A short stretch of sound at 8 kHz. A list of them makes input that no voice would.
 pub type Piece = silence(u8) | long_silence(u8) | noise(u8) | click | square(u8) | level(i16, u8)
 pub type Pieces = List<Piece> where it.size <= 40

@@ -1,0 +1,79 @@
+// What is and isn't a transient.
+
+import slowspeech { Span, find_transients }
+import ../demo/speech { Speech, Stop, Vowel }
+import ./sounds { Pieces, clicks, phrase, render, tone }
+
+fn covers(spans: [Span], start: Int, end: Int) -> Bool {
+  spans.any(span => span.start <= start and end <= span.end)
+}
+
+test "each stop of a phrase is marked, even in a quiet recording" {
+  rate = each(8000, 16_000, 44_100)
+  divisor: i16 = each(1, 100)
+  spans = find_transients(phrase(rate, each(90.0, 220.0)).map(sample => sample / divisor), rate)
+  for ms in [60, 370, 620, 970] {
+    expect covers(spans, ms * rate / 1000, (ms + 18) * rate / 1000)
+  }
+}
+
+test "a burst is marked wherever it falls in a block" {
+  var speech = Speech(8000)
+  speech.stop(each(Stop.all))
+  speech.pause(60)
+  for cut in 0..16 {
+    expect covers(find_transients(speech.samples[cut..], 8000), 480 - cut, 600)
+  }
+}
+
+test "a click is marked on top of a louder hum" {
+  var sound = tone(8000, 100.0, 4000)
+  sound[2005] += 10_000
+  expect covers(find_transients(sound, 8000), 2005, 2006)
+}
+
+test "a steady vowel has no transient after its start" {
+  var speech = Speech(16_000)
+  hz = each(55.0, 83.0, 120.0, 300.0)
+  speech.vowel(each(Vowel.all), 400, hz, hz * 1.2)
+  expect find_transients(speech.samples, 16_000).all(span => span.end <= 1100)
+}
+
+test "steady noise has none after its start" {
+  noise = render(List.filled(40, :noise(250)))
+  expect find_transients(noise, 8000) == [Span { start: 0, end: 192 }]
+}
+
+test "silence and the noise of a room have none" {
+  var speech = Speech(8000)
+  speech.pause(1000)
+  expect find_transients(speech.samples, 8000).is_empty()
+  expect find_transients([i16(0); 4000], 8000).is_empty()
+  expect find_transients([], 8000).is_empty()
+}
+
+test "clicks are separate transients if there's a gap between them, and otherwise join" {
+  expect find_transients(clicks(10, 520), 8000).size == 10
+  expect find_transients(clicks(4, 400), 8000) == [Span { start: 0, end: 1376 }]
+}
+
+test "a train of clicks is cut into transients with gaps between them" {
+  spans = find_transients(clicks(12, 400), 8000)
+  expect spans.map(span => (span.start, span.end)) == [(0, 1376), (1968, 3376), (3968, 4576)]
+}
+
+test "transients are in order, at most 200 ms long and at least 36 ms apart" (pieces: Pieces) {
+  input = render(pieces)
+  spans = find_transients(input, 8000)
+  expect spans.all(span => span.start < span.end <= min(span.start + 1600, input.size))
+  for i in 1..spans.size { expect spans[i].start - spans[i - 1].end >= 288 }
+}
+
+test "the loudest blocks don't wrap" {
+  var sound = List.filled(20_000, i16(0))
+  for i in 0..7680 {
+    sound.push(if i % 2 == 0 { 32_767 } else { -32_768 })
+  }
+
+  expect covers(find_transients(sound, 384_000), 20_000, 27_000)
+}
