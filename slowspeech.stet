@@ -1,4 +1,5 @@
-// Slows speech to as little as half speed, and keeps the voice's pitch.
+// Slows speech to as little as half speed. The voice keeps its pitch, and sharp consonants are
+// passed through once, unstretched.
 //
 // Samples are 16-bit and mono. Call `stretch` for a whole recording, or use a Stretcher for a
 // stream.
@@ -33,7 +34,7 @@ pub fn stretch(samples: [i16], rate: SampleRate, speed: Speed) -> List<i16> {
 // The number of samples that `size` samples become.
 pub fn stretched_size(size: Size, speed: Speed) -> Int { size + player.added_length(size, speed) }
 
-// Returns the transients in a recording, in order.
+// Returns the transients in a recording, in order. These are the parts that are copied unchanged.
 pub fn find_transients(samples: [i16], rate: SampleRate) -> List<Span> {
   lengths = Scale(rate)
   var detector = Detector(lengths), found = List<Span>()
@@ -50,13 +51,14 @@ pub fn find_transients(samples: [i16], rate: SampleRate) -> List<Span> {
 }
 
 // Slows one stream. Its buffers are allocated when it's made, and never grow.
-pub unique type Stretcher { scale: Scale, input: Buffer, examined: Size = 0, player: Player }
+pub unique type Stretcher { scale: Scale, input: Buffer, detector: Detector, player: Player }
 
 pub fn Stretcher.new(rate: SampleRate, speed: Speed) -> Stretcher {
   lengths = Scale(rate)
   Stretcher {
     scale: lengths,
     input: Buffer(buffer_blocks * lengths.block()),
+    detector: Detector(lengths),
     player: Player(lengths, speed),
   }
 }
@@ -66,18 +68,23 @@ pub fn Stretcher.push(edit self, chunk: [i16], edit out: List<i16>) {
   // Decisions are only made when a block is complete, so they can't depend on where chunks end.
   var at = 0
   while at < chunk.size {
-    block_end = @examined + @scale.block()
+    block_end = @detector.position + @scale.block()
     piece = chunk[at..].first_items(block_end - @input.end)
     @input.add(piece, @player.oldest_needed())
     at += piece.size
-    if @input.end == block_end {
-      @examined = block_end
-      @player.play_towards(@input, @examined, edit out)
-    }
+    if @input.end == block_end { @play_block(edit out) }
   }
 }
 
 // Ends the stream, and appends the rest of the output to `out`.
 pub fn Stretcher.finish(take self, edit out: List<i16>) {
-  @player.play_to_end(@input, @examined, edit out)
+  // A transient that's still open has no gap after it, so it runs on to the end.
+  @player.play_to_end(@input, @detector.horizon(), edit out)
+}
+
+// Examines the block that has just been completed, and plays whatever that settles.
+fn Stretcher.play_block(edit self, edit out: List<i16>) {
+  block = @input.between(@detector.position, @input.end)
+  if @detector.examine(block) is some(span) { @player.play_through(@input, span, edit out) }
+  @player.play_towards(@input, @detector.horizon(), edit out)
 }

@@ -1,0 +1,90 @@
+// What becomes of transients in the output.
+
+import random
+import slowspeech { Speed, find_transients, stretch }
+import ../demo/speech { Speech, Stop }
+import ./sounds { Pieces, clicks, energy, phrase, render }
+
+fn places_of(part: [i16], sound: [i16]) -> List<Int> {
+  var places = List<Int>()
+  for at in 0..=sound.size - part.size {
+    if sound[at] == part[0] and sound[at..].starts_with(part) { places.push(at) }
+  }
+
+  places
+}
+
+// Returns where each transient starts in the output, having checked that it's there once, in order.
+fn places_of_transients(input: [i16], rate: Int, speed: Speed) -> List<Int> {
+  out = stretch(input, rate, speed)
+  var starts = List<Int>(), last_end = 0
+  for span in find_transients(input, rate) {
+    places = places_of(input[span.start..span.end], out)
+    expect places.size == 1 and places[0] >= last_end
+    last_end = places[0] + span.end - span.start
+    starts.push(places[0])
+  }
+
+  starts
+}
+
+test "each transient of a phrase is there once, in order, and ends on time" {
+  rate = each(8000, 22_050)
+  speed = each(50, 66, 90)
+  input = phrase(rate, each(85.0, 210.0))
+  starts = places_of_transients(input, rate, speed)
+  expect starts.size >= 4
+  for i, span in find_transients(input, rate) {
+    early = span.end * 100 / speed - (starts[i] + span.end - span.start)
+    expect 0 <= early <= rate / 50
+  }
+}
+
+test "each transient of any input is there once, in order" (pieces: Pieces, speed: Speed) {
+  // Noise in the lowest bits makes each part of the input different from every other.
+  var input = render(pieces), rng = random.new(2)
+  for edit sample in input { sample ^= i16(rng.below(4)) }
+  _ = places_of_transients(input, 8000, speed)
+}
+
+fn without_silence(sound: [i16]) -> List<i16> { sound.filter(sample => sample != 0) }
+
+test "clicks are heard once each, with no echo however faint" {
+  input = clicks(12, each(520, 536, 800, 2000))
+  expect without_silence(stretch(input, 8000, each(50, 51, 75, 99))) == without_silence(input)
+}
+
+test "so is a click anywhere in a clip, from its first sample to its last" {
+  speed = each(50, 80)
+  size = each(100, 420, 900)
+  for at in 0..size {
+    var input = List.filled(size, i16(0))
+    input[at] = 30_000
+    expect without_silence(stretch(input, 8000, speed)) == [30_000]
+  }
+}
+
+test "a stop doesn't stutter: at half speed it has the energy of one burst" {
+  var speech = Speech(16_000)
+  speech.stop(each(Stop.all))
+  speech.pause(100)
+  expect 100 * energy(stretch(speech.samples, 16_000, 50)) / energy(speech.samples) == 100
+}
+
+test "the sound around transients makes up their time, and not silence at the end" {
+  // A phrase that's cut off at both ends, and a train of clicks with hardly a gap.
+  input = if each(true, false) {
+    phrase(8000, 120.0)[480..each(4000, 5000, 7800)].list()
+  } else {
+    clicks(30, each(240, 400, 520))
+  }
+
+  // No input sample is zero, so any zeros at the end of the output were added.
+  out = stretch(input.map(sample => if sample == 0 { 1 } else { sample }), 8000, each(50, 70))
+  expect out.size - 1 - (out.find_last_where(sample => sample != 0) else 0) <= 128
+}
+
+test "a clip that's all transient is played as it is, and then silence makes up the time" {
+  input = clicks(2, 200)
+  expect stretch(input, 8000, 50) == input + List.filled(400, i16(0))
+}
