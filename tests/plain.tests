@@ -1,0 +1,122 @@
+// A plain version of the whole package, to compare it with. It sees all of the input at once, finds
+// the transients first, and has no buffers or vector code. Lengths are in units of about 0.25 ms.
+
+import slowspeech { Span, Speed, find_transients, stretch }
+import ./sounds { Pieces, clicks, phrase, render }
+
+fn plain_transients(input: [Int], unit: Int) -> List<(Int, Int)> {
+  size = 8 * unit
+  blocks = List.filled_by(input.size / size, i => copy input[i * size..(i + 1) * size])
+  levels = blocks.map(block => block.sum(sample => sample * sample))
+  edges = blocks.map(block => distance(block[1..], block[..size - 1]))
+
+  var found = List<(Int, Int)>()
+  for i in 0..blocks.size {
+    if not rises(levels, i, size) and not rises(edges, i, size) { continue }
+    (start, end) = (max(0, i - 2) * size, (i + 11) * size)
+    if edit found.last() is some(last) and start < last.1 + 144 * unit {
+      if end - last.0 <= 800 * unit { last.1 = end }
+    } else {
+      found.push((start, end))
+    }
+  }
+
+  found
+}
+
+fn rises(energies: [Int], i: Int, size: Int) -> Bool {
+  before = energies[max(0, i - 11)..max(0, i - 1)]
+  energies[i] > 64 * size and before.all(past => energies[i] > 4 * past)
+}
+
+fn distance(a: [Int], b: [Int]) -> Int {
+  var total = 0
+  for i in 0..a.size { total += (a[i] - b[i]) * (a[i] - b[i]) }
+  total
+}
+
+fn plain_match(target: [Int], sound: [Int], unit: Int) -> Int {
+  small_target = List.filled_by(80, i => target[i * unit..][..unit].sum() / unit)
+  small_sound = List.filled_by(sound.size / unit, i => sound[i * unit..][..unit].sum() / unit)
+  coarse = List.filled_by(small_sound.size - 79, at => distance(small_target, small_sound[at..]))
+  var best = unit * (coarse.find_min_by(value => value) else panic("there's a candidate"))
+  var step = unit
+  while step > 1 {
+    step = step.ceil_div(2)
+    nearby = [best, best - step, best + step].filter(at => 0 <= at <= sound.size - target.size)
+    best = nearby.min_by(at => distance(target, sound[at..])) else panic("best is among them")
+  }
+
+  best
+}
+
+fn plain_fade(from: Int, to: Int, i: Int, hop: Int) -> Int {
+  x = (2 * i + 1) * 32_768 / (2 * hop)
+  weight = (3 * 32_768 * x.pow(2) - 2 * x.pow(3)) / (32_768 * 32_768)
+  from + ((to - from) * weight + 16_384).floor_div(32_768)
+}
+
+// The transients, and then the end of the input, which is treated like one.
+fn copied_parts(input: [Int], unit: Int) -> List<(Int, Int)> {
+  var parts = plain_transients(input, unit)
+  tail = max(0, (input.size / (8 * unit) - 2) * 8 * unit)
+  if edit parts.last() is some(last) and tail < last.1 + 144 * unit {
+    last.1 = input.size
+  } else {
+    parts.push((tail, input.size))
+  }
+
+  parts
+}
+
+fn plain_stretch(input: [Int], unit: Int, speed: Int) -> List<Int> {
+  hop = 40 * unit
+  reach = 64 * unit
+  var out = List<Int>(), cursor = 0, earliest = hop
+  for (start, end) in copied_parts(input, unit) {
+    while cursor + hop <= start {
+      earliest = max(earliest, min(out.size * speed / 100, start - reach - 2 * hop))
+      earliest = max(earliest, out.size + end - end * 100 / speed)
+      var landing = cursor
+      if cursor > earliest + reach {
+        latest = min(earliest + reach, cursor - hop / 4)
+        target = input[cursor - hop..cursor + hop]
+        landing = earliest + plain_match(target, input[earliest - hop..latest + hop], unit)
+      }
+
+      for i in 0..hop {
+        out.push(plain_fade(input[cursor + i], input[landing + i], i, hop))
+      }
+
+      cursor = landing + hop
+    }
+
+    out.extend(input[cursor..end])
+    (cursor, earliest) = (end, end)
+  }
+
+  out.grow_to(input.size * 100 / speed, 0)
+  out
+}
+
+fn expect_agreement(input: [i16], rate: Int, speed: Speed) {
+  wide = input.map(sample => Int(sample))
+  unit = (rate + 3999) / 4000
+  expected =
+    plain_transients(wide, unit).map(((start, end)) => Span { start, end: min(end, input.size) })
+  expect find_transients(input, rate) == expected
+  expect stretch(input, rate, speed).map(sample => Int(sample)) == plain_stretch(wide, unit, speed)
+}
+
+test "any input agrees with the plain version" (pieces: Pieces, speed: Speed, is_faster: Bool) {
+  expect_agreement(render(pieces), if is_faster { 11_025 } else { 8000 }, speed)
+}
+
+test "a phrase agrees with the plain version" {
+  rate = each(8000, 44_100)
+  expect_agreement(phrase(rate, 130.0), rate, each(50, 83))
+}
+
+test "a train of clicks agrees with the plain version" {
+  expect_agreement(clicks(20, each(200, 400, 496, 512)), 8000, each(50, 83))
+}
