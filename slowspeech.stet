@@ -6,6 +6,8 @@
 
 pub module
 
+must only panic explicitly
+
 import ./core/buffer { Buffer }
 import ./core/player { Player }
 import ./core/scale { Scale }
@@ -25,6 +27,9 @@ const buffer_blocks = 256
 
 // Returns a whole recording, slowed down.
 pub fn stretch(samples: [i16], rate: SampleRate, speed: Speed) -> List<i16> {
+  claim result.size == samples.size * 100 / speed
+  claim terminates
+
   var stretcher = Stretcher(rate, speed), out = List<i16>()
   stretcher.push(samples, edit out)
   stretcher.finish(edit out)
@@ -52,8 +57,26 @@ pub fn find_transients(samples: [i16], rate: SampleRate) -> List<Span> {
 
 // Slows one stream. Its buffers are allocated when it's made, and never grow.
 pub unique type Stretcher { scale: Scale, input: Buffer, detector: Detector, player: Player }
+  claim @detector.scale == @scale and @player.scale == @scale
+  claim @input.capacity() == buffer_blocks * @scale.block()
+  claim @detector.position <= @input.end < @detector.position + @scale.block()
+  // The player keeps close behind the detector, so the buffer never overflows.
+  claim @player.can_play(@input, @detector.horizon())
+  claim @player.cursor + @scale.gap() > @detector.horizon()
+
+// The number of samples that have gone in, and that have come out.
+spec fn Stretcher.received(self) -> Int { @input.end }
+spec fn Stretcher.written(self) -> Int { @player.written() }
+
+spec fn Stretcher.follows(self, before: Stretcher, input_size: Int, output_size: Int) -> Bool {
+  @player.speed == before.player.speed
+    and @received() == before.received() + input_size
+    and @written() == before.written() + output_size
+}
 
 pub fn Stretcher.new(rate: SampleRate, speed: Speed) -> Stretcher {
+  claim result.received() == 0 and result.written() == 0 and result.player.speed == speed
+
   lengths = Scale(rate)
   Stretcher {
     scale: lengths,
@@ -65,26 +88,47 @@ pub fn Stretcher.new(rate: SampleRate, speed: Speed) -> Stretcher {
 
 // Takes the next chunk of input, of any size, and appends whatever output is ready to `out`.
 pub fn Stretcher.push(edit self, chunk: [i16], edit out: List<i16>) {
-  // Decisions are only made when a block is complete, so they can't depend on where chunks end.
+  claim @follows(old self, chunk.size, out.size - old out.size)
+  claim terminates
+
   var at = 0
   while at < chunk.size {
-    block_end = @detector.position + @scale.block()
-    piece = chunk[at..].first_items(block_end - @input.end)
-    @input.add(piece, @player.oldest_needed())
+    invariant 0 <= at <= chunk.size and @follows(old self, at, out.size - old out.size)
+    decreases chunk.size - at
+
+    piece = chunk[at..].first_items(@block_end() - @input.end)
+    @push_within_block(piece, edit out)
     at += piece.size
-    if @input.end == block_end { @play_block(edit out) }
   }
 }
 
 // Ends the stream, and appends the rest of the output to `out`.
 pub fn Stretcher.finish(take self, edit out: List<i16>) {
+  claim old @written() + out.size - old out.size == old @received() * 100 / old @player.speed
+  claim terminates
+
   // A transient that's still open has no gap after it, so it runs on to the end.
   @player.play_to_end(@input, @detector.horizon(), edit out)
 }
 
-// Examines the block that has just been completed, and plays whatever that settles.
-fn Stretcher.play_block(edit self, edit out: List<i16>) {
-  block = @input.between(@detector.position, @input.end)
-  if @detector.examine(block) is some(span) { @player.play_through(@input, span, edit out) }
+fn Stretcher.block_end(self) -> Int { @detector.position + @scale.block() }
+
+fn Stretcher.push_within_block(edit self, piece: [i16], edit out: List<i16>) {
+  proved require @input.end + piece.size <= @block_end()
+  claim @follows(old self, piece.size, out.size - old out.size)
+
+  block_end = @block_end()
+  @input.add(piece, @player.oldest_needed())
+
+  // Decisions are only made when a block is complete, so they can't depend on where chunks end.
+  if @input.end < block_end { return }
+
+  spec var limit = @detector.horizon()
+  if @detector.examine(@input.between(@detector.position, block_end)) is some(span) {
+    @player.play_through(@input, span, edit out)
+    spec limit = span.end
+  }
+
+  proof player.added_length_grows(limit, @detector.horizon(), @player.speed)
   @player.play_towards(@input, @detector.horizon(), edit out)
 }

@@ -13,18 +13,49 @@ import ./search
 pub type Speed = Int where 50 <= it <= 100
 
 // How many samples longer the given number of samples become, rounded down.
-pub fn added_length(size: Size, speed: Speed) -> Size { size * (100 - speed) / speed }
+pub fn added_length(size: Size, speed: Speed) -> Size {
+  claim result <= size and size + result == size * 100 / speed
+
+  size * (100 - speed) / speed
+}
+
+pub proof fn added_length_grows(less: Size, more: Size, speed: Speed) {
+  require less <= more
+  claim added_length(less, speed) <= added_length(more, speed)
+}
 
 pub type Player {
-  scale: Scale,
-  speed: Speed,
+  pub readonly scale: Scale,
+  pub readonly speed: Speed,
   weights: List<Weight>,
   // The input that follows on from the output so far.
-  cursor: Size = 0,
+  pub readonly cursor: Size = 0,
   // How much longer the output is than the input before the cursor.
   added: Size = 0,
   // No jump lands before this. It only moves forward.
   earliest: Size,
+}
+  claim @weights.size == @scale.hop()
+  claim @earliest >= @scale.hop() and @cursor <= @earliest + @scale.gap()
+
+// The number of samples that have been output.
+pub spec fn Player.written(self) -> Int { @cursor + @added }
+
+// The input that's still needed is in the buffer, nothing after `limit` has been played, and the
+// output is no longer than the input up to `limit` should become.
+pub spec fn Player.can_play(self, input: Buffer, limit: Size) -> Bool {
+  input.start <= @oldest_needed()
+    and @cursor <= limit <= input.end
+    and @added <= added_length(limit, @speed)
+}
+
+// Every sample that's output is counted, and nothing that was given up is needed again.
+spec fn Player.follows(self, before: Player, output_size: Int) -> Bool {
+  @scale == before.scale
+    and @speed == before.speed
+    and @written() == before.written() + output_size
+    and @earliest >= before.earliest
+    and @oldest_needed() >= before.oldest_needed()
 }
 
 pub fn Player.new(scale: Scale, speed: Speed) -> Player {
@@ -37,13 +68,33 @@ pub fn Player.oldest_needed(self) -> Int { min(@cursor, @earliest - @scale.hop()
 
 // Plays as much as can be decided without knowing what comes after `horizon`.
 pub fn Player.play_towards(edit self, input: Buffer, horizon: Size, edit out: List<i16>) {
+  proved require @can_play(input, horizon)
+  claim @can_play(input, horizon) and @follows(old self, out.size - old out.size)
+  claim @cursor + @scale.gap() > horizon
+
   ahead = Span { start: horizon, end: horizon }
-  while @cursor + @scale.gap() <= horizon { @play_hop(input, ahead, edit out) }
+  while @cursor + @scale.gap() <= horizon {
+    invariant @can_play(input, horizon) and @follows(old self, out.size - old out.size)
+    decreases 2 * horizon - @written()
+
+    @play_hop(input, ahead, edit out)
+  }
 }
 
 // Plays up to a span, and then copies it unchanged. The sound before it makes up its time.
 pub fn Player.play_through(edit self, input: Buffer, span: Span, edit out: List<i16>) {
-  while @cursor + @scale.hop() <= span.start { @play_hop(input, span, edit out) }
+  proved require @can_play(input, span.start) and span.end <= input.end
+  claim @can_play(input, span.end) and @follows(old self, out.size - old out.size)
+
+  proof added_length_grows(span.start, span.end, @speed)
+  while @cursor + @scale.hop() <= span.start {
+    invariant @can_play(input, span.end) and @follows(old self, out.size - old out.size)
+    invariant @cursor <= span.start
+    decreases 2 * span.end - @written()
+
+    @play_hop(input, span, edit out)
+  }
+
   out.extend(input.between(@cursor, span.end))
   @cursor = span.end
   @earliest = max(@earliest, span.end)
@@ -51,12 +102,19 @@ pub fn Player.play_through(edit self, input: Buffer, span: Span, edit out: List<
 
 // Plays the rest of the input, copying what follows `start`, and adds what's still owed as silence.
 pub fn Player.play_to_end(edit self, input: Buffer, start: Size, edit out: List<i16>) {
+  proved require @can_play(input, start)
+  claim old @written() + out.size - old out.size == input.end * 100 / old @speed
+
   @play_through(input, Span { start, end: input.end }, edit out)
   out.grow_by(added_length(input.end, @speed) - @added, 0)
 }
 
 // Adds a hop to the output, made from the input before `ahead`.
 fn Player.play_hop(edit self, input: Buffer, ahead: Span, edit out: List<i16>) {
+  proved require @can_play(input, ahead.end) and @cursor + @scale.hop() <= ahead.start
+  claim @can_play(input, ahead.end) and @follows(old self, @scale.hop())
+  claim out.size == old out.size + @scale.hop() and @cursor <= old @cursor + @scale.hop()
+
   hop = @scale.hop()
   @earliest = @earliest_landing(ahead)
   onward = input.between(@cursor, @cursor + hop)
@@ -76,6 +134,9 @@ fn Player.play_hop(edit self, input: Buffer, ahead: Span, edit out: List<i16>) {
 
 // Where the next hop should come from. Anywhere up to a search's width after that will do.
 fn Player.earliest_landing(self, ahead: Span) -> Size {
+  proved require @cursor <= ahead.end <= buffer.max_position
+    and @added <= added_length(ahead.end, @speed)
+
   written = @cursor + @added
   steady = written * @speed / 100
 
@@ -92,6 +153,10 @@ fn Player.earliest_landing(self, ahead: Span) -> Size {
 // Compares frames that have the cursor, or a landing, in their middle. So the search never looks
 // further ahead than the fade will.
 fn Player.best_landing(self, input: Buffer) -> Size {
+  proved require input.start <= @oldest_needed() and @cursor + @scale.hop() <= input.end
+  proved require @cursor > @earliest + @scale.reach()
+  claim @earliest <= result < @cursor
+
   hop = @scale.hop()
 
   // Any smooth wave is similar to itself a few samples earlier, but a run of such tiny jumps would

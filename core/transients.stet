@@ -3,7 +3,7 @@
 // A block is a rise if it has four times the energy of every block in the 20 ms before it. That's
 // longer than a voice's period, so the pulses of a steady vowel aren't rises.
 
-import ./buffer { Span }
+import ./buffer { Span, max_position }
 import ./scale { Scale, max_unit }
 
 const memory_blocks = 10
@@ -26,7 +26,7 @@ data Energy { level: Sum = 0, edge: Sum = 0 }
 type Sum = Int where 0 <= it <= (8 * max_unit) << 32
 
 pub type Detector {
-  scale: Scale,
+  pub readonly scale: Scale,
   // The number of samples that have been examined.
   pub readonly position: Size = 0,
   // The latest blocks, newest first.
@@ -34,6 +34,14 @@ pub type Detector {
   // A transient that a later rise could still join.
   pub readonly open: Span? = none,
 }
+  claim @position <= max_position
+  claim if @open is some(span) {
+    span.start <= max(0, @position - lead_blocks * @scale.block())
+      and span.start < @position
+      and span.end - span.start <= longest_blocks * @scale.block()
+      and span.end <= @position + hold_blocks * @scale.block()
+      and @position - lead_blocks * @scale.block() < span.end + @scale.gap()
+  }
 
 pub fn Detector.new(scale: Scale) -> Detector { Detector { scale } }
 
@@ -45,6 +53,12 @@ pub fn Detector.horizon(self) -> Size {
 // Examines the next block. Returns a transient once a whole gap is known to follow it.
 pub fn Detector.examine(edit self, block: [i16]) -> Span? {
   require block.size == @scale.block()
+  proved require @position + block.size <= max_position
+  claim @scale == old @scale and @position == old @position + block.size
+  claim @horizon() >= old @horizon()
+  claim if result is some(span) {
+    span.start == old @horizon() and span.end + @scale.gap() <= @horizon()
+  }
 
   energy = measure(block)
 
