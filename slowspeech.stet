@@ -116,6 +116,9 @@ fn Stretcher.block_end(self) -> Int { @detector.position + @scale.block() }
 fn Stretcher.push_within_block(edit self, piece: [i16], edit out: List<i16>) {
   proved require @input.end + piece.size <= @block_end()
   claim @follows(old self, piece.size, out.size - old out.size)
+  claim after Detector.examine(_, _) returned some(found) {
+    Player.play_through(span: found) called
+  }
 
   block_end = @block_end()
   @input.add(piece, @player.oldest_needed())

@@ -27,9 +27,17 @@ fn smoothstep(x: Int) -> Weight {
   i32(x * x * (3 * one - 2 * x) / (one * one))
 }
 
+// Whether each sample of a sound lies between the samples of two others.
+pub spec fn is_blend(sound: [i16], a: [i16], b: [i16]) -> Bool {
+  every i in 0..sound.size {
+    i < a.size and i < b.size and min(a[i], b[i]) <= sound[i] <= max(a[i], b[i])
+  }
+}
+
 // Writes a fade from one piece of sound to another.
 pub simd fn cross_fade(from: [i16], to: [i16], weights: [Weight], edit out: [i16]) {
   require from.size == out.size, to.size == out.size, weights.size == out.size
+  claim is_blend(out, from, to)
 
   for i in 0..out.size { out[i] = mix(from[i], to[i], weights[i]) }
 }

@@ -41,6 +41,9 @@ pub type Player {
 // The number of samples that have been output.
 pub spec fn Player.written(self) -> Int { @cursor + @added }
 
+// The input before this position won't be heard again.
+pub spec fn Player.oldest_playable(self) -> Int { min(@cursor, @earliest) }
+
 // The input that's still needed is in the buffer, nothing after `limit` has been played, and the
 // output is no longer than the input up to `limit` should become.
 pub spec fn Player.can_play(self, input: Buffer, limit: Size) -> Bool {
@@ -54,7 +57,7 @@ spec fn Player.follows(self, before: Player, output_size: Int) -> Bool {
   @scale == before.scale
     and @speed == before.speed
     and @written() == before.written() + output_size
-    and @earliest >= before.earliest
+    and @oldest_playable() >= before.oldest_playable()
     and @oldest_needed() >= before.oldest_needed()
 }
 
@@ -71,10 +74,12 @@ pub fn Player.play_towards(edit self, input: Buffer, horizon: Size, edit out: Li
   proved require @can_play(input, horizon)
   claim @can_play(input, horizon) and @follows(old self, out.size - old out.size)
   claim @cursor + @scale.gap() > horizon
+  claim out[..old out.size] == old out
 
   ahead = Span { start: horizon, end: horizon }
   while @cursor + @scale.gap() <= horizon {
     invariant @can_play(input, horizon) and @follows(old self, out.size - old out.size)
+    invariant out.size >= old out.size and out[..old out.size] == old out
     decreases 2 * horizon - @written()
 
     @play_hop(input, ahead, edit out)
@@ -85,11 +90,19 @@ pub fn Player.play_towards(edit self, input: Buffer, horizon: Size, edit out: Li
 pub fn Player.play_through(edit self, input: Buffer, span: Span, edit out: List<i16>) {
   proved require @can_play(input, span.start) and span.end <= input.end
   claim @can_play(input, span.end) and @follows(old self, out.size - old out.size)
+  claim out[..old out.size] == old out
+
+  // The span is the last thing in the output, sample for sample, and can never be played again.
+  spec span_size = span.end - span.start
+  claim out.size - old out.size >= span_size
+    and out[out.size - span_size..] == input.between(span.start, span.end)
+  claim @oldest_playable() >= span.end
 
   proof added_length_grows(span.start, span.end, @speed)
   while @cursor + @scale.hop() <= span.start {
     invariant @can_play(input, span.end) and @follows(old self, out.size - old out.size)
     invariant @cursor <= span.start
+    invariant out.size >= old out.size and out[..old out.size] == old out
     decreases 2 * span.end - @written()
 
     @play_hop(input, span, edit out)
@@ -104,6 +117,9 @@ pub fn Player.play_through(edit self, input: Buffer, span: Span, edit out: List<
 pub fn Player.play_to_end(edit self, input: Buffer, start: Size, edit out: List<i16>) {
   proved require @can_play(input, start)
   claim old @written() + out.size - old out.size == input.end * 100 / old @speed
+  claim out[old out.size + start + @added - old @written()..].starts_with(
+    input.between(start, input.end)
+  )
 
   @play_through(input, Span { start, end: input.end }, edit out)
   out.grow_by(added_length(input.end, @speed) - @added, 0)
@@ -114,6 +130,17 @@ fn Player.play_hop(edit self, input: Buffer, ahead: Span, edit out: List<i16>) {
   proved require @can_play(input, ahead.end) and @cursor + @scale.hop() <= ahead.start
   claim @can_play(input, ahead.end) and @follows(old self, @scale.hop())
   claim out.size == old out.size + @scale.hop() and @cursor <= old @cursor + @scale.hop()
+  claim out[..old out.size] == old out
+
+  // The hop is a blend of two pieces of input, and both lie between the last span and the next.
+  spec hop_size = old @scale.hop()
+  spec from = old @cursor
+  claim old @oldest_playable() <= @cursor - hop_size <= from and from + hop_size <= ahead.start
+  claim fade.is_blend(
+    out[old out.size..],
+    input.between(from, from + hop_size),
+    input.between(@cursor - hop_size, @cursor),
+  )
 
   hop = @scale.hop()
   @earliest = @earliest_landing(ahead)
