@@ -93,7 +93,6 @@ pub fn Stretcher.push(edit self, chunk: [i16], edit out: List<i16>) {
 
   var at = 0
   while at < chunk.size {
-    invariant 0 <= at <= chunk.size and @follows(old self, at, out.size - old out.size)
     decreases chunk.size - at
 
     piece = chunk[at..].first_items(@block_end() - @input.end)

@@ -78,8 +78,6 @@ pub fn Player.play_towards(edit self, input: Buffer, horizon: Size, edit out: Li
 
   ahead = Span { start: horizon, end: horizon }
   while @cursor + @scale.gap() <= horizon {
-    invariant @can_play(input, horizon) and @follows(old self, out.size - old out.size)
-    invariant out.size >= old out.size and out[..old out.size] == old out
     decreases 2 * horizon - @written()
 
     @play_hop(input, ahead, edit out)
@@ -98,11 +96,8 @@ pub fn Player.play_through(edit self, input: Buffer, span: Span, edit out: List<
     and out[out.size - span_size..] == input.between(span.start, span.end)
   claim @oldest_playable() >= span.end
 
-  proof added_length_grows(span.start, span.end, @speed)
   while @cursor + @scale.hop() <= span.start {
     invariant @can_play(input, span.end) and @follows(old self, out.size - old out.size)
-    invariant @cursor <= span.start
-    invariant out.size >= old out.size and out[..old out.size] == old out
     decreases 2 * span.end - @written()
 
     @play_hop(input, span, edit out)

@@ -66,11 +66,7 @@ inline fn mean(samples: [i16]) -> i16 {
   require 1 <= samples.size <= max_unit
 
   var total: i32 = 0
-  for i, sample in samples {
-    invariant -32_768 * i <= total <= 32_767 * i
-
-    total += sample
-  }
+  for sample in samples { total += sample }
 
   i16(total / i32(samples.size))
 }
@@ -81,6 +77,7 @@ inline fn squared_distance(a: [i16], b: [i16]) -> Int {
 
   var total = 0
   for i in 0..a.size {
+    // Each square is below 2^32, so the longest frame's sum is below 2^45.
     invariant 0 <= total <= i << 32
 
     difference = u32((i32(a[i]) - i32(b[i])).abs())

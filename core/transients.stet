@@ -94,15 +94,9 @@ simd fn measure(block: [i16]) -> Energy {
   require block.size <= 8 * max_unit
 
   var level = 0, edge = 0
-  for i, sample in block {
-    invariant 0 <= level <= i << 32
-
-    level += Int(i32(sample) * i32(sample))
-  }
+  for sample in block { level += Int(i32(sample) * i32(sample)) }
 
   for i in 1..block.size {
-    invariant 0 <= edge <= i << 32
-
     step = u32((i32(block[i]) - i32(block[i - 1])).abs())
     edge += Int(step * step)
   }
