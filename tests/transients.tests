@@ -84,6 +84,13 @@ test "the sound around transients makes up their time, and not silence at the en
   expect out.size - 1 - (out.find_last_where(sample => sample != 0) else 0) <= 128
 }
 
+test "one gap is enough to make up the time, whatever follows it" (pieces: Pieces, speed: Speed) {
+  // 52 ms of quiet holds the first hop, a gap, and the lead of a transient that comes at once.
+  input = (List.filled(416, i16(0)) + render(pieces)).map(sample => sample | 1)
+  out = stretch(input, 8000, speed)
+  expect out.size - 1 - (out.find_last_where(sample => sample != 0) else 0) <= 128
+}
+
 test "a clip that's all transient is played as it is, and then silence makes up the time" {
   input = clicks(2, 200)
   expect stretch(input, 8000, 50) == input + List.filled(400, i16(0))
