@@ -1,6 +1,7 @@
 // A plain version of the whole package, to compare it with. It sees all of the input at once, finds
 // the transients first, and has no buffers or vector code. Lengths are in units of about 0.25 ms.
 
+import random
 import slowspeech { Span, Speed, find_transients, stretch }
 import ./sounds { Pieces, clicks, phrase, render }
 
@@ -119,4 +120,26 @@ test "a phrase agrees with the plain version" {
 
 test "a train of clicks agrees with the plain version" {
   expect_agreement(clicks(20, each(200, 400, 496, 512)), 8000, each(50, 83))
+}
+
+test "so does any input at any rate" (pieces: Pieces, speed: Speed, unit: Unit) {
+  // Each sample is held for a while, so that the input has room for some hops at a high rate.
+  input = render(pieces).flat_map(sample => List.filled(1 + unit / 8, sample))
+  expect_agreement(input.first_items(400 * unit), 4000 * unit, speed)
+}
+
+type Unit = Int where 2 <= it <= 96
+
+test "so do the loudest sounds, at each common rate and at some odd ones" {
+  unit = each(2, 3, 4, 5, 6, 8, 12, 13, 23, 24, 33, 48, 95, 96)
+
+  // These are the samples whose high and low bytes are the largest.
+  extremes: [i16; 4] = [-32_768, 32_767, -32_513, 32_512]
+  var rng = random.new(unit), input = List<i16>()
+  longest_run = each(1, 30 * unit, 200 * unit)
+  while input.size < 500 * unit {
+    input.grow_by(rng.between(1, longest_run), extremes[rng.below(4)])
+  }
+
+  expect_agreement(input, 4000 * unit, 50)
 }
