@@ -10,7 +10,7 @@ pub const frame_units = 80
 pub const reach_units = 64
 
 // A unit is the number of samples that make one sample of the reduced-rate copy.
-pub type Unit = Int where 1 <= it <= max_unit
+pub type Unit = Int where 2 <= it <= max_unit
 pub data Scale { unit: Unit }
 
 // The unit is rounded up, so that the search never reaches less far than 16 ms.

@@ -3,6 +3,7 @@
 
 must not panic
 
+import ./refine { refine }
 import ./scale { Scale, Unit, frame_units, max_unit, reach_units }
 
 // Returns where in `sound` the frame that is most like `target` starts. Ties go to the earliest.
@@ -32,27 +33,6 @@ simd fn coarse_match(target: [i16], sound: [i16], unit: Unit) -> Int {
   }
 
   best * unit
-}
-
-// Moves to whichever neighbour is better, in steps that halve from half a unit down to one sample.
-simd fn refine(target: [i16], sound: [i16], start: Int, unit: Unit) -> Int {
-  require target.size <= frame_units * max_unit, 0 <= start <= sound.size - target.size
-  claim 0 <= result <= sound.size - target.size
-
-  var best = start, step: Int = unit
-  var least = squared_distance(target, sound[best..best + target.size])
-  while step > 1 {
-    step = (step + 1) / 2
-    centre = best
-    for side in 0..2 {
-      at = if side == 0 { centre - step } else { centre + step }
-      if at < 0 or at > sound.size - target.size { continue }
-      distance = squared_distance(target, sound[at..at + target.size])
-      if distance < least { (best, least) = (at, distance) }
-    }
-  }
-
-  best
 }
 
 // Writes the mean of each unit of samples, which also filters out most of what would alias.

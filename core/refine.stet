@@ -1,0 +1,163 @@
+// The search's second stage, at the full rate.
+//
+// The squared distance between two frames is the sum of their energies, less twice the sum of their
+// products. Frames that are a few samples apart have all but those samples in common, so only the
+// products take a pass over the frame.
+
+must not panic
+
+import cpu/simd512
+import ./rows { Sums, Total, keep_first, load, split }
+import ./scale { Unit, frame_units, max_unit }
+
+// Where a frame starts, and the sum of its products with the target.
+data Candidate { at: Size, product: Product }
+type Product = Int where -5 * (1 << 43) <= it <= 5 * (1 << 43)
+
+// Moves to whichever neighbour is better, in steps that halve from half a unit down to one sample.
+pub simd fn refine(target: [i16], sound: [i16], start: Int, unit: Unit) -> Int {
+  require target.size == frame_units * unit, 0 <= start <= sound.size - target.size
+  claim 0 <= result <= sound.size - target.size
+
+  simd512.enable()
+  match unit {
+    4 => {
+      best = best_of_three(target[..320], sound, start, none, 2)
+      best_of_three(target[..320], sound, best.at, best.product, 1).at
+    }
+    12 => {
+      var best = best_of_three(target[..960], sound, start, none, 6)
+      best = best_of_three(target[..960], sound, best.at, best.product, 3)
+      best = best_of_three(target[..960], sound, best.at, best.product, 2)
+      best_of_three(target[..960], sound, best.at, best.product, 1).at
+    }
+    else => {
+      var step = (unit + 1) / 2
+      var best = best_of_three(target, sound, start, none, step)
+      while step > 1 {
+        invariant best.at <= sound.size - target.size
+
+        step = (step + 1) / 2
+        best = best_of_three(target, sound, best.at, best.product, step)
+      }
+
+      best.at
+    }
+  }
+}
+
+// Compares a frame with those that are a step to each side. Ties go to the centre, and then to the
+// left. The centre's product is worked out if it isn't given.
+inline fn best_of_three(
+  target: [i16],
+  sound: [i16],
+  centre: Size,
+  known: Product?,
+  step: Int,
+) -> Candidate {
+  proved require 64 <= target.size <= frame_units * max_unit and target.size % 5 == 0
+  proved require centre <= sound.size - target.size and 1 <= step <= max_unit
+  claim result.at <= sound.size - target.size
+
+  // A neighbour that's out of range is replaced by the centre, which can't beat itself.
+  size = target.size
+  has_left = centre >= step
+  has_right = centre + step <= sound.size - size
+  left = if has_left { centre - step } else { centre }
+  right = if has_right { centre + step } else { centre }
+  left_energy = if has_left { -energy_gained(sound[left..], size, step) } else { 0 }
+  right_energy = if has_right { energy_gained(sound[centre..], size, step) } else { 0 }
+
+  (left_product, measured, right_product) =
+    products(target, sound[left..][..size], sound[centre..][..size], sound[right..][..size])
+  centre_product = known else measured
+
+  // The distances, less the energies of the target and the centre.
+  to_left = left_energy - 2 * left_product
+  to_right = right_energy - 2 * right_product
+  side = if to_right < to_left {
+    Candidate { at: right, product: right_product }
+  } else {
+    Candidate { at: left, product: left_product }
+  }
+
+  if min(to_left, to_right) < -2 * centre_product {
+    side
+  } else {
+    Candidate { at: centre, product: centre_product }
+  }
+}
+
+// How much more energy a frame has if it starts a step into a sound, and not at its beginning.
+inline fn energy_gained(sound: [i16], size: Size, step: Int) -> Total {
+  proved require 0 <= step <= max_unit and size + step <= sound.size
+
+  var total = 0
+  for i in 0..step {
+    invariant -(i << 30) <= total <= i << 30
+
+    total += Int(sound[size + i]) * sound[size + i] - Int(sound[i]) * sound[i]
+  }
+
+  total
+}
+
+const longest_pass = 2047
+
+// The sums of a target's products with three frames. One that's unused is compiled away.
+inline fn products(target: [i16], a: [i16], b: [i16], c: [i16]) -> (Product, Product, Product) {
+  proved require 64 <= target.size <= frame_units * max_unit and target.size % 5 == 0
+  proved require a.size == target.size and b.size == target.size and c.size == target.size
+
+  if target.size <= longest_pass { return pass(target, a, b, c) }
+
+  size = target.size / 5
+  var total_a = 0, total_b = 0, total_c = 0
+  for i in 0..5 {
+    invariant -(i << 43) <= total_a <= i << 43
+    invariant -(i << 43) <= total_b <= i << 43
+    invariant -(i << 43) <= total_c <= i << 43
+
+    at = i * size
+    (more_a, more_b, more_c) = pass(target[at..][..size], a[at..], b[at..], c[at..])
+    (total_a, total_b, total_c) = (total_a + more_a, total_b + more_b, total_c + more_c)
+  }
+
+  (total_a, total_b, total_c)
+}
+
+// Takes two rows at a time, each with its own sums, so that no addition waits for the last.
+inline fn pass(target: [i16], a: [i16], b: [i16], c: [i16]) -> (Total, Total, Total) {
+  proved require 64 <= target.size <= longest_pass
+  proved require a.size >= target.size and b.size >= target.size and c.size >= target.size
+
+  var first = Three {}, second = Three {}
+  head = target.size % 64
+  if head > 0 {
+    first = first.plus(keep_first(load(target, 0), i16(head)), a, b, c, 0)
+    second = second.plus(keep_first(load(target, 32), i16(head - 32)), a, b, c, 32)
+  }
+
+  for i in 0..target.size / 64 {
+    invariant first.fits(i + 1) and second.fits(i + 1)
+
+    at = head + 64 * i
+    first = first.plus(load(target, at), a, b, c, at)
+    second = second.plus(load(target, at + 32), a, b, c, at + 32)
+  }
+
+  (rows.total(first.a, second.a), rows.total(first.b, second.b), rows.total(first.c, second.c))
+}
+
+data Three { a: Sums = Sums {}, b: Sums = Sums {}, c: Sums = Sums {} }
+
+spec fn Three.fits(self, rows: Int) -> Bool { @a.fits(rows) and @b.fits(rows) and @c.fits(rows) }
+
+inline fn Three.plus(self, target: rows.Row, a: [i16], b: [i16], c: [i16], at: Size) -> Three {
+  bytes = split(target)
+  Three {
+    a: @a.plus(bytes, load(a, at)),
+    b: @b.plus(bytes, load(b, at)),
+    c: @c.plus(bytes, load(c, at)),
+  }
+}

@@ -1,0 +1,96 @@
+// Exact sums of products of samples, in 32-bit vector lanes.
+//
+// A processor can multiply a row of samples by another, and add each pair of products to a lane, in
+// one instruction. But two products of samples may already fill a lane. So one factor is split into
+// its high and low bytes, which get a sum each, and a lane then has room for 128 rows.
+
+must not panic
+
+// A vector of samples.
+pub type Row = [i16; 32]
+
+// A sample is 256 times its high byte, which has the sign, plus its low byte.
+pub type Byte = i16 where -128 <= it <= 255
+pub data SplitRow { high: [Byte; 32], low: [Byte; 32] }
+
+// The most that two products of a byte and a sample add up to.
+const max_pair = 2 * (255 << 15)
+
+// A vector of sums. The count of rows only serves to prove that they fit, and is compiled away.
+pub data Lanes { sums: [i32; 16] = [i32(0); 16], rows: RowCount = 0 }
+  where sums.all(sum => -rows * max_pair <= sum <= rows * max_pair)
+
+type RowCount = Int where 0 <= it <= 128
+
+// Sums of products of samples, each of which is 256 times a high lane, plus the low one.
+pub data Sums { high: Lanes = Lanes {}, low: Lanes = Lanes {} }
+
+pub spec fn Sums.fits(self, rows: Int) -> Bool { @high.rows <= rows and @low.rows <= rows }
+
+pub inline fn load(samples: [i16], at: Int) -> Row {
+  proved require 0 <= at <= samples.size - 32
+
+  var row = [i16(0); 32]
+  for k in 0..32 { row[k] = samples[at + k] }
+  row
+}
+
+// Replaces all but the first `count` samples with zeros.
+pub inline fn keep_first(row: Row, count: i16) -> Row {
+  var kept = [i16(0); 32]
+  for k in 0..32 {
+    kept[k] = if i16(k) < count { row[k] } else { 0 }
+  }
+
+  kept
+}
+
+pub inline fn split(row: Row) -> SplitRow {
+  var high: [Byte; 32] = [0; 32], low: [Byte; 32] = [0; 32]
+  for k in 0..32 { high[k] = row[k] >> 8 }
+  for k in 0..32 { low[k] = row[k] & 255 }
+  SplitRow { high, low }
+}
+
+// Adds the products of two rows. Each lane takes those of two neighbouring samples.
+pub inline fn Sums.plus(self, a: SplitRow, b: Row) -> Sums {
+  proved require @high.rows < 128 and @low.rows < 128
+
+  Sums { high: @high.plus(a.high, b), low: @low.plus(a.low, b) }
+}
+
+inline fn Lanes.plus(self, a: [Byte; 32], b: Row) -> Lanes {
+  proved require @rows < 128
+
+  var sums = [i32(0); 16]
+  for k in 0..16 {
+    sums[k] = @sums[k] + (i32(a[2 * k]) * i32(b[2 * k]) + i32(a[2 * k + 1]) * i32(b[2 * k + 1]))
+  }
+
+  Lanes { sums, rows: @rows + 1 }
+}
+
+// A sum of up to 2,048 products of samples, with room to spare.
+pub type Total = Int where -(1 << 43) <= it <= 1 << 43
+
+// Adds up all the lanes of two sets of sums.
+pub inline fn total(a: Sums, b: Sums) -> Total {
+  proved require a.high.rows + b.high.rows <= 64 and a.low.rows + b.low.rows <= 64
+
+  high = folded(a.high, b.high)
+  low = folded(a.low, b.low)
+  var sum = 0
+  for k in 0..8 { sum += Int(high[k]) * 256 + low[k] }
+  sum
+}
+
+type HalfFull = i32 where -64 * max_pair <= it <= 64 * max_pair
+
+inline fn folded(a: Lanes, b: Lanes) -> [i32; 8] {
+  proved require a.rows + b.rows <= 64
+
+  var both: [HalfFull; 16] = [0; 16], half = [i32(0); 8]
+  for k in 0..16 { both[k] = a.sums[k] + b.sums[k] }
+  for k in 0..8 { half[k] = both[k] + both[k + 8] }
+  half
+}
