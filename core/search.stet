@@ -3,6 +3,7 @@
 
 must not panic
 
+import ./coarse
 import ./refine { refine }
 import ./scale { Scale, Unit, frame_units, max_unit, reach_units }
 
@@ -25,14 +26,7 @@ simd fn coarse_match(target: [i16], sound: [i16], unit: Unit) -> Int {
   var small_target = [i16(0); frame_units], small_sound = [i16(0); frame_units + reach_units]
   reduce(target, unit, edit small_target)
   reduce(sound, unit, edit small_sound[..last + frame_units])
-
-  var best = 0, least = Int.max_value()
-  for at in 0..=last {
-    distance = squared_distance(small_target, small_sound[at..at + frame_units])
-    if distance < least { (best, least) = (at, distance) }
-  }
-
-  best * unit
+  coarse.nearest(coarse.Target(small_target), small_sound, last) * unit
 }
 
 // Writes the mean of each unit of samples, which also filters out most of what would alias.
@@ -49,20 +43,4 @@ inline fn mean(samples: [i16]) -> i16 {
   for sample in samples { total += sample }
 
   i16(total / i32(samples.size))
-}
-
-// The sum of the squared differences. One square needs all of 32 bits, so the sum needs 64.
-inline fn squared_distance(a: [i16], b: [i16]) -> Int {
-  require a.size == b.size, a.size <= frame_units * max_unit
-
-  var total = 0
-  for i in 0..a.size {
-    // Each square is below 2^32, so the longest frame's sum is below 2^45.
-    invariant 0 <= total <= i << 32
-
-    difference = u32((i32(a[i]) - i32(b[i])).abs())
-    total += Int(difference * difference)
-  }
-
-  total
 }

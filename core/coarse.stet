@@ -1,0 +1,182 @@
+// The search's first stage, which tries all 65 candidates in a copy at a rate of about 4 kHz.
+//
+// A candidate's score is its squared distance from the target, less the energies of the target and
+// of the middle candidate, which is the same amount for all. That leaves the energy that it has
+// over the middle one, less twice the sum of its products with the target.
+//
+// The 32 candidates on each side of the middle have a vector lane each. One vector holds every
+// other candidate, since a lane multiplies two neighbouring samples at a time.
+
+must not panic
+
+import cpu/simd512
+import ./rows { Byte, Row, SplitRow, Sums, load, split }
+import ./scale { frame_units, reach_units }
+
+const middle = reach_units / 2
+
+pub type Sound = [i16; frame_units + reach_units]
+
+// The target's samples, as their high and low bytes.
+pub data Target { high: [Byte; frame_units], low: [Byte; frame_units] }
+
+pub inline fn Target.new(samples: [i16; frame_units]) -> Target {
+  var high: [Byte; frame_units] = [0; frame_units], low: [Byte; frame_units] = [0; frame_units]
+  for i in 0..frame_units { (high[i], low[i]) = (samples[i] >> 8, samples[i] & 255) }
+  Target { high, low }
+}
+
+// Returns which of the candidates up to `last` is nearest the target. Ties go to the earliest.
+pub simd fn nearest(target: Target, sound: Sound, last: Int) -> Int {
+  require 0 <= last <= reach_units
+  claim 0 <= result <= last
+
+  simd512.enable()
+
+  // Each vector is named for its first candidate.
+  (energy_0, energy_1) = energies_before_middle(sound)
+  (energy_33, energy_34) = energies_after_middle(sound)
+  var from_0 = Sums {}, from_1 = Sums {}, from_33 = Sums {}, from_34 = Sums {}
+  for i in 0..frame_units / 2 {
+    invariant from_0.fits(i) and from_1.fits(i) and from_33.fits(i) and from_34.fits(i)
+
+    pair = target.repeated_pair(2 * i)
+    from_0 = from_0.plus(pair, load(sound, 2 * i))
+    from_1 = from_1.plus(pair, load(sound, 2 * i + 1))
+    from_33 = from_33.plus(pair, load(sound, 2 * i + 33))
+    from_34 = from_34.plus(pair, load(sound, 2 * i + 34))
+  }
+
+  best = least_key(
+    keys(energy_0, from_0, 0, i32(last)),
+    keys(energy_1, from_1, 1, i32(last)),
+    keys(energy_33, from_33, 33, i32(last)),
+    keys(energy_34, from_34, 34, i32(last)),
+  )
+
+  (if last >= middle { min(best, middle_key(target, sound)) } else { best }) & 127
+}
+
+inline fn Target.repeated_pair(self, at: Int) -> SplitRow {
+  var high: [Byte; 32] = [0; 32], low: [Byte; 32] = [0; 32]
+  for k in 0..32 { high[k] = @high[at + k % 2] }
+  for k in 0..32 { low[k] = @low[at + k % 2] }
+  SplitRow { high, low }
+}
+
+// A candidate's key is 128 times its score, plus its number, so the least key settles ties too. In
+// a vector, `low` has a key's lowest 15 bits, and `high` has the rest.
+data Keys { high: [i32; 16], low: [i32; 16] }
+
+const no_low_key: i32 = 1 << 15
+
+inline fn middle_key(target: Target, sound: Sound) -> Int {
+  var high: i32 = 0, low: i32 = 0
+  for i in 0..frame_units {
+    high += i32(target.high[i]) * i32(sound[middle + i])
+    low += i32(target.low[i]) * i32(sound[middle + i])
+  }
+
+  128 * (-2 * (256 * Int(high) + low)) + middle
+}
+
+inline fn keys(energy: Energies, products: Sums, first: i32, last: i32) -> Keys {
+  proved require products.fits(frame_units / 2) and 0 <= first <= 34
+
+  var high = [i32(0); 16], low = [i32(0); 16]
+  for k in 0..16 {
+    candidate = first + 2 * i32(k)
+    low_score = energy.low[k] - 2 * products.low.sums[k]
+    high_score = energy.high[k] - 2 * products.high.sums[k] + (low_score >> 8)
+    high[k] = if candidate <= last { high_score } else { i32.max_value() }
+    low[k] = if candidate <= last { (low_score & 255) * 128 + candidate } else { no_low_key }
+  }
+
+  Keys { high, low }
+}
+
+inline fn least_key(a: Keys, b: Keys, c: Keys, d: Keys) -> Int {
+  var high = i32.max_value(), low = no_low_key
+  for k in 0..16 {
+    high = min(high, min(min(a.high[k], b.high[k]), min(c.high[k], d.high[k])))
+  }
+
+  for k in 0..16 {
+    low = min(
+      low,
+      min(min(a.low_if(k, high), b.low_if(k, high)), min(c.low_if(k, high), d.low_if(k, high))),
+    )
+  }
+
+  (Int(high) << 15) + low
+}
+
+inline fn Keys.low_if(self, k: Int, high: i32) -> i32 {
+  if @high[k] == high { @low[k] } else { no_low_key }
+}
+
+// Sums of up to `terms` differences of squares, each of which is 256 times a high lane, plus the
+// low one.
+data Energies { high: [i32; 16], low: [i32; 16], terms: Terms }
+  where high.all(sum => -(terms << 22) <= sum <= terms << 22),
+    low.all(sum => 0 <= sum <= terms * 255)
+
+type Terms = Int where 0 <= it <= 64
+
+// What candidates 0, 2, 4… and 1, 3, 5… have over the middle one. Each step back gains a sample at
+// the frame's start, and loses one at its end.
+inline fn energies_before_middle(sound: Sound) -> (Energies, Energies) {
+  (gained, lost) = (load(sound, 0), load(sound, frame_units))
+  (even, odd) = (gains(gained, lost, 0), gains(gained, lost, 1))
+  from_0 = even.plus(odd, 0).running_totals(1)
+  (from_0, odd.plus(from_0, 1))
+}
+
+// The same for candidates 33, 35, 37… and 34, 36, 38…
+inline fn energies_after_middle(sound: Sound) -> (Energies, Energies) {
+  (gained, lost) = (load(sound, middle + frame_units), load(sound, middle))
+  (even, odd) = (gains(gained, lost, 0), gains(gained, lost, 1))
+  from_34 = even.plus(odd, 0).running_totals(-1)
+  (even.plus(from_34, -1), from_34)
+}
+
+// The differences of the squares of two rows' even samples, or of their odd ones.
+inline fn gains(gained: Row, lost: Row, parity: Int) -> Energies {
+  var high = [i32(0); 16], low = [i32(0); 16]
+  for k in 0..16 {
+    gain = square(gained[2 * k + parity]) - square(lost[2 * k + parity])
+    (high[k], low[k]) = (gain >> 8, gain & 255)
+  }
+
+  Energies { high, low, terms: 1 }
+}
+
+type Square = i32 where 0 <= it <= 1 << 30
+
+inline fn square(sample: i16) -> Square { i32(sample) * i32(sample) }
+
+// Adds to each lane the one of `other` that's `offset` further on, if there is one.
+inline fn Energies.plus(self, other: Energies, offset: Int) -> Energies {
+  proved require @terms + other.terms <= 64 and -16 <= offset <= 16
+
+  var high = [i32(0); 16], low = [i32(0); 16]
+  for k in 0..16 {
+    high[k] = @high[k] + if 0 <= k + offset < 16 { other.high[k + offset] } else { 0 }
+  }
+
+  for k in 0..16 {
+    low[k] = @low[k] + if 0 <= k + offset < 16 { other.low[k + offset] } else { 0 }
+  }
+
+  Energies { high, low, terms: @terms + other.terms }
+}
+
+// Adds to each lane all those after it, or with a direction of -1, all those before it.
+inline fn Energies.running_totals(self, direction: Int) -> Energies {
+  proved require @terms <= 2 and -1 <= direction <= 1
+
+  two = @plus(self, direction)
+  four = two.plus(two, 2 * direction)
+  eight = four.plus(four, 4 * direction)
+  eight.plus(eight, 8 * direction)
+}
