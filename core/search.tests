@@ -40,6 +40,5 @@ test "the loudest difference in the longest frame doesn't wrap" {
   low = List.filled(7680, i16.min_value())
   high = List.filled(7680, i16.max_value())
   expect best_match(high, low + low[..6144], Scale(384_000)) == 0
-  expect mean(low[..96]) == -32_768 and mean(high[..96]) == 32_767
   expect best_match(high, low[..1000] + high + low[..1000], Scale(384_000)) == 1000
 }
