@@ -3,12 +3,13 @@
 
 must not panic
 
+import cpu/simd512
 import ./scale { Scale }
 
 const one = 1 << 15
 
-// A share of the incoming frame, in 32,768ths.
-pub type Weight = i32 where 0 <= it <= one
+// A share of the incoming frame, in 32,768ths. It's never quite all.
+pub type Weight = i16 where 0 <= it
 
 // The rising half of the window, which is a hop long.
 pub fn rising_weights(scale: Scale) -> List<Weight> {
@@ -22,9 +23,9 @@ pub fn rising_weights(scale: Scale) -> List<Weight> {
 
 // 3x² - 2x³, where x and the result are in 32,768ths.
 fn smoothstep(x: Int) -> Weight {
-  require 0 <= x <= one
+  require 0 <= x < one
 
-  i32(x * x * (3 * one - 2 * x) / (one * one))
+  i16(x * x * (3 * one - 2 * x) / (one * one))
 }
 
 // Whether each sample of a sound lies between the samples of two others.
@@ -39,7 +40,26 @@ pub simd fn cross_fade(from: [i16], to: [i16], weights: [Weight], edit out: [i16
   require from.size == out.size, to.size == out.size, weights.size == out.size
   claim is_blend(out, from, to)
 
+  simd512.enable()
+
+  // The two sounds were chosen for being alike, so their differences nearly always fit in 16 bits,
+  // and a vector then takes twice as many samples. If one didn't fit, the fade is redone.
+  var missed: i16 = 0
+  for i in 0..out.size {
+    difference = to[i].saturating_sub(from[i])
+    missed |= (from[i] + difference) ^ to[i]
+    out[i] = from[i] + share(difference, weights[i])
+  }
+
+  if missed == 0 { return }
   for i in 0..out.size { out[i] = mix(from[i], to[i], weights[i]) }
+}
+
+// A part of a difference, rounded to the nearest.
+inline fn share(difference: i16, weight: Weight) -> i16 {
+  claim min(0, difference) <= result <= max(0, difference)
+
+  i16((i32(difference) * i32(weight) + one / 2) >> 15)
 }
 
 // The weighted mean of two samples, rounded to the nearest.
@@ -47,5 +67,5 @@ inline fn mix(from: i16, to: i16, weight: Weight) -> i16 {
   // A fade is never louder than the louder of its two sounds, so there's nothing to clip.
   claim min(from, to) <= result <= max(from, to)
 
-  i16((i32(from) * (one - weight) + i32(to) * weight + one / 2) >> 15)
+  i16((i32(from) * (one - i32(weight)) + i32(to) * i32(weight) + one / 2) >> 15)
 }

@@ -2,7 +2,7 @@ import math { pi }
 
 test mix {
   100, 200, 0             => 100
-  100, 200, 32_768        => 200
+  100, 200, 32_767        => 200
   100, 200, 8192          => 125
   -32_768, 32_767, 16_384 => 0
   32_767, 32_767, 12_345  => 32_767
@@ -28,4 +28,16 @@ test "a fade from a sound to itself changes nothing" (sound: [i16; 80]) {
   var out = [i16(0); 80]
   cross_fade(sound, sound, rising_weights(Scale(8000)), edit out)
   expect out == sound
+}
+
+test "a fade is the mix of its sounds, however far apart they are" (level: i16, at: u8) {
+  weights = rising_weights(Scale(8000))
+  var from = [level; 80], to = [level / 2; 80], out = [i16(0); 80]
+  for (low, high) in [(0, 32_766), (0, 32_767), (-1, 32_767), (-32_768, 0), (-32_768, 32_767)] {
+    for (a, b) in [(low, high), (high, low)] {
+      (from[at % 80], to[at % 80]) = (i16(a), i16(b))
+      cross_fade(from, to, weights, edit out)
+      for i in 0..80 { expect out[i] == mix(from[i], to[i], weights[i]) }
+    }
+  }
 }
