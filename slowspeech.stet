@@ -24,6 +24,7 @@ pub type Span = buffer.Span
 
 // About half a second.
 const buffer_blocks = 256
+const piece_blocks = 48
 
 // Returns a whole recording, slowed down.
 pub fn stretch(samples: [i16], rate: SampleRate, speed: Speed) -> List<i16> {
@@ -44,8 +45,7 @@ pub fn find_transients(samples: [i16], rate: SampleRate) -> List<Span> {
   lengths = Scale(rate)
   var detector = Detector(lengths), found = List<Span>()
   while detector.position + lengths.block() <= samples.size {
-    block = samples[detector.position..][..lengths.block()]
-    if detector.examine(block) is some(span) { found.push(span) }
+    if detector.examine(samples[detector.position..]) is some(span) { found.push(span) }
   }
 
   if detector.open is some(span) {
@@ -95,8 +95,8 @@ pub fn Stretcher.push(edit self, chunk: [i16], edit out: List<i16>) {
   while at < chunk.size {
     decreases chunk.size - at
 
-    piece = chunk[at..].first_items(@block_end() - @input.end)
-    @push_within_block(piece, edit out)
+    piece = chunk[at..].first_items(piece_blocks * @scale.block())
+    @push_piece(piece, edit out)
     at += piece.size
   }
 }
@@ -110,27 +110,24 @@ pub fn Stretcher.finish(take self, edit out: List<i16>) {
   @player.play_to_end(@input, @detector.horizon(), edit out)
 }
 
-fn Stretcher.block_end(self) -> Int { @detector.position + @scale.block() }
-
-fn Stretcher.push_within_block(edit self, piece: [i16], edit out: List<i16>) {
-  proved require @input.end + piece.size <= @block_end()
+fn Stretcher.push_piece(edit self, piece: [i16], edit out: List<i16>) {
+  proved require piece.size <= piece_blocks * @scale.block()
   claim @follows(old self, piece.size, out.size - old out.size)
   claim after Detector.examine(_, _) returned some(found) {
     Player.play_through(span: found) called
   }
 
-  block_end = @block_end()
   @input.add(piece, @player.oldest_needed())
 
-  // Decisions are only made when a block is complete, so they can't depend on where chunks end.
-  if @input.end < block_end { return }
+  // Only whole blocks are examined, so no decision can depend on where chunks end.
+  while @detector.position + @scale.block() <= @input.end {
+    spec var limit = @detector.horizon()
+    if @detector.examine(@input.between(@detector.position, @input.end)) is some(span) {
+      @player.play_through(@input, span, edit out)
+      spec limit = span.end
+    }
 
-  spec var limit = @detector.horizon()
-  if @detector.examine(@input.between(@detector.position, block_end)) is some(span) {
-    @player.play_through(@input, span, edit out)
-    spec limit = span.end
+    proof player.added_length_grows(limit, @detector.horizon(), @player.speed)
+    @player.play_towards(@input, @detector.horizon(), edit out)
   }
-
-  proof player.added_length_grows(limit, @detector.horizon(), @player.speed)
-  @player.play_towards(@input, @detector.horizon(), edit out)
 }

@@ -84,13 +84,35 @@ pub inline fn total(a: Sums, b: Sums) -> Total {
   sum
 }
 
-type HalfFull = i32 where -64 * max_pair <= it <= 64 * max_pair
-
 inline fn folded(a: Lanes, b: Lanes) -> [i32; 8] {
   proved require a.rows + b.rows <= 64
 
-  var both: [HalfFull; 16] = [0; 16], half = [i32(0); 8]
+  var both: [Of64Rows; 16] = [0; 16], half = [i32(0); 8]
   for k in 0..16 { both[k] = a.sums[k] + b.sums[k] }
   for k in 0..8 { half[k] = both[k] + both[k + 8] }
   half
 }
+
+// Adds up the lanes of each of two sets of sums. Doing all four vectors together takes less than
+// half the instructions.
+pub inline fn totals(a: Sums, b: Sums) -> (Total, Total) {
+  proved require a.fits(8) and b.fits(8)
+
+  var ones: [Of8Rows; 64] = [0; 64], twos: [Of16Rows; 32] = [0; 32], fours: [Of32Rows; 16] = [0; 16]
+  var eights: [Of64Rows; 8] = [0; 8], sums = [i32(0); 4]
+  for k in 0..16 { (ones[k], ones[16 + k]) = (a.high.sums[k], a.low.sums[k]) }
+  for k in 0..16 {
+    (ones[32 + k], ones[48 + k]) = (b.high.sums[k], b.low.sums[k])
+  }
+
+  for k in 0..32 { twos[k] = ones[2 * k] + ones[2 * k + 1] }
+  for k in 0..16 { fours[k] = twos[2 * k] + twos[2 * k + 1] }
+  for k in 0..8 { eights[k] = fours[2 * k] + fours[2 * k + 1] }
+  for k in 0..4 { sums[k] = eights[2 * k] + eights[2 * k + 1] }
+  (Int(sums[0]) * 256 + sums[1], Int(sums[2]) * 256 + sums[3])
+}
+
+type Of8Rows = i32 where -8 * max_pair <= it <= 8 * max_pair
+type Of16Rows = i32 where -16 * max_pair <= it <= 16 * max_pair
+type Of32Rows = i32 where -32 * max_pair <= it <= 32 * max_pair
+type Of64Rows = i32 where -64 * max_pair <= it <= 64 * max_pair

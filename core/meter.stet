@@ -1,0 +1,151 @@
+// Finds the blocks whose energy rises suddenly, a batch of blocks at a time.
+//
+// A block is a rise if it has four times the energy of every block in the 20 ms before it. That's
+// longer than a voice's period, so the pulses of a steady vowel aren't rises.
+
+must not panic
+
+import cpu/simd512
+import ./rows { Row, Sums, keep_first, load, split }
+import ./scale { max_unit }
+
+pub const batch_blocks = 24
+
+const memory_blocks = 10
+const rise_factor = 4
+
+// A block whose mean square is no more than this, about -72 dBFS, is too faint to be a rise.
+const faint = 64
+
+// Room for the blocks before a batch, in whole vectors.
+const past_blocks = 16
+
+type BlockSize = Int where 16 <= it <= 8 * max_unit
+type Energy = Int where -(1 << 44) <= it <= 1 << 44
+
+// The energies of the blocks before a batch, oldest first, and then room for the batch's own.
+type Energies = [Energy; past_blocks + batch_blocks]
+
+// A block's level is the sum of its squared samples, and its edge is that of its squared steps from
+// sample to sample. The edge hears a t whose burst is sharper than the sound before it, but no
+// louder.
+pub type Meter {
+  levels: Energies = [0; past_blocks + batch_blocks],
+  edges: Energies = [0; past_blocks + batch_blocks],
+}
+
+pub fn Meter.new() -> Meter { Meter {} }
+
+// Measures the next blocks, and returns a mask with a bit for each one that's a rise.
+pub simd fn Meter.find_rises(edit self, sound: [i16], count: Int, size: BlockSize) -> u32 {
+  require 1 <= count <= batch_blocks, sound.size == count * size
+
+  simd512.enable()
+  match size {
+    32 => @measure(sound, count, 32, block => energy_by_rows(block))  // 16 kHz
+    96 => @measure(sound, count, 96, block => energy_by_rows(block))  // 44.1 and 48 kHz
+    33..=256 => @measure(sound, count, size, block => energy_by_rows(block))
+    else => @measure(sound, count, size, block => energy(block))
+  }
+
+  var rises: u32 = 0
+  for group in 0..batch_blocks / 8 {
+    if 8 * group >= count { break }
+    at = past_blocks + 8 * group
+    eight = rises_of(@levels, at, faint * size) | rises_of(@edges, at, faint * size)
+    rises |= u32(eight) << (8 * group)
+  }
+
+  forget(edit @levels, count)
+  forget(edit @edges, count)
+  rises & ((u32(1) << count) - 1)
+}
+
+inline fn Meter.measure(
+  edit self,
+  sound: [i16],
+  count: Int,
+  size: BlockSize,
+  energy_of: fn([i16]) -> (Energy, Energy),
+) {
+  proved require count <= batch_blocks and sound.size == count * size
+
+  for i in 0..count {
+    (@levels[past_blocks + i], @edges[past_blocks + i]) = energy_of(sound[i * size..][..size])
+  }
+}
+
+// Returns a bit for each of eight blocks.
+inline fn rises_of(energies: [Energy], at: Int, floor: Int) -> u8 {
+  proved require past_blocks <= at <= energies.size - 8
+
+  // The block just before is left out, since it may hold the first few samples of the same rise.
+  var loudest: [Energy; 8] = [0; 8]
+  for back in 2..2 + memory_blocks {
+    for k in 0..8 { loudest[k] = max(loudest[k], energies[at + k - back]) }
+  }
+
+  var rises: u8 = 0
+  for k in 0..8 {
+    rises |= if energies[at + k] > max(floor, rise_factor * loudest[k]) { u8(1) << k } else { 0 }
+  }
+
+  rises
+}
+
+inline fn forget(edit energies: Energies, count: Int) {
+  proved require 0 <= count <= batch_blocks
+
+  var kept: [Energy; past_blocks] = [0; past_blocks]
+  for k in 0..past_blocks { kept[k] = energies[count + k] }
+  for k in 0..past_blocks { energies[k] = kept[k] }
+}
+
+// Returns a block's level and its edge.
+inline fn energy(block: [i16]) -> (Energy, Energy) {
+  proved require block.size <= 8 * max_unit
+
+  var level = 0, edge = 0
+  for sample in block { level += Int(i32(sample) * i32(sample)) }
+
+  for i in 1..block.size {
+    step = u32((i32(block[i]) - i32(block[i - 1])).abs())
+    edge += Int(step * step)
+  }
+
+  (level, edge)
+}
+
+// The same, for a block of one to eight rows. A step may not fit in 16 bits, so its square is taken
+// apart, as (a - b)² = a² + b² - 2ab.
+inline fn energy_by_rows(block: [i16]) -> (Energy, Energy) {
+  proved require 32 <= block.size <= 256
+
+  // The first row only counts up to where the whole rows start.
+  rest = (block.size - 1) / 32
+  head = block.size - 32 * rest
+  first = load(block, 0)
+  bytes = split(keep_first(first, i16(head)))
+  var squares = Sums {}.plus(bytes, first), neighbours = Sums {}.plus(bytes, delayed(first))
+  for i in 0..rest {
+    invariant squares.fits(i + 1) and neighbours.fits(i + 1)
+
+    row = load(block, head + 32 * i)
+    squares = squares.plus(split(row), row)
+    neighbours = neighbours.plus(split(row), load(block, head + 32 * i - 1))
+  }
+
+  (level, products) = rows.totals(squares, neighbours)
+  ends = Int(block[0]) * block[0] + Int(block[block.size - 1]) * block[block.size - 1]
+  (level, 2 * level - ends - 2 * products)
+}
+
+// Each sample's predecessor, which is 0 for the first.
+inline fn delayed(row: Row) -> Row {
+  var before = [i16(0); 32]
+  for k in 0..32 {
+    before[k] = if k > 0 { row[k - 1] } else { 0 }
+  }
+
+  before
+}
