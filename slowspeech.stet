@@ -8,8 +8,10 @@ pub module
 
 must only panic explicitly
 
-import ./core/buffer { Buffer }
-import ./core/player { Player }
+import ./core/buffer { Buffer, Window }
+import ./core/fade { Weight }
+import ./core/planner { Planner }
+import ./core/player
 import ./core/scale { Scale }
 import ./core/transients { Detector }
 
@@ -24,16 +26,19 @@ pub type Span = buffer.Span
 
 // About half a second.
 const buffer_blocks = 256
-const piece_blocks = 48
 
 // Returns a whole recording, slowed down.
 pub fn stretch(samples: [i16], rate: SampleRate, speed: Speed) -> List<i16> {
   claim result.size == samples.size * 100 / speed
   claim terminates
 
-  var stretcher = Stretcher(rate, speed), out = List<i16>()
-  stretcher.push(samples, edit out)
-  stretcher.finish(edit out)
+  lengths = Scale(rate)
+  input = Window { samples, start: 0 }
+  weights = fade.rising_weights(lengths)
+  var plan = Planner(lengths, speed), out = List<i16>()
+  out.reserve_exact(stretched_size(samples.size, speed))
+  plan.play(input, weights, edit out)
+  plan.finish(input, weights, edit out)
   out
 }
 
@@ -56,33 +61,32 @@ pub fn find_transients(samples: [i16], rate: SampleRate) -> List<Span> {
 }
 
 // Slows one stream. Its buffers are allocated when it's made, and never grow.
-pub unique type Stretcher { scale: Scale, input: Buffer, detector: Detector, player: Player }
-  claim @detector.scale == @scale and @player.scale == @scale
-  claim @input.capacity() == buffer_blocks * @scale.block()
-  claim @detector.position <= @input.end < @detector.position + @scale.block()
-  // The player keeps close behind the detector, so the buffer never overflows.
-  claim @player.can_play(@input, @detector.horizon())
-  claim @player.cursor + @scale.gap() > @detector.horizon()
+pub unique type Stretcher { input: Buffer, planner: Planner, weights: List<Weight> }
+  claim @input.capacity() == buffer_blocks * @planner.player.scale.block()
+  claim @weights.size == @planner.player.scale.hop()
+  // The player keeps close behind the detector, so the buffer never fills up.
+  claim @planner.can_read(@input.window()) and @planner.is_waiting(@input.end)
 
 // The number of samples that have gone in, and that have come out.
 spec fn Stretcher.received(self) -> Int { @input.end }
-spec fn Stretcher.written(self) -> Int { @player.written() }
+spec fn Stretcher.written(self) -> Int { @planner.player.written() }
+
+spec fn Stretcher.speed(self) -> Speed { @planner.player.speed }
 
 spec fn Stretcher.follows(self, before: Stretcher, input_size: Int, output_size: Int) -> Bool {
-  @player.speed == before.player.speed
+  @speed() == before.speed()
     and @received() == before.received() + input_size
     and @written() == before.written() + output_size
 }
 
 pub fn Stretcher.new(rate: SampleRate, speed: Speed) -> Stretcher {
-  claim result.received() == 0 and result.written() == 0 and result.player.speed == speed
+  claim result.received() == 0 and result.written() == 0 and result.speed() == speed
 
   lengths = Scale(rate)
   Stretcher {
-    scale: lengths,
     input: Buffer(buffer_blocks * lengths.block()),
-    detector: Detector(lengths),
-    player: Player(lengths, speed),
+    planner: Planner(lengths, speed),
+    weights: fade.rising_weights(lengths),
   }
 }
 
@@ -95,39 +99,18 @@ pub fn Stretcher.push(edit self, chunk: [i16], edit out: List<i16>) {
   while at < chunk.size {
     decreases chunk.size - at
 
-    piece = chunk[at..].first_items(piece_blocks * @scale.block())
-    @push_piece(piece, edit out)
+    keep_from = @planner.player.oldest_needed()
+    piece = chunk[at..].first_items(@input.capacity() - (@input.end - keep_from))
+    @input.add(piece, keep_from)
+    @planner.play(@input.window(), @weights, edit out)
     at += piece.size
   }
 }
 
 // Ends the stream, and appends the rest of the output to `out`.
 pub fn Stretcher.finish(take self, edit out: List<i16>) {
-  claim old @written() + out.size - old out.size == old @received() * 100 / old @player.speed
+  claim old @written() + out.size - old out.size == old @received() * 100 / old @speed()
   claim terminates
 
-  // A transient that's still open has no gap after it, so it runs on to the end.
-  @player.play_to_end(@input, @detector.horizon(), edit out)
-}
-
-fn Stretcher.push_piece(edit self, piece: [i16], edit out: List<i16>) {
-  proved require piece.size <= piece_blocks * @scale.block()
-  claim @follows(old self, piece.size, out.size - old out.size)
-  claim after Detector.examine(_, _) returned some(found) {
-    Player.play_through(span: found) called
-  }
-
-  @input.add(piece, @player.oldest_needed())
-
-  // Only whole blocks are examined, so no decision can depend on where chunks end.
-  while @detector.position + @scale.block() <= @input.end {
-    spec var limit = @detector.horizon()
-    if @detector.examine(@input.between(@detector.position, @input.end)) is some(span) {
-      @player.play_through(@input, span, edit out)
-      spec limit = span.end
-    }
-
-    proof player.added_length_grows(limit, @detector.horizon(), @player.speed)
-    @player.play_towards(@input, @detector.horizon(), edit out)
-  }
+  @planner.finish(@input.window(), @weights, edit out)
 }

@@ -7,6 +7,17 @@ pub const max_position = 1 << 55
 // The samples from `start` up to, but not including, `end`.
 pub data Span { start: Size, end: Size } where start <= end
 
+// The part of the input that's at hand, which begins at `start`.
+pub data Window { samples: [i16], start: Size } where start + samples.size <= max_position
+
+pub fn Window.end(self) -> Size { @start + @samples.size }
+
+pub fn Window.between(self, start: Int, end: Int) -> [i16] {
+  require @start <= start <= end <= @end()
+
+  @samples[start - @start..end - @start]
+}
+
 pub type Buffer { samples: List<i16>, pub readonly start: Size = 0, pub readonly end: Size = 0 }
   where start <= end <= start + samples.size
   claim @end <= max_position
@@ -15,10 +26,8 @@ pub fn Buffer.new(capacity: Size) -> Buffer { Buffer { samples: List.filled(capa
 
 pub fn Buffer.capacity(self) -> Size { @samples.size }
 
-pub fn Buffer.between(self, start: Int, end: Int) -> [i16] {
-  require @start <= start <= end <= @end
-
-  @samples[start - @start..end - @start]
+pub fn Buffer.window(self) -> Window {
+  Window { samples: @samples[..@end - @start], start: @start }
 }
 
 // Adds samples at the end. If they don't fit, it first drops those before `keep_from`.
@@ -26,8 +35,8 @@ pub fn Buffer.add(edit self, piece: [i16], keep_from: Int) {
   require @start <= keep_from <= @end, @end + piece.size - keep_from <= @capacity()
   claim @capacity() == old @capacity()
   claim @start <= keep_from and @end == old @end + piece.size
-  claim @between(keep_from, old @end) == (old self).between(keep_from, old @end)
-  claim @between(old @end, @end) == piece
+  claim @window().between(keep_from, old @end) == (old self).window().between(keep_from, old @end)
+  claim @window().between(old @end, @end) == piece
 
   if piece.size > max_position - @end { panic("no stream lasts for thousands of years") }
   if @end + piece.size - @start > @capacity() {
@@ -43,7 +52,7 @@ test "samples keep their positions when older ones are dropped" {
   var buffer = Buffer(4)
   buffer.add([10, 11, 12], 0)
   buffer.add([13], 2)
-  expect buffer.between(0, 4) == [10, 11, 12, 13]
+  expect buffer.window().between(0, 4) == [10, 11, 12, 13]
   buffer.add([14, 15], 2)
-  expect buffer.start == 2 and buffer.between(2, 6) == [12, 13, 14, 15]
+  expect buffer.start == 2 and buffer.window().between(2, 6) == [12, 13, 14, 15]
 }

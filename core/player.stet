@@ -1,13 +1,13 @@
-// Turns input into output, a hop at a time.
+// Decides which input is played, a hop at a time.
 //
 // A cursor moves through the input. While it's close to where the speed says it should be, the
 // input is simply copied, since no frame continues the output better than the one that follows it.
 // When it has run too far ahead, the output fades over to the most similar frame further back.
 
-import ./buffer { Buffer, Span }
-import ./fade { Weight }
+import ./buffer { Span, Window, max_position }
 import ./scale { Scale }
 import ./search
+import ./step { Step }
 
 // A percentage of the original speed.
 pub type Speed = Int where 50 <= it <= 100
@@ -27,15 +27,13 @@ pub proof fn added_length_grows(less: Size, more: Size, speed: Speed) {
 pub type Player {
   pub readonly scale: Scale,
   pub readonly speed: Speed,
-  weights: List<Weight>,
   // The input that follows on from the output so far.
   pub readonly cursor: Size = 0,
   // How much longer the output is than the input before the cursor.
-  added: Size = 0,
+  pub readonly added: Size = 0,
   // No jump lands before this. It only moves forward.
   earliest: Size,
 }
-  claim @weights.size == @scale.hop()
   claim @earliest >= @scale.hop() and @cursor <= @earliest + @scale.gap()
 
 // The number of samples that have been output.
@@ -44,16 +42,14 @@ pub spec fn Player.written(self) -> Int { @cursor + @added }
 // The input before this position won't be heard again.
 pub spec fn Player.oldest_playable(self) -> Int { min(@cursor, @earliest) }
 
-// The input that's still needed is in the buffer, nothing after `limit` has been played, and the
-// output is no longer than the input up to `limit` should become.
-pub spec fn Player.can_play(self, input: Buffer, limit: Size) -> Bool {
-  input.start <= @oldest_needed()
-    and @cursor <= limit <= input.end
-    and @added <= added_length(limit, @speed)
+// None of the span has been played, and the output is no longer than the input up to its end should
+// become.
+pub spec fn Player.can_reach(self, span: Span) -> Bool {
+  @cursor <= span.start and span.end <= max_position and @added <= added_length(span.end, @speed)
 }
 
 // Every sample that's output is counted, and nothing that was given up is needed again.
-spec fn Player.follows(self, before: Player, output_size: Int) -> Bool {
+pub spec fn Player.follows(self, before: Player, output_size: Int) -> Bool {
   @scale == before.scale
     and @speed == before.speed
     and @written() == before.written() + output_size
@@ -63,109 +59,83 @@ spec fn Player.follows(self, before: Player, output_size: Int) -> Bool {
 
 pub fn Player.new(scale: Scale, speed: Speed) -> Player {
   // The search compares the hop before a landing too, so nothing lands in the first hop.
-  Player { scale, speed, weights: fade.rising_weights(scale), earliest: scale.hop() }
+  Player { scale, speed, earliest: scale.hop() }
 }
 
 // The input before this position won't be read again.
 pub fn Player.oldest_needed(self) -> Int { min(@cursor, @earliest - @scale.hop()) }
 
-// Plays as much as can be decided without knowing what comes after `horizon`.
-pub fn Player.play_towards(edit self, input: Buffer, horizon: Size, edit out: List<i16>) {
-  proved require @can_play(input, horizon)
-  claim @can_play(input, horizon) and @follows(old self, out.size - old out.size)
-  claim @cursor + @scale.gap() > horizon
-  claim out[..old out.size] == old out
-
-  ahead = Span { start: horizon, end: horizon }
-  while @cursor + @scale.gap() <= horizon {
-    decreases 2 * horizon - @written()
-
-    @play_hop(input, ahead, edit out)
-  }
+// Returns a step that can be decided without knowing what comes after `horizon`, if there is one.
+pub fn Player.step_towards(edit self, input: Window, horizon: Size) -> Step? {
+  @step(input, Span { start: horizon, end: horizon }, @scale.gap())
 }
 
-// Plays up to a span, and then copies it unchanged. The sound before it makes up its time.
-pub fn Player.play_through(edit self, input: Buffer, span: Span, edit out: List<i16>) {
-  proved require @can_play(input, span.start) and span.end <= input.end
-  claim @can_play(input, span.end) and @follows(old self, out.size - old out.size)
-  claim out[..old out.size] == old out
+// Returns a step of the sound before a span, which makes up its time, or none if it's the span's
+// turn.
+pub fn Player.step_before(edit self, input: Window, span: Span) -> Step? {
+  @step(input, span, @scale.hop())
+}
 
-  // The span is the last thing in the output, sample for sample, and can never be played again.
-  spec span_size = span.end - span.start
-  claim out.size - old out.size >= span_size
-    and out[out.size - span_size..] == input.between(span.start, span.end)
-  claim @oldest_playable() >= span.end
+// Returns a step that copies up to the end of a span, which can then never be played again.
+pub fn Player.step_through(edit self, span: Span) -> Step {
+  proved require @can_reach(span)
+  claim result == Step { copied: Span { start: old @cursor, end: span.end }, landing: none }
+  claim @follows(old self, span.end - old @cursor) and @added == old @added
+  claim @cursor == span.end and @oldest_playable() >= span.end
 
-  while @cursor + @scale.hop() <= span.start {
-    invariant @can_play(input, span.end) and @follows(old self, out.size - old out.size)
-    decreases 2 * span.end - @written()
-
-    @play_hop(input, span, edit out)
-  }
-
-  out.extend(input.between(@cursor, span.end))
+  copied = Span { start: @cursor, end: span.end }
   @cursor = span.end
   @earliest = max(@earliest, span.end)
+  Step { copied, landing: none }
 }
 
-// Plays the rest of the input, copying what follows `start`, and adds what's still owed as silence.
-pub fn Player.play_to_end(edit self, input: Buffer, start: Size, edit out: List<i16>) {
-  proved require @can_play(input, start)
-  claim old @written() + out.size - old out.size == input.end * 100 / old @speed
-  claim out[old out.size + start + @added - old @written()..].starts_with(
-    input.between(start, input.end)
-  )
+// Copies hops until one has to be a jump, or the cursor is within `margin` of `ahead`. Returns none
+// if it's there already.
+fn Player.step(edit self, input: Window, ahead: Span, margin: Int) -> Step? {
+  proved require @can_reach(ahead) and @scale.hop() <= margin <= @scale.gap()
+  proved require input.start <= @oldest_needed() and ahead.end <= input.end()
+  claim @can_reach(ahead) and (result is none) == (old @cursor + margin > ahead.start)
 
-  @play_through(input, Span { start, end: input.end }, edit out)
-  out.grow_by(added_length(input.end, @speed) - @added, 0)
-}
-
-// Adds a hop to the output, made from the input before `ahead`.
-fn Player.play_hop(edit self, input: Buffer, ahead: Span, edit out: List<i16>) {
-  proved require @can_play(input, ahead.end) and @cursor + @scale.hop() <= ahead.start
-  claim @can_play(input, ahead.end) and @follows(old self, @scale.hop())
-  claim out.size == old out.size + @scale.hop() and @cursor <= old @cursor + @scale.hop()
-  claim out[..old out.size] == old out
-
-  // The hop is a blend of two pieces of input, and both lie between the last span and the next.
   spec hop_size = old @scale.hop()
-  spec from = old @cursor
-  claim old @oldest_playable() <= @cursor - hop_size <= from and from + hop_size <= ahead.start
-  claim fade.is_blend(
-    out[old out.size..],
-    input.between(from, from + hop_size),
-    input.between(@cursor - hop_size, @cursor),
-  )
-
-  hop = @scale.hop()
-  @earliest = @earliest_landing(ahead)
-  onward = input.between(@cursor, @cursor + hop)
-  if @cursor <= @earliest + @scale.reach() {
-    out.extend(onward)
-    @cursor += hop
-    return
+  claim if result is none { identical(self, old self) }
+  claim if result is some(step) {
+    @follows(old self, step.size(hop_size))
+      and step.size(hop_size) > 0
+      and step.lies_between(old @oldest_playable(), ahead.start, hop_size)
   }
 
-  landing = @best_landing(input)
-  at = out.size
-  out.grow_by(hop, 0)
-  fade.cross_fade(onward, input.between(landing, landing + hop), @weights, edit out[at..])
-  @added += @cursor - landing
-  @cursor = landing + hop
+  if @cursor + margin > ahead.start { return none }
+
+  (hop, start) = (@scale.hop(), @cursor)
+  allowed = added_length(ahead.end, @speed)
+  while @cursor + margin <= ahead.start {
+    @earliest = @earliest_landing(ahead.start, allowed)
+    if @cursor > @earliest + @scale.reach() {
+      copied = Span { start, end: @cursor }
+      landing = @best_landing(input)
+      @added += @cursor - landing
+      @cursor = landing + hop
+      return Step { copied, landing }
+    }
+
+    @cursor += hop
+  }
+
+  Step { copied: Span { start, end: @cursor }, landing: none }
 }
 
-// Where the next hop should come from. Anywhere up to a search's width after that will do.
-fn Player.earliest_landing(self, ahead: Span) -> Size {
-  proved require @cursor <= ahead.end <= buffer.max_position
-    and @added <= added_length(ahead.end, @speed)
+// Where the next hop should come from. Anywhere up to a search's width after that will do. The next
+// span starts at `span_start`, and by its end `allowed` samples should have been added.
+fn Player.earliest_landing(self, span_start: Size, allowed: Size) -> Size {
+  proved require @cursor <= span_start <= max_position and @added <= allowed <= max_position
 
   written = @cursor + @added
   steady = written * @speed / 100
 
   // The cursor waits in the last gap before the span, until copying on from there would reach the
   // span's end on time.
-  waiting = ahead.start - @scale.gap()
-  on_time = written - added_length(ahead.end, @speed)
+  waiting = span_start - @scale.gap()
+  on_time = written - allowed
   wanted = max(min(steady, waiting), on_time)
 
   longest_jump = @scale.reach() + @scale.hop()
@@ -174,8 +144,8 @@ fn Player.earliest_landing(self, ahead: Span) -> Size {
 
 // Compares frames that have the cursor, or a landing, in their middle. So the search never looks
 // further ahead than the fade will.
-fn Player.best_landing(self, input: Buffer) -> Size {
-  proved require input.start <= @oldest_needed() and @cursor + @scale.hop() <= input.end
+fn Player.best_landing(self, input: Window) -> Size {
+  proved require input.start <= @oldest_needed() and @cursor + @scale.hop() <= input.end()
   proved require @cursor > @earliest + @scale.reach()
   claim @earliest <= result < @cursor
 

@@ -1,0 +1,104 @@
+// Runs the detector ahead of the player, and hands out the steps that they settle on. It keeps no
+// input and makes no output, so a stream and a whole recording can each do those their own way.
+
+import ./buffer { Span, Window }
+import ./fade { Weight }
+import ./player { Player, Speed, added_length }
+import ./scale { Scale }
+import ./step { Step }
+import ./transients { Detector }
+
+pub type Planner {
+  pub readonly detector: Detector,
+  pub readonly player: Player,
+  // A transient that the detector has returned, and the player has yet to copy.
+  pub readonly transient: Span? = none,
+}
+  claim @detector.scale == @player.scale
+  claim @player.can_reach(@ahead()) and @ahead().end <= @detector.horizon()
+
+pub fn Planner.new(scale: Scale, speed: Speed) -> Planner {
+  claim result.player.written() == 0 and result.player.speed == speed
+  claim result.player.scale == scale and result.detector.position == 0
+
+  Planner { detector: Detector(scale), player: Player(scale, speed) }
+}
+
+// The next transient, or the earliest place where one could start.
+pub spec fn Planner.ahead(self) -> Span {
+  @transient else Span { start: @detector.horizon(), end: @detector.horizon() }
+}
+
+// Whether the input holds all that's still needed.
+pub spec fn Planner.can_read(self, input: Window) -> Bool {
+  input.start <= @player.oldest_needed() and @detector.position <= input.end()
+}
+
+// Whether nothing more can be decided until there's input after `end`.
+pub spec fn Planner.is_waiting(self, end: Int) -> Bool {
+  @transient is none
+    and @player.cursor + @player.scale.gap() > @detector.horizon()
+    and @detector.position + @player.scale.block() > end
+}
+
+// Returns the next step, or none if that depends on input that hasn't come yet. Only whole blocks
+// are examined, so no step's sound can depend on where the input ends.
+pub fn Planner.next_step(edit self, input: Window) -> Step? {
+  proved require @can_read(input)
+  claim @can_read(input)
+
+  spec hop = old @player.scale.hop()
+  claim if result is some(step) {
+    @player.follows(old @player, step.size(hop))
+      and step.size(hop) > 0
+      and step.lies_between(old @player.oldest_playable(), @ahead().start, hop)
+  }
+
+  claim if result is none { @player.follows(old @player, 0) and @is_waiting(input.end()) }
+
+  while @transient is none {
+    decreases input.end() - @detector.position
+
+    horizon = @detector.horizon()
+    if @player.step_towards(input, horizon) is some(step) { return step }
+    if @detector.position + @player.scale.block() > input.end() { return none }
+    @transient = @detector.examine(input.between(@detector.position, input.end()))
+  }
+
+  span = @transient else never
+  if @player.step_before(input, span) is some(step) { return step }
+  @transient = none
+  @player.step_through(span)
+}
+
+// Plays all that the input settles.
+pub fn Planner.play(edit self, input: Window, weights: [Weight], edit out: List<i16>) {
+  proved require @can_read(input) and weights.size == @player.scale.hop()
+  claim @can_read(input) and @is_waiting(input.end())
+  claim @player.follows(old @player, out.size - old out.size)
+
+  while @next_step(input) is some(step) {
+    decreases 2 * input.end() - @player.written()
+
+    step.play(input, weights, edit out)
+  }
+}
+
+// Plays the rest of an input that has ended, and adds what's still owed as silence.
+pub fn Planner.finish(take self, input: Window, weights: [Weight], edit out: List<i16>) {
+  proved require @can_read(input) and @is_waiting(input.end())
+  proved require weights.size == @player.scale.hop()
+  claim old @player.written() + out.size - old out.size == input.end() * 100 / old @player.speed
+
+  // A transient that's still open has no gap after it, so it runs on to the end.
+  rest = Span { start: @detector.horizon(), end: input.end() }
+  var ending = take @player
+  while ending.step_before(input, rest) is some(step) {
+    decreases 2 * input.end() - ending.written()
+
+    step.play(input, weights, edit out)
+  }
+
+  ending.step_through(rest).play(input, weights, edit out)
+  out.grow_by(added_length(input.end(), ending.speed) - ending.added, 0)
+}

@@ -1,0 +1,46 @@
+// The pieces that the output is made of.
+
+import ./buffer { Span, Window }
+import ./fade { Weight }
+
+// A span of input that's copied. If there's a landing, a hop follows, which fades from the input
+// after the span to the input after the landing.
+pub data Step { copied: Span, landing: Size? }
+
+// How many samples it adds to the output.
+pub spec fn Step.size(self, hop: Int) -> Int { @reach(hop) - @copied.start }
+
+// It plays no input after this position.
+pub spec fn Step.reach(self, hop: Int) -> Int {
+  @copied.end + if @landing is none { 0 } else { hop }
+}
+
+// Whether all the input that it plays lies between two positions.
+pub spec fn Step.lies_between(self, start: Int, end: Int, hop: Int) -> Bool {
+  start <= @copied.start
+    and @reach(hop) <= end
+    and if @landing is some(landing) { start <= landing <= @copied.end }
+}
+
+// Appends the step's sound to `out`.
+pub fn Step.play(self, input: Window, weights: [Weight], edit out: List<i16>) {
+  proved require @lies_between(input.start, input.end(), weights.size)
+  claim out.size == old out.size + @size(weights.size) and out[..old out.size] == old out
+
+  spec fade_start = old out.size + @copied.end - @copied.start
+  claim out[old out.size..fade_start] == input.between(@copied.start, @copied.end)
+  claim if @landing is some(landing) {
+    fade.is_blend(
+      out[fade_start..],
+      input.between(@copied.end, @copied.end + weights.size),
+      input.between(landing, landing + weights.size),
+    )
+  }
+
+  out.extend(input.between(@copied.start, @copied.end))
+  landing = @landing else return
+  onward = input.between(@copied.end, @copied.end + weights.size)
+  at = out.size
+  out.grow_by(weights.size, 0)
+  fade.cross_fade(onward, input.between(landing, landing + weights.size), weights, edit out[at..])
+}
