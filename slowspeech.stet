@@ -8,12 +8,13 @@ pub module
 
 must only panic explicitly
 
-import ./core/buffer { Buffer, Window }
+import ./core/buffer { Buffer }
 import ./core/fade { Weight }
 import ./core/planner { Planner }
 import ./core/player
 import ./core/scale { Scale }
 import ./core/transients { Detector }
+import ./core/whole
 
 // Samples per second, from 8,000 to 384,000.
 pub type SampleRate = scale.SampleRate
@@ -32,14 +33,7 @@ pub fn stretch(samples: [i16], rate: SampleRate, speed: Speed) -> List<i16> {
   claim result.size == samples.size * 100 / speed
   claim terminates
 
-  lengths = Scale(rate)
-  input = Window { samples, start: 0 }
-  weights = fade.rising_weights(lengths)
-  var plan = Planner(lengths, speed), out = List<i16>()
-  out.reserve_exact(stretched_size(samples.size, speed))
-  plan.play(input, weights, edit out)
-  plan.finish(input, weights, edit out)
-  out
+  whole.stretch(samples, Scale(rate), speed, whole.section_steps)
 }
 
 // The number of samples that `size` samples become.
