@@ -2,7 +2,7 @@
 // stream. A test can't, since it runs parallel work in order.
 
 import slowspeech { SampleRate, Speed, Stretcher }
-import ../demo/speech { Speech }
+import ../../demo/speech { Speech }
 
 fn agrees(rate: SampleRate, speed: Speed) -> Bool {
   var speech = Speech(rate)

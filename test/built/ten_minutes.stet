@@ -1,7 +1,7 @@
 // Streams ten minutes of speech through the package at half speed, and prints how long that took.
 
 import slowspeech { SampleRate, Stretcher }
-import ../demo/speech { Speech }
+import ../../demo/speech { Speech }
 
 // Returns whether the output had the right length, and came in time.
 fn run(rate: SampleRate) -> Bool {
@@ -23,9 +23,8 @@ fn run(rate: SampleRate) -> Bool {
   elapsed = Clock.monotonic() - start
   Console.print("ten minutes at {rate} Hz became {written} samples in {elapsed}")
 
-  // A script isn't optimized, and takes five times as long as a built program. So this allows what
-  // would be 2 s for each 48,000 samples per second.
-  written == 20 * 60 * rate and elapsed < 10s * rate.ceil_div(48_000)
+  // This allows 2 s for each 48,000 samples per second, which leaves room for a slow machine.
+  written == 20 * 60 * rate and elapsed < 2s * rate.ceil_div(48_000)
 }
 
 fn main() -> u8 {
