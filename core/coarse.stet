@@ -15,8 +15,6 @@ import ./scale { frame_units, reach_units }
 
 const middle = reach_units / 2
 
-pub type Sound = [i16; frame_units + reach_units]
-
 // The target's samples, as their high and low bytes.
 pub data Target { high: [Byte; frame_units], low: [Byte; frame_units] }
 
@@ -27,8 +25,8 @@ pub inline fn Target.new(samples: [i16; frame_units]) -> Target {
 }
 
 // Returns which of the candidates up to `last` is nearest the target. Ties go to the earliest.
-pub simd fn nearest(target: Target, sound: Sound, last: Int) -> Int {
-  require 0 <= last <= reach_units
+pub simd fn nearest(target: Target, sound: [i16], last: Int) -> Int {
+  require sound.size == frame_units + reach_units, 0 <= last <= reach_units
   claim 0 <= result <= last
 
   simd512.enable()
@@ -70,7 +68,7 @@ data Keys { high: [i32; 16], low: [i32; 16] }
 
 const no_low_key: i32 = 1 << 15
 
-inline fn middle_key(target: Target, sound: Sound) -> Int {
+inline fn middle_key(target: Target, sound: [i16]) -> Int {
   var high: i32 = 0, low: i32 = 0
   for i in 0..frame_units {
     high += i32(target.high[i]) * i32(sound[middle + i])
@@ -125,7 +123,7 @@ type Terms = Int where 0 <= it <= 64
 
 // What candidates 0, 2, 4… and 1, 3, 5… have over the middle one. Each step back gains a sample at
 // the frame's start, and loses one at its end.
-inline fn energies_before_middle(sound: Sound) -> (Energies, Energies) {
+inline fn energies_before_middle(sound: [i16]) -> (Energies, Energies) {
   (gained, lost) = (load(sound, 0), load(sound, frame_units))
   (even, odd) = (gains(gained, lost, 0), gains(gained, lost, 1))
   from_0 = even.plus(odd, 0).running_totals(1)
@@ -133,7 +131,7 @@ inline fn energies_before_middle(sound: Sound) -> (Energies, Energies) {
 }
 
 // The same for candidates 33, 35, 37… and 34, 36, 38…
-inline fn energies_after_middle(sound: Sound) -> (Energies, Energies) {
+inline fn energies_after_middle(sound: [i16]) -> (Energies, Energies) {
   (gained, lost) = (load(sound, middle + frame_units), load(sound, middle))
   (even, odd) = (gains(gained, lost, 0), gains(gained, lost, 1))
   from_34 = even.plus(odd, 0).running_totals(-1)

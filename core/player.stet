@@ -6,7 +6,7 @@
 
 import ./buffer { Span, Window, max_position }
 import ./scale { Scale }
-import ./search
+import ./search { Search }
 import ./step { Step }
 
 // A percentage of the original speed.
@@ -33,6 +33,7 @@ pub type Player {
   pub readonly added: Size = 0,
   // No jump lands before this. It only moves forward.
   earliest: Size,
+  search: Search = Search(),
 }
   claim @earliest >= @scale.hop() and @cursor <= @earliest + @scale.gap()
 
@@ -144,7 +145,7 @@ fn Player.earliest_landing(self, span_start: Size, allowed: Size) -> Size {
 
 // Compares frames that have the cursor, or a landing, in their middle. So the search never looks
 // further ahead than the fade will.
-fn Player.best_landing(self, input: Window) -> Size {
+fn Player.best_landing(edit self, input: Window) -> Size {
   proved require input.start <= @oldest_needed() and @cursor + @scale.hop() <= input.end()
   proved require @cursor > @earliest + @scale.reach()
   claim @earliest <= result < @cursor
@@ -156,5 +157,6 @@ fn Player.best_landing(self, input: Window) -> Size {
   shortest_jump = hop / 4
   latest = min(@earliest + @scale.reach(), @cursor - shortest_jump)
   target = input.between(@cursor - hop, @cursor + hop)
-  @earliest + search.best_match(target, input.between(@earliest - hop, latest + hop), @scale)
+  sound = input.between(@earliest - hop, latest + hop)
+  @earliest + @search.best_match(target, sound, @earliest - hop, @scale)
 }

@@ -6,9 +6,12 @@ import cpu/simd512
 import ./rows { load }
 import ./scale { Unit }
 
+// The vector code makes this many at a time.
+pub const least_means = 16
+
 // Writes the mean of each unit of samples, which also filters out most of what would alias.
 pub simd fn reduce(sound: [i16], unit: Unit, edit small: [i16]) {
-  require 16 <= small.size and small.size * unit <= sound.size
+  require least_means <= small.size and small.size * unit <= sound.size
 
   simd512.enable()
 

@@ -5,29 +5,69 @@ must not panic
 
 import cpu/simd512
 import ./coarse
-import ./reduce { reduce }
+import ./reduce { least_means, reduce }
 import ./refine { refine }
 import ./scale { Scale, Unit, frame_units, reach_units }
 
+// The most that one search needs of the reduced-rate copy.
+const span_units = frame_units + reach_units
+const copy_units = 4 * span_units
+
+// Keeps the reduced-rate copy of one input from each search to the next. Searches mostly overlap,
+// and at the usual speeds they're a whole number of units apart, so little of it has to be made
+// anew.
+pub type Search {
+  // The first `count` of these are the means of the units from `start` on.
+  means: [i16; copy_units] = [0; copy_units],
+  start: Size = 0,
+  count: Count = 0,
+}
+
+type Count = Int where 0 <= it <= copy_units
+
+pub fn Search.new() -> Search { Search {} }
+
 // Returns where in `sound` the frame that is most like `target` starts. Ties go to the earliest.
-pub fn best_match(target: [i16], sound: [i16], scale: Scale) -> Int {
+// `position` is where `sound` starts in the input.
+pub simd fn Search.best_match(
+  edit self,
+  target: [i16],
+  sound: [i16],
+  position: Size,
+  scale: Scale,
+) -> Int {
   require target.size == scale.frame()
   require scale.frame() <= sound.size <= scale.frame() + scale.reach()
   claim 0 <= result <= sound.size - scale.frame()
 
-  refine(target, sound, coarse_match(target, sound, scale.unit), scale.unit)
+  simd512.enable()
+  unit = scale.unit
+  units = sound.size / unit
+  first = @cover(sound, units, position, unit)
+
+  var small_target = [i16(0); frame_units]
+  reduce(target, unit, edit small_target)
+  last = units - frame_units
+  nearest = coarse.nearest(coarse.Target(small_target), @means[first..][..span_units], last)
+  refine(target, sound, nearest * unit, unit)
 }
 
-// Tries one candidate in each unit, at the reduced rate.
-simd fn coarse_match(target: [i16], sound: [i16], unit: Unit) -> Int {
-  require target.size == frame_units * unit
-  require target.size <= sound.size <= target.size + reach_units * unit
-  claim 0 <= result <= sound.size - target.size
+// Makes the copy cover a sound, and returns which of its means is the sound's first.
+inline fn Search.cover(edit self, sound: [i16], units: Int, position: Size, unit: Unit) -> Int {
+  proved require frame_units <= units <= span_units and units * unit <= sound.size
+  claim 0 <= result <= copy_units - span_units
 
-  simd512.enable()
-  last = (sound.size - target.size) / unit
-  var small_target = [i16(0); frame_units], small_sound = [i16(0); frame_units + reach_units]
-  reduce(target, unit, edit small_target)
-  reduce(sound, unit, edit small_sound[..last + frame_units])
-  coarse.nearest(coarse.Target(small_target), small_sound, last) * unit
+  offset = position - @start
+  var first = offset / unit
+  if offset < 0 or first * unit != offset or first > min(@count, copy_units - span_units) {
+    (@start, @count, first) = (position, 0, 0)
+  }
+
+  if @count < first + units {
+    from = min(@count - first, units - least_means)
+    reduce(sound[from * unit..], unit, edit @means[first + from..first + units])
+    @count = first + units
+  }
+
+  first
 }

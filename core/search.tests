@@ -1,4 +1,10 @@
+import random
 import ../demo/speech { Speech, Vowel }
+
+fn best_match(target: [i16], sound: [i16], scale: Scale) -> Int {
+  var search = Search()
+  search.best_match(target, sound, 0, scale)
+}
 
 fn plain_distance(a: [i16], b: [i16]) -> Int {
   var total = 0
@@ -41,4 +47,15 @@ test "the loudest difference in the longest frame doesn't wrap" {
   high = List.filled(7680, i16.max_value())
   expect best_match(high, low + low[..6144], Scale(384_000)) == 0
   expect best_match(high, low[..1000] + high + low[..1000], Scale(384_000)) == 1000
+}
+
+test "a search finds the same, whichever came before it" (moves: List<(i8, Bool, u8)>) {
+  scale = Scale(16_000)
+  var rng = random.new(1), input = List<i16>(), search = Search(), at = 0
+  for _ in 0..8000 { input.push(i16.wrap(rng.next())) }
+  for (distance, is_in_units, width) in moves.first_items(20) {
+    at = (at + (Int(distance) + 100) * if is_in_units { scale.unit } else { 1 }).floor_mod(7000)
+    (target, sound) = (input[at + 300..][..320], input[at..][..320 + Int(width)])
+    expect search.best_match(target, sound, at, scale) == best_match(target, sound, scale)
+  }
 }
