@@ -15,12 +15,19 @@ import ./scale { frame_units, reach_units }
 
 const middle = reach_units / 2
 
-// The target's samples, as their high and low bytes.
-pub data Target { high: [Byte; frame_units], low: [Byte; frame_units] }
+// The target's samples, as their high and low bytes, with zeros on each side.
+pub data Target { high: Padded, low: Padded }
+type Padded = [Byte; frame_units + 2 * padding]
+
+const padding = 16
 
 pub inline fn Target.new(samples: [i16; frame_units]) -> Target {
-  var high: [Byte; frame_units] = [0; frame_units], low: [Byte; frame_units] = [0; frame_units]
-  for i in 0..frame_units { (high[i], low[i]) = (samples[i] >> 8, samples[i] & 255) }
+  var high: Padded = [0; frame_units + 2 * padding], low: Padded = [0; frame_units + 2 * padding]
+  for i in 0..frame_units / 16 {
+    for k in 0..16 { high[padding + 16 * i + k] = samples[16 * i + k] >> 8 }
+    for k in 0..16 { low[padding + 16 * i + k] = samples[16 * i + k] & 255 }
+  }
+
   Target { high, low }
 }
 
@@ -31,34 +38,62 @@ pub simd fn nearest(target: Target, sound: [i16], last: Int) -> Int {
 
   simd512.enable()
 
-  // Each vector is named for its first candidate.
-  (energy_0, energy_1) = energies_before_middle(sound)
-  (energy_33, energy_34) = energies_after_middle(sound)
-  var from_0 = Sums {}, from_1 = Sums {}, from_33 = Sums {}, from_34 = Sums {}
-  for i in 0..frame_units / 2 {
-    invariant from_0.fits(i) and from_1.fits(i) and from_33.fits(i) and from_34.fits(i)
+  // The target's halves have separate sums, so that no addition waits for the last.
+  var early = Products {}, late = Products {}
+  for i in 0..frame_units / 4 {
+    invariant early.fits(i) and late.fits(i)
 
-    pair = target.repeated_pair(2 * i)
-    from_0 = from_0.plus(pair, load(sound, 2 * i))
-    from_1 = from_1.plus(pair, load(sound, 2 * i + 1))
-    from_33 = from_33.plus(pair, load(sound, 2 * i + 33))
-    from_34 = from_34.plus(pair, load(sound, 2 * i + 34))
+    early = early.plus(target, sound, 2 * i)
+    late = late.plus(target, sound, 2 * i + frame_units / 2)
   }
 
+  end = target.repeated_pair(frame_units - 1)
+  late_1 = late.from_1.plus(end, load(sound, frame_units))
+  late_33 = late.from_33.plus(end, load(sound, frame_units + 32))
+
+  (energy_0, energy_1) = energies_before_middle(sound)
+  (energy_33, energy_34) = energies_after_middle(sound)
   best = least_key(
-    keys(energy_0, from_0, 0, i32(last)),
-    keys(energy_1, from_1, 1, i32(last)),
-    keys(energy_33, from_33, 33, i32(last)),
-    keys(energy_34, from_34, 34, i32(last)),
+    keys(energy_0, early.from_0, late.from_0, 0, i32(last)),
+    keys(energy_1, early.from_1, late_1, 1, i32(last)),
+    keys(energy_33, early.from_33, late_33, 33, i32(last)),
+    keys(energy_34, early.from_34, late.from_34, 34, i32(last)),
   )
 
   (if last >= middle { min(best, middle_key(target, sound)) } else { best }) & 127
 }
 
+// The candidates' products with the target. Each vector is named for its first candidate.
+data Products {
+  from_0: Sums = Sums {},
+  from_1: Sums = Sums {},
+  from_33: Sums = Sums {},
+  from_34: Sums = Sums {},
+}
+
+spec fn Products.fits(self, rows: Int) -> Bool {
+  @from_0.fits(rows) and @from_1.fits(rows) and @from_33.fits(rows) and @from_34.fits(rows)
+}
+
+// Adds the products with two of the target's samples. The odd candidates take theirs from a sample
+// earlier, which lets them share the even candidates' rows of sound.
+inline fn Products.plus(self, target: Target, sound: [i16], at: Int) -> Products {
+  proved require @fits(frame_units / 4) and 0 <= at <= frame_units - 2
+  proved require sound.size == frame_units + reach_units
+
+  (even, odd) = (target.repeated_pair(at), target.repeated_pair(at - 1))
+  Products {
+    from_0: @from_0.plus(even, load(sound, at)),
+    from_1: @from_1.plus(odd, load(sound, at)),
+    from_33: @from_33.plus(odd, load(sound, at + 32)),
+    from_34: @from_34.plus(even, load(sound, at + 34)),
+  }
+}
+
 inline fn Target.repeated_pair(self, at: Int) -> SplitRow {
   var high: [Byte; 32] = [0; 32], low: [Byte; 32] = [0; 32]
-  for k in 0..32 { high[k] = @high[at + k % 2] }
-  for k in 0..32 { low[k] = @low[at + k % 2] }
+  for k in 0..32 { high[k] = @high[padding + at + k % 2] }
+  for k in 0..32 { low[k] = @low[padding + at + k % 2] }
   SplitRow { high, low }
 }
 
@@ -71,21 +106,21 @@ const no_low_key: i32 = 1 << 15
 inline fn middle_key(target: Target, sound: [i16]) -> Int {
   var high: i32 = 0, low: i32 = 0
   for i in 0..frame_units {
-    high += i32(target.high[i]) * i32(sound[middle + i])
-    low += i32(target.low[i]) * i32(sound[middle + i])
+    high += i32(target.high[padding + i]) * i32(sound[middle + i])
+    low += i32(target.low[padding + i]) * i32(sound[middle + i])
   }
 
   128 * (-2 * (256 * Int(high) + low)) + middle
 }
 
-inline fn keys(energy: Energies, products: Sums, first: i32, last: i32) -> Keys {
-  proved require products.fits(frame_units / 2) and 0 <= first <= 34
+inline fn keys(energy: Energies, early: Sums, late: Sums, first: i32, last: i32) -> Keys {
+  proved require early.fits(21) and late.fits(21) and 0 <= first <= 34
 
   var high = [i32(0); 16], low = [i32(0); 16]
   for k in 0..16 {
     candidate = first + 2 * i32(k)
-    low_score = energy.low[k] - 2 * products.low.sums[k]
-    high_score = energy.high[k] - 2 * products.high.sums[k] + (low_score >> 8)
+    low_score = energy.low[k] - 2 * (early.low.sums[k] + late.low.sums[k])
+    high_score = energy.high[k] - 2 * (early.high.sums[k] + late.high.sums[k]) + (low_score >> 8)
     high[k] = if candidate <= last { high_score } else { i32.max_value() }
     low[k] = if candidate <= last { (low_score & 255) * 128 + candidate } else { no_low_key }
   }
