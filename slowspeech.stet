@@ -96,8 +96,11 @@ pub fn Stretcher.push(edit self, chunk: [i16], edit out: List<i16>) {
     keep_from = @planner.player.oldest_needed()
     piece = chunk[at..].first_items(@input.capacity() - (@input.end - keep_from))
     @input.add(piece, keep_from)
-    @planner.play(@input.window(), @weights, edit out)
     at += piece.size
+
+    // The next chunk usually follows this one in memory, and can be on its way while we work.
+    for ahead in 0..min(piece.size, 1024) by 32 { chunk.prefetch(at + ahead) }
+    @planner.play(@input.window(), @weights, edit out)
   }
 }
 

@@ -71,6 +71,8 @@ inline fn Meter.measure(
   proved require count <= batch_blocks and sound.size == count * size
 
   for i in 0..count {
+    // This is the first to read a whole recording, so it asks for a later batch in good time.
+    for at in 0..size by 32 { sound.prefetch((i + 2 * batch_blocks) * size + at) }
     (@levels[past_blocks + i], @edges[past_blocks + i]) = energy_of(sound[i * size..][..size])
   }
 }

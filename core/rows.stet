@@ -80,7 +80,7 @@ pub inline fn total(a: Sums, b: Sums) -> Total {
   high = folded(a.high, b.high)
   low = folded(a.low, b.low)
   var sum = 0
-  for k in 0..8 { sum += Int(high[k]) * 256 + low[k] }
+  for k in 0..8 { sum += (Int(high[k]) << 8) + low[k] }
   sum
 }
 

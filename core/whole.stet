@@ -9,8 +9,8 @@ import ./player { Speed }
 import ./scale { Scale }
 import ./step { Step }
 
-// About 40 s of output. That's enough work to be worth handing to another core.
-pub const section_steps = 2048
+// About 20 s of output. That's enough work to be worth handing to another core.
+pub const section_steps = 1024
 
 type SectionSize = Int where 1 <= it <= section_steps
 
