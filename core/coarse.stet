@@ -58,9 +58,10 @@ pub simd fn nearest(target: Target, sound: [i16], last: Int) -> Int {
     keys(energy_1, early.from_1, late_1, 1, i32(last)),
     keys(energy_33, early.from_33, late_33, 33, i32(last)),
     keys(energy_34, early.from_34, late.from_34, 34, i32(last)),
+    last,
   )
 
-  (if last >= middle { min(best, middle_key(target, sound)) } else { best }) & 127
+  (if last >= middle { min(best, middle_key(target, sound)) } else { best }).floor_mod(128)
 }
 
 // The candidates' products with the target. Each vector is named for its first candidate.
@@ -103,7 +104,11 @@ data Keys { high: [i32; 16], low: [i32; 16] }
 
 const no_low_key: i32 = 1 << 15
 
+spec fn Keys.go_up_to(self, last: Int) -> Bool { @low.all(low => low.floor_mod(128) <= last) }
+
 inline fn middle_key(target: Target, sound: [i16]) -> Int {
+  claim result.floor_mod(128) == middle
+
   var high: i32 = 0, low: i32 = 0
   for i in 0..frame_units {
     high += i32(target.high[padding + i]) * i32(sound[middle + i])
@@ -114,7 +119,8 @@ inline fn middle_key(target: Target, sound: [i16]) -> Int {
 }
 
 inline fn keys(energy: Energies, early: Sums, late: Sums, first: i32, last: i32) -> Keys {
-  proved require early.fits(21) and late.fits(21) and 0 <= first <= 34
+  proved require early.fits(21) and late.fits(21) and 0 <= first <= 34 and last >= 0
+  claim result.go_up_to(last)
 
   var high = [i32(0); 16], low = [i32(0); 16]
   for k in 0..16 {
@@ -128,13 +134,18 @@ inline fn keys(energy: Energies, early: Sums, late: Sums, first: i32, last: i32)
   Keys { high, low }
 }
 
-inline fn least_key(a: Keys, b: Keys, c: Keys, d: Keys) -> Int {
+inline fn least_key(a: Keys, b: Keys, c: Keys, d: Keys, last: Int) -> Int {
+  proved require a.go_up_to(last) and b.go_up_to(last) and c.go_up_to(last) and d.go_up_to(last)
+  claim result.floor_mod(128) <= last
+
   var high = i32.max_value(), low = no_low_key
   for k in 0..16 {
     high = min(high, min(min(a.high[k], b.high[k]), min(c.high[k], d.high[k])))
   }
 
   for k in 0..16 {
+    invariant low.floor_mod(128) <= last
+
     low = min(
       low,
       min(min(a.low_if(k, high), b.low_if(k, high)), min(c.low_if(k, high), d.low_if(k, high))),

@@ -3,12 +3,12 @@
 
 import ./buffer { Span, Window }
 import ./fade { Weight }
-import ./player { Player, Speed, added_length }
+import ./player { Player, Speed }
 import ./scale { Scale }
 import ./step { Step }
 import ./transients { Detector }
 
-pub type Planner {
+pub unique type Planner {
   pub readonly detector: Detector,
   pub readonly player: Player,
   // A transient that the detector has returned, and the player has yet to copy.
@@ -16,6 +16,7 @@ pub type Planner {
 }
   claim @detector.scale == @player.scale
   claim @player.can_reach(@ahead()) and @ahead().end <= @detector.horizon()
+  claim if @transient is some(span) { span.start < span.end }
 
 pub fn Planner.new(scale: Scale, speed: Speed) -> Planner {
   claim result.player.written() == 0 and result.player.speed == speed
@@ -41,6 +42,16 @@ pub spec fn Planner.is_waiting(self, end: Int) -> Bool {
     and @detector.position + @player.scale.block() > end
 }
 
+// Whether a transient still lies ahead, or else the step copies it and it can't be played again.
+spec fn Planner.honours(self, span: Span, step: Step?) -> Bool {
+  @transient == span
+    or (step is some(last)
+      and last.landing is none
+      and last.copied.start <= span.start
+      and last.copied.end == span.end
+      and @player.oldest_playable() >= span.end)
+}
+
 // Returns the next step, or none if that depends on input that hasn't come yet. Only whole blocks
 // are examined, so no step's sound can depend on where the input ends.
 pub fn Planner.next_step(edit self, input: Window) -> Step? {
@@ -56,7 +67,14 @@ pub fn Planner.next_step(edit self, input: Window) -> Step? {
 
   claim if result is none { @player.follows(old @player, 0) and @is_waiting(input.end()) }
 
+  // A transient that's been found is never dropped.
+  claim if old @transient is some(span) { @honours(span, result) }
+  claim every Detector.examine(_, _) returned found {
+    if found is some(span) { @honours(span, result) }
+  }
+
   while @transient is none {
+    invariant @can_read(input) and identical(@player, old @player)
     decreases input.end() - @detector.position
 
     horizon = @detector.horizon()
@@ -76,8 +94,10 @@ pub fn Planner.play(edit self, input: Window, weights: [Weight], edit out: List<
   proved require @can_read(input) and weights.size == @player.scale.hop()
   claim @can_read(input) and @is_waiting(input.end())
   claim @player.follows(old @player, out.size - old out.size)
+  claim after Planner.next_step(_, _) returned some(planned) { Step.play(planned) called }
 
   while @next_step(input) is some(step) {
+    invariant @can_read(input) and @player.follows(old @player, out.size - old out.size)
     decreases 2 * input.end() - @player.written()
 
     step.play(input, weights, edit out)
@@ -91,14 +111,6 @@ pub fn Planner.finish(take self, input: Window, weights: [Weight], edit out: Lis
   claim old @player.written() + out.size - old out.size == input.end() * 100 / old @player.speed
 
   // A transient that's still open has no gap after it, so it runs on to the end.
-  rest = Span { start: @detector.horizon(), end: input.end() }
   var ending = take @player
-  while ending.step_before(input, rest) is some(step) {
-    decreases 2 * input.end() - ending.written()
-
-    step.play(input, weights, edit out)
-  }
-
-  ending.step_through(rest).play(input, weights, edit out)
-  out.grow_by(added_length(input.end(), ending.speed) - ending.added, 0)
+  ending.play_to_end(input, @detector.horizon(), weights, edit out)
 }

@@ -5,6 +5,7 @@
 // When it has run too far ahead, the output fades over to the most similar frame further back.
 
 import ./buffer { Span, Window, max_position }
+import ./fade { Weight }
 import ./scale { Scale }
 import ./search { Search }
 import ./step { Step }
@@ -30,7 +31,7 @@ pub type Player {
   // The input that follows on from the output so far.
   pub readonly cursor: Size = 0,
   // How much longer the output is than the input before the cursor.
-  pub readonly added: Size = 0,
+  added: Size = 0,
   // No jump lands before this. It only moves forward.
   earliest: Size,
   search: Search = Search(),
@@ -47,6 +48,11 @@ pub spec fn Player.oldest_playable(self) -> Int { min(@cursor, @earliest) }
 // become.
 pub spec fn Player.can_reach(self, span: Span) -> Bool {
   @cursor <= span.start and span.end <= max_position and @added <= added_length(span.end, @speed)
+}
+
+// The same, and the input holds all that's still needed, up to the span's end.
+pub spec fn Player.can_play(self, input: Window, span: Span) -> Bool {
+  @can_reach(span) and input.start <= @oldest_needed() and span.end <= input.end()
 }
 
 // Every sample that's output is counted, and nothing that was given up is needed again.
@@ -68,12 +74,16 @@ pub fn Player.oldest_needed(self) -> Int { min(@cursor, @earliest - @scale.hop()
 
 // Returns a step that can be decided without knowing what comes after `horizon`, if there is one.
 pub fn Player.step_towards(edit self, input: Window, horizon: Size) -> Step? {
+  proved require @can_play(input, Span { start: horizon, end: horizon })
+
   @step(input, Span { start: horizon, end: horizon }, @scale.gap())
 }
 
 // Returns a step of the sound before a span, which makes up its time, or none if it's the span's
 // turn.
 pub fn Player.step_before(edit self, input: Window, span: Span) -> Step? {
+  proved require @can_play(input, span)
+
   @step(input, span, @scale.hop())
 }
 
@@ -90,11 +100,37 @@ pub fn Player.step_through(edit self, span: Span) -> Step {
   Step { copied, landing: none }
 }
 
+// Plays the rest of the input, copying what follows `start`, and adds what's still owed as silence.
+pub fn Player.play_to_end(
+  edit self,
+  input: Window,
+  start: Size,
+  weights: [Weight],
+  edit out: List<i16>,
+) {
+  proved require start <= input.end() and @can_play(input, Span { start, end: input.end() })
+  proved require weights.size == @scale.hop()
+  claim old @written() + out.size - old out.size == input.end() * 100 / old @speed
+  claim out[old out.size + start + @added - old @written()..].starts_with(
+    input.between(start, input.end())
+  )
+
+  rest = Span { start, end: input.end() }
+  while @step_before(input, rest) is some(step) {
+    invariant @can_play(input, rest) and @follows(old self, out.size - old out.size)
+    decreases 2 * input.end() - @written()
+
+    step.play(input, weights, edit out)
+  }
+
+  @step_through(rest).play(input, weights, edit out)
+  out.grow_by(added_length(input.end(), @speed) - @added, 0)
+}
+
 // Copies hops until one has to be a jump, or the cursor is within `margin` of `ahead`. Returns none
 // if it's there already.
 fn Player.step(edit self, input: Window, ahead: Span, margin: Int) -> Step? {
-  proved require @can_reach(ahead) and @scale.hop() <= margin <= @scale.gap()
-  proved require input.start <= @oldest_needed() and ahead.end <= input.end()
+  proved require @can_play(input, ahead) and @scale.hop() <= margin <= @scale.gap()
   claim @can_reach(ahead) and (result is none) == (old @cursor + margin > ahead.start)
 
   spec hop_size = old @scale.hop()

@@ -23,7 +23,7 @@ pub type Detector {
   claim @position <= max_position
   claim if @open is some(span) {
     span.start <= max(0, @position - lead_blocks * @scale.block())
-      and span.start < @position
+      and span.start < min(span.end, @position)
       and span.end - span.start <= longest_blocks * @scale.block()
       and span.end <= @position + hold_blocks * @scale.block()
       and @position - lead_blocks * @scale.block() < span.end + @scale.gap()
@@ -46,7 +46,7 @@ pub fn Detector.examine(edit self, input: [i16]) -> Span? {
   claim @position <= old @position + batch_blocks * @scale.block()
   claim @horizon() >= old @horizon()
   claim if result is some(span) {
-    span.start == old @horizon() and span.end + @scale.gap() <= @horizon()
+    old @horizon() == span.start < span.end and span.end + @scale.gap() <= @horizon()
   }
 
   // A transient can only be returned after a batch's last block. One that's open ends the batch
@@ -56,16 +56,29 @@ pub fn Detector.examine(edit self, input: [i16]) -> Span? {
   due = if @open is some(span) { span.end + @scale.gap() + lead - @position } else { input.size }
   count = min(min(input.size, max(due, block)) / block, batch_blocks)
 
-  var rises = @meter.find_rises(input[..count * block], count, block), open = @open
-  while rises != 0 {
-    at = @position + rises.trailing_zeros() * block
+  rises = @meter.find_rises(input[..count * block], count, block)
+  (start, end) = (@position, @position + count * block)
+  var open = @open
+  for i in rises.trailing_zeros()..min(count, rises.bit_width()) {
+    invariant if open is some(span) {
+      span.start <= max(0, start + min(i, count - 1) * block - lead)
+        and span.start < min(span.end, end)
+        and span.end - span.start <= longest_blocks * block
+        and span.end <= end + hold_blocks * block
+    }
+
+    invariant if @open is some(first) { open?.start == first.start }
+    invariant if @open is none and open is some(span) {
+      span.start >= @horizon() and span.end >= start + (1 + hold_blocks) * block
+    }
+
+    at = start + i * block
+    if ((rises >> i) & 1) == 0 { continue }
     span = Span { start: open?.start else max(0, at - lead), end: at + (1 + hold_blocks) * block }
     if span.end - span.start <= longest_blocks * block { open = span }
-    rises &= rises - 1
   }
 
-  @position += count * block
-  @open = open
+  (@position, @open) = (end, open)
 
   span = try @open
   if @position - lead < span.end + @scale.gap() { return none }

@@ -28,6 +28,12 @@ pub fn stretch(samples: [i16], scale: Scale, speed: Speed, section: SectionSize)
     var ready = List<Step>(), next = List<Step>()
     plan_section(edit plan, input, section, edit ready)
     while not ready.is_empty() {
+      invariant plan.can_read(input) and plan.player.scale == scale and plan.player.speed == speed
+      invariant are_playable(ready, input, scale.hop())
+      invariant out.size + size_of(ready, scale.hop()) == plan.player.written()
+      invariant size_of(ready, scale.hop()) >= ready.size
+      decreases 2 * samples.size - out.size
+
       _ = parallel.both_complete(
         () => plan_section(edit plan, input, section, edit next),
         () => play_section(ready, input, weights, edit out),
@@ -41,11 +47,37 @@ pub fn stretch(samples: [i16], scale: Scale, speed: Speed, section: SectionSize)
   out
 }
 
+spec fn size_of(steps: [Step], hop: Int) -> Int { steps.sum(step => step.size(hop)) }
+
+spec fn are_playable(steps: [Step], input: Window, hop: Int) -> Bool {
+  every step in steps { step.lies_between(input.start, input.end(), hop) }
+}
+
+// Replaces `steps` with the next ones. There are none once the input's end is all that's left.
 fn plan_section(edit plan: Planner, input: Window, size: SectionSize, edit steps: List<Step>) {
+  proved require plan.can_read(input)
+
+  spec hop = old plan.player.scale.hop()
+  claim plan.can_read(input) and plan.player.follows(old plan.player, size_of(steps, hop))
+  claim are_playable(steps, input, hop) and size_of(steps, hop) >= steps.size
+
   steps.clear()
-  while steps.size < size { steps.push(plan.next_step(input) else return) }
+  while steps.size < size {
+    invariant plan.can_read(input) and plan.player.follows(old plan.player, size_of(steps, hop))
+    invariant are_playable(steps, input, hop) and size_of(steps, hop) >= steps.size
+
+    step = plan.next_step(input) else return
+    steps.push(step)
+  }
 }
 
 fn play_section(steps: [Step], input: Window, weights: [Weight], edit out: List<i16>) {
-  for step in steps { step.play(input, weights, edit out) }
+  proved require are_playable(steps, input, weights.size)
+  claim out.size == old out.size + size_of(steps, weights.size)
+
+  for i, step in steps {
+    invariant out.size == old out.size + size_of(steps[..i], weights.size)
+
+    step.play(input, weights, edit out)
+  }
 }
