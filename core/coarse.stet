@@ -119,7 +119,7 @@ inline fn middle_key(target: Target, sound: [i16]) -> Int {
 }
 
 inline fn keys(energy: Energies, early: Sums, late: Sums, first: i32, last: i32) -> Keys {
-  proved require early.fits(21) and late.fits(21) and 0 <= first <= 34 and last >= 0
+  proved require 0 <= first <= 34 and last >= 0
   claim result.go_up_to(last)
 
   var high = [i32(0); 16], low = [i32(0); 16]

@@ -20,6 +20,8 @@ pub simd fn refine(target: [i16], sound: [i16], start: Int, unit: Unit) -> Int {
   claim 0 <= result <= sound.size - target.size
 
   simd512.enable()
+
+  // 16 kHz, and 44.1 and 48 kHz, have copies of their own, in which every size is a constant.
   match unit {
     4 => {
       best = best_of_three(target[..320], sound, start, none, 2)
@@ -33,17 +35,37 @@ pub simd fn refine(target: [i16], sound: [i16], start: Int, unit: Unit) -> Int {
     }
     else => {
       var step = (unit + 1) / 2
-      var best = best_of_three(target, sound, start, none, step)
+      var best = first_step(target, sound, start, step)
       while step > 1 {
         invariant best.at <= sound.size - target.size
 
         step = (step + 1) / 2
-        best = best_of_three(target, sound, best.at, best.product, step)
+        best = later_step(target, sound, best, step)
       }
 
       best.at
     }
   }
+}
+
+// These two aren't inlined. With so much in one function, a program that imports this package would
+// stop short of proving the guards in their vector code, and run several times slower.
+simd fn first_step(target: [i16], sound: [i16], centre: Size, step: Int) -> Candidate {
+  require 64 <= target.size <= frame_units * max_unit, target.size % 5 == 0
+  require centre <= sound.size - target.size, 1 <= step <= max_unit
+  claim result.at <= sound.size - target.size
+
+  simd512.enable()
+  best_of_three(target, sound, centre, none, step)
+}
+
+simd fn later_step(target: [i16], sound: [i16], centre: Candidate, step: Int) -> Candidate {
+  require 64 <= target.size <= frame_units * max_unit, target.size % 5 == 0
+  require centre.at <= sound.size - target.size, 1 <= step <= max_unit
+  claim result.at <= sound.size - target.size
+
+  simd512.enable()
+  best_of_three(target, sound, centre.at, centre.product, step)
 }
 
 // Compares a frame with those that are a step to each side. Ties go to the centre, and then to the
@@ -102,18 +124,17 @@ inline fn energy_gained(sound: [i16], size: Size, step: Int) -> Total {
   total
 }
 
-const longest_pass = 2047
+// The lanes have room for a frame of this size, and a longer one is taken in five parts.
+const longest_pass = 64 * rows.max_rows
 
 // The sums of a target's products with three frames. One that's unused is compiled away.
 inline fn products(target: [i16], a: [i16], b: [i16], c: [i16]) -> (Product, Product, Product) {
   proved require 64 <= target.size <= frame_units * max_unit and target.size % 5 == 0
   proved require a.size == target.size and b.size == target.size and c.size == target.size
 
-  if target.size <= longest_pass { return pass(target, a, b, c) }
-
-  size = target.size / 5
+  (parts, size) = if target.size <= longest_pass { (1, target.size) } else { (5, target.size / 5) }
   var total_a = 0, total_b = 0, total_c = 0
-  for i in 0..5 {
+  for i in 0..parts {
     invariant -(i << 43) <= total_a <= i << 43
     invariant -(i << 43) <= total_b <= i << 43
     invariant -(i << 43) <= total_c <= i << 43
@@ -131,14 +152,12 @@ inline fn pass(target: [i16], a: [i16], b: [i16], c: [i16]) -> (Total, Total, To
   proved require 64 <= target.size <= longest_pass
   proved require a.size >= target.size and b.size >= target.size and c.size >= target.size
 
-  var first = Three {}, second = Three {}
-  head = target.size % 64
-  if head > 0 {
-    first = first.plus(keep_first(load(target, 0), i16(head)), a, b, c, 0)
-    second = second.plus(keep_first(load(target, 32), i16(head - 32)), a, b, c, 32)
-  }
-
-  for i in 0..target.size / 64 {
+  // The first two rows only count up to where the whole pairs of rows start.
+  rest = (target.size - 1) / 64
+  head = target.size - 64 * rest
+  var first = Three {}.plus(keep_first(load(target, 0), i16(head)), a, b, c, 0)
+  var second = Three {}.plus(keep_first(load(target, 32), i16(head - 32)), a, b, c, 32)
+  for i in 0..rest {
     invariant first.fits(i + 1) and second.fits(i + 1)
 
     at = head + 64 * i
@@ -149,6 +168,7 @@ inline fn pass(target: [i16], a: [i16], b: [i16], c: [i16]) -> (Total, Total, To
   (rows.total(first.a, second.a), rows.total(first.b, second.b), rows.total(first.c, second.c))
 }
 
+// The sums for each of three frames.
 data Three { a: Sums = Sums {}, b: Sums = Sums {}, c: Sums = Sums {} }
 
 spec fn Three.fits(self, rows: Int) -> Bool { @a.fits(rows) and @b.fits(rows) and @c.fits(rows) }

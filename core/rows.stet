@@ -2,7 +2,7 @@
 //
 // A processor can multiply a row of samples by another, and add each pair of products to a lane, in
 // one instruction. But two products of samples may already fill a lane. So one factor is split into
-// its high and low bytes, which get a sum each, and a lane then has room for 128 rows.
+// its high and low bytes, which get a sum each, and a lane then has room for many more.
 
 must not panic
 
@@ -16,11 +16,18 @@ pub data SplitRow { high: [Byte; 32], low: [Byte; 32] }
 // The most that two products of a byte and a sample add up to.
 const max_pair = 2 * (255 << 15)
 
+// Four lanes of this many rows can be added together, with room left over for an energy.
+pub const max_rows = 25
+
 // A vector of sums. The count of rows only serves to prove that they fit, and is compiled away.
-pub data Lanes { sums: [i32; 16] = [i32(0); 16], rows: RowCount = 0 }
+//
+// The lanes' type repeats that bound, for code that only reads them. A program that imports this
+// package searches only briefly for proofs, and keeps a guard in the vector code if it finds none.
+pub data Lanes { sums: [Lane; 16] = [0; 16], rows: RowCount = 0 }
   where sums.all(sum => -rows * max_pair <= sum <= rows * max_pair)
 
-type RowCount = Int where 0 <= it <= 128
+type Lane = i32 where -max_rows * max_pair <= it <= max_rows * max_pair
+type RowCount = Int where 0 <= it <= max_rows
 
 // Sums of products of samples, each of which is 256 times a high lane, plus the low one.
 pub data Sums { high: Lanes = Lanes {}, low: Lanes = Lanes {} }
@@ -54,15 +61,15 @@ pub inline fn split(row: Row) -> SplitRow {
 
 // Adds the products of two rows. Each lane takes those of two neighbouring samples.
 pub inline fn Sums.plus(self, a: SplitRow, b: Row) -> Sums {
-  proved require @high.rows < 128 and @low.rows < 128
+  proved require @high.rows < max_rows and @low.rows < max_rows
 
   Sums { high: @high.plus(a.high, b), low: @low.plus(a.low, b) }
 }
 
 inline fn Lanes.plus(self, a: [Byte; 32], b: Row) -> Lanes {
-  proved require @rows < 128
+  proved require @rows < max_rows
 
-  var sums = [i32(0); 16]
+  var sums: [Lane; 16] = [0; 16]
   for k in 0..16 {
     sums[k] = @sums[k] + (i32(a[2 * k]) * i32(b[2 * k]) + i32(a[2 * k + 1]) * i32(b[2 * k + 1]))
   }
@@ -70,13 +77,11 @@ inline fn Lanes.plus(self, a: [Byte; 32], b: Row) -> Lanes {
   Lanes { sums, rows: @rows + 1 }
 }
 
-// A sum of up to 2,048 products of samples, with room to spare.
+// Room for the total of two sets of sums.
 pub type Total = Int where -(1 << 43) <= it <= 1 << 43
 
 // Adds up all the lanes of two sets of sums.
 pub inline fn total(a: Sums, b: Sums) -> Total {
-  proved require a.high.rows + b.high.rows <= 64 and a.low.rows + b.low.rows <= 64
-
   high = folded(a.high, b.high)
   low = folded(a.low, b.low)
   var sum = 0
@@ -85,8 +90,6 @@ pub inline fn total(a: Sums, b: Sums) -> Total {
 }
 
 inline fn folded(a: Lanes, b: Lanes) -> [i32; 8] {
-  proved require a.rows + b.rows <= 64
-
   var both: [Of64Rows; 16] = [0; 16], half = [i32(0); 8]
   for k in 0..16 { both[k] = a.sums[k] + b.sums[k] }
   for k in 0..8 { half[k] = both[k] + both[k + 8] }
