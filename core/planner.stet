@@ -97,7 +97,6 @@ pub fn Planner.play(edit self, input: Window, weights: [Weight], edit out: List<
   claim after Planner.next_step(_, _) returned some(planned) { Step.play(planned) called }
 
   while @next_step(input) is some(step) {
-    invariant @can_read(input) and @player.follows(old @player, out.size - old out.size)
     decreases 2 * input.end() - @player.written()
 
     step.play(input, weights, edit out)

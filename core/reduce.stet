@@ -33,11 +33,7 @@ inline fn means(sound: [i16], unit: Unit, edit small: [i16]) {
 
   for i in 0..small.size {
     var total: i32 = 0
-    for k in 0..unit {
-      invariant -32_768 * k <= total <= 32_767 * k
-
-      total += sound[i * unit + k]
-    }
+    for k in 0..unit { total += sound[i * unit + k] }
 
     small[i] = i16(total / i32(unit))
   }

@@ -37,8 +37,6 @@ pub simd fn refine(target: [i16], sound: [i16], start: Int, unit: Unit) -> Int {
       var step = (unit + 1) / 2
       var best = first_step(target, sound, start, step)
       while step > 1 {
-        invariant best.at <= sound.size - target.size
-
         step = (step + 1) / 2
         best = later_step(target, sound, best, step)
       }
@@ -116,8 +114,6 @@ inline fn energy_gained(sound: [i16], size: Size, step: Int) -> Total {
 
   var total = 0
   for i in 0..step {
-    invariant -(i << 30) <= total <= i << 30
-
     total += Int(sound[size + i]) * sound[size + i] - Int(sound[i]) * sound[i]
   }
 
@@ -135,10 +131,6 @@ inline fn products(target: [i16], a: [i16], b: [i16], c: [i16]) -> (Product, Pro
   (parts, size) = if target.size <= longest_pass { (1, target.size) } else { (5, target.size / 5) }
   var total_a = 0, total_b = 0, total_c = 0
   for i in 0..parts {
-    invariant -(i << 43) <= total_a <= i << 43
-    invariant -(i << 43) <= total_b <= i << 43
-    invariant -(i << 43) <= total_c <= i << 43
-
     at = i * size
     (more_a, more_b, more_c) = pass(target[at..][..size], a[at..], b[at..], c[at..])
     (total_a, total_b, total_c) = (total_a + more_a, total_b + more_b, total_c + more_c)

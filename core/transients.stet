@@ -67,6 +67,7 @@ pub fn Detector.examine(edit self, input: [i16]) -> Span? {
         and span.end <= end + hold_blocks * block
     }
 
+    // So the transient that's returned is the one that was open before the batch.
     invariant if @open is some(first) { open?.start == first.start }
     invariant if @open is none and open is some(span) {
       span.start >= @horizon() and span.end >= start + (1 + hold_blocks) * block

@@ -63,9 +63,6 @@ fn plan_section(edit plan: Planner, input: Window, size: SectionSize, edit steps
 
   steps.clear()
   while steps.size < size {
-    invariant plan.can_read(input) and plan.player.follows(old plan.player, size_of(steps, hop))
-    invariant are_playable(steps, input, hop) and size_of(steps, hop) >= steps.size
-
     step = plan.next_step(input) else return
     steps.push(step)
   }
@@ -75,9 +72,5 @@ fn play_section(steps: [Step], input: Window, weights: [Weight], edit out: List<
   proved require are_playable(steps, input, weights.size)
   claim out.size == old out.size + size_of(steps, weights.size)
 
-  for i, step in steps {
-    invariant out.size == old out.size + size_of(steps[..i], weights.size)
-
-    step.play(input, weights, edit out)
-  }
+  for step in steps { step.play(input, weights, edit out) }
 }
