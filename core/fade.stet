@@ -39,6 +39,7 @@ pub spec fn is_blend(sound: [i16], a: [i16], b: [i16]) -> Bool {
 pub simd fn cross_fade(from: [i16], to: [i16], weights: [Weight], edit out: [i16]) {
   require from.size == out.size, to.size == out.size, weights.size == out.size
   claim is_blend(out, from, to)
+  claim every i in 0..out.size { out[i] == mix(from[i], to[i], weights[i]) }
 
   simd512.enable()
 
@@ -46,8 +47,14 @@ pub simd fn cross_fade(from: [i16], to: [i16], weights: [Weight], edit out: [i16
   // and a vector then takes twice as many samples. If one didn't fit, the fade is redone.
   var missed: i16 = 0
   for i in 0..out.size {
+    invariant if missed == 0 {
+      every k in 0..i { out[k] == mix(from[k], to[k], weights[k]) }
+    }
+
     difference = to[i].saturating_sub(from[i])
-    missed |= (from[i] + difference) ^ to[i]
+    reached = from[i] + difference
+    prove ((missed | (reached ^ to[i])) == 0) == (missed == 0 and reached == to[i]) by bits
+    missed |= reached ^ to[i]
     out[i] = from[i] + share(difference, weights[i])
   }
 
