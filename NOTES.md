@@ -18,8 +18,8 @@
 
 ## Other rules
 - At speed 100, the output is the input.
-- The times in README.md are for rates that are multiples of 4 kHz. At others they're longer: by 9%
-  at 44.1 kHz, and by less than half at any rate.
+- The lengths of frames, blocks and transients in README.md are for rates that are multiples of 4 kHz.
+  At others they're longer: by 9% at 44.1 kHz, and by less than half at any rate.
 - The input is taken to follow silence, so a clip that starts with sound starts with a transient. The
   sound after it makes up its time, since there's none before.
 - A rise that's fainter than about -72 dBFS isn't a transient.

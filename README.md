@@ -26,8 +26,8 @@ fn main() {
 
 | Call | What it does |
 |-|-|
-| `stretch(samples, rate, speed)` | Slows a whole recording. The speed is a percentage, from 50 to 100. |
-| `Stretcher(rate, speed)` | Starts a stream, and allocates its buffers: 50 KB at 48 kHz. |
+| `stretch(samples, rate, speed)` | Slows a whole recording, on two cores if it's over about 10 s. The speed is a percentage, from 50 to 100. |
+| `Stretcher(rate, speed)` | Starts a stream, and allocates its buffers: 52 KB at 48 kHz. |
 | `push(chunk, edit out)` | Appends the output that's ready. It holds back about 40 ms of input, or up to 280 ms around a transient. |
 | `finish(edit out)` | Appends the rest. |
 | `stretched_size(size, speed)` | The output's length, which is `size * 100 / speed`, rounded down. |
@@ -47,18 +47,41 @@ It synthesises a phrase, and slows that or any other 16-bit mono WAV file.
 Frames are 20 ms long, and overlap by half under a smoothstep window (core/fade.stet). The input is
 copied until it runs ahead of the requested speed, and the output then fades back to the most similar
 frame within a range of 16 ms (core/player.stet). That's found at about 4 kHz, and refined at the full
-rate (core/search.stet). The range holds a period of any voice above 62.5 Hz.
+rate (core/search.stet, coarse.stet and refine.stet). The range holds a period of any voice above
+62.5 Hz.
 
 A transient is a 2 ms block with four times the energy of any in the 20 ms before it, with 4 ms ahead
-of it and 20 ms after (core/transients.stet). It's copied through, and the sound just before it, which
-is usually a stop's silent closure, lasts longer to make up the time. NOTES.md has the corner cases.
+of it and 20 ms after (core/meter.stet and transients.stet). It's copied through, and the sound just
+before it, which is usually a stop's silent closure, lasts longer to make up the time. NOTES.md has
+the corner cases.
 
-On one core of an x86-64 with AVX2, ten minutes of speech at half speed take about 0.2 s at 16 kHz, and
-0.4 s at 48 kHz (test/ten_minutes.stet).
+Those decisions come out as steps, each a run of copied input and a fade (core/planner.stet). A stream
+plays each step at once. For a long recording, one core plans while another plays (core/whole.stet).
+
+## Speed
+These are the times for ten minutes of speech, on an x86-64 with AVX-512. With only AVX2 they're
+nearly twice as long. A stream comes in chunks of 1,024 samples.
+
+| Rate | 50%, whole | 50%, stream | 75%, whole | 75%, stream |
+|-|-|-|-|-|
+| 16 kHz | 19 ms | 19 ms | 8 ms | 9 ms |
+| 44.1 kHz | 33 ms | 36 ms | 16 ms | 18 ms |
+| 48 kHz | 36 ms | 39 ms | 18 ms | 20 ms |
+
+Apart from its output, `stretch` needs under 100 KB at any rate or length. A program that calls it
+also links Stet's runtime for threads, which takes about 2 MB.
+
+Time a built program. `stet run` and `--dev` run the vector code a lane at a time, with every guard,
+and take about 10 s at 48 kHz. The vector code isn't tuned for JavaScript either.
+
+bench/course.stet prints that table's times, and bench/corners.stet times tiny and unusual input.
+After a change to the vector code, time the builds from bench/imported.sh too, since a program that
+imports the package may keep guards that a build here drops.
 
 ## What's proved
-- No sum or sample wraps or clips, no index is out of range, and `stretch`, `push` and `finish` always
-  end. With a valid rate and speed, the only panic is for a stream of over 2^55 samples.
+- No sum or sample wraps, no output is clipped, no index is out of range, and `stretch`, `push` and
+  `finish` always end. With a valid rate and speed, the only panic is for a stream of over 2^55
+  samples.
 - The output has exactly the requested length, in one call or in chunks.
 - The input buffer never grows, and never drops a sample that's still needed.
 - Each transient that the detector reports is copied to the output sample for sample, after the one
@@ -67,9 +90,10 @@ On one core of an x86-64 with AVX2, ten minutes of speech at half speed take abo
 
 ## What's only tested
 The tests use synthesised speech and generated signals, and no recordings of real voices.
-- The output is identical however the input is divided into chunks.
+- The output is identical however the input is divided into chunks, and on one core or two.
 - Vowels and tones keep their pitch, and the search finds a good match.
 - The detector marks stops and clicks, and leaves steady vowels and noise alone.
 - Sound makes up the time, and at most the last 16 ms are added silence, unless the clip has no gap
   between its transients. The proof of the length would allow any amount of silence.
-- The output equals that of a plain version with no buffers (tests/plain.tests).
+- The output equals that of a plain version with no buffers or vector code (tests/plain.tests). So
+  it's only tested that the vector code finds the right energies, means and distances.
