@@ -8,13 +8,14 @@ pub module
 
 must only panic explicitly
 
-import ./core/buffer { Buffer }
+import ./core/buffer { Buffer, Window }
 import ./core/fade { Weight }
 import ./core/planner { Planner }
 import ./core/player
 import ./core/scale { Scale }
-import ./core/transients { Detector }
+import ./core/transients { Detector, part_of }
 import ./core/whole
+import ./model/detecting
 
 // Samples per second, from 8,000 to 384,000.
 pub type SampleRate = scale.SampleRate
@@ -41,12 +42,19 @@ pub fn stretched_size(size: Size, speed: Speed) -> Int { size + player.added_len
 
 // Returns the transients in a recording, in order. These are the parts that are copied unchanged.
 pub fn find_transients(samples: [i16], rate: SampleRate) -> List<Span> {
-  lengths = Scale(rate)
+  claim result.map(span => part_of(span)) == detecting.transients(samples, Scale(rate))
+
+  (input, lengths) = (Window(samples), Scale(rate))
   var detector = Detector(lengths), found = List<Span>()
   while detector.position + lengths.block() <= samples.size {
-    if detector.examine(samples[detector.position..]) is some(span) { found.push(span) }
+    invariant detector.scale == lengths and detector.position <= samples.size
+    invariant detector.follows(samples)
+    invariant found.map(span => part_of(span)) == detector.model(samples).closed
+
+    if detector.examine(input) is some(span) { found.push(span) }
   }
 
+  prove detector.blocks == samples.size / lengths.block()
   if detector.open is some(span) {
     found.push(Span { ..span, end: min(span.end, samples.size) })
   }
@@ -60,6 +68,7 @@ pub unique type Stretcher { input: Buffer, planner: Planner, weights: List<Weigh
   claim @weights.size == @planner.player.scale.hop()
   // The player keeps close behind the detector, so the buffer never fills up.
   claim @planner.can_read(@input.window()) and @planner.is_waiting(@input.end)
+  claim @planner.follows(@input.whole)
 
 // The number of samples that have gone in, and that have come out.
 spec fn Stretcher.received(self) -> Int { @input.end }
@@ -95,7 +104,9 @@ pub fn Stretcher.push(edit self, chunk: [i16], edit out: List<i16>) {
 
     keep_from = @planner.player.oldest_needed()
     piece = chunk[at..].first_items(@input.capacity() - (@input.end - keep_from))
+    spec before = @input.whole
     @input.add(piece, keep_from)
+    proof transients.detector_follows_on(@planner.detector, before, @input.whole)
     at += piece.size
 
     // The next chunk usually follows this one in memory, and can be on its way while we work.

@@ -6,6 +6,10 @@
 must not panic
 
 import cpu/simd512
+import ../model/detecting { edge_at, edge_of, energies_are_kept, is_rise, level_at, level_of }
+import ../model/sound {
+  distance, distance_by_dots, dot, dot_gains_row, dot_of_rows, dots_join, piece,
+}
 import ./rows { Row, Sums, keep_first, load, split }
 import ./scale { max_unit }
 
@@ -34,22 +38,88 @@ pub type Meter {
   edges: Energies = [0; past_blocks + batch_blocks],
 }
 
+// Whether it holds the energies of the blocks that come before block `next` of the input.
+pub spec fn Meter.remembers(self, input: [i16], size: Int, next: Int) -> Bool {
+  @holds(input, size, next, 0)
+}
+
+// The same, and those of the first `count` blocks from there on.
+spec fn Meter.holds(self, input: [i16], size: Int, next: Int, count: Int) -> Bool {
+  count <= batch_blocks and every k in 0..past_blocks + count {
+    @levels[k] == level_at(input, size, next - past_blocks + k)
+      and @edges[k] == edge_at(input, size, next - past_blocks + k)
+  }
+}
+
 pub fn Meter.new() -> Meter { Meter {} }
 
+pub proof fn new_meter_remembers(input: [i16], size: Int) {
+  require size > 0
+  claim Meter().remembers(input, size, 0)
+
+  prove every n in -past_blocks..0 {
+    level_at(input, size, n) == 0 and edge_at(input, size, n) == 0
+  } by {
+    prove piece(input, n * size, size).size == 0
+  }
+}
+
+pub proof fn memory_is_kept(meter: Meter, input: [i16], longer: [i16], size: Int, next: Int) {
+  require input.is_prefix_of(longer), size > 0, 0 <= next * size <= input.size
+  require meter.remembers(input, size, next)
+  claim meter.remembers(longer, size, next)
+
+  energies_are_kept(input, longer, size, next)
+}
+
+// For the proofs: the whole input so far, and the number of the next block in it.
+pub spec data Place { input: List<i16>, block: Int }
+
+pub spec fn has_bit(mask: u32, i: Int) -> Bool { 0 <= i < 32 and ((mask >> i) & 1) == 1 }
+
 // Measures the next blocks, and returns a mask with a bit for each one that's a rise.
-pub simd fn Meter.find_rises(edit self, sound: [i16], count: Int, size: BlockSize) -> u32 {
+pub simd fn Meter.find_rises(
+  edit self,
+  sound: [i16],
+  count: Int,
+  size: BlockSize,
+  place: ProofOnly<Place>,
+) -> u32 {
   require 1 <= count <= batch_blocks, sound.size == count * size
+  proved require @remembers(place.input, size, place.block)
+  proved require sound == piece(place.input, place.block * size, count * size)
+  claim @remembers(place.input, size, place.block + count)
+  claim every i in 0..count {
+    has_bit(result, i) == is_rise(place.input, size, place.block + i)
+  }
 
   simd512.enable()
   match size {
-    32 => @measure(sound, count, 32, block => energy_by_rows(block))  // 16 kHz
-    96 => @measure(sound, count, 96, block => energy_by_rows(block))  // 44.1 and 48 kHz
-    33..=256 => @measure(sound, count, size, block => energy_by_rows(block))
-    else => @measure(sound, count, size, block => energy(block))
+    32 => @measure(sound, count, 32, true)  // 16 kHz
+    96 => @measure(sound, count, 96, true)  // 44.1 and 48 kHz
+    33..=256 => @measure(sound, count, size, true)
+    else => @measure(sound, count, size, false)
+  }
+
+  prove every i in 0..count {
+    @levels[past_blocks + i] == level_at(place.input, size, place.block + i)
+      and @edges[past_blocks + i] == edge_at(place.input, size, place.block + i)
+  } by {
+    block_of_batch(place.input, size, place.block, count, i)
+  }
+
+  prove @holds(place.input, size, place.block, count)
+  prove every i in 0..count {
+    @has_rise(i, faint * size) == is_rise(place.input, size, place.block + i)
+  } by {
+    rise_is_seen(self, place.input, size, place.block, count, i)
   }
 
   var rises: u32 = 0
   for group in 0..batch_blocks / 8 {
+    invariant rises < 1 << (8 * group)
+    invariant every i in 0..8 * group { has_bit(rises, i) == @has_rise(i, faint * size) }
+
     if 8 * group >= count { break }
     at = past_blocks + 8 * group
     eight = rises_of(@levels, at, faint * size) | rises_of(@edges, at, faint * size)
@@ -61,25 +131,72 @@ pub simd fn Meter.find_rises(edit self, sound: [i16], count: Int, size: BlockSiz
   rises & ((u32(1) << count) - 1)
 }
 
-inline fn Meter.measure(
-  edit self,
-  sound: [i16],
-  count: Int,
-  size: BlockSize,
-  energy_of: fn([i16]) -> (Energy, Energy),
-) {
+spec fn Meter.has_rise(self, i: Int, floor: Int) -> Bool {
+  rises_at(@levels, past_blocks + i, floor) or rises_at(@edges, past_blocks + i, floor)
+}
+
+spec fn rises_at(energies: [Int], at: Int, floor: Int) -> Bool {
+  opaque
+
+  past_blocks <= at < energies.size
+    and energies[at] > floor
+    and every past in at - 1 - memory_blocks..at - 1 { energies[at] > rise_factor * energies[past] }
+}
+
+proof fn block_of_batch(input: [i16], size: Int, first: Int, count: Int, i: Int) {
+  require size > 0, 0 <= i < count, piece(input, first * size, count * size).size == count * size
+
+  spec block = piece(piece(input, first * size, count * size), i * size, size)
+  claim level_of(block) == level_at(input, size, first + i)
+    and edge_of(block) == edge_at(input, size, first + i)
+
+  prove block == piece(input, (first + i) * size, size)
+}
+
+proof fn rise_is_seen(meter: Meter, input: [i16], size: Int, next: Int, count: Int, i: Int) {
+  require meter.holds(input, size, next, count), 0 <= i < count
+  claim meter.has_rise(i, faint * size) == is_rise(input, size, next + i)
+
+  prove every n in next - past_blocks..next + count {
+    level_at(input, size, n) == meter.levels[n - next + past_blocks]
+      and edge_at(input, size, n) == meter.edges[n - next + past_blocks]
+  }
+
+  unfold is_rise(input, size, next + i)
+  unfold rises_at(meter.levels, past_blocks + i, faint * size)
+  unfold rises_at(meter.edges, past_blocks + i, faint * size)
+}
+
+inline fn Meter.measure(edit self, sound: [i16], count: Int, size: BlockSize, is_by_rows: Bool) {
   proved require count <= batch_blocks and sound.size == count * size
+  proved require if is_by_rows { 32 <= size <= 256 }
+  claim every k in 0..past_blocks {
+    @levels[k] == (old @levels)[k] and @edges[k] == (old @edges)[k]
+  }
+
+  claim every i in 0..count {
+    @levels[past_blocks + i] == level_of(piece(sound, i * size, size))
+      and @edges[past_blocks + i] == edge_of(piece(sound, i * size, size))
+  }
 
   for i in 0..count {
     // This is the first to read a whole recording, so it asks for a later batch in good time.
     for at in 0..size by 32 { sound.prefetch((i + 2 * batch_blocks) * size + at) }
-    (@levels[past_blocks + i], @edges[past_blocks + i]) = energy_of(sound[i * size..][..size])
+    block = sound[i * size..][..size]
+    prove block == piece(sound, i * size, size)
+    (@levels[past_blocks + i], @edges[past_blocks + i]) = if is_by_rows {
+      energy_by_rows(block)
+    } else {
+      energy(block)
+    }
   }
 }
 
 // Returns a bit for each of eight blocks.
 inline fn rises_of(energies: [Energy], at: Int, floor: Int) -> u8 {
   proved require past_blocks <= at <= energies.size - 8
+  proved require floor >= 0
+  claim every k in 0..8 { has_bit(result, k) == rises_at(energies, at + k, floor) }
 
   // The block just before is left out, since it may hold the first few samples of the same rise.
   var loudest: [Energy; 8] = [0; 8]
@@ -97,6 +214,7 @@ inline fn rises_of(energies: [Energy], at: Int, floor: Int) -> u8 {
 
 inline fn forget(edit energies: Energies, count: Int) {
   proved require 0 <= count <= batch_blocks
+  claim every k in 0..past_blocks { energies[k] == (old energies)[count + k] }
 
   var kept: [Energy; past_blocks] = [0; past_blocks]
   for k in 0..past_blocks { kept[k] = energies[count + k] }
@@ -106,11 +224,18 @@ inline fn forget(edit energies: Energies, count: Int) {
 // Returns a block's level and its edge.
 inline fn energy(block: [i16]) -> (Energy, Energy) {
   proved require block.size <= 8 * max_unit
+  claim result == (level_of(block), edge_of(block))
 
   var level = 0, edge = 0
-  for sample in block { level += Int(i32(sample) * i32(sample)) }
+  for i, sample in block {
+    invariant level == dot(block, 0, block, 0, i)
+
+    level += Int(i32(sample) * i32(sample))
+  }
 
   for i in 1..block.size {
+    invariant edge == distance(block, 1, block, 0, i - 1)
+
     step = u32((i32(block[i]) - i32(block[i - 1])).abs())
     edge += Int(step * step)
   }
@@ -122,6 +247,7 @@ inline fn energy(block: [i16]) -> (Energy, Energy) {
 // apart, as (a - b)² = a² + b² - 2ab.
 inline fn energy_by_rows(block: [i16]) -> (Energy, Energy) {
   proved require 32 <= block.size <= 256
+  claim result == (level_of(block), edge_of(block))
 
   // The first row only counts up to where the whole rows start.
   rest = (block.size - 1) / 32
@@ -129,21 +255,44 @@ inline fn energy_by_rows(block: [i16]) -> (Energy, Energy) {
   first = load(block, 0)
   bytes = split(keep_first(first, i16(head)))
   var squares = Sums {}.plus(bytes, first), neighbours = Sums {}.plus(bytes, delayed(first))
+  proof dot_of_rows(bytes.joined(), first, block, 0, block, 0, head)
+  proof dot_of_rows(bytes.joined(), delayed(first), block, 0, block, -1, head)
   for i in 0..rest {
     invariant squares.fits(i + 1) and neighbours.fits(i + 1)
+    invariant squares.value() == dot(block, 0, block, 0, head + 32 * i)
+    invariant neighbours.value() == dot(block, 0, block, -1, head + 32 * i)
 
     row = load(block, head + 32 * i)
     squares = squares.plus(split(row), row)
     neighbours = neighbours.plus(split(row), load(block, head + 32 * i - 1))
+    proof dot_gains_row(block, 0, block, 0, head + 32 * i, row, row)
+    proof dot_gains_row(block, 0, block, -1, head + 32 * i, row, load(block, head + 32 * i - 1))
   }
 
   (level, products) = rows.totals(squares, neighbours)
   ends = Int(block[0]) * block[0] + Int(block[block.size - 1]) * block[block.size - 1]
+  proof edge_by_dots(block)
   (level, 2 * level - ends - 2 * products)
+}
+
+proof fn edge_by_dots(block: [i16]) {
+  require block.size >= 1
+
+  spec (first, last) = (block[0], block[block.size - 1])
+  claim edge_of(block)
+    == 2 * level_of(block) - first * first - last * last - 2 * dot(block, 0, block, -1, block.size)
+
+  distance_by_dots(block, 1, block, 0, block.size - 1)
+  dots_join(block, 0, block, 0, 1, block.size - 1)
+  dots_join(block, 0, block, -1, 1, block.size - 1)
 }
 
 // Each sample's predecessor, which is 0 for the first.
 inline fn delayed(row: Row) -> Row {
+  claim every k in 0..32 {
+    result[k] == if k > 0 { row[k - 1] } else { 0 }
+  }
+
   var before = [i16(0); 32]
   for k in 0..32 {
     before[k] = if k > 0 { row[k - 1] } else { 0 }

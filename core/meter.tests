@@ -16,9 +16,11 @@ test "a block has the same energy by rows, at every size and however loud" {
 
 // Returns which blocks of 16 samples are rises, when each block stays at one level.
 fn rises_in(levels: [i16], batch: Int) -> List<Int> {
+  // Only proofs read this.
+  place: ProofOnly<Place> = proof_only(Place { input: [], block: 0 })
   var meter = Meter(), found = List<Int>(), done = 0
   for part in levels.chunks(batch) {
-    mask = meter.find_rises(part.flat_map(level => List.filled(16, level)), part.size, 16)
+    mask = meter.find_rises(part.flat_map(level => List.filled(16, level)), part.size, 16, place)
     for i in 0..32 {
       if ((mask >> i) & 1) == 1 { found.push(done + i) }
     }

@@ -21,6 +21,7 @@ pub unique type Planner {
 pub fn Planner.new(scale: Scale, speed: Speed) -> Planner {
   claim result.player.written() == 0 and result.player.speed == speed
   claim result.player.scale == scale and result.detector.position == 0
+  claim every input: List<i16> { result.follows(input) }
 
   Planner { detector: Detector(scale), player: Player(scale, speed) }
 }
@@ -34,6 +35,9 @@ pub spec fn Planner.ahead(self) -> Span {
 pub spec fn Planner.can_read(self, input: Window) -> Bool {
   input.start <= @player.oldest_needed() and @detector.position <= input.end()
 }
+
+// Whether it's in a state that this input leads to.
+pub spec fn Planner.follows(self, input: [i16]) -> Bool { @detector.follows(input) }
 
 // Whether nothing more can be decided until there's input after `end`.
 pub spec fn Planner.is_waiting(self, end: Int) -> Bool {
@@ -57,6 +61,8 @@ spec fn Planner.honours(self, span: Span, step: Step?) -> Bool {
 pub fn Planner.next_step(edit self, input: Window) -> Step? {
   proved require @can_read(input)
   claim @can_read(input)
+  proved require @follows(input.whole)
+  claim @follows(input.whole)
 
   spec hop = old @player.scale.hop()
   claim if result is some(step) {
@@ -75,12 +81,13 @@ pub fn Planner.next_step(edit self, input: Window) -> Step? {
 
   while @transient is none {
     invariant @can_read(input) and identical(@player, old @player)
+    invariant @follows(input.whole)
     decreases input.end() - @detector.position
 
     horizon = @detector.horizon()
     if @player.step_towards(input, horizon) is some(step) { return step }
     if @detector.position + @player.scale.block() > input.end() { return none }
-    @transient = @detector.examine(input.between(@detector.position, input.end()))
+    @transient = @detector.examine(input)
   }
 
   span = @transient else never
@@ -93,6 +100,8 @@ pub fn Planner.next_step(edit self, input: Window) -> Step? {
 pub fn Planner.play(edit self, input: Window, weights: [Weight], edit out: List<i16>) {
   proved require @can_read(input) and weights.size == @player.scale.hop()
   claim @can_read(input) and @is_waiting(input.end())
+  proved require @follows(input.whole)
+  claim @follows(input.whole)
   claim @player.follows(old @player, out.size - old out.size)
   claim after Planner.next_step(_, _) returned some(planned) { Step.play(planned) called }
 

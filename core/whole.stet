@@ -18,7 +18,7 @@ pub fn stretch(samples: [i16], scale: Scale, speed: Speed, section: SectionSize)
   claim result.size == samples.size * 100 / speed
   claim terminates
 
-  input = Window { samples, start: 0 }
+  input = Window(samples)
   weights = fade.rising_weights(scale)
   var plan = Planner(scale, speed), out = List<i16>()
   out.reserve_exact(samples.size + player.added_length(samples.size, speed))
@@ -29,11 +29,13 @@ pub fn stretch(samples: [i16], scale: Scale, speed: Speed, section: SectionSize)
     plan_section(edit plan, input, section, edit ready)
     while not ready.is_empty() {
       invariant plan.can_read(input) and plan.player.scale == scale and plan.player.speed == speed
+      invariant plan.follows(samples)
       invariant are_playable(ready, input, scale.hop())
       invariant out.size + size_of(ready, scale.hop()) == plan.player.written()
       invariant size_of(ready, scale.hop()) >= ready.size
       decreases 2 * samples.size - out.size
 
+      prove plan.player.written() <= 2 * samples.size
       _ = parallel.both_complete(
         () => plan_section(edit plan, input, section, edit next),
         () => play_section(ready, input, weights, edit out),
@@ -56,6 +58,8 @@ spec fn are_playable(steps: [Step], input: Window, hop: Int) -> Bool {
 // Replaces `steps` with the next ones. There are none once the input's end is all that's left.
 fn plan_section(edit plan: Planner, input: Window, size: SectionSize, edit steps: List<Step>) {
   proved require plan.can_read(input)
+  proved require plan.follows(input.whole)
+  claim plan.follows(input.whole)
 
   spec hop = old plan.player.scale.hop()
   claim plan.can_read(input) and plan.player.follows(old plan.player, size_of(steps, hop))

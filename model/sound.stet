@@ -5,6 +5,11 @@ pub spec fn piece(sound: [i16], start: Int, size: Int) -> [i16] {
   if 0 <= start and 0 <= size <= sound.size - start { sound[start..start + size] } else { [] }
 }
 
+pub proof fn piece_is_kept(sound: [i16], longer: [i16], start: Int, size: Int) {
+  require sound.is_prefix_of(longer), start + size <= sound.size
+  claim piece(longer, start, size) == piece(sound, start, size)
+}
+
 // The mean of such a piece, rounded towards zero.
 pub spec fn mean(sound: [i16], start: Int, size: Int) -> Int {
   if size > 0 { piece(sound, start, size).sum() / size } else { 0 }
@@ -13,4 +18,77 @@ pub spec fn mean(sound: [i16], start: Int, size: Int) -> Int {
 // Whether `small` is a reduced-rate copy of the sound from `start` on, with a mean for each unit.
 pub spec fn is_reduced(small: [i16], sound: [i16], start: Int, unit: Int) -> Bool {
   every i in 0..small.size { small[i] == mean(sound, start + i * unit, unit) }
+}
+
+// The sample at a position. There's silence on both sides of a sound.
+pub spec fn sample(sound: [Int], at: Int) -> Int {
+  if 0 <= at < sound.size { sound[at] } else { 0 }
+}
+
+// The sum of the products of `size` samples of two sounds, from `i` in one and `j` in the other.
+pub spec fn dot(a: [Int], i: Int, b: [Int], j: Int, size: Int) -> Int {
+  decreases size
+
+  last = size - 1
+  if size <= 0 {
+    0
+  } else {
+    dot(a, i, b, j, last) + sample(a, i + last) * sample(b, j + last)
+  }
+}
+
+// The same for their squared differences.
+pub spec fn distance(a: [Int], i: Int, b: [Int], j: Int, size: Int) -> Int {
+  decreases size
+
+  if size <= 0 { return 0 }
+  difference = sample(a, i + size - 1) - sample(b, j + size - 1)
+  distance(a, i, b, j, size - 1) + difference * difference
+}
+
+// The sum of the squares of `size` samples.
+pub spec fn energy(sound: [Int], start: Int, size: Int) -> Int {
+  dot(sound, start, sound, start, size)
+}
+
+pub proof fn dots_join(a: [Int], i: Int, b: [Int], j: Int, first: Int, second: Int) {
+  require first >= 0, second >= 0
+  claim dot(a, i, b, j, first + second)
+    == dot(a, i, b, j, first) + dot(a, i + first, b, j + first, second)
+  decreases second
+
+  if second > 0 { dots_join(a, i, b, j, first, second - 1) }
+}
+
+// Two rows that begin with `size` samples of two sounds, and of which the first is then silent.
+pub proof fn dot_of_rows(x: [Int], y: [Int], a: [Int], i: Int, b: [Int], j: Int, size: Int) {
+  require size <= x.size
+  require every k in 0..size {
+    x[k] == sample(a, i + k) and sample(y, k) == sample(b, j + k)
+  }
+
+  require every k in max(size, 0)..x.size { x[k] == 0 }
+  claim every n in 0..=x.size { dot(x, 0, y, 0, n) == dot(a, i, b, j, min(n, size)) }
+  claim dot(x, 0, y, 0, x.size) == dot(a, i, b, j, size)
+}
+
+// A sum of products goes on with two rows that hold the next samples.
+pub proof fn dot_gains_row(a: [Int], i: Int, b: [Int], j: Int, done: Int, x: [Int], y: [Int]) {
+  require done >= 0, x.size == 32, y.size == 32
+  require every k in 0..32 {
+    x[k] == sample(a, i + done + k) and y[k] == sample(b, j + done + k)
+  }
+
+  claim dot(a, i, b, j, done + 32) == dot(a, i, b, j, done) + dot(x, 0, y, 0, 32)
+
+  dot_of_rows(x, y, a, i + done, b, j + done, 32)
+  dots_join(a, i, b, j, done, 32)
+}
+
+pub proof fn distance_by_dots(a: [Int], i: Int, b: [Int], j: Int, size: Int) {
+  claim distance(a, i, b, j, size)
+    == energy(a, i, size) + energy(b, j, size) - 2 * dot(a, i, b, j, size)
+  decreases size
+
+  if size > 0 { distance_by_dots(a, i, b, j, size - 1) }
 }

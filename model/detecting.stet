@@ -1,0 +1,104 @@
+// Which parts of a recording are transients, worked out a block at a time. Blocks are numbered from
+// 0, and those before the first are silent.
+
+import ../core/scale { Scale }
+import ./sound { distance, energy, piece, piece_is_kept }
+
+// The sum of a block's squared samples, and that of its squared steps from sample to sample.
+pub spec fn level_of(block: [i16]) -> Int { energy(block, 0, block.size) }
+pub spec fn edge_of(block: [i16]) -> Int { distance(block, 1, block, 0, block.size - 1) }
+
+pub spec fn level_at(input: [i16], size: Int, n: Int) -> Int {
+  opaque
+
+  level_of(piece(input, n * size, size))
+}
+
+pub spec fn edge_at(input: [i16], size: Int, n: Int) -> Int {
+  opaque
+
+  edge_of(piece(input, n * size, size))
+}
+
+// Whether a block isn't faint, and has over four times the level, or the edge, of each of the ten
+// that come before the block just before it.
+pub spec fn is_rise(input: [i16], size: Int, n: Int) -> Bool {
+  opaque
+
+  (level_at(input, size, n) > 64 * size and every past in n - 11..n - 1 {
+    level_at(input, size, n) > 4 * level_at(input, size, past)
+  })
+    or (edge_at(input, size, n) > 64 * size
+      and every past in n - 11..n - 1 { edge_at(input, size, n) > 4 * edge_at(input, size, past) })
+}
+
+// The samples from `start` up to, but not including, `end`.
+pub spec data Part { start: Int, end: Int }
+
+// The transients that are known so far. A later rise could still join the one that's open.
+pub spec data Detection { closed: List<Part>, open: Part? }
+
+// What's known once the first `count` blocks have been examined.
+pub spec fn detected(input: [i16], scale: Scale, count: Int) -> Detection {
+  decreases count
+
+  if count <= 0 { return Detection { closed: [], open: none } }
+  before = detected(input, scale, count - 1)
+  open = with_block(input, scale, before.open, count - 1)
+  if open is some(part) and is_due(part, scale, count) {
+    Detection { closed: before.closed + [part], open: none }
+  } else {
+    Detection { closed: before.closed, open }
+  }
+}
+
+// A rise marks the 2 blocks before it and the 10 after it. It joins the transient that's open,
+// unless that would then be over 100 blocks long.
+pub spec fn with_block(input: [i16], scale: Scale, open: Part?, n: Int) -> Part? {
+  size = scale.block()
+  part = Part { start: open?.start else max(0, (n - 2) * size), end: (n + 11) * size }
+  if is_rise(input, size, n) and part.end - part.start <= 100 * size { part } else { open }
+}
+
+// Whether a rise in block `n`, or after it, would leave a whole gap after a transient.
+pub spec fn is_due(part: Part, scale: Scale, n: Int) -> Bool {
+  (n - 2) * scale.block() >= part.end + scale.gap()
+}
+
+// What's known after all of the input's whole blocks.
+pub spec fn detection(input: [i16], scale: Scale) -> Detection {
+  detected(input, scale, input.size / scale.block())
+}
+
+// A recording's transients, in order.
+pub spec fn transients(input: [i16], scale: Scale) -> [Part] {
+  found = detection(input, scale)
+  last = found.open else return found.closed
+  found.closed + [Part { start: last.start, end: min(last.end, input.size) }]
+}
+
+// More input changes nothing about the blocks that were already whole.
+pub proof fn energies_are_kept(input: [i16], longer: [i16], size: Int, count: Int) {
+  require input.is_prefix_of(longer), size > 0, count * size <= input.size
+  claim every n in -16..count {
+    level_at(longer, size, n) == level_at(input, size, n)
+      and edge_at(longer, size, n) == edge_at(input, size, n)
+  } by {
+    piece_is_kept(input, longer, n * size, size)
+  }
+}
+
+pub proof fn detection_is_kept(input: [i16], longer: [i16], scale: Scale, count: Int) {
+  require input.is_prefix_of(longer), count * scale.block() <= input.size
+  claim detected(longer, scale, count) == detected(input, scale, count)
+  decreases count
+
+  if count > 0 {
+    detection_is_kept(input, longer, scale, count - 1)
+    energies_are_kept(input, longer, scale.block(), count)
+    prove is_rise(longer, scale.block(), count - 1) == is_rise(input, scale.block(), count - 1) by {
+      unfold is_rise(longer, scale.block(), count - 1)
+      unfold is_rise(input, scale.block(), count - 1)
+    }
+  }
+}
