@@ -9,11 +9,27 @@
 
 must not panic
 
+part proofs/coarse
+
 import cpu/simd512
+import ../model/matching { is_nearest }
+import ../model/sound { distance, distance_by_dots, dot, dots_join, energy, sample }
 import ./rows { Byte, Row, SplitRow, Sums, load, split }
 import ./scale { frame_units, reach_units }
 
 const middle = reach_units / 2
+
+// A key is 128 times a candidate's score, plus its number, so the least key settles ties too.
+spec fn key(target: [Int], sound: [Int], candidate: Int) -> Int {
+  128 * (energy_over_middle(sound, candidate) - 2 * dot(target, 0, sound, candidate, frame_units))
+    + candidate
+}
+
+spec fn energy_over_middle(sound: [Int], candidate: Int) -> Int {
+  opaque
+
+  energy(sound, candidate, frame_units) - energy(sound, middle, frame_units)
+}
 
 // The target's samples, as their high and low bytes, with zeros on each side.
 pub data Target { high: Padded, low: Padded }
@@ -21,9 +37,25 @@ type Padded = [Byte; frame_units + 2 * padding]
 
 const padding = 16
 
+pub spec fn Target.holds(self, samples: [Int]) -> Bool {
+  samples.size == frame_units and every i in 0..frame_units + 2 * padding {
+    256 * @high[i] + @low[i] == sample(samples, i - padding)
+  }
+}
+
 pub inline fn Target.new(samples: [i16; frame_units]) -> Target {
+  claim result.holds(samples)
+
   var high: Padded = [0; frame_units + 2 * padding], low: Padded = [0; frame_units + 2 * padding]
   for i in 0..frame_units / 16 {
+    invariant every k in 0..frame_units + 2 * padding {
+      if padding <= k < padding + 16 * i {
+        high[k] == samples[k - padding] >> 8 and low[k] == samples[k - padding] & 255
+      } else {
+        high[k] == 0 and low[k] == 0
+      }
+    }
+
     for k in 0..16 { high[padding + 16 * i + k] = samples[16 * i + k] >> 8 }
     for k in 0..16 { low[padding + 16 * i + k] = samples[16 * i + k] & 255 }
   }
@@ -32,9 +64,11 @@ pub inline fn Target.new(samples: [i16; frame_units]) -> Target {
 }
 
 // Returns which of the candidates up to `last` is nearest the target. Ties go to the earliest.
-pub simd fn nearest(target: Target, sound: [i16], last: Int) -> Int {
+pub simd fn nearest(target: Target, sound: [i16], last: Int, frame: ProofOnly<List<i16>>) -> Int {
   require sound.size == frame_units + reach_units, 0 <= last <= reach_units
   claim 0 <= result <= last
+  proved require target.holds(frame)
+  claim is_nearest(frame, sound, last, result)
 
   simd512.enable()
 
@@ -42,26 +76,37 @@ pub simd fn nearest(target: Target, sound: [i16], last: Int) -> Int {
   var early = Products {}, late = Products {}
   for i in 0..frame_units / 4 {
     invariant early.fits(i) and late.fits(i)
+    invariant early.are_of(frame, sound, 0, 2 * i)
+    invariant late.are_of(frame, sound, frame_units / 2, 2 * i)
 
+    spec (early_before, late_before) = (early, late)
     early = early.plus(target, sound, 2 * i)
     late = late.plus(target, sound, 2 * i + frame_units / 2)
+    proof products_go_on(early, early_before, target, frame, sound, 0, 2 * i)
+    proof products_go_on(late, late_before, target, frame, sound, frame_units / 2, 2 * i)
   }
 
   end = target.repeated_pair(frame_units - 1)
   late_1 = late.from_1.plus(end, load(sound, frame_units))
   late_33 = late.from_33.plus(end, load(sound, frame_units + 32))
+  proof pair_is_added(late_1, late.from_1, target, frame, 39, sound, 40, 40)
+  proof pair_is_added(late_33, late.from_33, target, frame, 39, sound, 72, 40)
 
   (energy_0, energy_1) = energies_before_middle(sound)
   (energy_33, energy_34) = energies_after_middle(sound)
-  best = least_key(
-    keys(energy_0, early.from_0, late.from_0, 0, i32(last)),
-    keys(energy_1, early.from_1, late_1, 1, i32(last)),
-    keys(energy_33, early.from_33, late_33, 33, i32(last)),
-    keys(energy_34, early.from_34, late.from_34, 34, i32(last)),
-    last,
-  )
+  keys_0 = keys(energy_0, early.from_0, late.from_0, 0, i32(last))
+  keys_1 = keys(energy_1, early.from_1, late_1, 1, i32(last))
+  keys_33 = keys(energy_33, early.from_33, late_33, 33, i32(last))
+  keys_34 = keys(energy_34, early.from_34, late.from_34, 34, i32(last))
+  proof keys_are_right(keys_0, energy_0, early.from_0, late.from_0, frame, sound, 0, 0, last)
+  proof keys_are_right(keys_1, energy_1, early.from_1, late_1, frame, sound, 1, 1, last)
+  proof keys_are_right(keys_33, energy_33, early.from_33, late_33, frame, sound, 33, 1, last)
+  proof keys_are_right(keys_34, energy_34, early.from_34, late.from_34, frame, sound, 34, 0, last)
 
-  (if last >= middle { min(best, middle_key(target, sound)) } else { best }).floor_mod(128)
+  side = least_key(keys_0, keys_1, keys_33, keys_34, last)
+  best = if last >= middle { min(side, middle_key(target, sound, frame)) } else { side }
+  proof least_key_is_nearest(keys_0, keys_1, keys_33, keys_34, frame, sound, last, side, best)
+  best.floor_mod(128)
 }
 
 // The candidates' products with the target. Each vector is named for its first candidate.
@@ -81,6 +126,10 @@ spec fn Products.fits(self, rows: Int) -> Bool {
 inline fn Products.plus(self, target: Target, sound: [i16], at: Int) -> Products {
   proved require @fits(frame_units / 4) and 0 <= at <= frame_units - 2
   proved require sound.size == frame_units + reach_units
+  claim result.has_pairs(self, target, sound, at)
+  claim every rows in 0..=frame_units / 4 {
+    if @fits(rows) { result.fits(rows + 1) }
+  }
 
   (even, odd) = (target.repeated_pair(at), target.repeated_pair(at - 1))
   Products {
@@ -92,25 +141,36 @@ inline fn Products.plus(self, target: Target, sound: [i16], at: Int) -> Products
 }
 
 inline fn Target.repeated_pair(self, at: Int) -> SplitRow {
+  proved require -1 <= at < frame_units
+  claim every k in 0..16 {
+    result.joined()[2 * k] == @at(at) and result.joined()[2 * k + 1] == @at(at + 1)
+  }
+
   var high: [Byte; 32] = [0; 32], low: [Byte; 32] = [0; 32]
   for k in 0..32 { high[k] = @high[padding + at + k % 2] }
   for k in 0..32 { low[k] = @low[padding + at + k % 2] }
   SplitRow { high, low }
 }
 
-// A candidate's key is 128 times its score, plus its number, so the least key settles ties too. In
-// a vector, `low` has a key's lowest 15 bits, and `high` has the rest.
+// In a vector, `low` has a key's lowest 15 bits, and `high` has the rest.
 data Keys { high: [i32; 16], low: [i32; 16] }
 
 const no_low_key: i32 = 1 << 15
 
 spec fn Keys.go_up_to(self, last: Int) -> Bool { @low.all(low => low.floor_mod(128) <= last) }
 
-inline fn middle_key(target: Target, sound: [i16]) -> Int {
+// The key of a lane that has no candidate, which is above all others.
+const no_key = 1 << 46
+
+inline fn middle_key(target: Target, sound: [i16], frame: ProofOnly<List<i16>>) -> Int {
+  proved require target.holds(frame) and sound.size == frame_units + reach_units
   claim result.floor_mod(128) == middle
+  claim result == key(frame, sound, middle)
 
   var high: i32 = 0, low: i32 = 0
   for i in 0..frame_units {
+    invariant 256 * high + low == dot(frame, 0, sound, middle, i)
+
     high += i32(target.high[padding + i]) * i32(sound[middle + i])
     low += i32(target.low[padding + i]) * i32(sound[middle + i])
   }
@@ -121,6 +181,7 @@ inline fn middle_key(target: Target, sound: [i16]) -> Int {
 inline fn keys(energy: Energies, early: Sums, late: Sums, first: i32, last: i32) -> Keys {
   proved require 0 <= first <= 34 and last >= 0
   claim result.go_up_to(last)
+  claim result.are_split() and result.are_made_of(energy, early, late, first, last)
 
   var high = [i32(0); 16], low = [i32(0); 16]
   for k in 0..16 {
@@ -136,23 +197,41 @@ inline fn keys(energy: Energies, early: Sums, late: Sums, first: i32, last: i32)
 
 inline fn least_key(a: Keys, b: Keys, c: Keys, d: Keys, last: Int) -> Int {
   proved require a.go_up_to(last) and b.go_up_to(last) and c.go_up_to(last) and d.go_up_to(last)
+  proved require a.are_split() and b.are_split() and c.are_split() and d.are_split()
   claim result.floor_mod(128) <= last
+  claim is_least(result, a, b, c, d)
 
   var high = i32.max_value(), low = no_low_key
+  spec var best = 0
   for k in 0..16 {
-    high = min(high, min(min(a.high[k], b.high[k]), min(c.high[k], d.high[k])))
+    invariant every j in 0..k { high <= least_high(a, b, c, d, j) }
+    invariant 0 <= best < 16 and high >= least_high(a, b, c, d, best)
+
+    spec best = if least_high(a, b, c, d, k) < high { k } else { best }
+    high = min(high, least_high(a, b, c, d, k))
   }
 
   for k in 0..16 {
     invariant low.floor_mod(128) <= last
+    invariant every j in 0..k { low <= least_low(a, b, c, d, j, high) }
+    invariant 0 <= low <= no_low_key
+    invariant if low < no_low_key {
+      any j in 0..k { low == least_low(a, b, c, d, j, high) }
+    }
 
-    low = min(
-      low,
-      min(min(a.low_if(k, high), b.low_if(k, high)), min(c.low_if(k, high), d.low_if(k, high))),
-    )
+    low = min(low, least_low(a, b, c, d, k, high))
   }
 
   (Int(high) << 15) + low
+}
+
+inline fn least_high(a: Keys, b: Keys, c: Keys, d: Keys, k: Int) -> i32 {
+  min(min(a.high[k], b.high[k]), min(c.high[k], d.high[k]))
+}
+
+// The least of the low parts in a lane that go with this high one.
+inline fn least_low(a: Keys, b: Keys, c: Keys, d: Keys, k: Int, high: i32) -> i32 {
+  min(min(a.low_if(k, high), b.low_if(k, high)), min(c.low_if(k, high), d.low_if(k, high)))
 }
 
 inline fn Keys.low_if(self, k: Int, high: i32) -> i32 {
@@ -170,22 +249,57 @@ type Terms = Int where 0 <= it <= 64
 // What candidates 0, 2, 4… and 1, 3, 5… have over the middle one. Each step back gains a sample at
 // the frame's start, and loses one at its end.
 inline fn energies_before_middle(sound: [i16]) -> (Energies, Energies) {
+  proved require sound.size == frame_units + reach_units
+  claim result.0.are_of(sound, 0) and result.1.are_of(sound, 1)
+
+  proof frame_slides(sound)
   (gained, lost) = (load(sound, 0), load(sound, frame_units))
   (even, odd) = (gains(gained, lost, 0), gains(gained, lost, 1))
-  from_0 = even.plus(odd, 0).running_totals(1)
+  pairs = even.plus(odd, 0)
+  prove every k in 0..16 {
+    even.lane(k) == energy_over_middle(sound, 2 * k) - energy_over_middle(sound, 2 * k + 1)
+  }
+
+  prove every k in 0..16 {
+    odd.lane(k) == energy_over_middle(sound, 2 * k + 1) - energy_over_middle(sound, 2 * k + 2)
+  }
+
+  from_0 = pairs.running_totals(1)
+  prove from_0.are_of(sound, 0) by { steps_add_up(pairs, from_0, sound, 0, 1) }
   (from_0, odd.plus(from_0, 1))
 }
 
 // The same for candidates 33, 35, 37… and 34, 36, 38…
 inline fn energies_after_middle(sound: [i16]) -> (Energies, Energies) {
+  proved require sound.size == frame_units + reach_units
+  claim result.0.are_of(sound, 33) and result.1.are_of(sound, 34)
+
+  proof frame_slides(sound)
   (gained, lost) = (load(sound, middle + frame_units), load(sound, middle))
   (even, odd) = (gains(gained, lost, 0), gains(gained, lost, 1))
-  from_34 = even.plus(odd, 0).running_totals(-1)
+  pairs = even.plus(odd, 0)
+  prove every k in 0..16 {
+    even.lane(k) == energy_over_middle(sound, 33 + 2 * k) - energy_over_middle(sound, 32 + 2 * k)
+  }
+
+  prove every k in 0..16 {
+    odd.lane(k) == energy_over_middle(sound, 34 + 2 * k) - energy_over_middle(sound, 33 + 2 * k)
+  }
+
+  from_34 = pairs.running_totals(-1)
+  prove from_34.are_of(sound, 34) by { steps_add_up(pairs, from_34, sound, 34, -1) }
   (even.plus(from_34, -1), from_34)
 }
 
 // The differences of the squares of two rows' even samples, or of their odd ones.
 inline fn gains(gained: Row, lost: Row, parity: Int) -> Energies {
+  proved require 0 <= parity <= 1
+  claim result.terms == 1
+  claim every k in 0..16 {
+    at = 2 * k + parity
+    result.lane(k) == gained[at] * gained[at] - lost[at] * lost[at]
+  }
+
   var high = [i32(0); 16], low = [i32(0); 16]
   for k in 0..16 {
     gain = square(gained[2 * k + parity]) - square(lost[2 * k + parity])
@@ -202,6 +316,8 @@ inline fn square(sample: i16) -> Square { i32(sample) * i32(sample) }
 // Adds to each lane the one of `other` that's `offset` further on, if there is one.
 inline fn Energies.plus(self, other: Energies, offset: Int) -> Energies {
   proved require @terms + other.terms <= 64 and -16 <= offset <= 16
+  claim result.terms == @terms + other.terms
+  claim every k in 0..16 { result.lane(k) == @lane(k) + other.lane(k + offset) }
 
   var high = [i32(0); 16], low = [i32(0); 16]
   for k in 0..16 {
@@ -217,10 +333,16 @@ inline fn Energies.plus(self, other: Energies, offset: Int) -> Energies {
 
 // Adds to each lane all those after it, or with a direction of -1, all those before it.
 inline fn Energies.running_totals(self, direction: Int) -> Energies {
-  proved require @terms <= 2 and -1 <= direction <= 1
+  proved require @terms <= 2 and direction is -1 | 1
+  claim result.terms == 16 * @terms
+  claim every k in 0..16 { result.lane(k) == @run(k, direction, 16) }
 
   two = @plus(self, direction)
+  proof runs_double(self, self, two, direction, 1)
   four = two.plus(two, 2 * direction)
+  proof runs_double(self, two, four, direction, 2)
   eight = four.plus(four, 4 * direction)
+  proof runs_double(self, four, eight, direction, 4)
+  proof runs_double(self, eight, eight.plus(eight, 8 * direction), direction, 8)
   eight.plus(eight, 8 * direction)
 }

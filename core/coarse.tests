@@ -14,7 +14,8 @@ fn expect_nearest(frame: [i16], samples: [i16], last: Int) {
   var target = [i16(0); 80], sound = [i16(0); 144]
   target.copy_from(frame)
   sound.copy_from(samples)
-  expect nearest(Target(target), sound, last) == plain_nearest(frame, samples, last)
+  expect nearest(Target(target), sound, last, proof_only(target))
+    == plain_nearest(frame, samples, last)
 }
 
 test "it finds the nearest candidate in any sound" (frame: [i16; 80], sound: [i16; 144], last: u8) {

@@ -48,7 +48,12 @@ pub simd fn Search.best_match(
   var small_target = [i16(0); frame_units]
   reduce(target, unit, edit small_target)
   last = units - frame_units
-  nearest = coarse.nearest(coarse.Target(small_target), @means[first..][..span_units], last)
+  nearest = coarse.nearest(
+    coarse.Target(small_target),
+    @means[first..][..span_units],
+    last,
+    proof_only(small_target),
+  )
   refine(target, sound, nearest * unit, unit)
 }
 
