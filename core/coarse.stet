@@ -13,7 +13,7 @@ part proofs/coarse
 
 import cpu/simd512
 import ../model/matching { is_nearest }
-import ../model/sound { distance, distance_by_dots, dot, dots_join, energy, sample }
+import ../model/sound { distance, distance_by_dots, dot, dots_join, energy, energy_slides, sample }
 import ./rows { Byte, Row, SplitRow, Sums, load, split }
 import ./scale { frame_units, reach_units }
 

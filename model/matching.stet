@@ -13,3 +13,34 @@ pub spec fn is_nearest(target: [Int], sound: [Int], last: Int, at: Int) -> Bool 
     }
   }
 }
+
+// Moves from a frame to whichever neighbour is nearer, in steps that halve down to one sample.
+pub spec fn refined(target: [Int], sound: [Int], centre: Int, last_step: Int) -> Int {
+  decreases last_step
+
+  if last_step <= 1 { return centre }
+  step = (last_step + 1) / 2
+  refined(target, sound, nearest_of_three(target, sound, centre, step), step)
+}
+
+// Ties go to the centre, and then to the left. A neighbour has to lie within the sound.
+pub spec fn nearest_of_three(target: [Int], sound: [Int], centre: Int, step: Int) -> Int {
+  opaque
+
+  best = if centre >= step { nearer(target, sound, centre, centre - step) } else { centre }
+  if centre + step <= sound.size - target.size {
+    nearer(target, sound, best, centre + step)
+  } else {
+    best
+  }
+}
+
+// Which of two frames is nearer the target. A tie goes to the first.
+pub spec fn nearer(target: [Int], sound: [Int], first: Int, second: Int) -> Int {
+  size = target.size
+  if distance(target, 0, sound, second, size) < distance(target, 0, sound, first, size) {
+    second
+  } else {
+    first
+  }
+}

@@ -60,6 +60,18 @@ pub proof fn dots_join(a: [Int], i: Int, b: [Int], j: Int, first: Int, second: I
   if second > 0 { dots_join(a, i, b, j, first, second - 1) }
 }
 
+// A sum of products only depends on the samples that it's over.
+pub proof fn dots_agree(x: [Int], y: [Int], a: [Int], i: Int, b: [Int], j: Int, size: Int) {
+  require every k in 0..size {
+    sample(x, k) == sample(a, i + k) and sample(y, k) == sample(b, j + k)
+  }
+
+  claim dot(x, 0, y, 0, size) == dot(a, i, b, j, size)
+  decreases size
+
+  if size > 0 { dots_agree(x, y, a, i, b, j, size - 1) }
+}
+
 // Two rows that begin with `size` samples of two sounds, and of which the first is then silent.
 pub proof fn dot_of_rows(x: [Int], y: [Int], a: [Int], i: Int, b: [Int], j: Int, size: Int) {
   require size <= x.size
@@ -83,6 +95,16 @@ pub proof fn dot_gains_row(a: [Int], i: Int, b: [Int], j: Int, done: Int, x: [In
 
   dot_of_rows(x, y, a, i + done, b, j + done, 32)
   dots_join(a, i, b, j, done, 32)
+}
+
+pub proof fn energy_slides(sound: [Int], start: Int, size: Int) {
+  require size >= 0
+
+  spec (lost, gained) = (sample(sound, start), sample(sound, start + size))
+  claim energy(sound, start + 1, size) == energy(sound, start, size) + gained * gained - lost * lost
+
+  dots_join(sound, start, sound, start, 1, size)
+  dots_join(sound, start, sound, start, size, 1)
 }
 
 pub proof fn distance_by_dots(a: [Int], i: Int, b: [Int], j: Int, size: Int) {

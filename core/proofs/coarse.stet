@@ -231,8 +231,7 @@ proof fn frame_slides(sound: [Int]) {
     energy_over_middle(sound, at + 1) - energy_over_middle(sound, at)
       == sound[at + frame_units] * sound[at + frame_units] - sound[at] * sound[at]
   } by {
-    dots_join(sound, at, sound, at, 1, frame_units)
-    dots_join(sound, at, sound, at, frame_units, 1)
+    energy_slides(sound, at, frame_units)
     unfold energy_over_middle(sound, at)
     unfold energy_over_middle(sound, at + 1)
   }
