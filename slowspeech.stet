@@ -107,6 +107,7 @@ pub fn Stretcher.push(edit self, chunk: [i16], edit out: List<i16>) {
     spec before = @input.whole
     @input.add(piece, keep_from)
     proof transients.detector_follows_on(@planner.detector, before, @input.whole)
+    proof player.player_follows_on(@planner.player, before, @input.whole)
     at += piece.size
 
     // The next chunk usually follows this one in memory, and can be on its way while we work.

@@ -37,7 +37,9 @@ pub spec fn Planner.can_read(self, input: Window) -> Bool {
 }
 
 // Whether it's in a state that this input leads to.
-pub spec fn Planner.follows(self, input: [i16]) -> Bool { @detector.follows(input) }
+pub spec fn Planner.follows(self, input: [i16]) -> Bool {
+  @detector.follows(input) and @player.is_in(input)
+}
 
 // Whether nothing more can be decided until there's input after `end`.
 pub spec fn Planner.is_waiting(self, end: Int) -> Bool {
@@ -115,6 +117,7 @@ pub fn Planner.play(edit self, input: Window, weights: [Weight], edit out: List<
 // Plays the rest of an input that has ended, and adds what's still owed as silence.
 pub fn Planner.finish(take self, input: Window, weights: [Weight], edit out: List<i16>) {
   proved require @can_read(input) and @is_waiting(input.end())
+  proved require @follows(input.whole)
   proved require weights.size == @player.scale.hop()
   claim old @player.written() + out.size - old out.size == input.end() * 100 / old @player.speed
 

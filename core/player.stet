@@ -55,6 +55,16 @@ pub spec fn Player.can_play(self, input: Window, span: Span) -> Bool {
   @can_reach(span) and input.start <= @oldest_needed() and span.end <= input.end()
 }
 
+// Whether it's in a state that this input leads to.
+pub spec fn Player.is_in(self, input: [i16]) -> Bool { @search.follows(input, @scale.unit) }
+
+pub proof fn player_follows_on(player: Player, input: [i16], longer: [i16]) {
+  require input.is_prefix_of(longer), player.is_in(input)
+  claim player.is_in(longer)
+
+  search.search_follows_on(player.search, input, longer, player.scale.unit)
+}
+
 // Every sample that's output is counted, and nothing that was given up is needed again.
 pub spec fn Player.follows(self, before: Player, output_size: Int) -> Bool {
   @scale == before.scale
@@ -65,6 +75,10 @@ pub spec fn Player.follows(self, before: Player, output_size: Int) -> Bool {
 }
 
 pub fn Player.new(scale: Scale, speed: Speed) -> Player {
+  claim every input: List<i16> { result.is_in(input) } by {
+    search.new_search_follows(input, scale.unit)
+  }
+
   // The search compares the hop before a landing too, so nothing lands in the first hop.
   Player { scale, speed, earliest: scale.hop() }
 }
@@ -75,6 +89,7 @@ pub fn Player.oldest_needed(self) -> Int { min(@cursor, @earliest - @scale.hop()
 // Returns a step that can be decided without knowing what comes after `horizon`, if there is one.
 pub fn Player.step_towards(edit self, input: Window, horizon: Size) -> Step? {
   proved require @can_play(input, Span { start: horizon, end: horizon })
+  proved require @is_in(input.whole)
 
   @step(input, Span { start: horizon, end: horizon }, @scale.gap())
 }
@@ -83,6 +98,7 @@ pub fn Player.step_towards(edit self, input: Window, horizon: Size) -> Step? {
 // turn.
 pub fn Player.step_before(edit self, input: Window, span: Span) -> Step? {
   proved require @can_play(input, span)
+  proved require @is_in(input.whole)
 
   @step(input, span, @scale.hop())
 }
@@ -93,6 +109,7 @@ pub fn Player.step_through(edit self, span: Span) -> Step {
   claim result == Step { copied: Span { start: old @cursor, end: span.end }, landing: none }
   claim @follows(old self, span.end - old @cursor) and @added == old @added
   claim @cursor == span.end and @oldest_playable() >= span.end
+  claim identical(@search, old @search)
 
   copied = Span { start: @cursor, end: span.end }
   @cursor = span.end
@@ -110,6 +127,7 @@ pub fn Player.play_to_end(
 ) {
   proved require start <= input.end() and @can_play(input, Span { start, end: input.end() })
   proved require weights.size == @scale.hop()
+  proved require @is_in(input.whole)
   claim old @written() + out.size - old out.size == input.end() * 100 / old @speed
   claim out[old out.size + start + @added - old @written()..].starts_with(
     input.between(start, input.end())
@@ -118,6 +136,7 @@ pub fn Player.play_to_end(
   rest = Span { start, end: input.end() }
   while @step_before(input, rest) is some(step) {
     invariant @can_play(input, rest) and @follows(old self, out.size - old out.size)
+    invariant @is_in(input.whole)
     decreases 2 * input.end() - @written()
 
     step.play(input, weights, edit out)
@@ -131,6 +150,8 @@ pub fn Player.play_to_end(
 // if it's there already.
 fn Player.step(edit self, input: Window, ahead: Span, margin: Int) -> Step? {
   proved require @can_play(input, ahead) and @scale.hop() <= margin <= @scale.gap()
+  proved require @is_in(input.whole)
+  claim @is_in(input.whole)
   claim @can_reach(ahead) and (result is none) == (old @cursor + margin > ahead.start)
 
   spec hop_size = old @scale.hop()
@@ -184,6 +205,8 @@ fn Player.earliest_landing(self, span_start: Size, allowed: Size) -> Size {
 fn Player.best_landing(edit self, input: Window) -> Size {
   proved require input.start <= @oldest_needed() and @cursor + @scale.hop() <= input.end()
   proved require @cursor > @earliest + @scale.reach()
+  proved require @is_in(input.whole)
+  claim @is_in(input.whole)
   claim @earliest <= result < @cursor
 
   hop = @scale.hop()
@@ -194,5 +217,5 @@ fn Player.best_landing(edit self, input: Window) -> Size {
   latest = min(@earliest + @scale.reach(), @cursor - shortest_jump)
   target = input.between(@cursor - hop, @cursor + hop)
   sound = input.between(@earliest - hop, latest + hop)
-  @earliest + @search.best_match(target, sound, @earliest - hop, @scale)
+  @earliest + @search.best_match(target, sound, @earliest - hop, @scale, input.whole)
 }

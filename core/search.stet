@@ -3,7 +3,11 @@
 
 must not panic
 
+part proofs/search
+
 import cpu/simd512
+import ../model/matching { is_nearest, reduced }
+import ../model/sound { distance, distances_agree, is_reduced, mean, piece, piece_is_kept }
 import ./coarse
 import ./reduce { least_means, reduce }
 import ./refine { refine }
@@ -27,6 +31,28 @@ type Count = Int where 0 <= it <= copy_units
 
 pub fn Search.new() -> Search { Search {} }
 
+// Whether the copy is of this input.
+pub spec fn Search.follows(self, input: [i16], unit: Int) -> Bool {
+  opaque
+
+  @start + @count * unit <= input.size
+    and every i in 0..@count { @means[i] == mean(input, @start + i * unit, unit) }
+}
+
+pub proof fn new_search_follows(input: [i16], unit: Int) { claim Search().follows(input, unit) }
+
+pub proof fn search_follows_on(search: Search, input: [i16], longer: [i16], unit: Unit) {
+  require input.is_prefix_of(longer), search.follows(input, unit)
+  claim search.follows(longer, unit)
+
+  unfold search.follows(input, unit)
+  prove every i in 0..search.count {
+    search.means[i] == mean(longer, search.start + i * unit, unit)
+  } by {
+    piece_is_kept(input, longer, search.start + i * unit, unit)
+  }
+}
+
 // Returns where in `sound` the frame that is most like `target` starts. Ties go to the earliest.
 // `position` is where `sound` starts in the input.
 pub simd fn Search.best_match(
@@ -35,15 +61,19 @@ pub simd fn Search.best_match(
   sound: [i16],
   position: Size,
   scale: Scale,
+  input: ProofOnly<List<i16>>,
 ) -> Int {
   require target.size == scale.frame()
   require scale.frame() <= sound.size <= scale.frame() + scale.reach()
   claim 0 <= result <= sound.size - scale.frame()
+  proved require @follows(input, scale.unit) and sound == piece(input, position, sound.size)
+  claim @follows(input, scale.unit)
+  claim result == matching.best_match(target, sound, scale.unit)
 
   simd512.enable()
   unit = scale.unit
   units = sound.size / unit
-  first = @cover(sound, units, position, unit)
+  first = @cover(sound, units, position, unit, input)
 
   var small_target = [i16(0); frame_units]
   reduce(target, unit, edit small_target)
@@ -54,24 +84,57 @@ pub simd fn Search.best_match(
     last,
     proof_only(small_target),
   )
+  proof coarse_stage_is_right(
+    target,
+    sound,
+    unit,
+    small_target,
+    @means[first..][..span_units],
+    nearest,
+  )
+  proof unfold matching.best_match(target, sound, unit)
   refine(target, sound, nearest * unit, unit)
 }
 
 // Makes the copy cover a sound, and returns which of its means is the sound's first.
-inline fn Search.cover(edit self, sound: [i16], units: Int, position: Size, unit: Unit) -> Int {
+inline fn Search.cover(
+  edit self,
+  sound: [i16],
+  units: Int,
+  position: Size,
+  unit: Unit,
+  input: ProofOnly<List<i16>>,
+) -> Int {
   proved require frame_units <= units <= span_units and units * unit <= sound.size
+  proved require @follows(input, unit) and sound == piece(input, position, sound.size)
   claim 0 <= result <= copy_units - span_units
+  claim @follows(input, unit)
+  claim every i in 0..units { @means[result + i] == mean(sound, i * unit, unit) }
 
+  proof unfold @follows(input, unit)
   offset = position - @start
   var first = offset / unit
   if offset < 0 or first * unit != offset or first > min(@count, copy_units - span_units) {
     (@start, @count, first) = (position, 0, 0)
   }
 
+  prove position == @start + first * unit
   if @count < first + units {
     from = min(@count - first, units - least_means)
     reduce(sound[from * unit..], unit, edit @means[first + from..first + units])
+    prove every i in first + from..first + units {
+      @means[i] == mean(input, @start + i * unit, unit)
+    } by {
+      prove @means[i] == mean(sound[from * unit..], (i - first - from) * unit, unit)
+      mean_of_piece(input, position + from * unit, sound[from * unit..], i - first - from, unit)
+    }
+
     @count = first + units
+  }
+
+  prove every i in 0..@count { @means[i] == mean(input, @start + i * unit, unit) }
+  prove every i in 0..units { @means[first + i] == mean(sound, i * unit, unit) } by {
+    mean_of_piece(input, position, sound, i, unit)
   }
 
   first

@@ -3,7 +3,7 @@ import ../demo/speech { Speech, Vowel }
 
 fn best_match(target: [i16], sound: [i16], scale: Scale) -> Int {
   var search = Search()
-  search.best_match(target, sound, 0, scale)
+  search.best_match(target, sound, 0, scale, proof_only(sound))
 }
 
 fn plain_distance(a: [i16], b: [i16]) -> Int {
@@ -56,6 +56,7 @@ test "a search finds the same, whichever came before it" (moves: List<(i8, Bool,
   for (distance, is_in_units, width) in moves.first_items(20) {
     at = (at + (Int(distance) + 100) * if is_in_units { scale.unit } else { 1 }).floor_mod(7000)
     (target, sound) = (input[at + 300..][..320], input[at..][..320 + Int(width)])
-    expect search.best_match(target, sound, at, scale) == best_match(target, sound, scale)
+    expect search.best_match(target, sound, at, scale, proof_only(input))
+      == best_match(target, sound, scale)
   }
 }

@@ -1,6 +1,37 @@
 // Which frame of a sound the search takes to be most like a target.
 
-import ./sound { distance }
+import ./sound { distance, mean }
+
+// The search tries every unit in a copy at a reduced rate, and refines the best at the full rate.
+pub spec fn best_match(target: [i16], sound: [i16], unit: Int) -> Int {
+  opaque
+
+  (small_target, small) = (reduced(target, unit), reduced(sound, unit))
+  refined(target, sound, unit * nearest(small_target, small, small.size - small_target.size), unit)
+}
+
+// The mean of each whole unit of samples.
+pub spec fn reduced(sound: [i16], unit: Int) -> [Int] {
+  claim if unit > 0 { result.size == sound.size / unit }
+  claim every i in 0..result.size { result[i] == mean(sound, i * unit, unit) }
+
+  if unit > 0 {
+    range_list(0, sound.size / unit).map(i => mean(sound, i * unit, unit))
+  } else {
+    []
+  }
+}
+
+pub spec fn nearest(target: [Int], sound: [Int], last: Int) -> Int {
+  decreases last
+  claim if last >= 0 { is_nearest(target, sound, last, result) }
+
+  if last <= 0 {
+    0
+  } else {
+    nearer(target, sound, nearest(target, sound, last - 1), last)
+  }
+}
 
 // Whether no frame up to `last` is nearer the target than the one at `at`, or as near and earlier.
 pub spec fn is_nearest(target: [Int], sound: [Int], last: Int, at: Int) -> Bool {

@@ -107,6 +107,14 @@ pub proof fn energy_slides(sound: [Int], start: Int, size: Int) {
   dots_join(sound, start, sound, start, size, 1)
 }
 
+pub proof fn distances_agree(target: [Int], a: [Int], b: [Int], at: Int, size: Int) {
+  require every k in at..at + size { sample(a, k) == sample(b, k) }
+  claim distance(target, 0, a, at, size) == distance(target, 0, b, at, size)
+  decreases size
+
+  if size > 0 { distances_agree(target, a, b, at, size - 1) }
+}
+
 pub proof fn distance_by_dots(a: [Int], i: Int, b: [Int], j: Int, size: Int) {
   claim distance(a, i, b, j, size)
     == energy(a, i, size) + energy(b, j, size) - 2 * dot(a, i, b, j, size)
