@@ -66,6 +66,7 @@ pub fn find_transients(samples: [i16], rate: SampleRate) -> List<Span> {
 pub unique type Stretcher { input: Buffer, planner: Planner, weights: List<Weight> }
   claim @input.capacity() == buffer_blocks * @planner.player.scale.block()
   claim @weights.size == @planner.player.scale.hop()
+  claim fade.is_window(@weights)
   // The player keeps close behind the detector, so the buffer never fills up.
   claim @planner.can_read(@input.window()) and @planner.is_waiting(@input.end)
   claim @planner.follows(@input.whole)

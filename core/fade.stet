@@ -4,6 +4,7 @@
 must not panic
 
 import cpu/simd512
+import ../model/mixing { mixed }
 import ./scale { Scale }
 
 const one = 1 << 15
@@ -11,13 +12,24 @@ const one = 1 << 15
 // A share of the incoming frame, in 32,768ths. It's never quite all.
 pub type Weight = i16 where 0 <= it
 
+pub spec fn is_window(weights: [Weight]) -> Bool {
+  every i in 0..weights.size { weights[i] == mixing.weight(i, weights.size) }
+}
+
 // The rising half of the window, which is a hop long.
 pub fn rising_weights(scale: Scale) -> List<Weight> {
   claim result.size == scale.hop()
+  claim is_window(result)
 
   hop = scale.hop()
   var weights = List<Weight>()
-  for i in 0..hop { weights.push(smoothstep((2 * i + 1) * (one / 2) / hop)) }
+  for i in 0..hop {
+    invariant weights.size == i and every k in 0..i { weights[k] == mixing.weight(k, hop) }
+
+    proof unfold mixing.weight(i, hop)
+    weights.push(smoothstep((2 * i + 1) * (one / 2) / hop))
+  }
+
   weights
 }
 
@@ -40,6 +52,7 @@ pub simd fn cross_fade(from: [i16], to: [i16], weights: [Weight], edit out: [i16
   require from.size == out.size, to.size == out.size, weights.size == out.size
   claim is_blend(out, from, to)
   claim every i in 0..out.size { out[i] == mix(from[i], to[i], weights[i]) }
+  claim every i in 0..out.size { out[i] == mixed(from[i], to[i], weights[i]) }
 
   simd512.enable()
 
@@ -73,6 +86,7 @@ inline fn share(difference: i16, weight: Weight) -> i16 {
 inline fn mix(from: i16, to: i16, weight: Weight) -> i16 {
   // A fade is never louder than the louder of its two sounds, so there's nothing to clip.
   claim min(from, to) <= result <= max(from, to)
+  claim result == mixed(from, to, weight)
 
   i16((i32(from) * (one - i32(weight)) + i32(to) * i32(weight) + one / 2) >> 15)
 }

@@ -101,6 +101,7 @@ pub fn Planner.next_step(edit self, input: Window) -> Step? {
 // Plays all that the input settles.
 pub fn Planner.play(edit self, input: Window, weights: [Weight], edit out: List<i16>) {
   proved require @can_read(input) and weights.size == @player.scale.hop()
+  proved require fade.is_window(weights)
   claim @can_read(input) and @is_waiting(input.end())
   proved require @follows(input.whole)
   claim @follows(input.whole)
@@ -119,6 +120,7 @@ pub fn Planner.finish(take self, input: Window, weights: [Weight], edit out: Lis
   proved require @can_read(input) and @is_waiting(input.end())
   proved require @follows(input.whole)
   proved require weights.size == @player.scale.hop()
+  proved require fade.is_window(weights)
   claim old @player.written() + out.size - old out.size == input.end() * 100 / old @player.speed
 
   // A transient that's still open has no gap after it, so it runs on to the end.

@@ -4,11 +4,15 @@
 // input is simply copied, since no frame continues the output better than the one that follows it.
 // When it has run too far ahead, the output fades over to the most similar frame further back.
 
+import ../model/detecting { Part }
+import ../model/mixing { Source, copies_join }
+import ../model/playing { Job, Progress }
 import ./buffer { Span, Window, max_position }
 import ./fade { Weight }
 import ./scale { Scale }
 import ./search { Search }
 import ./step { Step }
+import ./transients { part_of }
 
 // A percentage of the original speed.
 pub type Speed = Int where 50 <= it <= 100
@@ -35,11 +39,26 @@ pub type Player {
   // No jump lands before this. It only moves forward.
   earliest: Size,
   search: Search = Search(),
+  // Where each sample of the steps so far comes from.
+  pub readonly sources: ProofOnly<List<Source>> = proof_only([]),
 }
-  claim @earliest >= @scale.hop() and @cursor <= @earliest + @scale.gap()
+  claim @earliest >= @scale.hop() and @cursor <= @earliest + @scale.reach() + @scale.hop()
+  claim @sources.size == @cursor + @added
 
 // The number of samples that have been output.
 pub spec fn Player.written(self) -> Int { @cursor + @added }
+
+// The player in the model's terms.
+pub spec fn Player.job(self, input: [i16]) -> Job { Job { input, scale: @scale, speed: @speed } }
+
+pub spec fn Player.progress(self) -> Progress {
+  Progress { sources: @sources, cursor: @cursor, earliest: @earliest }
+}
+
+// Where the model's hops towards a span lead from here.
+pub spec fn Player.destination(self, input: [i16], span: Span, margin: Int) -> Progress {
+  @job(input).approach(@progress(), part_of(span), margin)
+}
 
 // The input before this position won't be heard again.
 pub spec fn Player.oldest_playable(self) -> Int { min(@cursor, @earliest) }
@@ -109,11 +128,13 @@ pub fn Player.step_through(edit self, span: Span) -> Step {
   claim result == Step { copied: Span { start: old @cursor, end: span.end }, landing: none }
   claim @follows(old self, span.end - old @cursor) and @added == old @added
   claim @cursor == span.end and @oldest_playable() >= span.end
+  claim @progress() == (old self).progress().through(part_of(span))
   claim identical(@search, old @search)
 
   copied = Span { start: @cursor, end: span.end }
   @cursor = span.end
   @earliest = max(@earliest, span.end)
+  @sources = proof_only(@sources + mixing.copied(copied.start, copied.end))
   Step { copied, landing: none }
 }
 
@@ -127,6 +148,7 @@ pub fn Player.play_to_end(
 ) {
   proved require start <= input.end() and @can_play(input, Span { start, end: input.end() })
   proved require weights.size == @scale.hop()
+  proved require fade.is_window(weights)
   proved require @is_in(input.whole)
   claim old @written() + out.size - old out.size == input.end() * 100 / old @speed
   claim out[old out.size + start + @added - old @written()..].starts_with(
@@ -152,6 +174,9 @@ fn Player.step(edit self, input: Window, ahead: Span, margin: Int) -> Step? {
   proved require @can_play(input, ahead) and @scale.hop() <= margin <= @scale.gap()
   proved require @is_in(input.whole)
   claim @is_in(input.whole)
+  claim @destination(input.whole, ahead, margin)
+    == (old self).destination(input.whole, ahead, margin)
+  claim if result is some(step) { @sources == old @sources + step.sources(@scale.hop()) }
   claim @can_reach(ahead) and (result is none) == (old @cursor + margin > ahead.start)
 
   spec hop_size = old @scale.hop()
@@ -167,16 +192,28 @@ fn Player.step(edit self, input: Window, ahead: Span, margin: Int) -> Step? {
   (hop, start) = (@scale.hop(), @cursor)
   allowed = added_length(ahead.end, @speed)
   while @cursor + margin <= ahead.start {
+    invariant start <= @cursor and @sources == old @sources + mixing.copied(start, @cursor)
+    invariant @destination(input.whole, ahead, margin)
+      == (old self).destination(input.whole, ahead, margin)
+
+    spec (job, before) = (@job(input.whole), @progress())
+    proof unfold job.approach(before, part_of(ahead), margin)
     @earliest = @earliest_landing(ahead.start, allowed)
+    prove @earliest == max(before.earliest, job.wanted(before.sources.size, part_of(ahead)))
     if @cursor > @earliest + @scale.reach() {
       copied = Span { start, end: @cursor }
       landing = @best_landing(input)
       @added += @cursor - landing
+      @sources = proof_only(@sources + mixing.faded(@cursor, landing, hop))
       @cursor = landing + hop
+      prove @progress() == job.hop(before, part_of(ahead))
       return Step { copied, landing }
     }
 
+    proof copies_join(start, @cursor, @cursor + hop)
+    @sources = proof_only(@sources + mixing.copied(@cursor, @cursor + hop))
     @cursor += hop
+    prove @progress() == job.hop(before, part_of(ahead))
   }
 
   Step { copied: Span { start, end: @cursor }, landing: none }
@@ -208,6 +245,7 @@ fn Player.best_landing(edit self, input: Window) -> Size {
   proved require @is_in(input.whole)
   claim @is_in(input.whole)
   claim @earliest <= result < @cursor
+  claim result == @job(input.whole).landing(@cursor, @earliest)
 
   hop = @scale.hop()
 

@@ -1,5 +1,6 @@
 // The pieces that the output is made of.
 
+import ../model/mixing { Source, copied, faded, render, renders_join }
 import ./buffer { Span, Window }
 import ./fade { Weight }
 
@@ -9,6 +10,12 @@ pub data Step { copied: Span, landing: Size? }
 
 // How many samples it adds to the output.
 pub spec fn Step.size(self, hop: Int) -> Int { @reach(hop) - @copied.start }
+
+// Where each of them comes from.
+pub spec fn Step.sources(self, hop: Int) -> [Source] {
+  copied(@copied.start, @copied.end)
+    + if @landing is some(landing) { faded(@copied.end, landing, hop) } else { [] }
+}
 
 // It plays no input after this position.
 pub spec fn Step.reach(self, hop: Int) -> Int {
@@ -26,6 +33,8 @@ pub spec fn Step.lies_between(self, start: Int, end: Int, hop: Int) -> Bool {
 pub fn Step.play(self, input: Window, weights: [Weight], edit out: List<i16>) {
   proved require @lies_between(input.start, input.end(), weights.size)
   claim out.size == old out.size + @size(weights.size) and out[..old out.size] == old out
+  proved require fade.is_window(weights)
+  claim out == old out + render(input.whole, @sources(weights.size))
 
   spec fade_start = old out.size + @copied.end - @copied.start
   claim out[old out.size..fade_start] == input.between(@copied.start, @copied.end)
@@ -38,9 +47,17 @@ pub fn Step.play(self, input: Window, weights: [Weight], edit out: List<i16>) {
   }
 
   out.extend(input.between(@copied.start, @copied.end))
+  prove input.between(@copied.start, @copied.end)
+    == render(input.whole, copied(@copied.start, @copied.end))
   landing = @landing else return
   onward = input.between(@copied.end, @copied.end + weights.size)
   at = out.size
   out.grow_by(weights.size, 0)
   fade.cross_fade(onward, input.between(landing, landing + weights.size), weights, edit out[at..])
+  prove out[at..] == render(input.whole, faded(@copied.end, landing, weights.size))
+  proof renders_join(
+    input.whole,
+    copied(@copied.start, @copied.end),
+    faded(@copied.end, landing, weights.size),
+  )
 }

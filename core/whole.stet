@@ -74,6 +74,7 @@ fn plan_section(edit plan: Planner, input: Window, size: SectionSize, edit steps
 
 fn play_section(steps: [Step], input: Window, weights: [Weight], edit out: List<i16>) {
   proved require are_playable(steps, input, weights.size)
+  proved require fade.is_window(weights)
   claim out.size == old out.size + size_of(steps, weights.size)
 
   for step in steps { step.play(input, weights, edit out) }

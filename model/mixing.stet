@@ -1,0 +1,70 @@
+// Where each sample of the output comes from, and what it then is.
+
+import ./sound { sample }
+
+// Two positions in the input, and the second one's share in 32,768ths.
+pub spec data Source { from: Int, to: Int, weight: Int }
+
+pub spec fn copy_of(at: Int) -> Source { Source { from: at, to: at, weight: 0 } }
+
+// The input from `start` up to `end`, as it is.
+pub spec fn copied(start: Int, end: Int) -> [Source] {
+  opaque
+
+  claim result.size == max(0, end - start)
+  claim every i in 0..result.size { result[i] == copy_of(start + i) }
+
+  range_list(start, end).map(at => copy_of(at))
+}
+
+// A fade from the input at one position to that at another.
+pub spec fn faded(from: Int, to: Int, size: Int) -> [Source] {
+  opaque
+
+  claim result.size == max(0, size)
+  claim every i in 0..size {
+    result[i] == Source { from: from + i, to: to + i, weight: weight(i, size) }
+  }
+
+  range_list(0, size).map(i => Source { from: from + i, to: to + i, weight: weight(i, size) })
+}
+
+// 3x² - 2x³, in the middle of a fade's sample `i`.
+pub spec fn weight(i: Int, size: Int) -> Int {
+  opaque
+
+  x = (2 * i + 1) * 16_384 / max(size, 1)
+  x * x * (3 * 32_768 - 2 * x) / (32_768 * 32_768)
+}
+
+// The weighted mean of two samples, rounded to the nearest.
+pub spec fn mixed(from: Int, to: Int, weight: Int) -> Int {
+  opaque
+
+  claim if weight == 0 { result == from }
+
+  (from * (32_768 - weight) + to * weight + 16_384).floor_div(32_768)
+}
+
+pub spec fn Source.value(self, input: [i16]) -> Int {
+  mixed(sample(input, @from), sample(input, @to), @weight)
+}
+
+// The sound that these sources make.
+pub spec fn render(input: [i16], sources: [Source]) -> [Int] {
+  opaque
+
+  claim result.size == sources.size
+    and every i in 0..sources.size { result[i] == sources[i].value(input) }
+
+  sources.map(source => source.value(input))
+}
+
+pub proof fn copies_join(start: Int, middle: Int, end: Int) {
+  require start <= middle <= end
+  claim copied(start, middle) + copied(middle, end) == copied(start, end)
+}
+
+pub proof fn renders_join(input: [i16], a: [Source], b: [Source]) {
+  claim render(input, a + b) == render(input, a) + render(input, b)
+}
