@@ -65,6 +65,11 @@ pub spec fn is_due(part: Part, scale: Scale, n: Int) -> Bool {
   (n - 2) * scale.block() >= part.end + scale.gap()
 }
 
+// No transient that isn't closed yet starts before this.
+pub spec fn horizon(input: [i16], scale: Scale, count: Int) -> Int {
+  detected(input, scale, count).open?.start else max(0, (count - 2) * scale.block())
+}
+
 // What's known after all of the input's whole blocks.
 pub spec fn detection(input: [i16], scale: Scale) -> Detection {
   detected(input, scale, input.size / scale.block())
@@ -75,6 +80,35 @@ pub spec fn transients(input: [i16], scale: Scale) -> [Part] {
   found = detection(input, scale)
   last = found.open else return found.closed
   found.closed + [Part { start: last.start, end: min(last.end, input.size) }]
+}
+
+// Whether each part is followed by a gap, before the next one or `end`.
+pub spec fn are_spaced(parts: [Part], gap: Int, end: Int) -> Bool {
+  decreases parts.size
+
+  last = parts.last() else return end >= 0
+  last.start < last.end <= end - gap and are_spaced(parts[..parts.size - 1], gap, last.start)
+}
+
+pub proof fn transients_are_spaced(input: [i16], scale: Scale, count: Int) {
+  require count >= 0
+
+  spec (found, size) = (detected(input, scale, count), scale.block())
+  claim are_spaced(found.closed, scale.gap(), horizon(input, scale, count))
+  claim 0 <= horizon(input, scale, count) <= max(0, (count - 2) * size)
+  claim if found.open is some(part) {
+    part.start < min(part.end, count * size)
+      and part.end <= part.start + 100 * size
+      and not is_due(part, scale, count)
+  }
+
+  decreases count
+
+  if count > 0 {
+    transients_are_spaced(input, scale, count - 1)
+    spec before = detected(input, scale, count - 1).closed
+    prove found.closed[..before.size] == before
+  }
 }
 
 // More input changes nothing about the blocks that were already whole.

@@ -6,6 +6,10 @@ import ./sound { distance, mean }
 pub spec fn best_match(target: [i16], sound: [i16], unit: Int) -> Int {
   opaque
 
+  claim if unit > 0 and target.size % unit == 0 and target.size <= sound.size {
+    0 <= result <= sound.size - target.size
+  }
+
   (small_target, small) = (reduced(target, unit), reduced(sound, unit))
   refined(target, sound, unit * nearest(small_target, small, small.size - small_target.size), unit)
 }
@@ -48,6 +52,7 @@ pub spec fn is_nearest(target: [Int], sound: [Int], last: Int, at: Int) -> Bool 
 // Moves from a frame to whichever neighbour is nearer, in steps that halve down to one sample.
 pub spec fn refined(target: [Int], sound: [Int], centre: Int, last_step: Int) -> Int {
   decreases last_step
+  claim if 0 <= centre <= sound.size - target.size { 0 <= result <= sound.size - target.size }
 
   if last_step <= 1 { return centre }
   step = (last_step + 1) / 2

@@ -1,11 +1,13 @@
 // Which input is played, worked out a hop at a time with all of the input in view.
 
+part proofs/playing
+
 import ../core/player { Speed }
 import ../core/scale { Scale }
-import ./detecting { Part }
+import ./detecting { Part, are_spaced, detection, horizon }
 import ./matching { best_match }
-import ./mixing { Source, copied, faded }
-import ./sound { piece }
+import ./mixing { Source, copied, faded, render }
+import ./sound { piece, piece_is_kept }
 
 // A recording, and how it's to be slowed.
 pub spec data Job { input: List<i16>, scale: Scale, speed: Speed }
@@ -13,6 +15,47 @@ pub spec data Job { input: List<i16>, scale: Scale, speed: Speed }
 // The output so far, the input that follows on from it, and the earliest place where a jump may
 // land.
 pub spec data Progress { sources: List<Source>, cursor: Int, earliest: Int }
+
+// The whole output. Silence makes up any time that the sound couldn't.
+pub spec fn Job.slowed(self) -> [Int] {
+  opaque
+
+  render(@input, @sources()) + range_list(0, @silence()).map(_ => 0)
+}
+
+pub spec fn Job.sources(self) -> [Source] { @passed(@closed() + [@tail()]).sources }
+pub spec fn Job.silence(self) -> Int { @input.size * 100 / @speed - @sources().size }
+
+// The part of the output that's settled even if more input is to come.
+pub spec fn Job.ready(self) -> [Int] {
+  opaque
+
+  render(@input, @waiting(@closed(), @tail().start).sources)
+}
+
+// The transients that have a gap after them.
+pub spec fn Job.closed(self) -> [Part] { detection(@input, @scale).closed }
+
+// The end of the input is copied as a transient is. It starts with the one that's open, if any is.
+pub spec fn Job.tail(self) -> Part {
+  Part { start: horizon(@input, @scale, @input.size / @scale.block()), end: @input.size }
+}
+
+// The progress once some parts, and the sound before each, have been played. The search compares
+// the hop before a landing too, so nothing lands in the first hop.
+pub spec fn Job.passed(self, parts: [Part]) -> Progress {
+  opaque
+
+  decreases parts.size
+
+  last = parts.last() else return Progress { sources: [], cursor: 0, earliest: @scale.hop() }
+  @approach(@passed(parts[..parts.size - 1]), last, @scale.hop()).through(last)
+}
+
+// The same, and then the hops that are over a gap before a position where another part may start.
+pub spec fn Job.waiting(self, parts: [Part], position: Int) -> Progress {
+  @approach(@passed(parts), Part { start: position, end: position }, @scale.gap())
+}
 
 // How many samples longer the input before a position should become.
 pub spec fn Job.owed(self, position: Int) -> Int { position * 100 / @speed - position }
@@ -71,4 +114,39 @@ pub spec fn Progress.through(self, part: Part) -> Progress {
     cursor: part.end,
     earliest: max(@earliest, part.end),
   }
+}
+
+// Whether the progress is one that a player could have before it plays a part.
+pub spec fn Job.is_before(self, progress: Progress, part: Part) -> Bool {
+  0 <= progress.cursor <= part.start <= part.end <= @input.size
+    and progress.cursor <= progress.sources.size <= progress.cursor + @owed(part.end)
+    and progress.earliest >= @scale.hop()
+    and progress.cursor <= progress.earliest + @scale.reach() + @scale.hop()
+}
+
+// Whether the sources from `first` on are all between two positions.
+pub spec fn lie_between(sources: [Source], first: Int, start: Int, end: Int) -> Bool {
+  every i in max(0, first)..sources.size {
+    start <= sources[i].from < end and start <= sources[i].to < end
+  }
+}
+
+// The input before this position won't be played again.
+pub spec fn Progress.oldest(self) -> Int { min(@cursor, @earliest) }
+
+// Whether it has only added to the output, with input that was still to be played, up to `end`.
+pub spec fn Progress.follows(self, before: Progress, end: Int) -> Bool {
+  before.sources.is_prefix_of(@sources)
+    and lie_between(@sources, before.sources.size, before.oldest(), end)
+    and @oldest() >= before.oldest()
+}
+
+// Whether the output is no further on than the speed has the cursor be.
+pub spec fn Job.is_steady(self, progress: Progress) -> Bool {
+  progress.sources.size * @speed / 100 <= progress.cursor
+}
+
+// Whether a job is the same as another, but with more input.
+pub spec fn Job.extends(self, job: Job) -> Bool {
+  @scale == job.scale and @speed == job.speed and job.input.is_prefix_of(@input)
 }

@@ -1,0 +1,177 @@
+// Why a stream can play its hops before it has all of the input.
+
+part of playing
+
+proof fn owed_grows(job: Job, less: Int, more: Int) {
+  require 0 <= less <= more
+  claim 0 <= job.owed(less) <= job.owed(more)
+}
+
+proof fn landing_is_in_range(job: Job, cursor: Int, earliest: Int) {
+  require job.scale.hop() <= earliest < cursor - job.scale.reach(),
+    cursor + job.scale.hop() <= job.input.size
+  claim earliest <= job.landing(cursor, earliest) <= earliest + job.scale.reach()
+
+  prove 2 * job.scale.hop() % job.scale.unit == 0
+
+  unfold job.landing(cursor, earliest)
+}
+
+proof fn hop_stays_before(job: Job, from: Progress, part: Part) {
+  require job.is_before(from, part), from.cursor + job.scale.hop() <= part.start
+
+  spec to = job.hop(from, part)
+  claim job.is_before(to, part) and to.follows(from, part.start)
+  claim to.sources.size == from.sources.size + job.scale.hop()
+  claim to.cursor >= min(from.cursor, to.earliest) + job.scale.hop()
+
+  if from.cursor > to.earliest + job.scale.reach() {
+    landing_is_in_range(job, from.cursor, to.earliest)
+  }
+}
+
+pub proof fn approach_stays_before(job: Job, from: Progress, part: Part, margin: Int) {
+  require job.is_before(from, part), margin >= job.scale.hop()
+
+  spec to = job.approach(from, part, margin)
+  claim job.is_before(to, part) and to.follows(from, part.start) and to.cursor + margin > part.start
+
+  decreases part.start + job.owed(part.end) - from.sources.size
+
+  unfold job.approach(from, part, margin)
+  if from.cursor + margin <= part.start {
+    hop_stays_before(job, from, part)
+    approach_stays_before(job, job.hop(from, part), part, margin)
+  }
+}
+
+pub proof fn passed_stays_before(job: Job, parts: [Part], next: Part) {
+  require are_spaced(parts, job.scale.gap(), next.start), next.start <= next.end <= job.input.size
+
+  spec progress = job.passed(parts)
+  claim job.is_before(progress, next) and job.is_steady(progress)
+  claim lie_between(progress.sources, 0, 0, progress.cursor)
+  claim progress.cursor == (parts.last()?.end else 0) == progress.oldest()
+
+  decreases parts.size
+
+  unfold job.passed(parts)
+  if parts.last() is some(last) {
+    passed_stays_before(job, parts[..parts.size - 1], last)
+    approach_stays_before(job, job.passed(parts[..parts.size - 1]), last, job.scale.hop())
+    owed_grows(job, last.end, next.end)
+  } else {
+    owed_grows(job, 0, next.end)
+  }
+}
+
+proof fn far_part_changes_nothing(job: Job, from: Progress, part: Part) {
+  require job.is_steady(from),
+    0 <= from.cursor <= part.start - job.scale.gap(),
+    part.start <= part.end
+  claim job.wanted(from.sources.size, part) == from.sources.size * job.speed / 100 by {
+    cases job.speed
+  }
+}
+
+// A hop that's over a gap before the next part doesn't depend on where that is, so a stream can
+// play it before it knows.
+pub proof fn early_hops_are_right(
+  job: Job,
+  from: Progress,
+  position: Int,
+  part: Part,
+  margin: Int,
+) {
+  spec soonest = Part { start: position, end: position }
+
+  require job.is_before(from, soonest), job.is_steady(from), position <= part.start <= part.end
+  require job.scale.hop() <= margin <= job.scale.gap()
+
+  claim job.approach(job.approach(from, soonest, job.scale.gap()), part, margin)
+    == job.approach(from, part, margin)
+
+  decreases position + job.owed(position) - from.sources.size
+
+  unfold job.approach(from, soonest, job.scale.gap())
+  if from.cursor + job.scale.gap() <= position {
+    far_part_changes_nothing(job, from, soonest)
+    far_part_changes_nothing(job, from, part)
+    hop_stays_before(job, from, soonest)
+    prove job.hop(from, part) == job.hop(from, soonest)
+    prove (from.sources.size + job.scale.hop()) * job.speed / 100
+      <= from.sources.size * job.speed / 100 + job.scale.hop()
+    early_hops_are_right(job, job.hop(from, soonest), position, part, margin)
+    unfold job.approach(from, part, margin)
+  }
+}
+
+pub proof fn waiting_leads_on(job: Job, parts: [Part], position: Int, part: Part, margin: Int) {
+  require are_spaced(parts, job.scale.gap(), position), position <= job.input.size
+  require position <= part.start <= part.end, job.scale.hop() <= margin <= job.scale.gap()
+  claim job.approach(job.waiting(parts, position), part, margin)
+    == job.approach(job.passed(parts), part, margin)
+
+  passed_stays_before(job, parts, Part { start: position, end: position })
+  early_hops_are_right(job, job.passed(parts), position, part, margin)
+}
+
+pub proof fn approach_is_kept(job: Job, longer: Job, from: Progress, part: Part, margin: Int) {
+  require longer.extends(job), job.is_before(from, part), margin >= job.scale.hop()
+  claim longer.approach(from, part, margin) == job.approach(from, part, margin)
+  decreases part.start + job.owed(part.end) - from.sources.size
+
+  unfold job.approach(from, part, margin)
+  unfold longer.approach(from, part, margin)
+  if from.cursor + margin <= part.start {
+    landing_is_kept(job, longer, from.cursor, job.hop(from, part).earliest)
+    prove longer.hop(from, part) == job.hop(from, part)
+    hop_stays_before(job, from, part)
+    approach_is_kept(job, longer, job.hop(from, part), part, margin)
+  }
+}
+
+proof fn landing_is_kept(job: Job, longer: Job, cursor: Int, earliest: Int) {
+  require longer.extends(job), cursor + job.scale.hop() <= job.input.size
+  claim longer.landing(cursor, earliest) == job.landing(cursor, earliest)
+
+  spec hop = job.scale.hop()
+  spec latest = min(earliest + job.scale.reach(), cursor - hop / 4)
+  piece_is_kept(job.input, longer.input, cursor - hop, 2 * hop)
+  piece_is_kept(job.input, longer.input, earliest - hop, latest - earliest + 2 * hop)
+  unfold job.landing(cursor, earliest)
+  unfold longer.landing(cursor, earliest)
+}
+
+pub proof fn passed_is_kept(job: Job, longer: Job, parts: [Part], end: Int) {
+  require longer.extends(job), are_spaced(parts, job.scale.gap(), end), end <= job.input.size
+  claim longer.passed(parts) == job.passed(parts)
+  decreases parts.size
+
+  unfold job.passed(parts)
+  unfold longer.passed(parts)
+  if parts.last() is some(last) {
+    spec earlier = parts[..parts.size - 1]
+    passed_is_kept(job, longer, earlier, last.start)
+    passed_stays_before(job, earlier, last)
+    approach_is_kept(job, longer, job.passed(earlier), last, job.scale.hop())
+  }
+}
+
+// More input changes nothing that a stream has played while it waited for it.
+pub proof fn waiting_is_kept(job: Job, longer: Job, parts: [Part], position: Int) {
+  require longer.extends(job),
+    are_spaced(parts, job.scale.gap(), position),
+    position <= job.input.size
+
+  spec progress = job.waiting(parts, position)
+  claim longer.waiting(parts, position) == progress
+  claim render(longer.input, progress.sources) == render(job.input, progress.sources)
+
+  spec soonest = Part { start: position, end: position }
+  passed_is_kept(job, longer, parts, position)
+  passed_stays_before(job, parts, soonest)
+  approach_is_kept(job, longer, job.passed(parts), soonest, job.scale.gap())
+  approach_stays_before(job, job.passed(parts), soonest, job.scale.gap())
+  prove lie_between(progress.sources, 0, 0, position)
+}
