@@ -16,6 +16,8 @@ import ./core/scale { Scale }
 import ./core/transients { Detector, part_of }
 import ./core/whole
 import ./model/detecting
+import ./model/mixing { gains_alike }
+import ./model/playing { Job }
 
 // Samples per second, from 8,000 to 384,000.
 pub type SampleRate = scale.SampleRate
@@ -32,6 +34,7 @@ const buffer_blocks = 256
 // Returns a whole recording, slowed down.
 pub fn stretch(samples: [i16], rate: SampleRate, speed: Speed) -> List<i16> {
   claim result.size == samples.size * 100 / speed
+  claim result == Job { input: samples, scale: Scale(rate), speed }.slowed()
   claim terminates
 
   whole.stretch(samples, Scale(rate), speed, whole.section_steps)
@@ -77,6 +80,9 @@ spec fn Stretcher.written(self) -> Int { @planner.player.written() }
 
 spec fn Stretcher.speed(self) -> Speed { @planner.player.speed }
 
+// All that has gone in, and how it's to be slowed.
+spec fn Stretcher.job(self) -> Job { @planner.player.job(@input.whole) }
+
 spec fn Stretcher.follows(self, before: Stretcher, input_size: Int, output_size: Int) -> Bool {
   @speed() == before.speed()
     and @received() == before.received() + input_size
@@ -85,6 +91,8 @@ spec fn Stretcher.follows(self, before: Stretcher, input_size: Int, output_size:
 
 pub fn Stretcher.new(rate: SampleRate, speed: Speed) -> Stretcher {
   claim result.received() == 0 and result.written() == 0 and result.speed() == speed
+  claim result.job() == Job { input: [], scale: Scale(rate), speed }
+  claim result.job().ready() == [] by { planner.waiting_is_ready(result.planner, []) }
 
   lengths = Scale(rate)
   Stretcher {
@@ -97,29 +105,35 @@ pub fn Stretcher.new(rate: SampleRate, speed: Speed) -> Stretcher {
 // Takes the next chunk of input, of any size, and appends whatever output is ready to `out`.
 pub fn Stretcher.push(edit self, chunk: [i16], edit out: List<i16>) {
   claim @follows(old self, chunk.size, out.size - old out.size)
+  claim @job() == Job { ..(old self).job(), input: (old self).job().input + chunk }
+  claim gains_alike(out, old out, @job().ready(), (old self).job().ready())
   claim terminates
 
   var at = 0
   while at < chunk.size {
+    invariant @job() == Job { ..(old self).job(), input: (old self).job().input + chunk[..at] }
+    invariant gains_alike(out, old out, @job().ready(), (old self).job().ready())
     decreases chunk.size - at
 
     keep_from = @planner.player.oldest_needed()
     piece = chunk[at..].first_items(@input.capacity() - (@input.end - keep_from))
     spec before = @input.whole
     @input.add(piece, keep_from)
-    proof transients.detector_follows_on(@planner.detector, before, @input.whole)
-    proof player.player_follows_on(@planner.player, before, @input.whole)
+    proof planner.waiting_is_ready(@planner, before)
+    proof planner.planner_follows_on(@planner, before, @input.whole)
     at += piece.size
 
     // The next chunk usually follows this one in memory, and can be on its way while we work.
     for ahead in 0..min(piece.size, 1024) by 32 { chunk.prefetch(at + ahead) }
     @planner.play(@input.window(), @weights, edit out)
+    proof planner.waiting_is_ready(@planner, @input.whole)
   }
 }
 
 // Ends the stream, and appends the rest of the output to `out`.
 pub fn Stretcher.finish(take self, edit out: List<i16>) {
   claim old @written() + out.size - old out.size == old @received() * 100 / old @speed()
+  claim gains_alike(out, old out, @job().slowed(), @job().ready())
   claim terminates
 
   @planner.finish(@input.window(), @weights, edit out)

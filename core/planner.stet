@@ -1,12 +1,17 @@
 // Runs the detector ahead of the player, and hands out the steps that they settle on. It keeps no
 // input and makes no output, so a stream and a whole recording can each do those their own way.
 
+part proofs/planner
+
+import ../model/detecting { Part }
+import ../model/mixing { gains_alike }
+import ../model/playing { Job }
 import ./buffer { Span, Window }
 import ./fade { Weight }
 import ./player { Player, Speed }
 import ./scale { Scale }
 import ./step { Step }
-import ./transients { Detector }
+import ./transients { Detector, part_of }
 
 pub unique type Planner {
   pub readonly detector: Detector,
@@ -21,7 +26,11 @@ pub unique type Planner {
 pub fn Planner.new(scale: Scale, speed: Speed) -> Planner {
   claim result.player.written() == 0 and result.player.speed == speed
   claim result.player.scale == scale and result.detector.position == 0
-  claim every input: List<i16> { result.follows(input) }
+  claim result.player.sources == []
+  claim every input: List<i16> { result.follows(input) } by {
+    unfold result.is_on_course(input)
+    unfold result.player.job(input).passed([])
+  }
 
   Planner { detector: Detector(scale), player: Player(scale, speed) }
 }
@@ -38,7 +47,20 @@ pub spec fn Planner.can_read(self, input: Window) -> Bool {
 
 // Whether it's in a state that this input leads to.
 pub spec fn Planner.follows(self, input: [i16]) -> Bool {
-  @detector.follows(input) and @player.is_in(input)
+  @detector.follows(input) and @player.is_in(input) and @is_on_course(input)
+}
+
+// Whether the player's hops lead to where the model's do, before the next transient or the horizon.
+pub spec fn Planner.is_on_course(self, input: [i16]) -> Bool {
+  opaque
+
+  (job, closed, scale) = (@player.job(input), @detector.model(input).closed, @player.scale)
+  span = @transient else return @player.destination(input, @ahead(), scale.gap())
+    == job.waiting(closed, @ahead().start)
+
+  closed.last() == part_of(span)
+    and @player.destination(input, span, scale.hop())
+      == job.approach(job.passed(closed[..closed.size - 1]), part_of(span), scale.hop())
 }
 
 // Whether nothing more can be decided until there's input after `end`.
@@ -67,6 +89,8 @@ pub fn Planner.next_step(edit self, input: Window) -> Step? {
   claim @follows(input.whole)
 
   spec hop = old @player.scale.hop()
+  claim @player.sources
+    == old @player.sources + if result is some(step) { step.sources(hop) } else { [] }
   claim if result is some(step) {
     @player.follows(old @player, step.size(hop))
       and step.size(hop) > 0
@@ -87,13 +111,19 @@ pub fn Planner.next_step(edit self, input: Window) -> Step? {
     decreases input.end() - @detector.position
 
     horizon = @detector.horizon()
+    proof unfold @is_on_course(input.whole)
     if @player.step_towards(input, horizon) is some(step) { return step }
     if @detector.position + @player.scale.block() > input.end() { return none }
+    spec before = self
     @transient = @detector.examine(input)
+    proof examining_keeps_course(before, self, input.whole)
   }
 
   span = @transient else never
+  proof unfold @is_on_course(input.whole)
   if @player.step_before(input, span) is some(step) { return step }
+  proof unfold @player.job(input.whole).approach(@player.progress(), part_of(span), hop)
+  proof unfold @player.job(input.whole).passed(@detector.model(input.whole).closed)
   @transient = none
   @player.step_through(span)
 }
@@ -106,9 +136,16 @@ pub fn Planner.play(edit self, input: Window, weights: [Weight], edit out: List<
   proved require @follows(input.whole)
   claim @follows(input.whole)
   claim @player.follows(old @player, out.size - old out.size)
+  claim gains_alike(out, old out, @player.sound(input.whole), (old @player).sound(input.whole))
   claim after Planner.next_step(_, _) returned some(planned) { Step.play(planned) called }
 
   while @next_step(input) is some(step) {
+    invariant gains_alike(
+      out,
+      old out,
+      @player.sound(input.whole),
+      (old @player).sound(input.whole),
+    )
     decreases 2 * input.end() - @player.written()
 
     step.play(input, weights, edit out)
@@ -122,6 +159,15 @@ pub fn Planner.finish(take self, input: Window, weights: [Weight], edit out: Lis
   proved require weights.size == @player.scale.hop()
   proved require fade.is_window(weights)
   claim old @player.written() + out.size - old out.size == input.end() * 100 / old @player.speed
+  claim gains_alike(
+    out,
+    old out,
+    @player.job(input.whole).slowed(),
+    @player.job(input.whole).ready(),
+  )
+
+  proof waiting_is_ready(self, input.whole)
+  proof last_hops_are_right(@player.job(input.whole))
 
   // A transient that's still open has no gap after it, so it runs on to the end.
   var ending = take @player

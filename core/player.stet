@@ -5,7 +5,7 @@
 // When it has run too far ahead, the output fades over to the most similar frame further back.
 
 import ../model/detecting { Part }
-import ../model/mixing { Source, copies_join }
+import ../model/mixing { Source, copies_join, gains_alike, render }
 import ../model/playing { Job, Progress }
 import ./buffer { Span, Window, max_position }
 import ./fade { Weight }
@@ -54,6 +54,8 @@ pub spec fn Player.job(self, input: [i16]) -> Job { Job { input, scale: @scale, 
 pub spec fn Player.progress(self) -> Progress {
   Progress { sources: @sources, cursor: @cursor, earliest: @earliest }
 }
+
+pub spec fn Player.sound(self, input: [i16]) -> [Int] { render(input, @sources) }
 
 // Where the model's hops towards a span lead from here.
 pub spec fn Player.destination(self, input: [i16], span: Span, margin: Int) -> Progress {
@@ -155,16 +157,32 @@ pub fn Player.play_to_end(
     input.between(start, input.end())
   )
 
+  claim @progress()
+    == (old self).destination(input.whole, Span { start, end: input.end() }, @scale.hop())
+      .through(Part { start, end: input.end() })
+
+  claim gains_alike(
+    out,
+    old out,
+    @sound(input.whole) + mixing.silence(input.end() * 100 / @speed - @written()),
+    (old self).sound(input.whole),
+  )
+
   rest = Span { start, end: input.end() }
   while @step_before(input, rest) is some(step) {
     invariant @can_play(input, rest) and @follows(old self, out.size - old out.size)
     invariant @is_in(input.whole)
+    invariant @destination(input.whole, rest, @scale.hop())
+      == (old self).destination(input.whole, rest, @scale.hop())
+    invariant gains_alike(out, old out, @sound(input.whole), (old self).sound(input.whole))
     decreases 2 * input.end() - @written()
 
     step.play(input, weights, edit out)
   }
 
+  proof unfold @job(input.whole).approach(@progress(), part_of(rest), @scale.hop())
   @step_through(rest).play(input, weights, edit out)
+  prove gains_alike(out, old out, @sound(input.whole), (old self).sound(input.whole))
   out.grow_by(added_length(input.end(), @speed) - @added, 0)
 }
 

@@ -2,6 +2,8 @@
 // plays the section before.
 
 import parallel
+import ../model/mixing { Source }
+import ../model/playing { Job }
 import ./buffer { Window }
 import ./fade { Weight }
 import ./planner { Planner }
@@ -16,6 +18,7 @@ type SectionSize = Int where 1 <= it <= section_steps
 
 pub fn stretch(samples: [i16], scale: Scale, speed: Speed, section: SectionSize) -> List<i16> {
   claim result.size == samples.size * 100 / speed
+  claim result == Job { input: samples, scale, speed }.slowed()
   claim terminates
 
   input = Window(samples)
@@ -30,6 +33,8 @@ pub fn stretch(samples: [i16], scale: Scale, speed: Speed, section: SectionSize)
     while not ready.is_empty() {
       invariant plan.can_read(input) and plan.player.scale == scale and plan.player.speed == speed
       invariant plan.follows(samples)
+      invariant out + mixing.render(samples, sources_of(ready, scale.hop()))
+        == plan.player.sound(samples)
       invariant are_playable(ready, input, scale.hop())
       invariant out.size + size_of(ready, scale.hop()) == plan.player.written()
       invariant size_of(ready, scale.hop()) >= ready.size
@@ -44,12 +49,19 @@ pub fn stretch(samples: [i16], scale: Scale, speed: Speed, section: SectionSize)
     }
   }
 
+  prove out == plan.player.sound(samples)
   plan.play(input, weights, edit out)
+  proof planner.waiting_is_ready(plan, samples)
+  prove out == plan.player.sound(samples)
   plan.finish(input, weights, edit out)
   out
 }
 
 spec fn size_of(steps: [Step], hop: Int) -> Int { steps.sum(step => step.size(hop)) }
+
+spec fn sources_of(steps: [Step], hop: Int) -> [Source] {
+  steps.flat_map(step => step.sources(hop))
+}
 
 spec fn are_playable(steps: [Step], input: Window, hop: Int) -> Bool {
   every step in steps { step.lies_between(input.start, input.end(), hop) }
@@ -64,9 +76,12 @@ fn plan_section(edit plan: Planner, input: Window, size: SectionSize, edit steps
   spec hop = old plan.player.scale.hop()
   claim plan.can_read(input) and plan.player.follows(old plan.player, size_of(steps, hop))
   claim are_playable(steps, input, hop) and size_of(steps, hop) >= steps.size
+  claim plan.player.sources == old plan.player.sources + sources_of(steps, hop)
 
   steps.clear()
   while steps.size < size {
+    invariant plan.player.sources == old plan.player.sources + sources_of(steps, hop)
+
     step = plan.next_step(input) else return
     steps.push(step)
   }
@@ -76,6 +91,13 @@ fn play_section(steps: [Step], input: Window, weights: [Weight], edit out: List<
   proved require are_playable(steps, input, weights.size)
   proved require fade.is_window(weights)
   claim out.size == old out.size + size_of(steps, weights.size)
+  claim out == old out + mixing.render(input.whole, sources_of(steps, weights.size))
 
-  for step in steps { step.play(input, weights, edit out) }
+  for i, step in steps {
+    invariant out == old out + mixing.render(input.whole, sources_of(steps[..i], weights.size))
+
+    prove sources_of(steps[..i + 1], weights.size)
+      == sources_of(steps[..i], weights.size) + step.sources(weights.size)
+    step.play(input, weights, edit out)
+  }
 }

@@ -60,11 +60,25 @@ pub spec fn render(input: [i16], sources: [Source]) -> [Int] {
   sources.map(source => source.value(input))
 }
 
+pub spec fn silence(size: Int) -> [Int] {
+  opaque
+
+  claim result.size == max(0, size) and every i in 0..size { result[i] == 0 }
+
+  range_list(0, size).map(_ => 0)
+}
+
+// Whether a list still holds what it did, and has gained just what a sound has gained.
+pub spec fn gains_alike(list: [i16], old_list: [i16], sound: [Int], old_sound: [Int]) -> Bool {
+  old_list.is_prefix_of(list) and sound == old_sound + list[old_list.size..]
+}
+
 pub proof fn copies_join(start: Int, middle: Int, end: Int) {
   require start <= middle <= end
   claim copied(start, middle) + copied(middle, end) == copied(start, end)
 }
 
 pub proof fn renders_join(input: [i16], a: [Source], b: [Source]) {
+  about render(input, a + b)
   claim render(input, a + b) == render(input, a) + render(input, b)
 }

@@ -20,7 +20,7 @@ pub spec data Progress { sources: List<Source>, cursor: Int, earliest: Int }
 pub spec fn Job.slowed(self) -> [Int] {
   opaque
 
-  render(@input, @sources()) + range_list(0, @silence()).map(_ => 0)
+  render(@input, @sources()) + mixing.silence(@silence())
 }
 
 pub spec fn Job.sources(self) -> [Source] { @passed(@closed() + [@tail()]).sources }

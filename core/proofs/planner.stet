@@ -1,0 +1,98 @@
+// Why the planner keeps to the model's course, as the detector moves on and more input comes.
+
+part of planner
+
+// A planner that has stopped for more input is just where the model is.
+proof fn is_where_the_model_waits(planner: Planner, input: [i16]) {
+  spec (job, closed) = (planner.player.job(input), planner.detector.model(input).closed)
+  spec horizon = planner.detector.horizon()
+
+  require planner.follows(input), planner.transient is none
+  require planner.player.cursor + planner.player.scale.gap() > horizon
+
+  claim planner.player.progress() == job.waiting(closed, horizon)
+  claim horizon
+    == detecting.horizon(input, job.scale, planner.detector.blocks)
+    <= planner.detector.position
+  claim detecting.are_spaced(closed, job.scale.gap(), horizon)
+
+  unfold planner.is_on_course(input)
+  unfold planner.detector.follows(input)
+  unfold job.approach(
+    planner.player.progress(),
+    Part { start: horizon, end: horizon },
+    job.scale.gap(),
+  )
+  detecting.transients_are_spaced(input, job.scale, planner.detector.blocks)
+}
+
+proof fn examining_keeps_course(before: Planner, after: Planner, input: [i16]) {
+  spec (job, closed) = (before.player.job(input), before.detector.model(input).closed)
+  spec horizon = before.detector.horizon()
+
+  require before.follows(input), before.transient is none, before.detector.position <= input.size
+  require before.player.cursor + job.scale.gap() > horizon, identical(after.player, before.player)
+  require after.ahead().start >= horizon
+  require after.detector.model(input).closed
+    == closed + if after.transient is some(span) { [part_of(span)] } else { [] }
+
+  claim after.is_on_course(input)
+
+  is_where_the_model_waits(before, input)
+  playing.waiting_leads_on(
+    job,
+    closed,
+    horizon,
+    part_of(after.ahead()),
+    if after.transient is none { job.scale.gap() } else { job.scale.hop() },
+  )
+  prove after.detector.model(input).closed[..closed.size] == closed
+  unfold after.is_on_course(input)
+}
+
+// Once it has played all that it can, the output so far depends on nothing but the input so far.
+pub proof fn waiting_is_ready(planner: Planner, input: [i16]) {
+  spec job = planner.player.job(input)
+
+  require planner.follows(input),
+    planner.is_waiting(input.size),
+    planner.detector.position <= input.size
+
+  claim planner.player.sound(input) == job.ready()
+  claim planner.player.progress() == job.waiting(job.closed(), job.tail().start)
+  claim planner.detector.horizon() == job.tail().start
+
+  is_where_the_model_waits(planner, input)
+  prove planner.detector.blocks == input.size / job.scale.block()
+  unfold job.ready()
+}
+
+pub proof fn planner_follows_on(planner: Planner, input: [i16], longer: [i16]) {
+  require input.is_prefix_of(longer), planner.follows(input)
+  require planner.is_waiting(input.size), planner.detector.position <= input.size
+  claim planner.follows(longer) and planner.player.sound(longer) == planner.player.sound(input)
+
+  spec (job, closed) = (planner.player.job(input), planner.detector.model(input).closed)
+  is_where_the_model_waits(planner, input)
+  transients.detector_follows_on(planner.detector, input, longer)
+  player.player_follows_on(planner.player, input, longer)
+  playing.waiting_is_kept(job, planner.player.job(longer), closed, planner.detector.horizon())
+  unfold planner.player.job(longer)
+    .approach(planner.player.progress(), part_of(planner.ahead()), job.scale.gap())
+  unfold planner.is_on_course(longer)
+}
+
+proof fn last_hops_are_right(job: Job) {
+  spec (closed, tail) = (job.closed(), job.tail())
+  spec sources =
+    job.approach(job.waiting(closed, tail.start), tail, job.scale.hop()).through(tail).sources
+  claim job.slowed()
+    == mixing.render(job.input, sources)
+      + mixing.silence(job.input.size * 100 / job.speed - sources.size)
+
+  detecting.transients_are_spaced(job.input, job.scale, job.input.size / job.scale.block())
+  playing.waiting_leads_on(job, closed, tail.start, tail, job.scale.hop())
+  prove (closed + [tail])[..closed.size] == closed
+  unfold job.passed(closed + [tail])
+  unfold job.slowed()
+}
