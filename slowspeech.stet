@@ -81,7 +81,7 @@ spec fn Stretcher.written(self) -> Int { @planner.player.written() }
 spec fn Stretcher.speed(self) -> Speed { @planner.player.speed }
 
 // All that has gone in, and how it's to be slowed.
-spec fn Stretcher.job(self) -> Job { @planner.player.job(@input.whole) }
+internal spec fn Stretcher.job(self) -> Job { @planner.player.job(@input.whole) }
 
 spec fn Stretcher.follows(self, before: Stretcher, input_size: Int, output_size: Int) -> Bool {
   @speed() == before.speed()
