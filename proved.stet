@@ -2,8 +2,12 @@
 // real functions, for every input, rate and speed.
 
 import ./core/scale { Scale }
+import ./core/transients { part_of }
+import ./model/detecting
+import ./model/hearing { is_heard_once }
+import ./model/mixing { render, silence }
 import ./model/playing { Job }
-import ./slowspeech { SampleRate, Speed, Stretcher, stretch }
+import ./slowspeech { SampleRate, Speed, Stretcher, find_transients, stretch }
 
 // The output is the same however the input is divided. This pushes a chunk of each size, and then
 // the rest, and appends the output to what a list already held.
@@ -31,4 +35,26 @@ pub fn in_chunks(
   stretcher.push(samples[at..], edit out)
   prove stretcher.job().input == samples
   stretcher.finish(edit out)
+}
+
+// Each span that `find_transients` reports is in the output unchanged, and after the one before it.
+// Every other sample is made of input from before the span if it's earlier, and from after the span
+// if it's later, so no part of a transient is repeated or blended in anywhere.
+pub proof fn transients_are_heard_once(samples: [i16], rate: SampleRate, speed: Speed, i: Size) {
+  spec job = Job { input: samples, scale: Scale(rate), speed }
+  claim if stretch(samples, rate, speed) returns out
+      and find_transients(samples, rate) returns spans
+      and i < spans.size {
+    (span, at) = (spans[i], job.place(i))
+    end = at + span.end - span.start
+    out == render(samples, job.sources()) + silence(job.silence())
+      and is_heard_once(job.sources(), part_of(span), at)
+      and end <= out.size
+      and span.end <= samples.size
+      and out[at..end] == samples[span.start..span.end]
+      and if i + 1 < spans.size { end <= job.place(i + 1) }
+  }
+
+  unfold job.slowed()
+  if i < detecting.transients(samples, job.scale).size { hearing.transient_is_heard_once(job, i) }
 }

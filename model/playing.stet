@@ -23,7 +23,7 @@ pub spec fn Job.slowed(self) -> [Int] {
   render(@input, @sources()) + mixing.silence(@silence())
 }
 
-pub spec fn Job.sources(self) -> [Source] { @passed(@closed() + [@tail()]).sources }
+pub spec fn Job.sources(self) -> [Source] { @passed(@parts()).sources }
 pub spec fn Job.silence(self) -> Int { @input.size * 100 / @speed - @sources().size }
 
 // The part of the output that's settled even if more input is to come.
@@ -31,6 +31,18 @@ pub spec fn Job.ready(self) -> [Int] {
   opaque
 
   render(@input, @waiting(@closed(), @tail().start).sources)
+}
+
+// The parts of the input that are copied, in order.
+pub spec fn Job.parts(self) -> [Part] { @closed() + [@tail()] }
+
+// Where one of them starts in the output.
+pub spec fn Job.place(self, i: Int) -> Int {
+  opaque
+
+  parts = @parts()
+  part = parts.get(i) else return 0
+  @passed(parts[..i + 1]).sources.size - (part.end - part.start)
 }
 
 // The transients that have a gap after them.

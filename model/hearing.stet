@@ -1,0 +1,99 @@
+// What the model does with transients.
+
+import ./detecting { Part, are_spaced, transients }
+import ./mixing { Source, copy_of, render }
+import ./playing { Job, Progress, approach_stays_before, lie_between, passed_stays_before }
+
+// Whether a part of the input is copied to the output from `at` on, and is the source of no other
+// sample. Only earlier input is heard before it, and only later input after it.
+pub spec fn is_heard_once(sources: [Source], part: Part, at: Int) -> Bool {
+  end = at + part.end - part.start
+  0 <= at <= end <= sources.size and every i, source in sources {
+    if i < at {
+      max(source.from, source.to) < part.start
+    } else if i < end {
+      source == copy_of(part.start + i - at)
+    } else {
+      min(source.from, source.to) >= part.end
+    }
+  }
+}
+
+pub proof fn transient_is_heard_once(job: Job, i: Int) {
+  spec all = transients(job.input, job.scale)
+
+  require 0 <= i < all.size
+
+  spec (part, at) = (all[i], job.place(i))
+  spec end = at + part.end - part.start
+  claim is_heard_once(job.sources(), part, at) and 0 <= part.start < part.end <= job.input.size
+  claim render(job.input, job.sources())[at..end] == job.input[part.start..part.end]
+  claim if i + 1 < all.size { end <= job.place(i + 1) }
+
+  parts_are_spaced(job)
+  spec parts = job.parts()
+  prove part.start == parts[i].start < part.end <= parts[i].end by {
+    parts_are_in_order(job.closed(), job.scale.gap(), job.tail().start)
+  }
+
+  part_is_heard_once(job, job.closed(), job.tail(), i)
+  unfold job.place(i)
+  prove is_heard_once(job.sources(), part, at)
+  if i + 1 < all.size {
+    part_is_heard_once(job, job.closed(), job.tail(), i + 1)
+    unfold job.place(i + 1)
+    parts_are_in_order(job.closed(), job.scale.gap(), job.tail().start)
+    prove job.sources()[end - 1].from == part.end - 1
+    prove job.sources()[job.place(i + 1)].from == parts[i + 1].start
+  }
+}
+
+// The last part is the only one that may be empty, and it isn't if it starts with a transient.
+proof fn parts_are_spaced(job: Job) {
+  claim are_spaced(job.closed(), job.scale.gap(), job.tail().start)
+  claim 0 <= job.tail().start <= job.input.size
+  claim if detecting.detection(job.input, job.scale).open is some(part) {
+    part.start < min(part.end, job.input.size)
+  }
+
+  detecting.transients_are_spaced(job.input, job.scale, job.input.size / job.scale.block())
+}
+
+proof fn parts_are_in_order(parts: [Part], gap: Int, end: Int) {
+  require are_spaced(parts, gap, end), gap >= 0
+  claim end >= 0
+  claim every part in parts { 0 <= part.start < part.end <= end - gap }
+  claim every i in 1..parts.size { parts[i - 1].end + gap <= parts[i].start }
+  decreases parts.size
+
+  if parts.last() is some(last) { parts_are_in_order(parts[..parts.size - 1], gap, last.start) }
+}
+
+// A part is heard once when it's played, and all that's played later comes from after it.
+proof fn part_is_heard_once(job: Job, earlier: [Part], last: Part, i: Int) {
+  require are_spaced(earlier, job.scale.gap(), last.start), last.start <= last.end <= job.input.size
+  require 0 <= i <= earlier.size
+
+  spec parts = earlier + [last]
+  spec at = job.passed(parts[..i + 1]).sources.size - (parts[i].end - parts[i].start)
+  claim is_heard_once(job.passed(parts).sources, parts[i], at)
+    and 0 <= parts[i].start <= parts[i].end <= last.end
+
+  decreases earlier.size
+
+  spec before = job.passed(earlier)
+  spec near = job.approach(before, last, job.scale.hop())
+  passed_stays_before(job, earlier, last)
+  approach_stays_before(job, before, last, job.scale.hop())
+  prove parts[..earlier.size] == earlier
+  prove job.passed(parts) == near.through(last) by { unfold job.passed(parts) }
+  if i == earlier.size {
+    prove parts[..i + 1] == parts
+    prove lie_between(near.sources, 0, 0, last.start)
+  } else {
+    spec (rest, previous) = (earlier[..earlier.size - 1], earlier[earlier.size - 1])
+    prove rest + [previous] == earlier and earlier[..i + 1] == parts[..i + 1]
+    part_is_heard_once(job, rest, previous, i)
+    prove is_heard_once(near.sources, parts[i], at)
+  }
+}
