@@ -7,7 +7,12 @@ import ./model/detecting
 import ./model/hearing { is_heard_once }
 import ./model/mixing { render, silence }
 import ./model/playing { Job }
+import ./model/timing
 import ./slowspeech { SampleRate, Speed, Stretcher, find_transients, stretch }
+
+// How many samples last for so many milliseconds. That's exact if the rate is a multiple of 4 kHz,
+// and other rates are rounded up to one.
+spec fn ms(count: Int, rate: SampleRate) -> Int { count * 4 * rate.ceil_div(4000) }
 
 // The output is the same however the input is divided. This pushes a chunk of each size, and then
 // the rest, and appends the output to what a list already held.
@@ -57,4 +62,34 @@ pub proof fn transients_are_heard_once(samples: [i16], rate: SampleRate, speed: 
 
   unfold job.slowed()
   if i < detecting.transients(samples, job.scale).size { hearing.transient_is_heard_once(job, i) }
+}
+
+// Sound makes up the time, and no more than 16 ms of silence are added. The only exception is a
+// clip of under 288 ms that's under 52 ms, or whose one transient starts in its first 46 ms.
+pub proof fn little_silence_is_added(samples: [i16], rate: SampleRate, speed: Speed) {
+  spec job = Job { input: samples, scale: Scale(rate), speed }
+  claim if samples.size >= ms(288, rate) { 0 <= job.silence() <= ms(16, rate) }
+  claim if find_transients(samples, rate) returns spans
+      and samples.size >= ms(52, rate)
+      and (spans.size != 1 or spans[0].start >= ms(46, rate)) {
+    0 <= job.silence() <= ms(16, rate)
+  }
+
+  timing.silence_is_short(job)
+  timing.tail_is_near_the_end(job)
+}
+
+// A transient ends when the speed says that it should, or up to 16 ms sooner, unless it's within
+// 46 ms of the input's start or 42 ms of its end.
+pub proof fn transients_end_on_time(samples: [i16], rate: SampleRate, speed: Speed, i: Size) {
+  spec job = Job { input: samples, scale: Scale(rate), speed }
+  claim if find_transients(samples, rate) returns spans
+      and spans.get(i) is some(span)
+      and span.start >= ms(46, rate)
+      and span.end + ms(42, rate) <= samples.size {
+    0 <= span.end * 100 / speed - (job.place(i) + span.end - span.start) <= ms(16, rate)
+  }
+
+  timing.tail_is_near_the_end(job)
+  if i < job.closed().size { timing.transient_ends_on_time(job, i) }
 }

@@ -95,9 +95,11 @@ pub proof fn transients_are_spaced(input: [i16], scale: Scale, count: Int) {
 
   spec (found, size) = (detected(input, scale, count), scale.block())
   claim are_spaced(found.closed, scale.gap(), horizon(input, scale, count))
+  claim every part in found.closed { 11 * size <= part.end }
   claim 0 <= horizon(input, scale, count) <= max(0, (count - 2) * size)
   claim if found.open is some(part) {
-    part.start < min(part.end, count * size)
+    11 * size <= part.end
+      and part.start < min(part.end, count * size)
       and part.end <= part.start + 100 * size
       and not is_due(part, scale, count)
   }

@@ -49,7 +49,7 @@ pub proof fn transient_is_heard_once(job: Job, i: Int) {
 }
 
 // The last part is the only one that may be empty, and it isn't if it starts with a transient.
-proof fn parts_are_spaced(job: Job) {
+pub proof fn parts_are_spaced(job: Job) {
   claim are_spaced(job.closed(), job.scale.gap(), job.tail().start)
   claim 0 <= job.tail().start <= job.input.size
   claim if detecting.detection(job.input, job.scale).open is some(part) {
@@ -59,7 +59,7 @@ proof fn parts_are_spaced(job: Job) {
   detecting.transients_are_spaced(job.input, job.scale, job.input.size / job.scale.block())
 }
 
-proof fn parts_are_in_order(parts: [Part], gap: Int, end: Int) {
+pub proof fn parts_are_in_order(parts: [Part], gap: Int, end: Int) {
   require are_spaced(parts, gap, end), gap >= 0
   claim end >= 0
   claim every part in parts { 0 <= part.start < part.end <= end - gap }

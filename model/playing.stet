@@ -132,7 +132,7 @@ pub spec fn Progress.through(self, part: Part) -> Progress {
 pub spec fn Job.is_before(self, progress: Progress, part: Part) -> Bool {
   0 <= progress.cursor <= part.start <= part.end <= @input.size
     and progress.cursor <= progress.sources.size <= progress.cursor + @owed(part.end)
-    and progress.earliest >= @scale.hop()
+    and @scale.hop() <= progress.earliest <= max(@scale.hop(), part.start)
     and progress.cursor <= progress.earliest + @scale.reach() + @scale.hop()
 }
 

@@ -17,7 +17,7 @@ proof fn landing_is_in_range(job: Job, cursor: Int, earliest: Int) {
   unfold job.landing(cursor, earliest)
 }
 
-proof fn hop_stays_before(job: Job, from: Progress, part: Part) {
+pub proof fn hop_stays_before(job: Job, from: Progress, part: Part) {
   require job.is_before(from, part), from.cursor + job.scale.hop() <= part.start
 
   spec to = job.hop(from, part)
@@ -52,6 +52,7 @@ pub proof fn passed_stays_before(job: Job, parts: [Part], next: Part) {
   claim job.is_before(progress, next) and job.is_steady(progress)
   claim lie_between(progress.sources, 0, 0, progress.cursor)
   claim progress.cursor == (parts.last()?.end else 0) == progress.oldest()
+  claim progress.earliest == max(progress.cursor, job.scale.hop())
 
   decreases parts.size
 
