@@ -6,7 +6,7 @@ import ./core/transients { part_of }
 import ./model/detecting
 import ./model/hearing { is_heard_once }
 import ./model/mixing { render, silence }
-import ./model/playing { Job }
+import ./model/playing { Job, reached }
 import ./model/timing
 import ./slowspeech { SampleRate, Speed, Stretcher, find_transients, stretch }
 
@@ -92,4 +92,24 @@ pub proof fn transients_end_on_time(samples: [i16], rate: SampleRate, speed: Spe
 
   timing.tail_is_near_the_end(job)
   if i < job.closed().size { timing.transient_ends_on_time(job, i) }
+}
+
+// After each push, the output so far is `job.ready()`. That has reached to within 278 ms of the end
+// of the input so far, and to within 42 ms unless a transient has ended in that time or is going
+// on.
+pub proof fn little_is_held_back(samples: [i16], rate: SampleRate, speed: Speed) {
+  spec job = Job { input: samples, scale: Scale(rate), speed }
+  spec held_back = samples.size - reached(job.ready_sources())
+  claim job.ready() == render(samples, job.ready_sources()) and 0 <= held_back < ms(278, rate)
+  claim if find_transients(samples, rate) returns spans
+      and spans.all(span => span.end + ms(42, rate) <= samples.size) {
+    held_back < ms(42, rate)
+  }
+
+  unfold job.ready()
+  timing.stream_waits_near_the_tail(job)
+  timing.tail_is_near_the_end(job)
+  prove if detecting.detection(samples, job.scale).open is not none {
+    detecting.transients(samples, job.scale)[job.closed().size].end + ms(42, rate) > samples.size
+  }
 }

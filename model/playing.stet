@@ -30,8 +30,10 @@ pub spec fn Job.silence(self) -> Int { @input.size * 100 / @speed - @sources().s
 pub spec fn Job.ready(self) -> [Int] {
   opaque
 
-  render(@input, @waiting(@closed(), @tail().start).sources)
+  render(@input, @ready_sources())
 }
+
+pub spec fn Job.ready_sources(self) -> [Source] { @waiting(@closed(), @tail().start).sources }
 
 // The parts of the input that are copied, in order.
 pub spec fn Job.parts(self) -> [Part] { @closed() + [@tail()] }
@@ -132,8 +134,14 @@ pub spec fn Progress.through(self, part: Part) -> Progress {
 pub spec fn Job.is_before(self, progress: Progress, part: Part) -> Bool {
   0 <= progress.cursor <= part.start <= part.end <= @input.size
     and progress.cursor <= progress.sources.size <= progress.cursor + @owed(part.end)
+    and progress.cursor == reached(progress.sources)
     and @scale.hop() <= progress.earliest <= max(@scale.hop(), part.start)
     and progress.cursor <= progress.earliest + @scale.reach() + @scale.hop()
+}
+
+// The input that comes after the last that was heard.
+pub spec fn reached(sources: [Source]) -> Int {
+  if sources.last() is some(last) { last.to + 1 } else { 0 }
 }
 
 // Whether the sources from `first` on are all between two positions.

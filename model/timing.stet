@@ -2,7 +2,9 @@
 
 import ./detecting { Part, are_spaced, detection }
 import ./hearing { parts_are_in_order, parts_are_spaced }
-import ./playing { Job, Progress, approach_stays_before, hop_stays_before, passed_stays_before }
+import ./playing {
+  Job, Progress, approach_stays_before, hop_stays_before, passed_stays_before, reached,
+}
 
 // The cursor only gets past the gap before a part once copying on would reach its end on time.
 proof fn approach_makes_up_the_time(job: Job, from: Progress, part: Part) {
@@ -94,4 +96,13 @@ pub proof fn tail_is_near_the_end(job: Job) {
 
   detecting.transients_are_spaced(job.input, job.scale, job.input.size / size)
   parts_are_in_order(job.closed(), job.scale.gap(), tail.start)
+}
+
+pub proof fn stream_waits_near_the_tail(job: Job) {
+  claim job.tail().start - job.scale.gap() < reached(job.ready_sources()) <= job.input.size
+
+  spec soonest = Part { start: job.tail().start, end: job.tail().start }
+  parts_are_spaced(job)
+  passed_stays_before(job, job.closed(), soonest)
+  approach_stays_before(job, job.passed(job.closed()), soonest, job.scale.gap())
 }
