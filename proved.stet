@@ -113,3 +113,12 @@ pub proof fn little_is_held_back(samples: [i16], rate: SampleRate, speed: Speed)
     detecting.transients(samples, job.scale)[job.closed().size].end + ms(42, rate) > samples.size
   }
 }
+
+pub proof fn full_speed_changes_nothing(samples: [i16], rate: SampleRate) {
+  claim if stretch(samples, rate, 100) returns out { out == samples }
+
+  spec job = Job { input: samples, scale: Scale(rate), speed: 100 }
+  hearing.parts_are_spaced(job)
+  timing.full_speed_copies(job, job.closed(), job.tail())
+  unfold job.slowed()
+}

@@ -2,6 +2,7 @@
 
 import ./detecting { Part, are_spaced, detection }
 import ./hearing { parts_are_in_order, parts_are_spaced }
+import ./mixing { copied, copies_join }
 import ./playing {
   Job, Progress, approach_stays_before, hop_stays_before, passed_stays_before, reached,
 }
@@ -105,4 +106,41 @@ pub proof fn stream_waits_near_the_tail(job: Job) {
   parts_are_spaced(job)
   passed_stays_before(job, job.closed(), soonest)
   approach_stays_before(job, job.passed(job.closed()), soonest, job.scale.gap())
+}
+
+proof fn full_speed_never_jumps(job: Job, from: Progress, part: Part) {
+  require job.speed == 100, from.cursor >= 0, from.sources == copied(0, from.cursor)
+
+  spec to = job.approach(from, part, job.scale.hop())
+  claim to.sources == copied(0, to.cursor)
+
+  decreases part.start - from.cursor
+
+  unfold job.approach(from, part, job.scale.hop())
+  if from.cursor + job.scale.hop() <= part.start {
+    copies_join(0, from.cursor, from.cursor + job.scale.hop())
+    full_speed_never_jumps(job, job.hop(from, part), part)
+  }
+}
+
+pub proof fn full_speed_copies(job: Job, earlier: [Part], part: Part) {
+  require job.speed == 100,
+    are_spaced(earlier, job.scale.gap(), part.start),
+    part.start <= part.end <= job.input.size
+  claim job.passed(earlier + [part]).sources == copied(0, part.end)
+  decreases earlier.size
+
+  passed_stays_before(job, earlier, part)
+  if earlier.last() is some(last) {
+    full_speed_copies(job, earlier[..earlier.size - 1], last)
+    prove earlier[..earlier.size - 1] + [last] == earlier
+  } else {
+    unfold job.passed(earlier)
+  }
+
+  approach_stays_before(job, job.passed(earlier), part, job.scale.hop())
+  full_speed_never_jumps(job, job.passed(earlier), part)
+  copies_join(0, job.approach(job.passed(earlier), part, job.scale.hop()).cursor, part.end)
+  prove (earlier + [part])[..earlier.size] == earlier
+  unfold job.passed(earlier + [part])
 }
