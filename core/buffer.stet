@@ -59,6 +59,7 @@ pub fn Buffer.add(edit self, piece: [i16], keep_from: Int) {
   claim @window().between(keep_from, old @end) == (old self).window().between(keep_from, old @end)
   claim @window().between(old @end, @end) == piece
   claim @whole == old @whole + piece
+  claim never allocates
 
   if piece.size > max_position - @end { panic("no stream lasts for thousands of years") }
   if @end + piece.size - @start > @capacity() {

@@ -85,6 +85,7 @@ spec fn Planner.honours(self, span: Span, step: Step?) -> Bool {
 pub fn Planner.next_step(edit self, input: Window) -> Step? {
   proved require @can_read(input)
   claim @can_read(input)
+  claim never allocates
   proved require @follows(input.whole)
   claim @follows(input.whole)
 
