@@ -51,7 +51,7 @@ pub fn find_transients(samples: [i16], rate: SampleRate) -> List<Span> {
   var detector = Detector(lengths), found = List<Span>()
   while detector.position + lengths.block() <= samples.size {
     invariant detector.scale == lengths and detector.position <= samples.size
-    invariant detector.follows(samples)
+    invariant detector.tracks(samples)
     invariant found.map(span => part_of(span)) == detector.model(samples).closed
 
     if detector.examine(input) is some(span) { found.push(span) }
@@ -72,7 +72,7 @@ pub unique type Stretcher { input: Buffer, planner: Planner, weights: List<Weigh
   claim fade.is_window(@weights)
   // The player keeps close behind the detector, so the buffer never fills up.
   claim @planner.can_read(@input.window()) and @planner.is_waiting(@input.end)
-  claim @planner.follows(@input.whole)
+  claim @planner.tracks(@input.whole)
 
 // The number of samples that have gone in, and that have come out.
 spec fn Stretcher.received(self) -> Int { @input.end }
@@ -120,7 +120,7 @@ pub fn Stretcher.push(edit self, chunk: [i16], edit out: List<i16>) {
     spec before = @input.whole
     @input.add(piece, keep_from)
     proof planner.waiting_is_ready(@planner, before)
-    proof planner.planner_follows_on(@planner, before, @input.whole)
+    proof planner.planner_keeps_track(@planner, before, @input.whole)
     at += piece.size
 
     // The next chunk usually follows this one in memory, and can be on its way while we work.

@@ -38,6 +38,7 @@ pub type Buffer {
   samples: List<i16>,
   pub readonly start: Size = 0,
   pub readonly end: Size = 0,
+  // All that has ever been added.
   pub readonly whole: ProofOnly<List<i16>> = proof_only([]),
 } where start <= end <= start + samples.size
   claim @end <= max_position

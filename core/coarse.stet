@@ -64,10 +64,11 @@ pub inline fn Target.new(samples: [i16; frame_units]) -> Target {
 }
 
 // Returns which of the candidates up to `last` is nearest the target. Ties go to the earliest.
+// `frame` is the target's samples, which only proofs read.
 pub simd fn nearest(target: Target, sound: [i16], last: Int, frame: ProofOnly<List<i16>>) -> Int {
   require sound.size == frame_units + reach_units, 0 <= last <= reach_units
-  claim 0 <= result <= last
   proved require target.holds(frame)
+  claim 0 <= result <= last
   claim is_nearest(frame, sound, last, result)
 
   simd512.enable()

@@ -27,7 +27,7 @@ pub fn Planner.new(scale: Scale, speed: Speed) -> Planner {
   claim result.player.written() == 0 and result.player.speed == speed
   claim result.player.scale == scale and result.detector.position == 0
   claim result.player.sources == []
-  claim every input: List<i16> { result.follows(input) } by {
+  claim every input: List<i16> { result.tracks(input) } by {
     unfold result.is_on_course(input)
     unfold result.player.job(input).passed([])
   }
@@ -46,8 +46,8 @@ pub spec fn Planner.can_read(self, input: Window) -> Bool {
 }
 
 // Whether it's in a state that this input leads to.
-pub spec fn Planner.follows(self, input: [i16]) -> Bool {
-  @detector.follows(input) and @player.is_in(input) and @is_on_course(input)
+pub spec fn Planner.tracks(self, input: [i16]) -> Bool {
+  @detector.tracks(input) and @player.tracks(input) and @is_on_course(input)
 }
 
 // Whether the player's hops lead to where the model's do, before the next transient or the horizon.
@@ -84,10 +84,10 @@ spec fn Planner.honours(self, span: Span, step: Step?) -> Bool {
 // are examined, so no step's sound can depend on where the input ends.
 pub fn Planner.next_step(edit self, input: Window) -> Step? {
   proved require @can_read(input)
+  proved require @tracks(input.whole)
   claim @can_read(input)
   claim never allocates
-  proved require @follows(input.whole)
-  claim @follows(input.whole)
+  claim @tracks(input.whole)
 
   spec hop = old @player.scale.hop()
   claim @player.sources
@@ -108,7 +108,7 @@ pub fn Planner.next_step(edit self, input: Window) -> Step? {
 
   while @transient is none {
     invariant @can_read(input) and identical(@player, old @player)
-    invariant @follows(input.whole)
+    invariant @tracks(input.whole)
     decreases input.end() - @detector.position
 
     horizon = @detector.horizon()
@@ -133,9 +133,9 @@ pub fn Planner.next_step(edit self, input: Window) -> Step? {
 pub fn Planner.play(edit self, input: Window, weights: [Weight], edit out: List<i16>) {
   proved require @can_read(input) and weights.size == @player.scale.hop()
   proved require fade.is_window(weights)
+  proved require @tracks(input.whole)
   claim @can_read(input) and @is_waiting(input.end())
-  proved require @follows(input.whole)
-  claim @follows(input.whole)
+  claim @tracks(input.whole)
   claim @player.follows(old @player, out.size - old out.size)
   claim gains_alike(out, old out, @player.sound(input.whole), (old @player).sound(input.whole))
   claim after Planner.next_step(_, _) returned some(planned) { Step.play(planned) called }
@@ -156,7 +156,7 @@ pub fn Planner.play(edit self, input: Window, weights: [Weight], edit out: List<
 // Plays the rest of an input that has ended, and adds what's still owed as silence.
 pub fn Planner.finish(take self, input: Window, weights: [Weight], edit out: List<i16>) {
   proved require @can_read(input) and @is_waiting(input.end())
-  proved require @follows(input.whole)
+  proved require @tracks(input.whole)
   proved require weights.size == @player.scale.hop()
   proved require fade.is_window(weights)
   claim old @player.written() + out.size - old out.size == input.end() * 100 / old @player.speed

@@ -77,13 +77,13 @@ pub spec fn Player.can_play(self, input: Window, span: Span) -> Bool {
 }
 
 // Whether it's in a state that this input leads to.
-pub spec fn Player.is_in(self, input: [i16]) -> Bool { @search.follows(input, @scale.unit) }
+pub spec fn Player.tracks(self, input: [i16]) -> Bool { @search.tracks(input, @scale.unit) }
 
-pub proof fn player_follows_on(player: Player, input: [i16], longer: [i16]) {
-  require input.is_prefix_of(longer), player.is_in(input)
-  claim player.is_in(longer)
+pub proof fn player_keeps_track(player: Player, input: [i16], longer: [i16]) {
+  require input.is_prefix_of(longer), player.tracks(input)
+  claim player.tracks(longer)
 
-  search.search_follows_on(player.search, input, longer, player.scale.unit)
+  search.search_keeps_track(player.search, input, longer, player.scale.unit)
 }
 
 // Every sample that's output is counted, and nothing that was given up is needed again.
@@ -96,8 +96,8 @@ pub spec fn Player.follows(self, before: Player, output_size: Int) -> Bool {
 }
 
 pub fn Player.new(scale: Scale, speed: Speed) -> Player {
-  claim every input: List<i16> { result.is_in(input) } by {
-    search.new_search_follows(input, scale.unit)
+  claim every input: List<i16> { result.tracks(input) } by {
+    search.new_search_tracks(input, scale.unit)
   }
 
   // The search compares the hop before a landing too, so nothing lands in the first hop.
@@ -110,7 +110,7 @@ pub fn Player.oldest_needed(self) -> Int { min(@cursor, @earliest - @scale.hop()
 // Returns a step that can be decided without knowing what comes after `horizon`, if there is one.
 pub fn Player.step_towards(edit self, input: Window, horizon: Size) -> Step? {
   proved require @can_play(input, Span { start: horizon, end: horizon })
-  proved require @is_in(input.whole)
+  proved require @tracks(input.whole)
 
   @step(input, Span { start: horizon, end: horizon }, @scale.gap())
 }
@@ -119,7 +119,7 @@ pub fn Player.step_towards(edit self, input: Window, horizon: Size) -> Step? {
 // turn.
 pub fn Player.step_before(edit self, input: Window, span: Span) -> Step? {
   proved require @can_play(input, span)
-  proved require @is_in(input.whole)
+  proved require @tracks(input.whole)
 
   @step(input, span, @scale.hop())
 }
@@ -151,7 +151,7 @@ pub fn Player.play_to_end(
   proved require start <= input.end() and @can_play(input, Span { start, end: input.end() })
   proved require weights.size == @scale.hop()
   proved require fade.is_window(weights)
-  proved require @is_in(input.whole)
+  proved require @tracks(input.whole)
   claim old @written() + out.size - old out.size == input.end() * 100 / old @speed
   claim out[old out.size + start + @added - old @written()..].starts_with(
     input.between(start, input.end())
@@ -171,7 +171,7 @@ pub fn Player.play_to_end(
   rest = Span { start, end: input.end() }
   while @step_before(input, rest) is some(step) {
     invariant @can_play(input, rest) and @follows(old self, out.size - old out.size)
-    invariant @is_in(input.whole)
+    invariant @tracks(input.whole)
     invariant @destination(input.whole, rest, @scale.hop())
       == (old self).destination(input.whole, rest, @scale.hop())
     invariant gains_alike(out, old out, @sound(input.whole), (old self).sound(input.whole))
@@ -190,8 +190,8 @@ pub fn Player.play_to_end(
 // if it's there already.
 fn Player.step(edit self, input: Window, ahead: Span, margin: Int) -> Step? {
   proved require @can_play(input, ahead) and @scale.hop() <= margin <= @scale.gap()
-  proved require @is_in(input.whole)
-  claim @is_in(input.whole)
+  proved require @tracks(input.whole)
+  claim @tracks(input.whole)
   claim @destination(input.whole, ahead, margin)
     == (old self).destination(input.whole, ahead, margin)
   claim if result is some(step) { @sources == old @sources + step.sources(@scale.hop()) }
@@ -260,8 +260,8 @@ fn Player.earliest_landing(self, span_start: Size, allowed: Size) -> Size {
 fn Player.best_landing(edit self, input: Window) -> Size {
   proved require input.start <= @oldest_needed() and @cursor + @scale.hop() <= input.end()
   proved require @cursor > @earliest + @scale.reach()
-  proved require @is_in(input.whole)
-  claim @is_in(input.whole)
+  proved require @tracks(input.whole)
+  claim @tracks(input.whole)
   claim @earliest <= result < @cursor
   claim result == @job(input.whole).landing(@cursor, @earliest)
 

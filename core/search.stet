@@ -32,20 +32,20 @@ type Count = Int where 0 <= it <= copy_units
 pub fn Search.new() -> Search { Search {} }
 
 // Whether the copy is of this input.
-pub spec fn Search.follows(self, input: [i16], unit: Int) -> Bool {
+pub spec fn Search.tracks(self, input: [i16], unit: Int) -> Bool {
   opaque
 
   @start + @count * unit <= input.size
     and every i in 0..@count { @means[i] == mean(input, @start + i * unit, unit) }
 }
 
-pub proof fn new_search_follows(input: [i16], unit: Int) { claim Search().follows(input, unit) }
+pub proof fn new_search_tracks(input: [i16], unit: Int) { claim Search().tracks(input, unit) }
 
-pub proof fn search_follows_on(search: Search, input: [i16], longer: [i16], unit: Unit) {
-  require input.is_prefix_of(longer), search.follows(input, unit)
-  claim search.follows(longer, unit)
+pub proof fn search_keeps_track(search: Search, input: [i16], longer: [i16], unit: Unit) {
+  require input.is_prefix_of(longer), search.tracks(input, unit)
+  claim search.tracks(longer, unit)
 
-  unfold search.follows(input, unit)
+  unfold search.tracks(input, unit)
   prove every i in 0..search.count {
     search.means[i] == mean(longer, search.start + i * unit, unit)
   } by {
@@ -54,7 +54,7 @@ pub proof fn search_follows_on(search: Search, input: [i16], longer: [i16], unit
 }
 
 // Returns where in `sound` the frame that is most like `target` starts. Ties go to the earliest.
-// `position` is where `sound` starts in the input.
+// `position` is where `sound` starts in the input, which only proofs read.
 pub simd fn Search.best_match(
   edit self,
   target: [i16],
@@ -65,9 +65,9 @@ pub simd fn Search.best_match(
 ) -> Int {
   require target.size == scale.frame()
   require scale.frame() <= sound.size <= scale.frame() + scale.reach()
+  proved require @tracks(input, scale.unit) and sound == piece(input, position, sound.size)
   claim 0 <= result <= sound.size - scale.frame()
-  proved require @follows(input, scale.unit) and sound == piece(input, position, sound.size)
-  claim @follows(input, scale.unit)
+  claim @tracks(input, scale.unit)
   claim result == matching.best_match(target, sound, scale.unit)
 
   simd512.enable()
@@ -106,12 +106,12 @@ inline fn Search.cover(
   input: ProofOnly<List<i16>>,
 ) -> Int {
   proved require frame_units <= units <= span_units and units * unit <= sound.size
-  proved require @follows(input, unit) and sound == piece(input, position, sound.size)
+  proved require @tracks(input, unit) and sound == piece(input, position, sound.size)
   claim 0 <= result <= copy_units - span_units
-  claim @follows(input, unit)
+  claim @tracks(input, unit)
   claim every i in 0..units { @means[result + i] == mean(sound, i * unit, unit) }
 
-  proof unfold @follows(input, unit)
+  proof unfold @tracks(input, unit)
   offset = position - @start
   var first = offset / unit
   if offset < 0 or first * unit != offset or first > min(@count, copy_units - span_units) {

@@ -32,8 +32,8 @@ pub spec fn Step.lies_between(self, start: Int, end: Int, hop: Int) -> Bool {
 // Appends the step's sound to `out`.
 pub fn Step.play(self, input: Window, weights: [Weight], edit out: List<i16>) {
   proved require @lies_between(input.start, input.end(), weights.size)
-  claim out.size == old out.size + @size(weights.size) and out[..old out.size] == old out
   proved require fade.is_window(weights)
+  claim out.size == old out.size + @size(weights.size) and out[..old out.size] == old out
   claim out == old out + render(input.whole, @sources(weights.size))
 
   spec fade_start = old out.size + @copied.end - @copied.start

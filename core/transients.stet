@@ -1,5 +1,7 @@
 // Marks sudden rises in energy as transients.
 
+part proofs/transients
+
 import ../model/detecting { Detection, Part, detected, is_due, is_rise, with_block }
 import ./buffer { Span, Window, max_position }
 import ./meter { Meter, Place, batch_blocks, has_bit }
@@ -17,6 +19,7 @@ pub type Detector {
   pub readonly scale: Scale,
   // The number of samples that have been examined.
   pub readonly position: Size = 0,
+  // The same in blocks, which the model counts in.
   pub readonly blocks: ProofOnly<Size> = proof_only(0),
   meter: Meter = Meter(),
   // A transient that a later rise could still join.
@@ -36,7 +39,7 @@ pub type Detector {
 pub spec fn Detector.model(self, input: [i16]) -> Detection { detected(input, @scale, @blocks) }
 
 // Whether it's in the state that this input leads to.
-pub spec fn Detector.follows(self, input: [i16]) -> Bool {
+pub spec fn Detector.tracks(self, input: [i16]) -> Bool {
   opaque
 
   @meter.remembers(input, @scale.block(), @blocks) and @model(input).open == maybe_part(@open)
@@ -48,19 +51,11 @@ pub spec fn maybe_part(span: Span?) -> Part? { part_of(try span) }
 pub fn Detector.new(scale: Scale) -> Detector {
   claim result.scale == scale and result.position == 0
   claim result.blocks == 0
-  claim every input: List<i16> { result.follows(input) } by {
+  claim every input: List<i16> { result.tracks(input) } by {
     meter.new_meter_remembers(input, scale.block())
   }
 
   Detector { scale }
-}
-
-pub proof fn detector_follows_on(detector: Detector, input: [i16], longer: [i16]) {
-  require input.is_prefix_of(longer), detector.position <= input.size, detector.follows(input)
-  claim detector.follows(longer) and detector.model(longer) == detector.model(input)
-
-  meter.memory_is_kept(detector.meter, input, longer, detector.scale.block(), detector.blocks)
-  detecting.detection_is_kept(input, longer, detector.scale, detector.blocks)
 }
 
 // No transient that has yet to be returned starts before this.
@@ -72,9 +67,9 @@ pub fn Detector.horizon(self) -> Size {
 // transient once a whole gap is known to follow it.
 pub fn Detector.examine(edit self, input: Window) -> Span? {
   require input.start <= @position <= input.end() - @scale.block()
-  proved require @follows(input.whole)
+  proved require @tracks(input.whole)
   claim @scale == old @scale
-  claim @follows(input.whole)
+  claim @tracks(input.whole)
   claim @model(input.whole).closed
     == (old self).model(input.whole).closed
       + if result is some(span) { [part_of(span)] } else { [] }
@@ -95,7 +90,7 @@ pub fn Detector.examine(edit self, input: Window) -> Span? {
 
   (start, end) = (@position, @position + count * block)
   spec (whole, first_block, before) = (input.whole, Int(@blocks), maybe_part(@open))
-  proof unfold (old self).follows(whole)
+  proof unfold (old self).tracks(whole)
   place: ProofOnly<Place> = proof_only(Place { input: whole, block: first_block })
   rises = @meter.find_rises(input.between(start, end), count, block, place)
 
@@ -140,61 +135,4 @@ pub fn Detector.examine(edit self, input: Window) -> Span? {
   if @position - lead < span.end + @scale.gap() { return none }
   @open = none
   span
-}
-
-// The transient that's open after `count` blocks from `first` on, if none is closed on the way.
-spec fn marked(input: [i16], scale: Scale, open: Part?, first: Int, count: Int) -> Part? {
-  decreases count
-
-  if count <= 0 { return open }
-  with_block(input, scale, marked(input, scale, open, first, count - 1), first + count - 1)
-}
-
-proof fn bit_is_inside(mask: u32, i: Int) {
-  require has_bit(mask, i)
-  claim mask.trailing_zeros() <= i < mask.bit_width() by bits
-}
-
-proof fn quiet_blocks_mark_nothing(
-  input: [i16],
-  scale: Scale,
-  open: Part?,
-  first: Int,
-  from: Int,
-  to: Int,
-) {
-  require 0 <= from <= to, every i in from..to { not is_rise(input, scale.block(), first + i) }
-  claim marked(input, scale, open, first, to) == marked(input, scale, open, first, from)
-  decreases to
-
-  if to > from {
-    quiet_blocks_mark_nothing(input, scale, open, first, from, to - 1)
-    prove not is_rise(input, scale.block(), first + (to - 1))
-  }
-}
-
-// In a batch that ends by the time the open transient is due, only the last block can close one.
-proof fn batch_closes_last(input: [i16], scale: Scale, first: Int, count: Int) {
-  spec before = detected(input, scale, first)
-  spec open = marked(input, scale, before.open, first, count)
-
-  require first >= 0, 1 <= count <= batch_blocks
-  require if before.open is some(part) { count == 1 or not is_due(part, scale, first + count - 1) }
-  require if before.open is some(part) { part.end <= (first + hold_blocks) * scale.block() }
-
-  claim detected(input, scale, first + count)
-    == if open is some(part) and is_due(part, scale, first + count) {
-      Detection { closed: before.closed + [part], open: none }
-    } else {
-      Detection { closed: before.closed, open }
-    }
-
-  claim if open is some(part) {
-    part.end >= (before.open?.end else (first + 11) * scale.block())
-  }
-
-  decreases count
-
-  if count > 1 { batch_closes_last(input, scale, first, count - 1) }
-  unfold marked(input, scale, before.open, first, count) 2
 }

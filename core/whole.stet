@@ -32,7 +32,7 @@ pub fn stretch(samples: [i16], scale: Scale, speed: Speed, section: SectionSize)
     plan_section(edit plan, input, section, edit ready)
     while not ready.is_empty() {
       invariant plan.can_read(input) and plan.player.scale == scale and plan.player.speed == speed
-      invariant plan.follows(samples)
+      invariant plan.tracks(samples)
       invariant out + mixing.render(samples, sources_of(ready, scale.hop()))
         == plan.player.sound(samples)
       invariant are_playable(ready, input, scale.hop())
@@ -70,8 +70,8 @@ spec fn are_playable(steps: [Step], input: Window, hop: Int) -> Bool {
 // Replaces `steps` with the next ones. There are none once the input's end is all that's left.
 fn plan_section(edit plan: Planner, input: Window, size: SectionSize, edit steps: List<Step>) {
   proved require plan.can_read(input)
-  proved require plan.follows(input.whole)
-  claim plan.follows(input.whole)
+  proved require plan.tracks(input.whole)
+  claim plan.tracks(input.whole)
 
   spec hop = old plan.player.scale.hop()
   claim plan.can_read(input) and plan.player.follows(old plan.player, size_of(steps, hop))

@@ -1,6 +1,8 @@
 // Which parts of a recording are transients, worked out a block at a time. Blocks are numbered from
 // 0, and those before the first are silent.
 
+part proofs/detecting
+
 import ../core/scale { Scale }
 import ./sound { distance, energy, piece, piece_is_kept }
 
@@ -88,53 +90,4 @@ pub spec fn are_spaced(parts: [Part], gap: Int, end: Int) -> Bool {
 
   last = parts.last() else return end >= 0
   last.start < last.end <= end - gap and are_spaced(parts[..parts.size - 1], gap, last.start)
-}
-
-pub proof fn transients_are_spaced(input: [i16], scale: Scale, count: Int) {
-  require count >= 0
-
-  spec (found, size) = (detected(input, scale, count), scale.block())
-  claim are_spaced(found.closed, scale.gap(), horizon(input, scale, count))
-  claim every part in found.closed { 11 * size <= part.end }
-  claim 0 <= horizon(input, scale, count) <= max(0, (count - 2) * size)
-  claim if found.open is some(part) {
-    11 * size <= part.end
-      and part.start < min(part.end, count * size)
-      and part.end <= part.start + 100 * size
-      and not is_due(part, scale, count)
-  }
-
-  decreases count
-
-  if count > 0 {
-    transients_are_spaced(input, scale, count - 1)
-    spec before = detected(input, scale, count - 1).closed
-    prove found.closed[..before.size] == before
-  }
-}
-
-// More input changes nothing about the blocks that were already whole.
-pub proof fn energies_are_kept(input: [i16], longer: [i16], size: Int, count: Int) {
-  require input.is_prefix_of(longer), size > 0, count * size <= input.size
-  claim every n in -16..count {
-    level_at(longer, size, n) == level_at(input, size, n)
-      and edge_at(longer, size, n) == edge_at(input, size, n)
-  } by {
-    piece_is_kept(input, longer, n * size, size)
-  }
-}
-
-pub proof fn detection_is_kept(input: [i16], longer: [i16], scale: Scale, count: Int) {
-  require input.is_prefix_of(longer), count * scale.block() <= input.size
-  claim detected(longer, scale, count) == detected(input, scale, count)
-  decreases count
-
-  if count > 0 {
-    detection_is_kept(input, longer, scale, count - 1)
-    energies_are_kept(input, longer, scale.block(), count)
-    prove is_rise(longer, scale.block(), count - 1) == is_rise(input, scale.block(), count - 1) by {
-      unfold is_rise(longer, scale.block(), count - 1)
-      unfold is_rise(input, scale.block(), count - 1)
-    }
-  }
 }

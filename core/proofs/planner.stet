@@ -7,7 +7,7 @@ proof fn is_where_the_model_waits(planner: Planner, input: [i16]) {
   spec (job, closed) = (planner.player.job(input), planner.detector.model(input).closed)
   spec horizon = planner.detector.horizon()
 
-  require planner.follows(input), planner.transient is none
+  require planner.tracks(input), planner.transient is none
   require planner.player.cursor + planner.player.scale.gap() > horizon
 
   claim planner.player.progress() == job.waiting(closed, horizon)
@@ -17,7 +17,7 @@ proof fn is_where_the_model_waits(planner: Planner, input: [i16]) {
   claim detecting.are_spaced(closed, job.scale.gap(), horizon)
 
   unfold planner.is_on_course(input)
-  unfold planner.detector.follows(input)
+  unfold planner.detector.tracks(input)
   unfold job.approach(
     planner.player.progress(),
     Part { start: horizon, end: horizon },
@@ -30,7 +30,7 @@ proof fn examining_keeps_course(before: Planner, after: Planner, input: [i16]) {
   spec (job, closed) = (before.player.job(input), before.detector.model(input).closed)
   spec horizon = before.detector.horizon()
 
-  require before.follows(input), before.transient is none, before.detector.position <= input.size
+  require before.tracks(input), before.transient is none, before.detector.position <= input.size
   require before.player.cursor + job.scale.gap() > horizon, identical(after.player, before.player)
   require after.ahead().start >= horizon
   require after.detector.model(input).closed
@@ -54,7 +54,7 @@ proof fn examining_keeps_course(before: Planner, after: Planner, input: [i16]) {
 pub proof fn waiting_is_ready(planner: Planner, input: [i16]) {
   spec job = planner.player.job(input)
 
-  require planner.follows(input),
+  require planner.tracks(input),
     planner.is_waiting(input.size),
     planner.detector.position <= input.size
 
@@ -67,15 +67,15 @@ pub proof fn waiting_is_ready(planner: Planner, input: [i16]) {
   unfold job.ready()
 }
 
-pub proof fn planner_follows_on(planner: Planner, input: [i16], longer: [i16]) {
-  require input.is_prefix_of(longer), planner.follows(input)
+pub proof fn planner_keeps_track(planner: Planner, input: [i16], longer: [i16]) {
+  require input.is_prefix_of(longer), planner.tracks(input)
   require planner.is_waiting(input.size), planner.detector.position <= input.size
-  claim planner.follows(longer) and planner.player.sound(longer) == planner.player.sound(input)
+  claim planner.tracks(longer) and planner.player.sound(longer) == planner.player.sound(input)
 
   spec (job, closed) = (planner.player.job(input), planner.detector.model(input).closed)
   is_where_the_model_waits(planner, input)
-  transients.detector_follows_on(planner.detector, input, longer)
-  player.player_follows_on(planner.player, input, longer)
+  transients.detector_keeps_track(planner.detector, input, longer)
+  player.player_keeps_track(planner.player, input, longer)
   playing.waiting_is_kept(job, planner.player.job(longer), closed, planner.detector.horizon())
   unfold planner.player.job(longer)
     .approach(planner.player.progress(), part_of(planner.ahead()), job.scale.gap())
