@@ -6,7 +6,7 @@ import ./core/transients { part_of }
 import ./model/detecting
 import ./model/hearing { is_heard_once }
 import ./model/mixing { render, silence }
-import ./model/playing { Job, reached }
+import ./model/playing { Job, lie_between, reached }
 import ./model/timing
 import ./slowspeech { SampleRate, Speed, Stretcher, find_transients, stretch }
 
@@ -64,10 +64,12 @@ pub proof fn transients_are_heard_once(samples: [i16], rate: SampleRate, speed: 
   if i < detecting.transients(samples, job.scale).size { hearing.transient_is_heard_once(job, i) }
 }
 
-// Sound makes up the time, and no more than 16 ms of silence are added. The only exception is a
-// clip of under 288 ms that's under 52 ms, or whose one transient starts in its first 46 ms.
+// The output is made of input, and then at most 16 ms of silence. Only a clip of under 288 ms can
+// have more, and only if it's under 52 ms or its one transient starts in its first 46 ms.
 pub proof fn little_silence_is_added(samples: [i16], rate: SampleRate, speed: Speed) {
   spec job = Job { input: samples, scale: Scale(rate), speed }
+  claim job.slowed() == render(samples, job.sources()) + silence(job.silence())
+  claim lie_between(job.sources(), 0, 0, samples.size)
   claim if samples.size >= ms(288, rate) { 0 <= job.silence() <= ms(16, rate) }
   claim if find_transients(samples, rate) returns spans
       and samples.size >= ms(52, rate)
@@ -75,6 +77,8 @@ pub proof fn little_silence_is_added(samples: [i16], rate: SampleRate, speed: Sp
     0 <= job.silence() <= ms(16, rate)
   }
 
+  unfold job.slowed()
+  hearing.sources_are_in_the_input(job)
   timing.silence_is_short(job)
   timing.tail_is_near_the_end(job)
 }

@@ -41,11 +41,16 @@ pub fn stretch(samples: [i16], rate: SampleRate, speed: Speed) -> List<i16> {
 }
 
 // The number of samples that `size` samples become.
-pub fn stretched_size(size: Size, speed: Speed) -> Int { size + player.added_length(size, speed) }
+pub fn stretched_size(size: Size, speed: Speed) -> Int {
+  claim result == size * 100 / speed
+
+  size + player.added_length(size, speed)
+}
 
 // Returns the transients in a recording, in order. These are the parts that are copied unchanged.
 pub fn find_transients(samples: [i16], rate: SampleRate) -> List<Span> {
   claim result.map(span => part_of(span)) == detecting.transients(samples, Scale(rate))
+  claim terminates
 
   (input, lengths) = (Window(samples), Scale(rate))
   var detector = Detector(lengths), found = List<Span>()
@@ -53,6 +58,7 @@ pub fn find_transients(samples: [i16], rate: SampleRate) -> List<Span> {
     invariant detector.scale == lengths and detector.position <= samples.size
     invariant detector.tracks(samples)
     invariant found.map(span => part_of(span)) == detector.model(samples).closed
+    decreases samples.size - detector.position
 
     if detector.examine(input) is some(span) { found.push(span) }
   }

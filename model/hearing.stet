@@ -48,6 +48,16 @@ pub proof fn transient_is_heard_once(job: Job, i: Int) {
   }
 }
 
+pub proof fn sources_are_in_the_input(job: Job) {
+  claim lie_between(job.sources(), 0, 0, job.input.size)
+
+  parts_are_spaced(job)
+  passed_stays_before(job, job.closed(), job.tail())
+  approach_stays_before(job, job.passed(job.closed()), job.tail(), job.scale.hop())
+  prove job.parts()[..job.closed().size] == job.closed()
+  unfold job.passed(job.parts())
+}
+
 // The last part is the only one that may be empty, and it isn't if it starts with a transient.
 pub proof fn parts_are_spaced(job: Job) {
   claim are_spaced(job.closed(), job.scale.gap(), job.tail().start)
