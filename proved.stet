@@ -28,7 +28,7 @@ pub fn in_chunks(
 
   var stretcher = Stretcher(rate, speed), at = 0
   for size in sizes {
-    invariant 0 <= at <= samples.size
+    // The output so far depends on the input so far, and not on how it came.
     invariant stretcher.job() == Job { input: samples[..at], scale: Scale(rate), speed }
     invariant out == old out + stretcher.job().ready()
 
@@ -60,7 +60,6 @@ pub proof fn transients_are_heard_once(samples: [i16], rate: SampleRate, speed: 
       and if i + 1 < spans.size { end <= job.place(i + 1) }
   }
 
-  unfold job.slowed()
   if i < detecting.transients(samples, job.scale).size { hearing.transient_is_heard_once(job, i) }
 }
 
@@ -77,7 +76,6 @@ pub proof fn little_silence_is_added(samples: [i16], rate: SampleRate, speed: Sp
     0 <= job.silence() <= ms(16, rate)
   }
 
-  unfold job.slowed()
   hearing.sources_are_in_the_input(job)
   timing.silence_is_short(job)
   timing.tail_is_near_the_end(job)
@@ -94,7 +92,6 @@ pub proof fn transients_end_on_time(samples: [i16], rate: SampleRate, speed: Spe
     0 <= span.end * 100 / speed - (job.place(i) + span.end - span.start) <= ms(16, rate)
   }
 
-  timing.tail_is_near_the_end(job)
   if i < job.closed().size { timing.transient_ends_on_time(job, i) }
 }
 
@@ -110,12 +107,8 @@ pub proof fn little_is_held_back(samples: [i16], rate: SampleRate, speed: Speed)
     held_back < ms(42, rate)
   }
 
-  unfold job.ready()
   timing.stream_waits_near_the_tail(job)
   timing.tail_is_near_the_end(job)
-  prove if detecting.detection(samples, job.scale).open is not none {
-    detecting.transients(samples, job.scale)[job.closed().size].end + ms(42, rate) > samples.size
-  }
 }
 
 pub proof fn full_speed_changes_nothing(samples: [i16], rate: SampleRate) {
@@ -124,5 +117,4 @@ pub proof fn full_speed_changes_nothing(samples: [i16], rate: SampleRate) {
   spec job = Job { input: samples, scale: Scale(rate), speed: 100 }
   hearing.parts_are_spaced(job)
   timing.full_speed_copies(job, job.closed(), job.tail())
-  unfold job.slowed()
 }

@@ -55,7 +55,6 @@ pub fn find_transients(samples: [i16], rate: SampleRate) -> List<Span> {
   (input, lengths) = (Window(samples), Scale(rate))
   var detector = Detector(lengths), found = List<Span>()
   while detector.position + lengths.block() <= samples.size {
-    invariant detector.scale == lengths and detector.position <= samples.size
     invariant detector.tracks(samples)
     invariant found.map(span => part_of(span)) == detector.model(samples).closed
     decreases samples.size - detector.position
@@ -98,7 +97,7 @@ spec fn Stretcher.follows(self, before: Stretcher, input_size: Int, output_size:
 pub fn Stretcher.new(rate: SampleRate, speed: Speed) -> Stretcher {
   claim result.received() == 0 and result.written() == 0 and result.speed() == speed
   claim result.job() == Job { input: [], scale: Scale(rate), speed }
-  claim result.job().ready() == [] by { planner.waiting_is_ready(result.planner, []) }
+  claim result.job().ready() == []
 
   lengths = Scale(rate)
   Stretcher {
@@ -118,7 +117,6 @@ pub fn Stretcher.push(edit self, chunk: [i16], edit out: List<i16>) {
   var at = 0
   while at < chunk.size {
     invariant @job() == Job { ..(old self).job(), input: (old self).job().input + chunk[..at] }
-    invariant gains_alike(out, old out, @job().ready(), (old self).job().ready())
     decreases chunk.size - at
 
     keep_from = @planner.player.oldest_needed()

@@ -48,14 +48,6 @@ pub inline fn Target.new(samples: [i16; frame_units]) -> Target {
 
   var high: Padded = [0; frame_units + 2 * padding], low: Padded = [0; frame_units + 2 * padding]
   for i in 0..frame_units / 16 {
-    invariant every k in 0..frame_units + 2 * padding {
-      if padding <= k < padding + 16 * i {
-        high[k] == samples[k - padding] >> 8 and low[k] == samples[k - padding] & 255
-      } else {
-        high[k] == 0 and low[k] == 0
-      }
-    }
-
     for k in 0..16 { high[padding + 16 * i + k] = samples[16 * i + k] >> 8 }
     for k in 0..16 { low[padding + 16 * i + k] = samples[16 * i + k] & 255 }
   }
@@ -77,6 +69,8 @@ pub simd fn nearest(target: Target, sound: [i16], last: Int, frame: ProofOnly<Li
   var early = Products {}, late = Products {}
   for i in 0..frame_units / 4 {
     invariant early.fits(i) and late.fits(i)
+
+    // Each half has the products with its first 2i samples.
     invariant early.are_of(frame, sound, 0, 2 * i)
     invariant late.are_of(frame, sound, frame_units / 2, 2 * i)
 
@@ -213,7 +207,6 @@ inline fn least_key(a: Keys, b: Keys, c: Keys, d: Keys, last: Int) -> Int {
   }
 
   for k in 0..16 {
-    invariant low.floor_mod(128) <= last
     invariant every j in 0..k { low <= least_low(a, b, c, d, j, high) }
     invariant 0 <= low <= no_low_key
     invariant if low < no_low_key {
@@ -257,13 +250,6 @@ inline fn energies_before_middle(sound: [i16]) -> (Energies, Energies) {
   (gained, lost) = (load(sound, 0), load(sound, frame_units))
   (even, odd) = (gains(gained, lost, 0), gains(gained, lost, 1))
   pairs = even.plus(odd, 0)
-  prove every k in 0..16 {
-    even.lane(k) == energy_over_middle(sound, 2 * k) - energy_over_middle(sound, 2 * k + 1)
-  }
-
-  prove every k in 0..16 {
-    odd.lane(k) == energy_over_middle(sound, 2 * k + 1) - energy_over_middle(sound, 2 * k + 2)
-  }
 
   from_0 = pairs.running_totals(1)
   prove from_0.are_of(sound, 0) by { steps_add_up(pairs, from_0, sound, 0, 1) }
@@ -279,13 +265,6 @@ inline fn energies_after_middle(sound: [i16]) -> (Energies, Energies) {
   (gained, lost) = (load(sound, middle + frame_units), load(sound, middle))
   (even, odd) = (gains(gained, lost, 0), gains(gained, lost, 1))
   pairs = even.plus(odd, 0)
-  prove every k in 0..16 {
-    even.lane(k) == energy_over_middle(sound, 33 + 2 * k) - energy_over_middle(sound, 32 + 2 * k)
-  }
-
-  prove every k in 0..16 {
-    odd.lane(k) == energy_over_middle(sound, 34 + 2 * k) - energy_over_middle(sound, 33 + 2 * k)
-  }
 
   from_34 = pairs.running_totals(-1)
   prove from_34.are_of(sound, 34) by { steps_add_up(pairs, from_34, sound, 34, -1) }
@@ -339,11 +318,16 @@ inline fn Energies.running_totals(self, direction: Int) -> Energies {
   claim every k in 0..16 { result.lane(k) == @run(k, direction, 16) }
 
   two = @plus(self, direction)
-  proof runs_double(self, self, two, direction, 1)
   four = two.plus(two, 2 * direction)
-  proof runs_double(self, two, four, direction, 2)
   eight = four.plus(four, 4 * direction)
-  proof runs_double(self, four, eight, direction, 4)
-  proof runs_double(self, eight, eight.plus(eight, 8 * direction), direction, 8)
+
+  // Each stage doubles the run of lanes that a lane holds the sum of.
+  proof {
+    runs_double(self, self, two, direction, 1)
+    runs_double(self, two, four, direction, 2)
+    runs_double(self, four, eight, direction, 4)
+    runs_double(self, eight, eight.plus(eight, 8 * direction), direction, 8)
+  }
+
   eight.plus(eight, 8 * direction)
 }

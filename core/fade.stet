@@ -26,7 +26,6 @@ pub fn rising_weights(scale: Scale) -> List<Weight> {
   for i in 0..hop {
     invariant weights.size == i and every k in 0..i { weights[k] == mixing.weight(k, hop) }
 
-    proof unfold mixing.weight(i, hop)
     weights.push(smoothstep((2 * i + 1) * (one / 2) / hop))
   }
 

@@ -87,15 +87,11 @@ pub simd fn Meter.find_rises(
   prove every i in 0..count {
     @levels[past_blocks + i] == level_at(place.input, size, place.block + i)
       and @edges[past_blocks + i] == edge_at(place.input, size, place.block + i)
-  } by {
-    block_of_batch(place.input, size, place.block, count, i)
   }
 
   prove @holds(place.input, size, place.block, count)
   prove every i in 0..count {
     @has_rise(i, faint * size) == is_rise(place.input, size, place.block + i)
-  } by {
-    rise_is_seen(self, place.input, size, place.block, count, i)
   }
 
   var rises: u32 = 0
@@ -130,7 +126,6 @@ inline fn Meter.measure(edit self, sound: [i16], count: Int, size: BlockSize, is
     // This is the first to read a whole recording, so it asks for a later batch in good time.
     for at in 0..size by 32 { sound.prefetch((i + 2 * batch_blocks) * size + at) }
     block = sound[i * size..][..size]
-    prove block == piece(sound, i * size, size)
     (@levels[past_blocks + i], @edges[past_blocks + i]) = if is_by_rows {
       energy_by_rows(block)
     } else {
@@ -174,11 +169,7 @@ inline fn energy(block: [i16]) -> (Energy, Energy) {
   claim result == (level_of(block), edge_of(block))
 
   var level = 0, edge = 0
-  for i, sample in block {
-    invariant level == dot(block, 0, block, 0, i)
-
-    level += Int(i32(sample) * i32(sample))
-  }
+  for sample in block { level += Int(i32(sample) * i32(sample)) }
 
   for i in 1..block.size {
     invariant edge == distance(block, 1, block, 0, i - 1)

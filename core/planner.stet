@@ -27,10 +27,7 @@ pub fn Planner.new(scale: Scale, speed: Speed) -> Planner {
   claim result.player.written() == 0 and result.player.speed == speed
   claim result.player.scale == scale and result.detector.position == 0
   claim result.player.sources == []
-  claim every input: List<i16> { result.tracks(input) } by {
-    unfold result.is_on_course(input)
-    unfold result.player.job(input).passed([])
-  }
+  claim every input: List<i16> { result.tracks(input) }
 
   Planner { detector: Detector(scale), player: Player(scale, speed) }
 }
@@ -141,12 +138,6 @@ pub fn Planner.play(edit self, input: Window, weights: [Weight], edit out: List<
   claim after Planner.next_step(_, _) returned some(planned) { Step.play(planned) called }
 
   while @next_step(input) is some(step) {
-    invariant gains_alike(
-      out,
-      old out,
-      @player.sound(input.whole),
-      (old @player).sound(input.whole),
-    )
     decreases 2 * input.end() - @player.written()
 
     step.play(input, weights, edit out)

@@ -5,7 +5,7 @@
 // When it has run too far ahead, the output fades over to the most similar frame further back.
 
 import ../model/detecting { Part }
-import ../model/mixing { Source, copies_join, gains_alike, render }
+import ../model/mixing { Source, gains_alike, render }
 import ../model/playing { Job, Progress }
 import ./buffer { Span, Window, max_position }
 import ./fade { Weight }
@@ -79,13 +79,6 @@ pub spec fn Player.can_play(self, input: Window, span: Span) -> Bool {
 // Whether it's in a state that this input leads to.
 pub spec fn Player.tracks(self, input: [i16]) -> Bool { @search.tracks(input, @scale.unit) }
 
-pub proof fn player_keeps_track(player: Player, input: [i16], longer: [i16]) {
-  require input.is_prefix_of(longer), player.tracks(input)
-  claim player.tracks(longer)
-
-  search.search_keeps_track(player.search, input, longer, player.scale.unit)
-}
-
 // Every sample that's output is counted, and nothing that was given up is needed again.
 pub spec fn Player.follows(self, before: Player, output_size: Int) -> Bool {
   @scale == before.scale
@@ -96,9 +89,7 @@ pub spec fn Player.follows(self, before: Player, output_size: Int) -> Bool {
 }
 
 pub fn Player.new(scale: Scale, speed: Speed) -> Player {
-  claim every input: List<i16> { result.tracks(input) } by {
-    search.new_search_tracks(input, scale.unit)
-  }
+  claim every input: List<i16> { result.tracks(input) }
 
   // The search compares the hop before a landing too, so nothing lands in the first hop.
   Player { scale, speed, earliest: scale.hop() }
@@ -171,7 +162,6 @@ pub fn Player.play_to_end(
   rest = Span { start, end: input.end() }
   while @step_before(input, rest) is some(step) {
     invariant @can_play(input, rest) and @follows(old self, out.size - old out.size)
-    invariant @tracks(input.whole)
     invariant @destination(input.whole, rest, @scale.hop())
       == (old self).destination(input.whole, rest, @scale.hop())
     invariant gains_alike(out, old out, @sound(input.whole), (old self).sound(input.whole))
@@ -210,12 +200,12 @@ fn Player.step(edit self, input: Window, ahead: Span, margin: Int) -> Step? {
   (hop, start) = (@scale.hop(), @cursor)
   allowed = added_length(ahead.end, @speed)
   while @cursor + margin <= ahead.start {
+    // The hops so far make one run of copied input.
     invariant start <= @cursor and @sources == old @sources + mixing.copied(start, @cursor)
     invariant @destination(input.whole, ahead, margin)
       == (old self).destination(input.whole, ahead, margin)
 
     spec (job, before) = (@job(input.whole), @progress())
-    proof unfold job.approach(before, part_of(ahead), margin)
     @earliest = @earliest_landing(ahead.start, allowed)
     prove @earliest == max(before.earliest, job.wanted(before.sources.size, part_of(ahead)))
     if @cursor > @earliest + @scale.reach() {
@@ -224,14 +214,11 @@ fn Player.step(edit self, input: Window, ahead: Span, margin: Int) -> Step? {
       @added += @cursor - landing
       @sources = proof_only(@sources + mixing.faded(@cursor, landing, hop))
       @cursor = landing + hop
-      prove @progress() == job.hop(before, part_of(ahead))
       return Step { copied, landing }
     }
 
-    proof copies_join(start, @cursor, @cursor + hop)
     @sources = proof_only(@sources + mixing.copied(@cursor, @cursor + hop))
     @cursor += hop
-    prove @progress() == job.hop(before, part_of(ahead))
   }
 
   Step { copied: Span { start, end: @cursor }, landing: none }

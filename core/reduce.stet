@@ -75,12 +75,6 @@ spec fn sum_before(sound: [i16], end: Int) -> Int {
   piece(sound, 0, end).sum()
 }
 
-proof fn run_is_difference(sound: [i16], start: Int, size: Int) {
-  require 0 <= start, 0 <= size <= sound.size - start
-  claim piece(sound, start, size).sum()
-    == sum_before(sound, start + size) - sum_before(sound, start)
-}
-
 // The unit is a constant wherever this is inlined, so only one arm is compiled.
 inline fn runs_of(sound: [i16], unit: Unit) -> Runs {
   proved require unit is 4 | 6 | 8 | 12 and sound.size >= 16 * unit
@@ -90,8 +84,6 @@ inline fn runs_of(sound: [i16], unit: Unit) -> Runs {
   prove every k in 0..16 {
     piece(sound, k * unit, unit).sum()
       == sum_before(sound, (k + 1) * unit) - sum_before(sound, k * unit)
-  } by {
-    run_is_difference(sound, k * unit, unit)
   }
 
   match unit {
@@ -105,13 +97,6 @@ inline fn runs_of(sound: [i16], unit: Unit) -> Runs {
 inline fn runs_of_2(sound: [i16], at: Size) -> Runs {
   proved require at + 16 * 2 <= sound.size
   claim result.are_of(sound, at, 2)
-
-  prove every k in 0..16 {
-    sum_before(sound, at + 2 * k + 2)
-      == sum_before(sound, at + 2 * k) + sound[at + 2 * k] + sound[at + 2 * k + 1]
-  } by {
-    run_is_difference(sound, at + 2 * k, 2)
-  }
 
   row = load(sound, at)
   var sums = [i32(0); 16]

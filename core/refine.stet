@@ -11,8 +11,7 @@ part proofs/refine
 import cpu/simd512
 import ../model/matching { nearest_of_three, refined }
 import ../model/sound {
-  distance, distance_by_dots, dot, dot_gains_row, dot_of_rows, dots_agree, dots_join, energy,
-  energy_slides,
+  distance, distance_by_dots, dot, dot_gains_row, dot_of_rows, dots_join, energy, energy_slides,
 }
 import ./rows { Sums, Total, keep_first, load, split }
 import ./scale { Unit, frame_units, max_unit }
@@ -36,8 +35,6 @@ pub simd fn refine(target: [i16], sound: [i16], start: Int, unit: Unit) -> Int {
   // 16 kHz, and 44.1 and 48 kHz, have copies of their own, in which every size is a constant.
   match unit {
     4 => {
-      prove target[..320] == target
-      proof unfold refined(target, sound, start, 4) 3
       best = best_of_three(target[..320], sound, start, none, 2)
       best_of_three(target[..320], sound, best.at, best.product, 1).at
     }
@@ -53,7 +50,6 @@ pub simd fn refine(target: [i16], sound: [i16], start: Int, unit: Unit) -> Int {
       var step = (unit + 1) / 2
       var best = first_step(target, sound, start, step)
       while step > 1 {
-        invariant best.is_in(target, sound)
         invariant refined(target, sound, best.at, step) == refined(target, sound, start, unit)
 
         step = (step + 1) / 2
@@ -119,7 +115,6 @@ inline fn best_of_three(
   proof frame_is_scored(target, sound, left, centre, left_product, left_energy)
   proof frame_is_scored(target, sound, centre, centre, measured, 0)
   proof frame_is_scored(target, sound, right, centre, right_product, right_energy)
-  proof unfold nearest_of_three(target, sound, centre, step)
 
   // The distances, less the energies of the target and the centre.
   to_left = left_energy - 2 * left_product
@@ -145,6 +140,7 @@ inline fn energy_gained(sound: [i16], start: Size, size: Size, step: Int) -> Tot
   rest = sound[start..]
   var total = 0
   for i in 0..step {
+    // The frame has slid along by i samples.
     invariant total == energy(sound, start + i, size) - energy(sound, start, size)
 
     proof energy_slides(sound, start + i, size)
@@ -170,9 +166,14 @@ inline fn products(target: [i16], a: [i16], b: [i16], c: [i16]) -> (Product, Pro
 
     at = i * size
     (more_a, more_b, more_c) = pass(target[at..][..size], a[at..], b[at..], c[at..])
-    proof part_is_added(target, a, at, size)
-    proof part_is_added(target, b, at, size)
-    proof part_is_added(target, c, at, size)
+
+    // A part's sum carries on from those of the parts before it.
+    proof {
+      part_is_added(target, a, at, size)
+      part_is_added(target, b, at, size)
+      part_is_added(target, c, at, size)
+    }
+
     (total_a, total_b, total_c) = (total_a + more_a, total_b + more_b, total_c + more_c)
   }
 

@@ -112,10 +112,7 @@ proof fn lanes_add_up(after: Sums, before: Sums, a: [Int], b: [Int], count: Int)
   claim after.of_lanes(count) == before.of_lanes(count) + dot(a, 0, b, 0, 2 * count)
   decreases count
 
-  if count > 0 {
-    lanes_add_up(after, before, a, b, count - 1)
-    unfold dot(a, 0, b, 0, 2 * count) 2
-  }
+  if count > 0 { lanes_add_up(after, before, a, b, count - 1) }
 }
 
 inline fn Lanes.plus(self, a: [Byte; 32], b: Row) -> Lanes {
@@ -137,10 +134,7 @@ pub type Total = Int where -(1 << 43) <= it <= 1 << 43
 
 // Adds up all the lanes of two sets of sums.
 pub inline fn total(a: Sums, b: Sums) -> Total {
-  claim result == a.value() + b.value() by {
-    unfold a.of_lanes(16) 17
-    unfold b.of_lanes(16) 17
-  }
+  claim result == a.value() + b.value()
 
   high = folded(a.high, b.high)
   low = folded(a.low, b.low)
@@ -160,10 +154,7 @@ inline fn folded(a: Lanes, b: Lanes) -> [i32; 8] {
 // half the instructions.
 pub inline fn totals(a: Sums, b: Sums) -> (Total, Total) {
   proved require a.fits(8) and b.fits(8)
-  claim result == (a.value(), b.value()) by {
-    unfold a.of_lanes(16) 17
-    unfold b.of_lanes(16) 17
-  }
+  claim result == (a.value(), b.value())
 
   var ones: [Of8Rows; 64] = [0; 64], twos: [Of16Rows; 32] = [0; 32], fours: [Of32Rows; 16] = [0; 16]
   var eights: [Of64Rows; 8] = [0; 8], sums = [i32(0); 4]

@@ -7,7 +7,7 @@ part proofs/search
 
 import cpu/simd512
 import ../model/matching { is_nearest, reduced }
-import ../model/sound { distance, distances_agree, is_reduced, mean, piece, piece_is_kept }
+import ../model/sound { distance, distances_agree, is_reduced, mean, piece }
 import ./coarse
 import ./reduce { least_means, reduce }
 import ./refine { refine }
@@ -37,20 +37,6 @@ pub spec fn Search.tracks(self, input: [i16], unit: Int) -> Bool {
 
   @start + @count * unit <= input.size
     and every i in 0..@count { @means[i] == mean(input, @start + i * unit, unit) }
-}
-
-pub proof fn new_search_tracks(input: [i16], unit: Int) { claim Search().tracks(input, unit) }
-
-pub proof fn search_keeps_track(search: Search, input: [i16], longer: [i16], unit: Unit) {
-  require input.is_prefix_of(longer), search.tracks(input, unit)
-  claim search.tracks(longer, unit)
-
-  unfold search.tracks(input, unit)
-  prove every i in 0..search.count {
-    search.means[i] == mean(longer, search.start + i * unit, unit)
-  } by {
-    piece_is_kept(input, longer, search.start + i * unit, unit)
-  }
 }
 
 // Returns where in `sound` the frame that is most like `target` starts. Ties go to the earliest.
@@ -92,7 +78,6 @@ pub simd fn Search.best_match(
     @means[first..][..span_units],
     nearest,
   )
-  proof unfold matching.best_match(target, sound, unit)
   refine(target, sound, nearest * unit, unit)
 }
 
@@ -111,28 +96,24 @@ inline fn Search.cover(
   claim @tracks(input, unit)
   claim every i in 0..units { @means[result + i] == mean(sound, i * unit, unit) }
 
-  proof unfold @tracks(input, unit)
   offset = position - @start
   var first = offset / unit
   if offset < 0 or first * unit != offset or first > min(@count, copy_units - span_units) {
     (@start, @count, first) = (position, 0, 0)
   }
 
-  prove position == @start + first * unit
   if @count < first + units {
     from = min(@count - first, units - least_means)
     reduce(sound[from * unit..], unit, edit @means[first + from..first + units])
     prove every i in first + from..first + units {
       @means[i] == mean(input, @start + i * unit, unit)
     } by {
-      prove @means[i] == mean(sound[from * unit..], (i - first - from) * unit, unit)
       mean_of_piece(input, position + from * unit, sound[from * unit..], i - first - from, unit)
     }
 
     @count = first + units
   }
 
-  prove every i in 0..@count { @means[i] == mean(input, @start + i * unit, unit) }
   prove every i in 0..units { @means[first + i] == mean(sound, i * unit, unit) } by {
     mean_of_piece(input, position, sound, i, unit)
   }

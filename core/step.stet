@@ -47,17 +47,9 @@ pub fn Step.play(self, input: Window, weights: [Weight], edit out: List<i16>) {
   }
 
   out.extend(input.between(@copied.start, @copied.end))
-  prove input.between(@copied.start, @copied.end)
-    == render(input.whole, copied(@copied.start, @copied.end))
   landing = @landing else return
   onward = input.between(@copied.end, @copied.end + weights.size)
   at = out.size
   out.grow_by(weights.size, 0)
   fade.cross_fade(onward, input.between(landing, landing + weights.size), weights, edit out[at..])
-  prove out[at..] == render(input.whole, faded(@copied.end, landing, weights.size))
-  proof renders_join(
-    input.whole,
-    copied(@copied.start, @copied.end),
-    faded(@copied.end, landing, weights.size),
-  )
 }

@@ -51,9 +51,7 @@ pub spec fn maybe_part(span: Span?) -> Part? { part_of(try span) }
 pub fn Detector.new(scale: Scale) -> Detector {
   claim result.scale == scale and result.position == 0
   claim result.blocks == 0
-  claim every input: List<i16> { result.tracks(input) } by {
-    meter.new_meter_remembers(input, scale.block())
-  }
+  claim every input: List<i16> { result.tracks(input) }
 
   Detector { scale }
 }
@@ -90,16 +88,10 @@ pub fn Detector.examine(edit self, input: Window) -> Span? {
 
   (start, end) = (@position, @position + count * block)
   spec (whole, first_block, before) = (input.whole, Int(@blocks), maybe_part(@open))
-  proof unfold (old self).tracks(whole)
   place: ProofOnly<Place> = proof_only(Place { input: whole, block: first_block })
   rises = @meter.find_rises(input.between(start, end), count, block, place)
 
   spec (from, to) = (min(count, rises.trailing_zeros()), min(count, rises.bit_width()))
-  prove every i in 0..count {
-    if has_bit(rises, i) { from <= i < to }
-  } by {
-    bit_is_inside(rises, i)
-  }
 
   proof quiet_blocks_mark_nothing(whole, @scale, before, first_block, 0, from)
 
@@ -115,9 +107,6 @@ pub fn Detector.examine(edit self, input: Window) -> Span? {
 
     // So the transient that's returned is the one that was open before the batch.
     invariant if @open is some(first) { open?.start == first.start }
-    invariant if @open is none and open is some(span) {
-      span.start >= @horizon() and span.end >= start + (1 + hold_blocks) * block
-    }
 
     at = start + i * block
     if ((rises >> i) & 1) == 0 { continue }

@@ -32,10 +32,10 @@ pub fn stretch(samples: [i16], scale: Scale, speed: Speed, section: SectionSize)
     plan_section(edit plan, input, section, edit ready)
     while not ready.is_empty() {
       invariant plan.can_read(input) and plan.player.scale == scale and plan.player.speed == speed
-      invariant plan.tracks(samples)
+
+      // What has been played, and then the section that's ready, is all that has been planned.
       invariant out + mixing.render(samples, sources_of(ready, scale.hop()))
         == plan.player.sound(samples)
-      invariant are_playable(ready, input, scale.hop())
       invariant out.size + size_of(ready, scale.hop()) == plan.player.written()
       invariant size_of(ready, scale.hop()) >= ready.size
       decreases 2 * samples.size - out.size
@@ -49,10 +49,8 @@ pub fn stretch(samples: [i16], scale: Scale, speed: Speed, section: SectionSize)
     }
   }
 
-  prove out == plan.player.sound(samples)
   plan.play(input, weights, edit out)
   proof planner.waiting_is_ready(plan, samples)
-  prove out == plan.player.sound(samples)
   plan.finish(input, weights, edit out)
   out
 }
@@ -80,8 +78,6 @@ fn plan_section(edit plan: Planner, input: Window, size: SectionSize, edit steps
 
   steps.clear()
   while steps.size < size {
-    invariant plan.player.sources == old plan.player.sources + sources_of(steps, hop)
-
     step = plan.next_step(input) else return
     steps.push(step)
   }
@@ -96,8 +92,6 @@ fn play_section(steps: [Step], input: Window, weights: [Weight], edit out: List<
   for i, step in steps {
     invariant out == old out + mixing.render(input.whole, sources_of(steps[..i], weights.size))
 
-    prove sources_of(steps[..i + 1], weights.size)
-      == sources_of(steps[..i], weights.size) + step.sources(weights.size)
     step.play(input, weights, edit out)
   }
 }

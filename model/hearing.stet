@@ -37,14 +37,9 @@ pub proof fn transient_is_heard_once(job: Job, i: Int) {
   }
 
   part_is_heard_once(job, job.closed(), job.tail(), i)
-  unfold job.place(i)
-  prove is_heard_once(job.sources(), part, at)
   if i + 1 < all.size {
     part_is_heard_once(job, job.closed(), job.tail(), i + 1)
-    unfold job.place(i + 1)
-    parts_are_in_order(job.closed(), job.scale.gap(), job.tail().start)
     prove job.sources()[end - 1].from == part.end - 1
-    prove job.sources()[job.place(i + 1)].from == parts[i + 1].start
   }
 }
 
@@ -55,7 +50,6 @@ pub proof fn sources_are_in_the_input(job: Job) {
   passed_stays_before(job, job.closed(), job.tail())
   approach_stays_before(job, job.passed(job.closed()), job.tail(), job.scale.hop())
   prove job.parts()[..job.closed().size] == job.closed()
-  unfold job.passed(job.parts())
 }
 
 // The last part is the only one that may be empty, and it isn't if it starts with a transient.
@@ -96,9 +90,8 @@ proof fn part_is_heard_once(job: Job, earlier: [Part], last: Part, i: Int) {
   passed_stays_before(job, earlier, last)
   approach_stays_before(job, before, last, job.scale.hop())
   prove parts[..earlier.size] == earlier
-  prove job.passed(parts) == near.through(last) by { unfold job.passed(parts) }
+  prove job.passed(parts) == near.through(last)
   if i == earlier.size {
-    prove parts[..i + 1] == parts
     prove lie_between(near.sources, 0, 0, last.start)
   } else {
     spec (rest, previous) = (earlier[..earlier.size - 1], earlier[earlier.size - 1])

@@ -73,11 +73,6 @@ pub spec fn gains_alike(list: [i16], old_list: [i16], sound: [Int], old_sound: [
   old_list.is_prefix_of(list) and sound == old_sound + list[old_list.size..]
 }
 
-pub proof fn copies_join(start: Int, middle: Int, end: Int) {
-  require start <= middle <= end
-  claim copied(start, middle) + copied(middle, end) == copied(start, end)
-}
-
 pub proof fn renders_join(input: [i16], a: [Source], b: [Source]) {
   about render(input, a + b)
   claim render(input, a + b) == render(input, a) + render(input, b)

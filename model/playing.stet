@@ -7,7 +7,7 @@ import ../core/scale { Scale }
 import ./detecting { Part, are_spaced, detection, horizon }
 import ./matching { best_match }
 import ./mixing { Source, copied, faded, render }
-import ./sound { piece, piece_is_kept }
+import ./sound { piece }
 
 // A recording, and how it's to be slowed.
 pub spec data Job { input: List<i16>, scale: Scale, speed: Speed }

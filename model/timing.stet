@@ -2,7 +2,7 @@
 
 import ./detecting { Part, are_spaced, detection }
 import ./hearing { parts_are_in_order, parts_are_spaced }
-import ./mixing { copied, copies_join }
+import ./mixing { copied }
 import ./playing {
   Job, Progress, approach_stays_before, hop_stays_before, passed_stays_before, reached,
 }
@@ -20,11 +20,7 @@ proof fn approach_makes_up_the_time(job: Job, from: Progress, part: Part) {
 
   decreases part.start + job.owed(part.end) - from.sources.size
 
-  unfold job.approach(from, part, hop)
-  if from.cursor + hop <= part.start {
-    hop_stays_before(job, from, part)
-    approach_makes_up_the_time(job, job.hop(from, part), part)
-  }
+  if from.cursor + hop <= part.start { approach_makes_up_the_time(job, job.hop(from, part), part) }
 }
 
 // No part ends late, and one with a gap before it ends at most a search's width early.
@@ -40,9 +36,6 @@ proof fn part_ends_on_time(job: Job, earlier: [Part], part: Part) {
   if part.start >= job.scale.hop() + job.scale.gap() {
     approach_makes_up_the_time(job, job.passed(earlier), part)
   }
-
-  prove (earlier + [part])[..earlier.size] == earlier
-  unfold job.passed(earlier + [part])
 }
 
 pub proof fn silence_is_short(job: Job) {
@@ -66,8 +59,6 @@ pub proof fn transient_ends_on_time(job: Job, i: Int) {
   parts_are_in_order(job.closed(), job.scale.gap(), job.tail().start)
   first_parts_are_spaced(job.closed(), job.scale.gap(), job.tail().start, i)
   part_ends_on_time(job, job.closed()[..i], part)
-  prove job.parts()[..i + 1] == job.closed()[..i] + [part]
-  unfold job.place(i)
 }
 
 proof fn first_parts_are_spaced(parts: [Part], gap: Int, end: Int, i: Int) {
@@ -77,7 +68,6 @@ proof fn first_parts_are_spaced(parts: [Part], gap: Int, end: Int, i: Int) {
 
   if i < parts.size - 1 {
     first_parts_are_spaced(parts[..parts.size - 1], gap, parts[parts.size - 1].start, i)
-    prove parts[..parts.size - 1][..i] == parts[..i]
   }
 }
 
@@ -116,9 +106,7 @@ proof fn full_speed_never_jumps(job: Job, from: Progress, part: Part) {
 
   decreases part.start - from.cursor
 
-  unfold job.approach(from, part, job.scale.hop())
   if from.cursor + job.scale.hop() <= part.start {
-    copies_join(0, from.cursor, from.cursor + job.scale.hop())
     full_speed_never_jumps(job, job.hop(from, part), part)
   }
 }
@@ -131,16 +119,8 @@ pub proof fn full_speed_copies(job: Job, earlier: [Part], part: Part) {
   decreases earlier.size
 
   passed_stays_before(job, earlier, part)
-  if earlier.last() is some(last) {
-    full_speed_copies(job, earlier[..earlier.size - 1], last)
-    prove earlier[..earlier.size - 1] + [last] == earlier
-  } else {
-    unfold job.passed(earlier)
-  }
+  if earlier.last() is some(last) { full_speed_copies(job, earlier[..earlier.size - 1], last) }
 
   approach_stays_before(job, job.passed(earlier), part, job.scale.hop())
   full_speed_never_jumps(job, job.passed(earlier), part)
-  copies_join(0, job.approach(job.passed(earlier), part, job.scale.hop()).cursor, part.end)
-  prove (earlier + [part])[..earlier.size] == earlier
-  unfold job.passed(earlier + [part])
 }

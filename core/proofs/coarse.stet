@@ -116,12 +116,6 @@ proof fn pair_is_added(
   require has_products(before, frame, i, sound, j, size),
     has_pair(after, before, target, i + size, sound, j + size)
   claim has_products(after, frame, i, sound, j, size + 2)
-
-  prove target.at(i + size) == sample(frame, i + size)
-    and target.at(i + size + 1) == sample(frame, i + size + 1)
-  prove every k in 0..16 { after.lane(k) == dot(frame, i, sound, j + 2 * k, size + 2) } by {
-    unfold dot(frame, i, sound, j + 2 * k, size + 2) 2
-  }
 }
 
 proof fn products_go_on(
@@ -138,6 +132,7 @@ proof fn products_go_on(
     after.has_pairs(before, target, sound, start + size)
   claim after.are_of(frame, sound, start, size + 2)
 
+  // The odd candidates are a sample behind in the target.
   pair_is_added(after.from_0, before.from_0, target, frame, start, sound, start, size)
   pair_is_added(after.from_1, before.from_1, target, frame, start - 1, sound, start, size)
   pair_is_added(after.from_33, before.from_33, target, frame, start - 1, sound, start + 32, size)
@@ -153,9 +148,6 @@ proof fn halves_join(frame: [Int], sound: [Int], candidate: Int, odd: Int) {
 
   dots_join(frame, -odd, sound, candidate - odd, 40, 40 + 2 * odd)
   dots_join(frame, -odd, sound, candidate - odd, odd, frame_units + odd)
-  dots_join(frame, 0, sound, candidate, frame_units, odd)
-  prove dot(frame, -odd, sound, candidate - odd, odd) == 0
-    and dot(frame, frame_units, sound, candidate + frame_units, odd) == 0
 }
 
 proof fn keys_are_right(
@@ -203,7 +195,6 @@ proof fn least_key_is_nearest(
   prove side.floor_mod(128) <= last and side == key(frame, sound, side.floor_mod(128))
 
   spec at = best.floor_mod(128)
-  prove at <= last and best == key(frame, sound, at)
   prove every other in 0..=last { best <= key(frame, sound, other) } by {
     prove if other < middle { side <= a.lane(other / 2) and side <= b.lane(other / 2) }
     prove if other > middle {
@@ -218,9 +209,6 @@ proof fn least_key_is_nearest(
       )
   } by {
     distance_by_dots(frame, 0, sound, other, frame_units)
-    distance_by_dots(frame, 0, sound, at, frame_units)
-    unfold energy_over_middle(sound, other)
-    unfold energy_over_middle(sound, at)
   }
 }
 
@@ -232,8 +220,6 @@ proof fn frame_slides(sound: [Int]) {
       == sound[at + frame_units] * sound[at + frame_units] - sound[at] * sound[at]
   } by {
     energy_slides(sound, at, frame_units)
-    unfold energy_over_middle(sound, at)
-    unfold energy_over_middle(sound, at + 1)
   }
 }
 
@@ -274,6 +260,5 @@ proof fn steps_add_up(steps: Energies, totals: Energies, sound: [Int], first: In
   require every k in 0..16 { totals.lane(k) == steps.run(k, direction, 16) }
   claim every k in 0..16 { totals.lane(k) == energy_over_middle(sound, first + 2 * k) } by {
     cases k, direction
-    unfold steps.run(k, direction, 16) 5
   }
 }

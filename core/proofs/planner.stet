@@ -17,12 +17,6 @@ proof fn is_where_the_model_waits(planner: Planner, input: [i16]) {
   claim detecting.are_spaced(closed, job.scale.gap(), horizon)
 
   unfold planner.is_on_course(input)
-  unfold planner.detector.tracks(input)
-  unfold job.approach(
-    planner.player.progress(),
-    Part { start: horizon, end: horizon },
-    job.scale.gap(),
-  )
   detecting.transients_are_spaced(input, job.scale, planner.detector.blocks)
 }
 
@@ -46,8 +40,6 @@ proof fn examining_keeps_course(before: Planner, after: Planner, input: [i16]) {
     part_of(after.ahead()),
     if after.transient is none { job.scale.gap() } else { job.scale.hop() },
   )
-  prove after.detector.model(input).closed[..closed.size] == closed
-  unfold after.is_on_course(input)
 }
 
 // Once it has played all that it can, the output so far depends on nothing but the input so far.
@@ -64,7 +56,6 @@ pub proof fn waiting_is_ready(planner: Planner, input: [i16]) {
 
   is_where_the_model_waits(planner, input)
   prove planner.detector.blocks == input.size / job.scale.block()
-  unfold job.ready()
 }
 
 pub proof fn planner_keeps_track(planner: Planner, input: [i16], longer: [i16]) {
@@ -75,11 +66,7 @@ pub proof fn planner_keeps_track(planner: Planner, input: [i16], longer: [i16]) 
   spec (job, closed) = (planner.player.job(input), planner.detector.model(input).closed)
   is_where_the_model_waits(planner, input)
   transients.detector_keeps_track(planner.detector, input, longer)
-  player.player_keeps_track(planner.player, input, longer)
   playing.waiting_is_kept(job, planner.player.job(longer), closed, planner.detector.horizon())
-  unfold planner.player.job(longer)
-    .approach(planner.player.progress(), part_of(planner.ahead()), job.scale.gap())
-  unfold planner.is_on_course(longer)
 }
 
 proof fn last_hops_are_right(job: Job) {
@@ -92,7 +79,4 @@ proof fn last_hops_are_right(job: Job) {
 
   detecting.transients_are_spaced(job.input, job.scale, job.input.size / job.scale.block())
   playing.waiting_leads_on(job, closed, tail.start, tail, job.scale.hop())
-  prove (closed + [tail])[..closed.size] == closed
-  unfold job.passed(closed + [tail])
-  unfold job.slowed()
 }

@@ -35,9 +35,6 @@ proof fn part_is_added(target: [i16], frame: [i16], at: Int, size: Int) {
   require 0 <= at, 0 <= size, at + size <= target.size <= frame.size
   claim dot(target, 0, frame, 0, at + size)
     == dot(target, 0, frame, 0, at) + dot(target[at..][..size], 0, frame[at..], 0, size)
-
-  dots_agree(target[at..][..size], frame[at..], target, at, frame, at, size)
-  dots_join(target, 0, frame, 0, at, size)
 }
 
 // A frame's distance, from its product with the target and the energy that it has over the centre.
@@ -57,7 +54,4 @@ proof fn frame_is_scored(
   claim product == dot(target, 0, sound, at, size)
   claim distance(target, 0, sound, at, size)
     == energy(target, 0, size) + energy(sound, centre, size) + gain - 2 * product
-
-  dots_agree(target, sound[at..][..size], target, 0, sound, at, size)
-  distance_by_dots(target, 0, sound, at, size)
 }

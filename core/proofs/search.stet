@@ -5,8 +5,6 @@ part of search
 proof fn mean_of_piece(input: [i16], start: Int, part: [i16], i: Int, unit: Int) {
   require part == piece(input, start, part.size), i >= 0, unit > 0, (i + 1) * unit <= part.size
   claim mean(part, i * unit, unit) == mean(input, start + i * unit, unit)
-
-  prove piece(part, i * unit, unit) == piece(input, start + i * unit, unit)
 }
 
 // What the kept copy holds after the sound's own means makes no difference.
@@ -36,6 +34,4 @@ proof fn coarse_stage_is_right(
   } by {
     distances_agree(small_target, small, reduced(sound, unit), other, frame_units)
   }
-
-  prove is_nearest(small_target, reduced(sound, unit), last, at)
 }

@@ -6,7 +6,6 @@ pub proof fn detector_keeps_track(detector: Detector, input: [i16], longer: [i16
   require input.is_prefix_of(longer), detector.position <= input.size, detector.tracks(input)
   claim detector.tracks(longer) and detector.model(longer) == detector.model(input)
 
-  meter.memory_is_kept(detector.meter, input, longer, detector.scale.block(), detector.blocks)
   detecting.detection_is_kept(input, longer, detector.scale, detector.blocks)
 }
 
@@ -16,11 +15,6 @@ spec fn marked(input: [i16], scale: Scale, open: Part?, first: Int, count: Int) 
 
   if count <= 0 { return open }
   with_block(input, scale, marked(input, scale, open, first, count - 1), first + count - 1)
-}
-
-proof fn bit_is_inside(mask: u32, i: Int) {
-  require has_bit(mask, i)
-  claim mask.trailing_zeros() <= i < mask.bit_width() by bits
 }
 
 proof fn quiet_blocks_mark_nothing(
@@ -37,7 +31,6 @@ proof fn quiet_blocks_mark_nothing(
 
   if to > from {
     quiet_blocks_mark_nothing(input, scale, open, first, from, to - 1)
-    prove not is_rise(input, scale.block(), first + (to - 1))
   }
 }
 
@@ -64,5 +57,4 @@ proof fn batch_closes_last(input: [i16], scale: Scale, first: Int, count: Int) {
   decreases count
 
   if count > 1 { batch_closes_last(input, scale, first, count - 1) }
-  unfold marked(input, scale, before.open, first, count) 2
 }

@@ -18,11 +18,7 @@ pub proof fn transients_are_spaced(input: [i16], scale: Scale, count: Int) {
 
   decreases count
 
-  if count > 0 {
-    transients_are_spaced(input, scale, count - 1)
-    spec before = detected(input, scale, count - 1).closed
-    prove found.closed[..before.size] == before
-  }
+  if count > 0 { transients_are_spaced(input, scale, count - 1) }
 }
 
 // More input changes nothing about the blocks that were already whole.
@@ -31,8 +27,6 @@ pub proof fn energies_are_kept(input: [i16], longer: [i16], size: Int, count: In
   claim every n in -16..count {
     level_at(longer, size, n) == level_at(input, size, n)
       and edge_at(longer, size, n) == edge_at(input, size, n)
-  } by {
-    piece_is_kept(input, longer, n * size, size)
   }
 }
 
@@ -44,9 +38,6 @@ pub proof fn detection_is_kept(input: [i16], longer: [i16], scale: Scale, count:
   if count > 0 {
     detection_is_kept(input, longer, scale, count - 1)
     energies_are_kept(input, longer, scale.block(), count)
-    prove is_rise(longer, scale.block(), count - 1) == is_rise(input, scale.block(), count - 1) by {
-      unfold is_rise(longer, scale.block(), count - 1)
-      unfold is_rise(input, scale.block(), count - 1)
-    }
+    prove is_rise(longer, scale.block(), count - 1) == is_rise(input, scale.block(), count - 1)
   }
 }

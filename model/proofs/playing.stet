@@ -2,19 +2,10 @@
 
 part of playing
 
-proof fn owed_grows(job: Job, less: Int, more: Int) {
-  require 0 <= less <= more
-  claim 0 <= job.owed(less) <= job.owed(more)
-}
-
 proof fn landing_is_in_range(job: Job, cursor: Int, earliest: Int) {
   require job.scale.hop() <= earliest < cursor - job.scale.reach(),
     cursor + job.scale.hop() <= job.input.size
   claim earliest <= job.landing(cursor, earliest) <= earliest + job.scale.reach()
-
-  prove 2 * job.scale.hop() % job.scale.unit == 0
-
-  unfold job.landing(cursor, earliest)
 }
 
 pub proof fn hop_stays_before(job: Job, from: Progress, part: Part) {
@@ -38,7 +29,6 @@ pub proof fn approach_stays_before(job: Job, from: Progress, part: Part, margin:
 
   decreases part.start + job.owed(part.end) - from.sources.size
 
-  unfold job.approach(from, part, margin)
   if from.cursor + margin <= part.start {
     hop_stays_before(job, from, part)
     approach_stays_before(job, job.hop(from, part), part, margin)
@@ -60,9 +50,6 @@ pub proof fn passed_stays_before(job: Job, parts: [Part], next: Part) {
   if parts.last() is some(last) {
     passed_stays_before(job, parts[..parts.size - 1], last)
     approach_stays_before(job, job.passed(parts[..parts.size - 1]), last, job.scale.hop())
-    owed_grows(job, last.end, next.end)
-  } else {
-    owed_grows(job, 0, next.end)
   }
 }
 
@@ -94,16 +81,16 @@ pub proof fn early_hops_are_right(
 
   decreases position + job.owed(position) - from.sources.size
 
-  unfold job.approach(from, soonest, job.scale.gap())
   if from.cursor + job.scale.gap() <= position {
     far_part_changes_nothing(job, from, soonest)
-    far_part_changes_nothing(job, from, part)
+
+    // Both want the cursor where the speed says, so they take the same hop.
+    prove job.hop(from, part) == job.hop(from, soonest) by {
+      far_part_changes_nothing(job, from, part)
+    }
+
     hop_stays_before(job, from, soonest)
-    prove job.hop(from, part) == job.hop(from, soonest)
-    prove (from.sources.size + job.scale.hop()) * job.speed / 100
-      <= from.sources.size * job.speed / 100 + job.scale.hop()
     early_hops_are_right(job, job.hop(from, soonest), position, part, margin)
-    unfold job.approach(from, part, margin)
   }
 }
 
@@ -122,11 +109,8 @@ pub proof fn approach_is_kept(job: Job, longer: Job, from: Progress, part: Part,
   claim longer.approach(from, part, margin) == job.approach(from, part, margin)
   decreases part.start + job.owed(part.end) - from.sources.size
 
-  unfold job.approach(from, part, margin)
-  unfold longer.approach(from, part, margin)
   if from.cursor + margin <= part.start {
     landing_is_kept(job, longer, from.cursor, job.hop(from, part).earliest)
-    prove longer.hop(from, part) == job.hop(from, part)
     hop_stays_before(job, from, part)
     approach_is_kept(job, longer, job.hop(from, part), part, margin)
   }
@@ -135,13 +119,6 @@ pub proof fn approach_is_kept(job: Job, longer: Job, from: Progress, part: Part,
 proof fn landing_is_kept(job: Job, longer: Job, cursor: Int, earliest: Int) {
   require longer.extends(job), cursor + job.scale.hop() <= job.input.size
   claim longer.landing(cursor, earliest) == job.landing(cursor, earliest)
-
-  spec hop = job.scale.hop()
-  spec latest = min(earliest + job.scale.reach(), cursor - hop / 4)
-  piece_is_kept(job.input, longer.input, cursor - hop, 2 * hop)
-  piece_is_kept(job.input, longer.input, earliest - hop, latest - earliest + 2 * hop)
-  unfold job.landing(cursor, earliest)
-  unfold longer.landing(cursor, earliest)
 }
 
 pub proof fn passed_is_kept(job: Job, longer: Job, parts: [Part], end: Int) {
@@ -149,8 +126,6 @@ pub proof fn passed_is_kept(job: Job, longer: Job, parts: [Part], end: Int) {
   claim longer.passed(parts) == job.passed(parts)
   decreases parts.size
 
-  unfold job.passed(parts)
-  unfold longer.passed(parts)
   if parts.last() is some(last) {
     spec earlier = parts[..parts.size - 1]
     passed_is_kept(job, longer, earlier, last.start)
@@ -174,5 +149,4 @@ pub proof fn waiting_is_kept(job: Job, longer: Job, parts: [Part], position: Int
   passed_stays_before(job, parts, soonest)
   approach_is_kept(job, longer, job.passed(parts), soonest, job.scale.gap())
   approach_stays_before(job, job.passed(parts), soonest, job.scale.gap())
-  prove lie_between(progress.sources, 0, 0, position)
 }

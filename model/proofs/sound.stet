@@ -2,11 +2,6 @@
 
 part of sound
 
-pub proof fn piece_is_kept(sound: [i16], longer: [i16], start: Int, size: Int) {
-  require sound.is_prefix_of(longer), start + size <= sound.size
-  claim piece(longer, start, size) == piece(sound, start, size)
-}
-
 pub proof fn dots_join(a: [Int], i: Int, b: [Int], j: Int, first: Int, second: Int) {
   require first >= 0, second >= 0
   claim dot(a, i, b, j, first + second)
@@ -14,18 +9,6 @@ pub proof fn dots_join(a: [Int], i: Int, b: [Int], j: Int, first: Int, second: I
   decreases second
 
   if second > 0 { dots_join(a, i, b, j, first, second - 1) }
-}
-
-// A sum of products only depends on the samples that it's over.
-pub proof fn dots_agree(x: [Int], y: [Int], a: [Int], i: Int, b: [Int], j: Int, size: Int) {
-  require every k in 0..size {
-    sample(x, k) == sample(a, i + k) and sample(y, k) == sample(b, j + k)
-  }
-
-  claim dot(x, 0, y, 0, size) == dot(a, i, b, j, size)
-  decreases size
-
-  if size > 0 { dots_agree(x, y, a, i, b, j, size - 1) }
 }
 
 // Two rows that begin with `size` samples of two sounds, and of which the first is then silent.
@@ -48,9 +31,6 @@ pub proof fn dot_gains_row(a: [Int], i: Int, b: [Int], j: Int, done: Int, x: [In
   }
 
   claim dot(a, i, b, j, done + 32) == dot(a, i, b, j, done) + dot(x, 0, y, 0, 32)
-
-  dot_of_rows(x, y, a, i + done, b, j + done, 32)
-  dots_join(a, i, b, j, done, 32)
 }
 
 pub proof fn energy_slides(sound: [Int], start: Int, size: Int) {
@@ -58,9 +38,6 @@ pub proof fn energy_slides(sound: [Int], start: Int, size: Int) {
 
   spec (lost, gained) = (sample(sound, start), sample(sound, start + size))
   claim energy(sound, start + 1, size) == energy(sound, start, size) + gained * gained - lost * lost
-
-  dots_join(sound, start, sound, start, 1, size)
-  dots_join(sound, start, sound, start, size, 1)
 }
 
 pub proof fn distances_agree(target: [Int], a: [Int], b: [Int], at: Int, size: Int) {
