@@ -99,6 +99,9 @@ pub proof fn transients_end_on_time(samples: [i16], rate: SampleRate, speed: Spe
 // of the input so far, and to within 42 ms unless a transient has ended in that time or is going
 // on.
 pub proof fn little_is_held_back(samples: [i16], rate: SampleRate, speed: Speed) {
+  // Every list in a program is this short. The proof is much quicker for being told.
+  require samples.size <= Size.max_items()
+
   spec job = Job { input: samples, scale: Scale(rate), speed }
   spec held_back = samples.size - reached(job.ready_sources())
   claim job.ready() == render(samples, job.ready_sources()) and 0 <= held_back < ms(278, rate)

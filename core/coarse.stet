@@ -14,7 +14,7 @@ part proofs/coarse
 import cpu/simd512
 import ../model/matching { is_nearest }
 import ../model/sound { distance, distance_by_dots, dot, dots_join, energy, energy_slides, sample }
-import ./rows { Byte, Row, SplitRow, Sums, load, split }
+import ./rows { Byte, Row, SplitRow, Sums, load }
 import ./scale { frame_units, reach_units }
 
 const middle = reach_units / 2

@@ -8,7 +8,7 @@ must not panic
 part proofs/meter
 
 import cpu/simd512
-import ../model/detecting { edge_at, edge_of, energies_are_kept, is_rise, level_at, level_of }
+import ../model/detecting { edge_at, edge_of, is_rise, level_at, level_of }
 import ../model/sound {
   distance, distance_by_dots, dot, dot_gains_row, dot_of_rows, dots_join, piece,
 }

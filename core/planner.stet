@@ -3,7 +3,7 @@
 
 part proofs/planner
 
-import ../model/detecting { Part }
+import ../model/detecting
 import ../model/mixing { gains_alike }
 import ../model/playing { Job }
 import ./buffer { Span, Window }

@@ -11,7 +11,7 @@ part proofs/refine
 import cpu/simd512
 import ../model/matching { nearest_of_three, refined }
 import ../model/sound {
-  distance, distance_by_dots, dot, dot_gains_row, dot_of_rows, dots_join, energy, energy_slides,
+  distance, dot, dot_gains_row, dot_of_rows, dots_join, energy, energy_slides,
 }
 import ./rows { Sums, Total, keep_first, load, split }
 import ./scale { Unit, frame_units, max_unit }

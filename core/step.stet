@@ -1,6 +1,6 @@
 // The pieces that the output is made of.
 
-import ../model/mixing { Source, copied, faded, render, renders_join }
+import ../model/mixing { Source, copied, faded, render }
 import ./buffer { Span, Window }
 import ./fade { Weight }
 

@@ -4,7 +4,7 @@ part proofs/transients
 
 import ../model/detecting { Detection, Part, detected, is_due, is_rise, with_block }
 import ./buffer { Span, Window, max_position }
-import ./meter { Meter, Place, batch_blocks, has_bit }
+import ./meter { Meter, Place, batch_blocks }
 import ./scale { Scale }
 
 // A transient begins 4 ms before the block that rose, and ends 20 ms after it.

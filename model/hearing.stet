@@ -2,7 +2,7 @@
 
 import ./detecting { Part, are_spaced, transients }
 import ./mixing { Source, copy_of, render }
-import ./playing { Job, Progress, approach_stays_before, lie_between, passed_stays_before }
+import ./playing { Job, approach_stays_before, lie_between, passed_stays_before }
 
 // Whether a part of the input is copied to the output from `at` on, and is the source of no other
 // sample. Only earlier input is heard before it, and only later input after it.

@@ -3,9 +3,7 @@
 import ./detecting { Part, are_spaced, detection }
 import ./hearing { parts_are_in_order, parts_are_spaced }
 import ./mixing { copied }
-import ./playing {
-  Job, Progress, approach_stays_before, hop_stays_before, passed_stays_before, reached,
-}
+import ./playing { Job, Progress, approach_stays_before, passed_stays_before, reached }
 
 // The cursor only gets past the gap before a part once copying on would reach its end on time.
 proof fn approach_makes_up_the_time(job: Job, from: Progress, part: Part) {

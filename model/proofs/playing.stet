@@ -8,7 +8,7 @@ proof fn landing_is_in_range(job: Job, cursor: Int, earliest: Int) {
   claim earliest <= job.landing(cursor, earliest) <= earliest + job.scale.reach()
 }
 
-pub proof fn hop_stays_before(job: Job, from: Progress, part: Part) {
+proof fn hop_stays_before(job: Job, from: Progress, part: Part) {
   require job.is_before(from, part), from.cursor + job.scale.hop() <= part.start
 
   spec to = job.hop(from, part)
