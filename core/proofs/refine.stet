@@ -7,7 +7,7 @@ spec fn Three.added_to(self, other: Three) -> (Int, Int, Int) {
 }
 
 proof fn head_is_added(target: [i16], frame: [i16], head: Int) {
-  require 1 <= head <= 64 <= target.size <= frame.size
+  require 1 <= head <= 64 <= target.size <= frame.size <= Size.max_items()
 
   spec first = keep_first(load(target, 0), i16(head))
   spec second = keep_first(load(target, 32), i16(head - 32))
@@ -21,7 +21,7 @@ proof fn head_is_added(target: [i16], frame: [i16], head: Int) {
 }
 
 proof fn rows_are_added(target: [i16], frame: [i16], at: Int) {
-  require 0 <= at, at + 64 <= target.size <= frame.size
+  require 0 <= at, at + 64 <= target.size <= frame.size <= Size.max_items()
   claim dot(target, 0, frame, 0, at + 64)
     == dot(target, 0, frame, 0, at)
       + dot(load(target, at), 0, load(frame, at), 0, 32)
