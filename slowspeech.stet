@@ -98,6 +98,7 @@ pub fn Stretcher.new(rate: SampleRate, speed: Speed) -> Stretcher {
   claim result.received() == 0 and result.written() == 0 and result.speed() == speed
   claim result.job() == Job { input: [], scale: Scale(rate), speed }
   claim result.job().ready() == []
+  claim terminates
 
   lengths = Scale(rate)
   Stretcher {
