@@ -17,12 +17,10 @@
 6. Ten minutes of speech take a few seconds, in buffers that never grow.
 
 ## Other rules
-- At speed 100, the output is the input.
 - The lengths of frames, blocks and transients in README.md are for rates that are multiples of 4 kHz.
   At others they're longer: by 9% at 44.1 kHz, and by less than half at any rate.
 - The input is taken to follow silence, so a clip that starts with sound starts with a transient. The
   sound after it makes up its time, since there's none before.
 - A rise that's fainter than about -72 dBFS isn't a transient.
-- After a gap, it's a transient's end that keeps time with the speed, to within 16 ms, so a long one
-  starts late.
+- It's a transient's end that keeps time with the speed, so a long one starts late.
 - The last 4 to 6 ms of the input are always copied once, whether or not they hold a transient.

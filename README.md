@@ -28,7 +28,7 @@ fn main() {
 |-|-|
 | `stretch(samples, rate, speed)` | Slows a whole recording, on two cores if it's over about 10 s. The speed is a percentage, from 50 to 100. |
 | `Stretcher(rate, speed)` | Starts a stream, and allocates its buffers: 52 KB at 48 kHz. |
-| `push(chunk, edit out)` | Appends the output that's ready. It holds back about 40 ms of input, or up to 280 ms around a transient. |
+| `push(chunk, edit out)` | Appends the output that's ready. It holds back under 42 ms of input, or under 278 ms around a transient. |
 | `finish(edit out)` | Appends the rest. |
 | `stretched_size(size, speed)` | The output's length, which is `size * 100 / speed`, rounded down. |
 | `find_transients(samples, rate)` | The spans that are copied unchanged. |
@@ -79,21 +79,52 @@ After a change to the vector code, time the builds from bench/imported.sh too, s
 imports the package may keep guards that a build here drops.
 
 ## What's proved
-- No sum or sample wraps, no output is clipped, no index is out of range, and `stretch`, `push` and
-  `finish` always end. With a valid rate and speed, the only panic is for a stream of over 2^55
-  samples.
-- The output has exactly the requested length, in one call or in chunks.
-- The input buffer never grows, and never drops a sample that's still needed.
-- Each transient that the detector reports is copied to the output sample for sample, after the one
-  before it. Only the input between transients is ever repeated or blended, so none is heard twice.
-  This is proved of each step. The whole run, from input to output, is only tested.
+These hold for every input, rate and speed. The rules about a whole run are in proved.stet. Times
+are for rates that are multiples of 4 kHz, and NOTES.md says how much longer they are at others.
+
+- The output is identical however the input is divided into chunks, and is what `stretch` returns.
+  `push` and `finish` only append to `out`.
+- Each span that `find_transients` reports is in the output sample for sample, after the one before
+  it. Only earlier input is heard before it, and only later input after it, so no part of it is
+  repeated or blended in anywhere.
+- The output has exactly the requested length. It's made of input, and then at most 16 ms of added
+  silence. Only a clip of under 288 ms can have more, and only if it's under 52 ms or its one
+  transient starts in its first 46 ms.
+- A transient ends when the speed says that it should, or up to 16 ms sooner, unless it's within
+  46 ms of the input's start or 42 ms of its end.
+- After a `push`, the output has reached to within 278 ms of the end of the input, and to within
+  42 ms unless there was a transient in that time. That's about which input has been heard. The
+  output's length may lag the speed by more, until the sound that follows has made up the time.
+- At speed 100, the output is the input.
+- No sum or sample wraps, no output is clipped, no index is out of range, and every call ends. With
+  a valid rate and speed, the only panic is for a stream of over 2^55 samples.
+- The input buffer never grows, and never drops a sample that's still needed. Filling it and
+  planning a step never allocate.
+- The output and the transients are exactly those of the model in model/, which works a block and a
+  hop at a time with all of the input in view. So the vector code's energies, means and distances
+  are exact, and the reduced-rate copy that's kept between searches is never stale.
+
+The proofs stop at that model. They don't say that its detector marks the right sounds, or that its
+search sounds good. The model takes the lengths of blocks, hops and searches from core/scale.stet,
+as the code does. The proofs also take it that Stet compiles vector code correctly, and that work on
+two cores gives what it would in order.
+
+To change what the package does, change the model and tests/plain.tests too. The lemmas that only
+serve the proofs are in core/proofs/ and model/proofs/, and in model/hearing.stet and timing.stet.
+After a change to a proof, run slow/imported_proofs.sh, since a program whose own claims rely on the
+package has to prove them again.
 
 ## What's only tested
 The tests use synthesised speech and generated signals, and no recordings of real voices.
-- The output is identical however the input is divided into chunks, and on one core or two.
 - Vowels and tones keep their pitch, and the search finds a good match.
 - The detector marks stops and clicks, and leaves steady vowels and noise alone.
-- Sound makes up the time, and at most the last 16 ms are added silence, unless the clip has no gap
-  between its transients. The proof of the length would allow any amount of silence.
-- The output equals that of a plain version with no buffers or vector code (tests/plain.tests). So
-  it's only tested that the vector code finds the right energies, means and distances.
+- `stretch` asks the heap for under 100 KB apart from its output, and a Stretcher for 52 KB at
+  48 kHz and nothing later, apart from what `out` grows by. That leaves out the stack and the
+  runtime for threads.
+- A built program streams ten minutes of speech in under 2 s at up to 48 kHz, and gives the same
+  output on two cores as in a stream (test/built.sh).
+- The output equals that of a second plain version, which shares nothing with the model or the code
+  (tests/plain.tests).
+
+No rule is left to a check at run time, apart from the ranges of the rate and the speed, and the
+length of a stream.
