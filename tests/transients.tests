@@ -71,6 +71,24 @@ test "a stop doesn't stutter: at half speed it has the energy of one burst" {
   expect 100 * energy(stretch(speech.samples, 16_000, 50)) / energy(speech.samples) == 100
 }
 
+test "nor does a t that follows a creaky vowel" {
+  var vowel = Speech(16_000), stop = Speech(16_000)
+  vowel.pause(300)
+  vowel.vowel(:ah, 200, 30.0, 30.0)
+  stop.stop(:t)
+  stop.pause(300)
+
+  // The vowel is too faint to count towards the energy, and the closure is cut to 40 ms.
+  input = vowel.samples.map(sample => sample / 100) + stop.samples[320..].list()
+  expect 100 * energy(stretch(input, 16_000, 50)) / energy(input) == 100
+}
+
+test "four clicks that are 60 ms apart don't become five" {
+  pause = List.filled(800, i16(0))
+  input = pause + clicks(4, 480) + pause
+  expect without_silence(stretch(input, 8000, 50)) == without_silence(input)
+}
+
 test "the sound around transients makes up their time, and not silence at the end" {
   // A phrase that's cut off at both ends, and a train of clicks with hardly a gap.
   input = if each(true, false) {
