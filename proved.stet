@@ -42,6 +42,21 @@ pub fn in_chunks(
   stretcher.finish(edit out)
 }
 
+// No sudden rise is left out, whatever comes before or after it. If block `n` is one, then each
+// sample from 4 ms before it to 20 ms after it is in a span that `find_transients` reports.
+pub proof fn every_rise_is_marked(samples: [i16], rate: SampleRate, n: Size, at: Size) {
+  spec block = ms(2, rate)
+
+  require n < samples.size / block, detecting.is_rise(samples, block, n)
+  require n * block - ms(4, rate) <= at < min((n + 1) * block + ms(20, rate), samples.size)
+
+  claim if find_transients(samples, rate) returns spans {
+    spans.any(span => span.start <= at < span.end)
+  }
+
+  detecting.rise_stays_marked(samples, Scale(rate), samples.size / block, n, at)
+}
+
 // Each span that `find_transients` reports is in the output unchanged, and after the one before it.
 // Every other sample is made of input from before the span if it's earlier, and from after the span
 // if it's later, so no part of a transient is repeated or blended in anywhere.

@@ -54,6 +54,19 @@ test "clicks are heard once each, with no echo however faint" {
   expect without_silence(stretch(input, 8000, each(50, 51, 75, 99))) == without_silence(input)
 }
 
+type Spacings = List<u8> where it.size <= 40
+
+test "so is each click of any run, however long and uneven" (spacings: Spacings, speed: Speed) {
+  // They're 24 to 88 ms apart. Any closer, and they'd be the pulses of a voice.
+  var input = List.filled(800, i16(0))
+  for i, spacing in spacings {
+    input.push(i16(20_000 + i))
+    input.grow_by(191 + 2 * Int(spacing), 0)
+  }
+
+  expect without_silence(stretch(input, 8000, speed)) == without_silence(input)
+}
+
 test "so is a click anywhere in a clip, from its first sample to its last" {
   speed = each(50, 80)
   size = each(100, 420, 900)

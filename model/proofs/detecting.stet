@@ -10,7 +10,7 @@ pub proof fn transients_are_spaced(input: [i16], scale: Scale, count: Int) {
   claim every part in found.closed { 11 * size <= part.end }
   claim 0 <= horizon(input, scale, count) <= max(0, (count - 2) * size)
   claim if found.open is some(part) {
-    11 * size <= part.end
+    11 * size <= part.end <= (count + 10) * size
       and part.start < min(part.end, count * size)
       and part.end <= part.start + 100 * size
       and not is_due(part, scale, count)
@@ -19,6 +19,20 @@ pub proof fn transients_are_spaced(input: [i16], scale: Scale, count: Int) {
   decreases count
 
   if count > 0 { transients_are_spaced(input, scale, count - 1) }
+}
+
+pub proof fn rise_stays_marked(input: [i16], scale: Scale, count: Int, n: Int, at: Int) {
+  spec (found, size) = (detected(input, scale, count), scale.block())
+
+  require 0 <= n < count, is_rise(input, size, n), max(0, (n - 2) * size) <= at < (n + 11) * size
+
+  claim found.closed.any(part => part.start <= at < part.end)
+    or (found.open is some(part) and part.start <= at < part.end)
+
+  decreases count
+
+  transients_are_spaced(input, scale, count - 1)
+  if n < count - 1 { rise_stays_marked(input, scale, count - 1, n, at) }
 }
 
 // More input changes nothing about the blocks that were already whole.
