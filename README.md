@@ -52,8 +52,11 @@ rate (core/search.stet, coarse.stet and refine.stet). The range holds a period o
 
 A transient is a 2 ms block with four times the energy of any in the 20 ms before it, with 4 ms ahead
 of it and 20 ms after (core/meter.stet and transients.stet). It's copied through, and the sound just
-before it, which is usually a stop's silent closure, lasts longer to make up the time. NOTES.md has
-the corner cases.
+before it, which is usually a stop's silent closure, lasts longer to make up the time. Rises that are
+less than about 60 ms apart join into one transient, of up to 200 ms. A longer run of them, such as a
+trill or a creak, is cut into several. Those after the first are *crowded*: they have under 36 ms of
+other sound before them, so the sound after the run makes up their time. NOTES.md has the corner
+cases.
 
 Those decisions come out as steps, each a run of copied input and a fade (core/planner.stet). A stream
 plays each step at once. For a long recording, one core plans while another plays (core/whole.stet).
@@ -84,14 +87,19 @@ are for rates that are multiples of 4 kHz, and NOTES.md says how much longer the
 
 - The output is identical however the input is divided into chunks, and is what `stretch` returns.
   `push` and `finish` only append to `out`.
+- Every 2 ms block that counts as a sudden rise is inside the spans that `find_transients` reports, and so are the 4 ms
+  before it and the 20 ms after it. The input's last block isn't examined unless it's whole.
 - Each span that `find_transients` reports is in the output sample for sample, after the one before
   it. Only earlier input is heard before it, and only later input after it, so no part of it is
   repeated or blended in anywhere.
 - The output has exactly the requested length. It's made of input, and then at most 16 ms of added
-  silence. Only a clip of under 288 ms can have more, and only if it's under 52 ms or its one
-  transient starts in its first 46 ms.
-- A transient ends when the speed says that it should, or up to 16 ms sooner, unless it's within
-  46 ms of the input's start or 42 ms of its end.
+  silence. There can be more in two cases:
+  - The clip is under 288 ms, and it's under 52 ms or its one transient starts in its first 46 ms.
+  - It ends within 42 ms of a crowded transient. The extra silence is then at most the time that's
+    owed since the last transient that wasn't crowded or in the first 46 ms, if there was one.
+- A transient ends when the speed says that it should, or up to 16 ms sooner, unless it's crowded,
+  or within 46 ms of the input's start or 42 ms of its end. It's only crowded if its first 26 ms
+  wouldn't fit in the 200 ms of the one before.
 - After a `push`, the output has reached to within 278 ms of the end of the input, and to within
   42 ms unless there was a transient in that time. That's about which input has been heard. The
   output's length may lag the speed by more, until the sound that follows has made up the time.

@@ -8,7 +8,7 @@ import ./model/hearing { is_heard_once }
 import ./model/mixing { render, silence }
 import ./model/playing { Job, lie_between, reached }
 import ./model/timing
-import ./slowspeech { SampleRate, Speed, Stretcher, find_transients, stretch }
+import ./slowspeech { SampleRate, Span, Speed, Stretcher, find_transients, stretch }
 
 // How many samples last for so many milliseconds. That's exact if the rate is a multiple of 4 kHz,
 // and other rates are rounded up to one.
@@ -78,17 +78,34 @@ pub proof fn transients_are_heard_once(samples: [i16], rate: SampleRate, speed: 
   if i < detecting.transients(samples, job.scale).size { hearing.transient_is_heard_once(job, i) }
 }
 
-// The output is made of input, and then at most 16 ms of silence. Only a clip of under 288 ms can
-// have more, and only if it's under 52 ms or its one transient starts in its first 46 ms.
+// Whether a span starts less than 36 ms after the one before it.
+spec fn is_crowded(spans: [Span], i: Int, rate: SampleRate) -> Bool {
+  0 < i < spans.size and spans[i].start < spans[i - 1].end + ms(36, rate)
+}
+
+// A span is only crowded if its first 26 ms wouldn't fit in the 200 ms of the span before.
+pub proof fn only_long_runs_are_crowded(samples: [i16], rate: SampleRate, i: Size) {
+  claim if find_transients(samples, rate) returns spans and is_crowded(spans, i, rate) {
+    spans[i].start + ms(26, rate) > spans[i - 1].start + ms(200, rate)
+  }
+
+  detecting.short_transients_have_gaps(samples, Scale(rate), samples.size / ms(2, rate))
+}
+
+// The output is made of input, and then at most 16 ms of silence. There can be more if the clip
+// ends within 42 ms of a crowded span. Otherwise only a clip of under 288 ms can have more, and
+// only if it's under 52 ms or its one transient starts in its first 46 ms.
 pub proof fn little_silence_is_added(samples: [i16], rate: SampleRate, speed: Speed) {
   spec job = Job { input: samples, scale: Scale(rate), speed }
   claim job.slowed() == render(samples, job.sources()) + silence(job.silence())
-  claim lie_between(job.sources(), 0, 0, samples.size)
-  claim if samples.size >= ms(288, rate) { 0 <= job.silence() <= ms(16, rate) }
-  claim if find_transients(samples, rate) returns spans
-      and samples.size >= ms(52, rate)
-      and (spans.size != 1 or spans[0].start >= ms(46, rate)) {
-    0 <= job.silence() <= ms(16, rate)
+  claim lie_between(job.sources(), 0, 0, samples.size) and job.silence() >= 0
+  claim if find_transients(samples, rate) returns spans and job.silence() > ms(16, rate) {
+    if is_crowded(spans, spans.size - 1, rate) {
+      spans[spans.size - 1].end + ms(42, rate) > samples.size
+    } else {
+      samples.size < ms(288, rate)
+        and (samples.size < ms(52, rate) or (spans.size == 1 and spans[0].start < ms(46, rate)))
+    }
   }
 
   hearing.sources_are_in_the_input(job)
@@ -96,17 +113,22 @@ pub proof fn little_silence_is_added(samples: [i16], rate: SampleRate, speed: Sp
   timing.tail_is_near_the_end(job)
 }
 
-// A transient ends when the speed says that it should, or up to 16 ms sooner, unless it's within
-// 46 ms of the input's start or 42 ms of its end.
+// A transient ends when the speed says that it should, or up to 16 ms sooner, unless it's crowded
+// or within 46 ms of the input's start or 42 ms of its end. So any more silence than that only
+// makes up the time of the input after it.
 pub proof fn transients_end_on_time(samples: [i16], rate: SampleRate, speed: Speed, i: Size) {
   spec job = Job { input: samples, scale: Scale(rate), speed }
   claim if find_transients(samples, rate) returns spans
       and spans.get(i) is some(span)
       and span.start >= ms(46, rate)
-      and span.end + ms(42, rate) <= samples.size {
-    0 <= span.end * 100 / speed - (job.place(i) + span.end - span.start) <= ms(16, rate)
+      and not is_crowded(spans, i, rate) {
+    early = span.end * 100 / speed - (job.place(i) + span.end - span.start)
+    job.silence() <= ms(16, rate) + job.owed(samples.size) - job.owed(span.end)
+      and if span.end + ms(42, rate) <= samples.size { 0 <= early <= ms(16, rate) }
   }
 
+  timing.silence_is_short(job)
+  timing.tail_is_near_the_end(job)
   if i < job.closed().size { timing.transient_ends_on_time(job, i) }
 }
 
@@ -133,6 +155,6 @@ pub proof fn full_speed_changes_nothing(samples: [i16], rate: SampleRate) {
   claim if stretch(samples, rate, 100) returns out { out == samples }
 
   spec job = Job { input: samples, scale: Scale(rate), speed: 100 }
-  hearing.parts_are_spaced(job)
+  hearing.parts_are_in_order(job)
   timing.full_speed_copies(job, job.closed(), job.tail())
 }

@@ -47,7 +47,8 @@ pub fn stretched_size(size: Size, speed: Speed) -> Int {
   size + player.added_length(size, speed)
 }
 
-// Returns the transients in a recording, in order. These are the parts that are copied unchanged.
+// Returns the transients in a recording, in order. These are the parts that are copied unchanged. A
+// long run of rises comes as several, which may touch.
 pub fn find_transients(samples: [i16], rate: SampleRate) -> List<Span> {
   claim result.map(span => part_of(span)) == detecting.transients(samples, Scale(rate))
   claim terminates

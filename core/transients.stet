@@ -11,8 +11,8 @@ import ./scale { Scale }
 pub const lead_blocks = 2
 const hold_blocks = 10
 
-// Rises with no gap between them join into one transient, of up to 200 ms. The gap that follows is
-// always left as ordinary sound, since there would otherwise be nowhere to make up the time.
+// Rises with no gap between them join into one transient, of up to 200 ms, so that it fits in a
+// stream's buffer. A rise that doesn't fit starts the next one.
 pub const longest_blocks = 100
 
 pub type Detector {
@@ -62,7 +62,7 @@ pub fn Detector.horizon(self) -> Size {
 }
 
 // Examines the next few blocks, as many as `input` holds and a batch has room for. Returns a
-// transient once a whole gap is known to follow it.
+// transient once a whole gap is known to follow it, or the next one has started.
 pub fn Detector.examine(edit self, input: Window) -> Span? {
   require input.start <= @position <= input.end() - @scale.block()
   proved require @tracks(input.whole)
@@ -74,16 +74,21 @@ pub fn Detector.examine(edit self, input: Window) -> Span? {
   claim old @position + @scale.block() <= @position <= input.end()
   claim @position <= old @position + batch_blocks * @scale.block()
   claim @horizon() >= old @horizon()
-  claim if result is some(span) {
-    old @horizon() == span.start < span.end and span.end + @scale.gap() <= @horizon()
-  }
+  claim if result is some(span) { old @horizon() == span.start < span.end <= @horizon() }
 
   // A transient can only be returned after a batch's last block. One that's open ends the batch
-  // when it's due, and one that starts in the batch isn't due until 31 blocks later.
+  // when it's due, and one that starts in the batch isn't due until 31 blocks later. Once a rise
+  // would be too late to join, each block is a batch of its own.
   block = @scale.block()
   lead = lead_blocks * block
   rest = input.end() - @position
-  due = if @open is some(span) { span.end + @scale.gap() + lead - @position } else { rest }
+  due = if @open is some(span) {
+    full = span.start + (longest_blocks - hold_blocks) * block
+    min(span.end + @scale.gap() + lead, full) - @position
+  } else {
+    rest
+  }
+
   count = min(min(rest, max(due, block)) / block, batch_blocks)
 
   (start, end) = (@position, @position + count * block)
@@ -106,21 +111,33 @@ pub fn Detector.examine(edit self, input: Window) -> Span? {
     }
 
     // So the transient that's returned is the one that was open before the batch.
-    invariant if @open is some(first) { open?.start == first.start }
+    invariant if @open is some(first) {
+      open is some(span)
+        and (span.start == first.start or (count == 1 and span.start > first.start))
+    }
 
     at = start + i * block
     if ((rises >> i) & 1) == 0 { continue }
-    span = Span { start: open?.start else max(0, at - lead), end: at + (1 + hold_blocks) * block }
-    if span.end - span.start <= longest_blocks * block { open = span }
+    rise = Span { start: max(0, at - lead), end: at + (1 + hold_blocks) * block }
+    open = if open is some(span) and rise.end - span.start <= longest_blocks * block {
+      Span { start: span.start, end: rise.end }
+    } else {
+      rise
+    }
   }
 
   proof quiet_blocks_mark_nothing(whole, @scale, before, first_block, max(from, to), count)
   prove maybe_part(open) == marked(whole, @scale, before, first_block, count)
   proof batch_closes_last(whole, @scale, first_block, count)
-  (@position, @open) = (end, open)
+  earlier = replace(edit @open, open)
+  @position = end
   @blocks = proof_only(@blocks + count)
 
   span = try @open
+  if earlier is some(first) and first.start != span.start {
+    return Span { start: first.start, end: min(first.end, span.start) }
+  }
+
   if @position - lead < span.end + @scale.gap() { return none }
   @open = none
   span

@@ -46,20 +46,33 @@ pub spec fn detected(input: [i16], scale: Scale, count: Int) -> Detection {
 
   if count <= 0 { return Detection { closed: [], open: none } }
   before = detected(input, scale, count - 1)
-  open = with_block(input, scale, before.open, count - 1)
-  if open is some(part) and is_due(part, scale, count) {
-    Detection { closed: before.closed + [part], open: none }
+  before.then(with_block(input, scale, before.open, count - 1), scale, count)
+}
+
+// What's known once `count` blocks have left this part open. A transient is closed when the next
+// one starts, or a whole gap has followed it.
+pub spec fn Detection.then(self, open: Part?, scale: Scale, count: Int) -> Detection {
+  part = open else return self
+  if @open is some(earlier) and earlier.start != part.start {
+    Detection { closed: @closed + [Part { ..earlier, end: min(earlier.end, part.start) }], open }
+  } else if is_due(part, scale, count) {
+    Detection { closed: @closed + [part], open: none }
   } else {
-    Detection { closed: before.closed, open }
+    Detection { closed: @closed, open }
   }
 }
 
 // A rise marks the 2 blocks before it and the 10 after it. It joins the transient that's open,
-// unless that would then be over 100 blocks long.
+// unless that would then be over 100 blocks long, and otherwise starts a new one.
 pub spec fn with_block(input: [i16], scale: Scale, open: Part?, n: Int) -> Part? {
   size = scale.block()
-  part = Part { start: open?.start else max(0, (n - 2) * size), end: (n + 11) * size }
-  if is_rise(input, size, n) and part.end - part.start <= 100 * size { part } else { open }
+  if not is_rise(input, size, n) { return open }
+  rise = Part { start: max(0, (n - 2) * size), end: (n + 11) * size }
+  if open is some(part) and rise.end - part.start <= 100 * size {
+    Part { start: part.start, end: rise.end }
+  } else {
+    rise
+  }
 }
 
 // Whether a rise in block `n`, or after it, would leave a whole gap after a transient.
@@ -84,10 +97,10 @@ pub spec fn transients(input: [i16], scale: Scale) -> [Part] {
   found.closed + [Part { start: last.start, end: min(last.end, input.size) }]
 }
 
-// Whether each part is followed by a gap, before the next one or `end`.
-pub spec fn are_spaced(parts: [Part], gap: Int, end: Int) -> Bool {
+// Whether each part ends by the start of the next one, and the last by `end`.
+pub spec fn are_in_order(parts: [Part], end: Int) -> Bool {
   decreases parts.size
 
   last = parts.last() else return end >= 0
-  last.start < last.end <= end - gap and are_spaced(parts[..parts.size - 1], gap, last.start)
+  last.start < last.end <= end and are_in_order(parts[..parts.size - 1], last.start)
 }

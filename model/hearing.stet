@@ -1,6 +1,6 @@
 // What the model does with transients.
 
-import ./detecting { Part, are_spaced, transients }
+import ./detecting { Part, are_in_order, transients }
 import ./mixing { Source, copy_of, render }
 import ./playing { Job, approach_stays_before, lie_between, passed_stays_before }
 
@@ -30,10 +30,10 @@ pub proof fn transient_is_heard_once(job: Job, i: Int) {
   claim render(job.input, job.sources())[at..end] == job.input[part.start..part.end]
   claim if i + 1 < all.size { end <= job.place(i + 1) }
 
-  parts_are_spaced(job)
+  parts_are_in_order(job)
   spec parts = job.parts()
   prove part.start == parts[i].start < part.end <= parts[i].end by {
-    parts_are_in_order(job.closed(), job.scale.gap(), job.tail().start)
+    parts_are_sorted(job.closed(), job.tail().start)
   }
 
   part_is_heard_once(job, job.closed(), job.tail(), i)
@@ -46,36 +46,36 @@ pub proof fn transient_is_heard_once(job: Job, i: Int) {
 pub proof fn sources_are_in_the_input(job: Job) {
   claim lie_between(job.sources(), 0, 0, job.input.size)
 
-  parts_are_spaced(job)
+  parts_are_in_order(job)
   passed_stays_before(job, job.closed(), job.tail())
   approach_stays_before(job, job.passed(job.closed()), job.tail(), job.scale.hop())
   prove job.parts()[..job.closed().size] == job.closed()
 }
 
 // The last part is the only one that may be empty, and it isn't if it starts with a transient.
-pub proof fn parts_are_spaced(job: Job) {
-  claim are_spaced(job.closed(), job.scale.gap(), job.tail().start)
+pub proof fn parts_are_in_order(job: Job) {
+  claim are_in_order(job.closed(), job.tail().start)
   claim 0 <= job.tail().start <= job.input.size
   claim if detecting.detection(job.input, job.scale).open is some(part) {
     part.start < min(part.end, job.input.size)
   }
 
-  detecting.transients_are_spaced(job.input, job.scale, job.input.size / job.scale.block())
+  detecting.transients_are_in_order(job.input, job.scale, job.input.size / job.scale.block())
 }
 
-pub proof fn parts_are_in_order(parts: [Part], gap: Int, end: Int) {
-  require are_spaced(parts, gap, end), gap >= 0
+pub proof fn parts_are_sorted(parts: [Part], end: Int) {
+  require are_in_order(parts, end)
   claim end >= 0
-  claim every part in parts { 0 <= part.start < part.end <= end - gap }
-  claim every i in 1..parts.size { parts[i - 1].end + gap <= parts[i].start }
+  claim every part in parts { 0 <= part.start < part.end <= end }
+  claim every i in 1..parts.size { parts[i - 1].end <= parts[i].start }
   decreases parts.size
 
-  if parts.last() is some(last) { parts_are_in_order(parts[..parts.size - 1], gap, last.start) }
+  if parts.last() is some(last) { parts_are_sorted(parts[..parts.size - 1], last.start) }
 }
 
 // A part is heard once when it's played, and all that's played later comes from after it.
 proof fn part_is_heard_once(job: Job, earlier: [Part], last: Part, i: Int) {
-  require are_spaced(earlier, job.scale.gap(), last.start), last.start <= last.end <= job.input.size
+  require are_in_order(earlier, last.start), last.start <= last.end <= job.input.size
   require 0 <= i <= earlier.size
 
   spec parts = earlier + [last]

@@ -4,7 +4,7 @@ part proofs/playing
 
 import ../core/player { Speed }
 import ../core/scale { Scale }
-import ./detecting { Part, are_spaced, detection, horizon }
+import ./detecting { Part, are_in_order, detection, horizon }
 import ./matching { best_match }
 import ./mixing { Source, copied, faded, render }
 import ./sound { piece }
@@ -154,11 +154,15 @@ pub spec fn lie_between(sources: [Source], first: Int, start: Int, end: Int) -> 
 // The input before this position won't be played again.
 pub spec fn Progress.oldest(self) -> Int { min(@cursor, @earliest) }
 
+// How much longer the output is than the input before the cursor.
+pub spec fn Progress.added(self) -> Int { @sources.size - @cursor }
+
 // Whether it has only added to the output, with input that was still to be played, up to `end`.
 pub spec fn Progress.follows(self, before: Progress, end: Int) -> Bool {
   before.sources.is_prefix_of(@sources)
     and lie_between(@sources, before.sources.size, before.oldest(), end)
     and @oldest() >= before.oldest()
+    and @added() >= before.added()
 }
 
 // Whether the output is no further on than the speed has the cursor be.

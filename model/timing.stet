@@ -1,7 +1,8 @@
 // How well the model keeps time.
 
-import ./detecting { Part, are_spaced, detection }
-import ./hearing { parts_are_in_order, parts_are_spaced }
+import ../core/scale { Scale }
+import ./detecting { Part, are_in_order, detection }
+import ./hearing { parts_are_in_order, parts_are_sorted }
 import ./mixing { copied }
 import ./playing { Job, Progress, approach_stays_before, passed_stays_before, reached }
 
@@ -21,28 +22,34 @@ proof fn approach_makes_up_the_time(job: Job, from: Progress, part: Part) {
   if from.cursor + hop <= part.start { approach_makes_up_the_time(job, job.hop(from, part), part) }
 }
 
+// Whether there's a gap to repeat between some parts and a position. Nothing lands in the first
+// hop.
+pub spec fn leave_a_gap(parts: [Part], position: Int, scale: Scale) -> Bool {
+  max(parts.last()?.end else 0, scale.hop()) + scale.gap() <= position
+}
+
 // No part ends late, and one with a gap before it ends at most a search's width early.
 proof fn part_ends_on_time(job: Job, earlier: [Part], part: Part) {
-  require are_spaced(earlier, job.scale.gap(), part.start), part.start <= part.end <= job.input.size
+  require are_in_order(earlier, part.start), part.start <= part.end <= job.input.size
 
   spec early = part.end * 100 / job.speed - job.passed(earlier + [part]).sources.size
   claim early >= 0
-  claim if part.start >= job.scale.hop() + job.scale.gap() { early <= job.scale.reach() }
+  claim if leave_a_gap(earlier, part.start, job.scale) { early <= job.scale.reach() }
 
   passed_stays_before(job, earlier, part)
   approach_stays_before(job, job.passed(earlier), part, job.scale.hop())
-  if part.start >= job.scale.hop() + job.scale.gap() {
+  if leave_a_gap(earlier, part.start, job.scale) {
     approach_makes_up_the_time(job, job.passed(earlier), part)
   }
 }
 
 pub proof fn silence_is_short(job: Job) {
   claim job.silence() >= 0
-  claim if job.tail().start >= job.scale.hop() + job.scale.gap() {
+  claim if leave_a_gap(job.closed(), job.tail().start, job.scale) {
     job.silence() <= job.scale.reach()
   }
 
-  parts_are_spaced(job)
+  parts_are_in_order(job)
   part_ends_on_time(job, job.closed(), job.tail())
 }
 
@@ -51,21 +58,39 @@ pub proof fn transient_ends_on_time(job: Job, i: Int) {
 
   spec part = job.closed()[i]
   spec early = part.end * 100 / job.speed - (job.place(i) + part.end - part.start)
-  claim if part.start >= job.scale.hop() + job.scale.gap() { 0 <= early <= job.scale.reach() }
+  claim early >= 0
+  claim if leave_a_gap(job.closed()[..i], part.start, job.scale) { early <= job.scale.reach() }
 
-  parts_are_spaced(job)
-  parts_are_in_order(job.closed(), job.scale.gap(), job.tail().start)
-  first_parts_are_spaced(job.closed(), job.scale.gap(), job.tail().start, i)
+  // Time that has been made up is never lost again.
+  claim job.silence() <= early + job.owed(job.input.size) - job.owed(part.end)
+
+  parts_are_in_order(job)
+  parts_are_sorted(job.closed(), job.tail().start)
+  first_parts_are_in_order(job.closed(), job.tail().start, i)
   part_ends_on_time(job, job.closed()[..i], part)
+  added_time_is_kept(job, job.closed(), job.tail(), i)
 }
 
-proof fn first_parts_are_spaced(parts: [Part], gap: Int, end: Int, i: Int) {
-  require are_spaced(parts, gap, end), 0 <= i < parts.size
-  claim are_spaced(parts[..i], gap, parts[i].start)
+proof fn added_time_is_kept(job: Job, earlier: [Part], last: Part, i: Int) {
+  require are_in_order(earlier, last.start), last.start <= last.end <= job.input.size
+  require 0 <= i < earlier.size
+  claim job.passed(earlier[..i + 1]).added() <= job.passed(earlier + [last]).added()
+  decreases earlier.size
+
+  passed_stays_before(job, earlier, last)
+  approach_stays_before(job, job.passed(earlier), last, job.scale.hop())
+  spec (rest, previous) = (earlier[..earlier.size - 1], earlier[earlier.size - 1])
+  prove rest + [previous] == earlier
+  if i < rest.size { added_time_is_kept(job, rest, previous, i) }
+}
+
+proof fn first_parts_are_in_order(parts: [Part], end: Int, i: Int) {
+  require are_in_order(parts, end), 0 <= i < parts.size
+  claim are_in_order(parts[..i], parts[i].start)
   decreases parts.size
 
   if i < parts.size - 1 {
-    first_parts_are_spaced(parts[..parts.size - 1], gap, parts[parts.size - 1].start, i)
+    first_parts_are_in_order(parts[..parts.size - 1], parts[parts.size - 1].start, i)
   }
 }
 
@@ -77,21 +102,22 @@ pub proof fn tail_is_near_the_end(job: Job) {
     tail.end - part.end < 21 * size
   } else {
     tail.end - tail.start < 3 * size
+      and job.closed().all(part => part.end + job.scale.gap() <= tail.start)
   }
 
   claim every part in job.closed() {
-    11 * size <= part.end and part.start < part.end <= tail.start - job.scale.gap()
+    11 * size <= part.end and part.start < part.end <= tail.start
   }
 
-  detecting.transients_are_spaced(job.input, job.scale, job.input.size / size)
-  parts_are_in_order(job.closed(), job.scale.gap(), tail.start)
+  detecting.transients_are_in_order(job.input, job.scale, job.input.size / size)
+  parts_are_sorted(job.closed(), tail.start)
 }
 
 pub proof fn stream_waits_near_the_tail(job: Job) {
   claim job.tail().start - job.scale.gap() < reached(job.ready_sources()) <= job.input.size
 
   spec soonest = Part { start: job.tail().start, end: job.tail().start }
-  parts_are_spaced(job)
+  parts_are_in_order(job)
   passed_stays_before(job, job.closed(), soonest)
   approach_stays_before(job, job.passed(job.closed()), soonest, job.scale.gap())
 }
@@ -111,7 +137,7 @@ proof fn full_speed_never_jumps(job: Job, from: Progress, part: Part) {
 
 pub proof fn full_speed_copies(job: Job, earlier: [Part], part: Part) {
   require job.speed == 100,
-    are_spaced(earlier, job.scale.gap(), part.start),
+    are_in_order(earlier, part.start),
     part.start <= part.end <= job.input.size
   claim job.passed(earlier + [part]).sources == copied(0, part.end)
   decreases earlier.size

@@ -57,16 +57,24 @@ test "clicks are separate transients if there's a gap between them, and otherwis
   expect find_transients(clicks(4, 400), 8000) == [Span { start: 0, end: 1376 }]
 }
 
-test "a train of clicks is cut into transients with gaps between them" {
+test "a train of clicks is cut into transients that leave no click out" {
   spans = find_transients(clicks(12, 400), 8000)
-  expect spans.map(span => (span.start, span.end)) == [(0, 1376), (1968, 3376), (3968, 4576)]
+  expect spans.map(span => (span.start, span.end)) == [(0, 1376), (1568, 2976), (3168, 4576)]
 }
 
-test "transients are in order, at most 200 ms long and at least 36 ms apart" (pieces: Pieces) {
+test "transients are in order, at most 200 ms long, and apart unless too long to join" (
+  pieces: Pieces,
+) {
   input = render(pieces)
   spans = find_transients(input, 8000)
   expect spans.all(span => span.start < span.end <= min(span.start + 1600, input.size))
-  for i in 1..spans.size { expect spans[i].start - spans[i - 1].end >= 288 }
+  for i in 1..spans.size {
+    (earlier, later) = (spans[i - 1], spans[i])
+    expect earlier.end <= later.start
+
+    // They're 36 ms apart, or the later one's first 26 ms wouldn't fit in the earlier one.
+    expect later.start - earlier.end >= 288 or later.start + 208 - earlier.start > 1600
+  }
 }
 
 test "the loudest blocks don't wrap" {

@@ -15,11 +15,16 @@ fn plain_transients(input: [Int], unit: Int) -> List<(Int, Int)> {
   for i in 0..blocks.size {
     if not rises(levels, i, size) and not rises(edges, i, size) { continue }
     (start, end) = (max(0, i - 2) * size, (i + 11) * size)
-    if edit found.last() is some(last) and start < last.1 + 144 * unit {
-      if end - last.0 <= 800 * unit { last.1 = end }
-    } else {
-      found.push((start, end))
+    if edit found.last() is some(last) {
+      if start < last.1 + 144 * unit and end - last.0 <= 800 * unit {
+        last.1 = end
+        continue
+      }
+
+      last.1 = min(last.1, start)
     }
+
+    found.push((start, end))
   }
 
   found

@@ -81,8 +81,9 @@ test "under 42 ms are held back if there's no transient" {
 }
 
 test "and under 278 ms around the longest, wherever it falls in a hop" {
-  input = List.filled(each(800, 816, 832, 848, 864), i16(0)) + clicks(20, 232)
-  expect 250.0 < most_held_back(input, 8000) < 278.0
+  pause = List.filled(each(800, 816, 832, 848, 864), i16(0))
+  expect 250.0 < most_held_back(pause + clicks(7, 232) + pause, 8000) < 278.0
+  expect most_held_back(pause + clicks(20, 232), 8000) < 278.0
   expect most_held_back(phrase(8000, 120.0), 8000) < 278.0
 }
 

@@ -102,27 +102,46 @@ test "four clicks that are 60 ms apart don't become five" {
   expect without_silence(stretch(input, 8000, 50)) == without_silence(input)
 }
 
-test "the sound around transients makes up their time, and not silence at the end" {
-  // A phrase that's cut off at both ends, and a train of clicks with hardly a gap.
-  input = if each(true, false) {
-    phrase(8000, 120.0)[480..each(4000, 5000, 7800)].list()
-  } else {
-    clicks(30, each(240, 400, 520))
-  }
+// No input sample is zero, so any zeros at the end of the output were added.
+fn added_silence(input: [i16], speed: Speed) -> Int {
+  require not input.has(0)
 
-  // No input sample is zero, so any zeros at the end of the output were added.
-  out = stretch(input.map(sample => if sample == 0 { 1 } else { sample }), 8000, each(50, 70))
-  expect out.size - 1 - (out.find_last_where(sample => sample != 0) else 0) <= 128
+  out = stretch(input, 8000, speed)
+  out.size - 1 - (out.find_last_where(sample => sample != 0) else 0)
 }
 
-test "one gap is enough to make up the time, whatever follows it" (pieces: Pieces, speed: Speed) {
+test "the sound around transients makes up their time, and not silence at the end" {
+  // A phrase that's cut off at both ends, a train of clicks with hardly a gap, and trains whose
+  // only gap is at the end.
+  input = match each(0..3) {
+    0 => phrase(8000, 120.0)[480..each(4000, 5000, 7800)].list()
+    1 => clicks(30, 520)
+    else => clicks(29, each(240, 400)) + clicks(1, 520)
+  }
+
+  audible = input.map(sample => if sample == 0 { 1 } else { sample })
+  expect added_silence(audible, each(50, 70)) <= 128
+}
+
+test "one gap makes up the time, except for a long run at the end" (pieces: Pieces, speed: Speed) {
   // 52 ms of quiet holds the first hop, a gap, and the lead of a transient that comes at once.
   input = (List.filled(416, i16(0)) + render(pieces)).map(sample => sample | 1)
-  out = stretch(input, 8000, speed)
-  expect out.size - 1 - (out.find_last_where(sample => sample != 0) else 0) <= 128
+
+  // If the input ends in transients with no gaps between them, only the first is on time.
+  spans = find_transients(input, 8000)
+  var first = spans.size - 1, on_time = input.size
+  if spans.last() is some(last) and last.end + 336 > input.size {
+    while first > 0 and spans[first].start < spans[first - 1].end + 288 {
+      first -= 1
+      on_time = spans[first].end
+    }
+  }
+
+  owed = input.size * 100 / speed - input.size - (on_time * 100 / speed - on_time)
+  expect added_silence(input, speed) <= 128 + owed
 }
 
 test "a clip that's all transient is played as it is, and then silence makes up the time" {
-  input = clicks(2, 200)
-  expect stretch(input, 8000, 50) == input + List.filled(400, i16(0))
+  input = each(clicks(2, 200), clicks(30, 240), clicks(30, 400))
+  expect stretch(input, 8000, 50) == input + List.filled(input.size, i16(0))
 }

@@ -14,10 +14,10 @@ proof fn is_where_the_model_waits(planner: Planner, input: [i16]) {
   claim horizon
     == detecting.horizon(input, job.scale, planner.detector.blocks)
     <= planner.detector.position
-  claim detecting.are_spaced(closed, job.scale.gap(), horizon)
+  claim detecting.are_in_order(closed, horizon)
 
   unfold planner.is_on_course(input)
-  detecting.transients_are_spaced(input, job.scale, planner.detector.blocks)
+  detecting.transients_are_in_order(input, job.scale, planner.detector.blocks)
 }
 
 proof fn examining_keeps_course(before: Planner, after: Planner, input: [i16]) {
@@ -77,6 +77,6 @@ proof fn last_hops_are_right(job: Job) {
     == mixing.render(job.input, sources)
       + mixing.silence(job.input.size * 100 / job.speed - sources.size)
 
-  detecting.transients_are_spaced(job.input, job.scale, job.input.size / job.scale.block())
+  detecting.transients_are_in_order(job.input, job.scale, job.input.size / job.scale.block())
   playing.waiting_leads_on(job, closed, tail.start, tail, job.scale.hop())
 }

@@ -34,27 +34,31 @@ proof fn quiet_blocks_mark_nothing(
   }
 }
 
-// In a batch that ends by the time the open transient is due, only the last block can close one.
+// In a batch that ends by the time the open transient is due or full, only the last block can close
+// one.
 proof fn batch_closes_last(input: [i16], scale: Scale, first: Int, count: Int) {
-  spec before = detected(input, scale, first)
+  spec (before, size) = (detected(input, scale, first), scale.block())
   spec open = marked(input, scale, before.open, first, count)
 
   require first >= 0, 1 <= count <= batch_blocks
   require if before.open is some(part) { count == 1 or not is_due(part, scale, first + count - 1) }
-  require if before.open is some(part) { part.end <= (first + hold_blocks) * scale.block() }
+  require if before.open is some(part) { count == 1 or has_room(part, scale, first + count) }
+  require if before.open is some(part) { part.end <= (first + hold_blocks) * size }
 
-  claim detected(input, scale, first + count)
-    == if open is some(part) and is_due(part, scale, first + count) {
-      Detection { closed: before.closed + [part], open: none }
-    } else {
-      Detection { closed: before.closed, open }
-    }
-
-  claim if open is some(part) {
-    part.end >= (before.open?.end else (first + 11) * scale.block())
+  claim detected(input, scale, first + count) == before.then(open, scale, first + count)
+  claim if open is some(part) { part.end >= (before.open?.end else (first + 11) * size) }
+  claim if before.open is some(part) {
+    open is some(later) and if has_room(part, scale, first + count) { later.start == part.start }
+  } else if open is some(part) {
+    part.start >= (first - lead_blocks) * size
   }
 
   decreases count
 
   if count > 1 { batch_closes_last(input, scale, first, count - 1) }
+}
+
+// Whether a rise in any block before block `n` could join a transient.
+spec fn has_room(part: Part, scale: Scale, n: Int) -> Bool {
+  (n + hold_blocks) * scale.block() - part.start <= longest_blocks * scale.block()
 }

@@ -1,13 +1,15 @@
-// Why transients keep apart, and why more input doesn't change those that were found.
+// Why transients keep in order and leave no rise out, and why more input doesn't change those that
+// were found.
 
 part of detecting
 
-pub proof fn transients_are_spaced(input: [i16], scale: Scale, count: Int) {
+pub proof fn transients_are_in_order(input: [i16], scale: Scale, count: Int) {
   require count >= 0
 
   spec (found, size) = (detected(input, scale, count), scale.block())
-  claim are_spaced(found.closed, scale.gap(), horizon(input, scale, count))
+  claim are_in_order(found.closed, horizon(input, scale, count))
   claim every part in found.closed { 11 * size <= part.end }
+  claim if found.open is none and found.closed.last() is some(last) { is_due(last, scale, count) }
   claim 0 <= horizon(input, scale, count) <= max(0, (count - 2) * size)
   claim if found.open is some(part) {
     11 * size <= part.end <= (count + 10) * size
@@ -18,7 +20,25 @@ pub proof fn transients_are_spaced(input: [i16], scale: Scale, count: Int) {
 
   decreases count
 
-  if count > 0 { transients_are_spaced(input, scale, count - 1) }
+  if count > 0 { transients_are_in_order(input, scale, count - 1) }
+}
+
+// A transient only lacks a gap after it if it was too long for the next rise to join.
+pub proof fn short_transients_have_gaps(input: [i16], scale: Scale, count: Int) {
+  require count >= 0
+
+  spec closed = detected(input, scale, count).closed
+  claim every i, part in closed {
+    next = closed.get(i + 1)?.start else horizon(input, scale, count)
+    part.end + scale.gap() <= next or part.start + 87 * scale.block() < next
+  }
+
+  decreases count
+
+  if count > 0 {
+    short_transients_have_gaps(input, scale, count - 1)
+    transients_are_in_order(input, scale, count - 1)
+  }
 }
 
 pub proof fn rise_stays_marked(input: [i16], scale: Scale, count: Int, n: Int, at: Int) {
@@ -31,7 +51,7 @@ pub proof fn rise_stays_marked(input: [i16], scale: Scale, count: Int, n: Int, a
 
   decreases count
 
-  transients_are_spaced(input, scale, count - 1)
+  transients_are_in_order(input, scale, count - 1)
   if n < count - 1 { rise_stays_marked(input, scale, count - 1, n, at) }
 }
 

@@ -36,7 +36,7 @@ pub proof fn approach_stays_before(job: Job, from: Progress, part: Part, margin:
 }
 
 pub proof fn passed_stays_before(job: Job, parts: [Part], next: Part) {
-  require are_spaced(parts, job.scale.gap(), next.start), next.start <= next.end <= job.input.size
+  require are_in_order(parts, next.start), next.start <= next.end <= job.input.size
 
   spec progress = job.passed(parts)
   claim job.is_before(progress, next) and job.is_steady(progress)
@@ -95,7 +95,7 @@ pub proof fn early_hops_are_right(
 }
 
 pub proof fn waiting_leads_on(job: Job, parts: [Part], position: Int, part: Part, margin: Int) {
-  require are_spaced(parts, job.scale.gap(), position), position <= job.input.size
+  require are_in_order(parts, position), position <= job.input.size
   require position <= part.start <= part.end, job.scale.hop() <= margin <= job.scale.gap()
   claim job.approach(job.waiting(parts, position), part, margin)
     == job.approach(job.passed(parts), part, margin)
@@ -122,7 +122,7 @@ proof fn landing_is_kept(job: Job, longer: Job, cursor: Int, earliest: Int) {
 }
 
 pub proof fn passed_is_kept(job: Job, longer: Job, parts: [Part], end: Int) {
-  require longer.extends(job), are_spaced(parts, job.scale.gap(), end), end <= job.input.size
+  require longer.extends(job), are_in_order(parts, end), end <= job.input.size
   claim longer.passed(parts) == job.passed(parts)
   decreases parts.size
 
@@ -136,9 +136,7 @@ pub proof fn passed_is_kept(job: Job, longer: Job, parts: [Part], end: Int) {
 
 // More input changes nothing that a stream has played while it waited for it.
 pub proof fn waiting_is_kept(job: Job, longer: Job, parts: [Part], position: Int) {
-  require longer.extends(job),
-    are_spaced(parts, job.scale.gap(), position),
-    position <= job.input.size
+  require longer.extends(job), are_in_order(parts, position), position <= job.input.size
 
   spec progress = job.waiting(parts, position)
   claim longer.waiting(parts, position) == progress
