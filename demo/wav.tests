@@ -1,5 +1,25 @@
+import codec
+
 test "what's written reads back the same" (rate: SampleRate, samples: List<i16>) {
   expect decode(encode(rate, samples)) == Recording { rate, samples }
+}
+
+// Python's wave module wrote this.
+const sample_hex = "524946462a00000057415645666d7420100000000100010044ac00008858010002001000"
+  + "64617461060000000100feff0300"
+
+test "another program's file is read, and the same is written" {
+  file = codec.from_hex(sample_hex) else panic("that's hex")
+  expect decode(file) == Recording { rate: 44_100, samples: [1, -2, 3] }
+  expect encode(44_100, [1, -2, 3]) == file
+}
+
+test "that file is read or refused, however it's damaged" (edits: List<(u8, u8)>, cut: u8) {
+  var file = codec.from_hex(sample_hex) else panic("that's hex")
+  for (at, byte) in edits.first_items(4) { file[Int(at) % file.size] = byte }
+  file.truncate(cut)
+  recording = decode(file) catch _ { return }
+  expect 2 * recording.samples.size <= file.size - 20
 }
 
 test "other chunks are skipped" {
