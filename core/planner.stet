@@ -106,6 +106,9 @@ pub fn Planner.next_step(edit self, input: Window) -> Step? {
   while @transient is none {
     invariant @can_read(input) and identical(@player, old @player)
     invariant @tracks(input.whole)
+
+    // The loop ends at the first transient that's found.
+    invariant every Detector.examine(_, _) returned found { found is none or found == @transient }
     decreases input.end() - @detector.position
 
     horizon = @detector.horizon()
