@@ -128,7 +128,6 @@ pub proof fn transients_end_on_time(samples: [i16], rate: SampleRate, speed: Spe
   }
 
   timing.silence_is_short(job)
-  timing.tail_is_near_the_end(job)
   if i < job.closed().size { timing.transient_ends_on_time(job, i) }
 }
 

@@ -80,7 +80,6 @@ proof fn added_time_is_kept(job: Job, earlier: [Part], last: Part, i: Int) {
   passed_stays_before(job, earlier, last)
   approach_stays_before(job, job.passed(earlier), last, job.scale.hop())
   spec (rest, previous) = (earlier[..earlier.size - 1], earlier[earlier.size - 1])
-  prove rest + [previous] == earlier
   if i < rest.size { added_time_is_kept(job, rest, previous, i) }
 }
 

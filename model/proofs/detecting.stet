@@ -35,10 +35,7 @@ pub proof fn short_transients_have_gaps(input: [i16], scale: Scale, count: Int) 
 
   decreases count
 
-  if count > 0 {
-    short_transients_have_gaps(input, scale, count - 1)
-    transients_are_in_order(input, scale, count - 1)
-  }
+  if count > 0 { short_transients_have_gaps(input, scale, count - 1) }
 }
 
 pub proof fn rise_stays_marked(input: [i16], scale: Scale, count: Int, n: Int, at: Int) {
