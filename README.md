@@ -124,7 +124,7 @@ package has to prove them again.
 
 ## What's only tested
 The tests use synthesised speech and generated signals, and no recordings of real voices.
-- Vowels and tones keep their pitch, and the search finds a good match.
+- Vowels and tones from 63 to 400 Hz keep their pitch, and the search finds a good match.
 - The detector marks stops and clicks, and leaves steady vowels and noise alone.
 - `stretch` asks the heap for under 100 KB apart from its output, and a Stretcher for 52 KB at
   48 kHz and nothing later, apart from what `out` grows by. That leaves out the stack and the
