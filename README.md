@@ -36,6 +36,21 @@ fn main() {
 A rate or a speed that's out of range panics, so check one from outside with
 `slowspeech.SampleRate.of(n)` or `slowspeech.Speed.of(n)`.
 
+## Limits
+- **A long run of rises never stutters, so it keeps time less well.** Rises that are less than about
+  60 ms apart, such as a trill, a creak or a fast ticking, are copied once however long they go on.
+  The sound before them makes up the time of their first 200 ms at most. The first 36 ms of ordinary
+  sound after them are held for all the rest, or silence is added if the input ends first. So 5 s of
+  ticking at half speed are followed by nearly 5 s of one sound, which a stream gives out in one
+  `push`.
+- **A clip with no gap is padded with silence.** If no 46 ms of it are free of transients, it may
+  have nothing that can be repeated, and is played as it is. That happens to a tightly trimmed
+  syllable of up to about 90 ms.
+- **Pitch is kept from 62.5 Hz up.** Below that, a period doesn't fit in the search, and a vowel's
+  pulses come out unevenly. Below about 45 Hz, each pulse may be a rise.
+- **A soft burst just after a louder sound may go unmarked.** Within about 20 ms of that sound it
+  isn't a rise, so it may be repeated.
+
 ## The demo
 It synthesises a phrase, and slows that or any other 16-bit mono WAV file.
 
