@@ -13,17 +13,26 @@ import ./core/fade { Weight }
 import ./core/planner { Planner }
 import ./core/player
 import ./core/scale { Scale }
+import ./core/speeds
 import ./core/transients { Detector, part_of }
 import ./core/whole
 import ./model/detecting
 import ./model/mixing { gains_alike }
+import ./model/pacing { due, speeds_of }
 import ./model/playing { Job }
 
 // Samples per second, from 8,000 to 384,000.
 pub type SampleRate = scale.SampleRate
 
 // A percentage of the original speed, from 50 to 100.
-pub type Speed = player.Speed
+pub type Speed = speeds.Speed
+
+// A position in the input, and the speed from that sample on.
+pub type Change = speeds.Change
+
+// A list of changes whose positions never go backwards. Of several at one position, the last
+// counts.
+pub type Changes = speeds.Changes
 
 // The samples from `start` up to, but not including, `end`.
 pub type Span = buffer.Span
@@ -45,6 +54,24 @@ pub fn stretched_size(size: Size, speed: Speed) -> Int {
   claim result == size * 100 / speed
 
   size + player.added_length(size, speed)
+}
+
+// Where a position in the input is due in the output. That's the length that the input before it
+// becomes, if it starts at `speed`. The last speed goes on without end.
+pub fn output_position(in_input: Size, speed: Speed, changes: Changes) -> Int {
+  claim result == due(speeds_of(speed, changes, in_input), in_input)
+  claim terminates
+
+  speeds.output_position(in_input, speed, changes)
+}
+
+// The last position in the input that's due at a position in the output, or earlier.
+pub fn input_position(in_output: Size, speed: Speed, changes: Changes) -> Size {
+  spec each_speed = speeds_of(speed, changes, in_output + 1)
+  claim due(each_speed, result) <= in_output < due(each_speed, result + 1)
+  claim terminates
+
+  speeds.input_position(in_output, speed, changes)
 }
 
 // Returns the transients in a recording, in order. These are the parts that are copied unchanged. A

@@ -8,8 +8,9 @@ import ../model/mixing { gains_alike }
 import ../model/playing { Job }
 import ./buffer { Span, Window }
 import ./fade { Weight }
-import ./player { Player, Speed }
+import ./player { Player }
 import ./scale { Scale }
+import ./speeds { Speed }
 import ./step { Step }
 import ./transients { Detector, part_of }
 

@@ -11,11 +11,9 @@ import ./buffer { Span, Window, max_position }
 import ./fade { Weight }
 import ./scale { Scale }
 import ./search { Search }
+import ./speeds { Speed }
 import ./step { Step }
 import ./transients { part_of }
-
-// A percentage of the original speed.
-pub type Speed = Int where 50 <= it <= 100
 
 // How many samples longer the given number of samples become, rounded down.
 pub fn added_length(size: Size, speed: Speed) -> Size {

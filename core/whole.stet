@@ -7,8 +7,9 @@ import ../model/playing { Job }
 import ./buffer { Window }
 import ./fade { Weight }
 import ./planner { Planner }
-import ./player { Speed }
+import ./player
 import ./scale { Scale }
+import ./speeds { Speed }
 import ./step { Step }
 
 // About 20 s of output. That's enough work to be worth handing to another core.

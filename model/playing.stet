@@ -2,8 +2,8 @@
 
 part proofs/playing
 
-import ../core/player { Speed }
 import ../core/scale { Scale }
+import ../core/speeds { Speed }
 import ./detecting { Part, are_in_order, detection, horizon }
 import ./matching { best_match }
 import ./mixing { Source, copied, faded, render }
