@@ -11,7 +11,6 @@ must only panic explicitly
 import ./core/buffer { Buffer, Window }
 import ./core/fade { Weight }
 import ./core/planner { Planner }
-import ./core/player
 import ./core/scale { Scale }
 import ./core/speeds
 import ./core/transients { Detector, part_of }
@@ -53,7 +52,7 @@ pub fn stretch(samples: [i16], rate: SampleRate, speed: Speed) -> List<i16> {
 pub fn stretched_size(size: Size, speed: Speed) -> Int {
   claim result == size * 100 / speed
 
-  size + player.added_length(size, speed)
+  size + speeds.added_length(size, speed)
 }
 
 // Where a position in the input is due in the output. That's the length that the input before it

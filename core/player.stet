@@ -11,21 +11,9 @@ import ./buffer { Span, Window, max_position }
 import ./fade { Weight }
 import ./scale { Scale }
 import ./search { Search }
-import ./speeds { Speed }
+import ./speeds { Speed, added_length }
 import ./step { Step }
 import ./transients { part_of }
-
-// How many samples longer the given number of samples become, rounded down.
-pub fn added_length(size: Size, speed: Speed) -> Size {
-  claim result <= size and size + result == size * 100 / speed
-
-  size * (100 - speed) / speed
-}
-
-pub proof fn added_length_grows(less: Size, more: Size, speed: Speed) {
-  require less <= more
-  claim added_length(less, speed) <= added_length(more, speed)
-}
 
 pub type Player {
   pub readonly scale: Scale,

@@ -10,6 +10,18 @@ pub data Change { position: Size, speed: Speed }
 
 pub type Changes = List<Change> where every i in 1..it.size { it[i - 1].position <= it[i].position }
 
+// How many samples longer the given number of samples become, rounded down.
+pub fn added_length(size: Size, speed: Speed) -> Size {
+  claim result <= size and size + result == size * 100 / speed
+
+  size * (100 - speed) / speed
+}
+
+pub proof fn added_length_grows(less: Size, more: Size, speed: Speed) {
+  require less <= more
+  claim added_length(less, speed) <= added_length(more, speed)
+}
+
 // Lengths are added up in 2^64ths of a sample, and each sample's share is rounded up. Even 2^56
 // samples then gain no more than 1/256 of one. At one speed, a length that isn't whole is at least
 // 1/100 short of the next that is, so rounding the sum down gives just what exact fractions would.

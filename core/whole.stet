@@ -7,7 +7,6 @@ import ../model/playing { Job }
 import ./buffer { Window }
 import ./fade { Weight }
 import ./planner { Planner }
-import ./player
 import ./scale { Scale }
 import ./speeds { Speed }
 import ./step { Step }
@@ -25,7 +24,7 @@ pub fn stretch(samples: [i16], scale: Scale, speed: Speed, section: SectionSize)
   input = Window(samples)
   weights = fade.rising_weights(scale)
   var plan = Planner(scale, speed), out = List<i16>()
-  out.reserve_exact(samples.size + player.added_length(samples.size, speed))
+  out.reserve_exact(samples.size + speeds.added_length(samples.size, speed))
 
   // A step is seldom shorter than a hop, so a shorter input is no more than a section or two.
   if samples.size >= section * scale.hop() {

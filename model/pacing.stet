@@ -1,5 +1,6 @@
 // When each sample of the input is due in the output, given the speed of every sample.
 
+import ../core/scale { Scale }
 import ../core/speeds { Change, Speed }
 
 // What one sample asks for, in 2^64ths of a sample, rounded up.
@@ -24,6 +25,13 @@ pub spec fn shares(speeds: [Speed], position: Int) -> Int {
 // The length that the input before a position becomes.
 pub spec fn due(speeds: [Speed], position: Int) -> Int { shares(speeds, position) / (1 << 64) }
 
+// How many samples longer that is than the input.
+pub spec fn owed(speeds: [Speed], position: Int) -> Int {
+  opaque
+
+  due(speeds, position) - max(0, position)
+}
+
 // The speed of one sample: that of the last change that's at it or before it, if there is one.
 pub spec fn speed_at(speed: Speed, changes: [Change], position: Int) -> Speed {
   decreases changes.size
@@ -44,4 +52,47 @@ pub spec fn speeds_of(speed: Speed, changes: [Change], size: Int) -> [Speed] {
   claim every i in 0..size { result[i] == speed_at(speed, changes, i) }
 
   range_list(0, size).map(i => speed_at(speed, changes, i))
+}
+
+// The speeds of `size` samples that all have the same one.
+pub spec fn all_at(speed: Speed, size: Int) -> [Speed] {
+  opaque
+
+  claim result.size == max(0, size) and every i in 0..size { result[i] == speed }
+
+  range_list(0, size).map(_ => speed)
+}
+
+// Whether the samples before a position all have the first one's speed.
+pub spec fn is_even(speeds: [Speed], position: Int) -> Bool {
+  every i in 0..min(position, speeds.size) { speeds[i] == speeds[0] }
+}
+
+// The input that should be playing once so many samples are written. It only matters between
+// `earliest` and `limit`, and it's never past the limit.
+//
+// Until a gap before the first change, the speed says where that is. After that, the output should
+// be longer by what's owed at the end of the block that's due then.
+pub spec fn steady(speeds: [Speed], scale: Scale, written: Int, earliest: Int, limit: Int) -> Int {
+  opaque
+
+  claim result <= limit
+
+  if limit <= earliest { return limit }
+  if is_even(speeds, limit + scale.gap()) {
+    return min(limit, written * (speeds.first() else 100) / 100)
+  }
+
+  block = scale.block()
+  blocks = blocks_due(speeds, block, written, earliest / block + 1, limit)
+  min(limit, written - owed(speeds, blocks * block))
+}
+
+// The fewest blocks, from `count` up, that ask for `written` samples or else reach the limit.
+pub spec fn blocks_due(speeds: [Speed], block: Int, written: Int, count: Int, limit: Int) -> Int {
+  decreases limit - count * block
+
+  end = count * block
+  if block <= 0 or end >= limit or end + owed(speeds, end) >= written { return count }
+  blocks_due(speeds, block, written, count + 1, limit)
 }
