@@ -6,6 +6,7 @@ import ./core/transients { part_of }
 import ./model/detecting
 import ./model/hearing { is_heard_once }
 import ./model/mixing { render, silence }
+import ./model/pacing { all_at }
 import ./model/playing { Job, lie_between, reached }
 import ./model/timing
 import ./slowspeech { SampleRate, Span, Speed, Stretcher, find_transients, stretch }
@@ -23,13 +24,16 @@ pub fn in_chunks(
   speed: Speed,
   edit out: List<i16>,
 ) {
-  claim out == old out + Job { input: samples, scale: Scale(rate), speed }.slowed()
+  claim out
+    == old out
+      + Job { input: samples, scale: Scale(rate), speeds: all_at(speed, samples.size) }.slowed()
   claim if stretch(samples, rate, speed) returns whole { out == old out + whole }
 
   var stretcher = Stretcher(rate, speed), at = 0
   for size in sizes {
     // The output so far depends on the input so far, and not on how it came.
-    invariant stretcher.job() == Job { input: samples[..at], scale: Scale(rate), speed }
+    invariant stretcher.job()
+      == Job { input: samples[..at], scale: Scale(rate), speeds: all_at(speed, at) }
     invariant out == old out + stretcher.job().ready()
 
     chunk = samples[at..].first_items(size)
@@ -61,7 +65,7 @@ pub proof fn every_rise_is_marked(samples: [i16], rate: SampleRate, n: Size, at:
 // Every other sample is made of input from before the span if it's earlier, and from after the span
 // if it's later, so no part of a transient is repeated or blended in anywhere.
 pub proof fn transients_are_heard_once(samples: [i16], rate: SampleRate, speed: Speed, i: Size) {
-  spec job = Job { input: samples, scale: Scale(rate), speed }
+  spec job = Job { input: samples, scale: Scale(rate), speeds: all_at(speed, samples.size) }
   claim if stretch(samples, rate, speed) returns out
       and find_transients(samples, rate) returns spans
       and i < spans.size {
@@ -96,7 +100,7 @@ pub proof fn only_long_runs_are_crowded(samples: [i16], rate: SampleRate, i: Siz
 // ends within 42 ms of a crowded span. Otherwise only a clip of under 288 ms can have more, and
 // only if it's under 52 ms or its one transient starts in its first 46 ms.
 pub proof fn little_silence_is_added(samples: [i16], rate: SampleRate, speed: Speed) {
-  spec job = Job { input: samples, scale: Scale(rate), speed }
+  spec job = Job { input: samples, scale: Scale(rate), speeds: all_at(speed, samples.size) }
   claim job.slowed() == render(samples, job.sources()) + silence(job.silence())
   claim lie_between(job.sources(), 0, 0, samples.size) and job.silence() >= 0
   claim if find_transients(samples, rate) returns spans and job.silence() > ms(16, rate) {
@@ -117,7 +121,7 @@ pub proof fn little_silence_is_added(samples: [i16], rate: SampleRate, speed: Sp
 // or within 46 ms of the input's start or 42 ms of its end. So any more silence than that only
 // makes up the time of the input after it.
 pub proof fn transients_end_on_time(samples: [i16], rate: SampleRate, speed: Speed, i: Size) {
-  spec job = Job { input: samples, scale: Scale(rate), speed }
+  spec job = Job { input: samples, scale: Scale(rate), speeds: all_at(speed, samples.size) }
   claim if find_transients(samples, rate) returns spans
       and spans.get(i) is some(span)
       and span.start >= ms(46, rate)
@@ -138,7 +142,7 @@ pub proof fn little_is_held_back(samples: [i16], rate: SampleRate, speed: Speed)
   // Every list in a program is this short. The proof is much quicker for being told.
   require samples.size <= Size.max_items()
 
-  spec job = Job { input: samples, scale: Scale(rate), speed }
+  spec job = Job { input: samples, scale: Scale(rate), speeds: all_at(speed, samples.size) }
   spec held_back = samples.size - reached(job.ready_sources())
   claim job.ready() == render(samples, job.ready_sources()) and 0 <= held_back < ms(278, rate)
   claim if find_transients(samples, rate) returns spans
@@ -153,7 +157,7 @@ pub proof fn little_is_held_back(samples: [i16], rate: SampleRate, speed: Speed)
 pub proof fn full_speed_changes_nothing(samples: [i16], rate: SampleRate) {
   claim if stretch(samples, rate, 100) returns out { out == samples }
 
-  spec job = Job { input: samples, scale: Scale(rate), speed: 100 }
+  spec job = Job { input: samples, scale: Scale(rate), speeds: all_at(100, samples.size) }
   hearing.parts_are_in_order(job)
   timing.full_speed_copies(job, job.closed(), job.tail())
 }

@@ -17,7 +17,7 @@ import ./core/transients { Detector, part_of }
 import ./core/whole
 import ./model/detecting
 import ./model/mixing { gains_alike }
-import ./model/pacing { due, speeds_of }
+import ./model/pacing { all_at, due, speeds_of }
 import ./model/playing { Job }
 
 // Samples per second, from 8,000 to 384,000.
@@ -36,13 +36,14 @@ pub type Changes = speeds.Changes
 // The samples from `start` up to, but not including, `end`.
 pub type Span = buffer.Span
 
-// About half a second.
-const buffer_blocks = 256
+// About half a second. The schedule keeps a little more.
+const buffer_blocks = 248
 
 // Returns a whole recording, slowed down.
 pub fn stretch(samples: [i16], rate: SampleRate, speed: Speed) -> List<i16> {
   claim result.size == samples.size * 100 / speed
-  claim result == Job { input: samples, scale: Scale(rate), speed }.slowed()
+  claim result
+    == Job { input: samples, scale: Scale(rate), speeds: all_at(speed, samples.size) }.slowed()
   claim terminates
 
   whole.stretch(samples, Scale(rate), speed, whole.section_steps)
@@ -98,7 +99,13 @@ pub fn find_transients(samples: [i16], rate: SampleRate) -> List<Span> {
 }
 
 // Slows one stream. Its buffers are allocated when it's made, and never grow.
-pub unique type Stretcher { input: Buffer, planner: Planner, weights: List<Weight> }
+pub unique type Stretcher {
+  input: Buffer,
+  planner: Planner,
+  weights: List<Weight>,
+  // The speed of the next sample that's pushed.
+  speed: Speed,
+}
   claim @input.capacity() == buffer_blocks * @planner.player.scale.block()
   claim @weights.size == @planner.player.scale.hop()
   claim fade.is_window(@weights)
@@ -110,47 +117,62 @@ pub unique type Stretcher { input: Buffer, planner: Planner, weights: List<Weigh
 spec fn Stretcher.received(self) -> Int { @input.end }
 spec fn Stretcher.written(self) -> Int { @planner.player.written() }
 
-spec fn Stretcher.speed(self) -> Speed { @planner.player.speed }
+// Whether all that has gone in had the speed that's in force.
+spec fn Stretcher.has_one_speed(self) -> Bool { @job().speeds == all_at(@speed, @received()) }
 
 // All that has gone in, and how it's to be slowed.
 internal spec fn Stretcher.job(self) -> Job { @planner.player.job(@input.whole) }
 
 spec fn Stretcher.follows(self, before: Stretcher, input_size: Int, output_size: Int) -> Bool {
-  @speed() == before.speed()
+  @speed == before.speed
+    and (@has_one_speed() or not before.has_one_speed())
     and @received() == before.received() + input_size
     and @written() == before.written() + output_size
 }
 
 pub fn Stretcher.new(rate: SampleRate, speed: Speed) -> Stretcher {
-  claim result.received() == 0 and result.written() == 0 and result.speed() == speed
-  claim result.job() == Job { input: [], scale: Scale(rate), speed }
+  claim result.received() == 0 and result.written() == 0 and result.speed == speed
+  claim result.has_one_speed()
+  claim result.job() == Job { input: [], scale: Scale(rate), speeds: [] }
   claim result.job().ready() == []
   claim terminates
 
   lengths = Scale(rate)
   Stretcher {
     input: Buffer(buffer_blocks * lengths.block()),
-    planner: Planner(lengths, speed),
+    planner: Planner(lengths),
     weights: fade.rising_weights(lengths),
+    speed,
   }
+}
+
+// Sets the speed from the next sample that's pushed. Input that's held back keeps its own.
+pub fn Stretcher.set_speed(edit self, speed: Speed) {
+  claim @speed == speed and @job() == (old self).job()
+  claim @received() == old @received() and @written() == old @written()
+  claim never allocates
+  claim terminates
+
+  @speed = speed
 }
 
 // Takes the next chunk of input, of any size, and appends whatever output is ready to `out`.
 pub fn Stretcher.push(edit self, chunk: [i16], edit out: List<i16>) {
   claim @follows(old self, chunk.size, out.size - old out.size)
-  claim @job() == Job { ..(old self).job(), input: (old self).job().input + chunk }
+  claim @job() == (old self).job().then(chunk, @speed)
   claim gains_alike(out, old out, @job().ready(), (old self).job().ready())
   claim terminates
 
   var at = 0
   while at < chunk.size {
-    invariant @job() == Job { ..(old self).job(), input: (old self).job().input + chunk[..at] }
+    invariant @job() == (old self).job().then(chunk[..at], @speed)
     decreases chunk.size - at
 
     keep_from = @planner.player.oldest_needed()
     piece = chunk[at..].first_items(@input.capacity() - (@input.end - keep_from))
     spec before = @input.whole
     @input.add(piece, keep_from)
+    @planner.schedule_input(piece.size, @speed)
     proof planner.waiting_is_ready(@planner, before)
     proof planner.planner_keeps_track(@planner, before, @input.whole)
     at += piece.size
@@ -164,7 +186,11 @@ pub fn Stretcher.push(edit self, chunk: [i16], edit out: List<i16>) {
 
 // Ends the stream, and appends the rest of the output to `out`.
 pub fn Stretcher.finish(take self, edit out: List<i16>) {
-  claim old @written() + out.size - old out.size == old @received() * 100 / old @speed()
+  claim old @written() + out.size - old out.size == due(@job().speeds, @received())
+  claim if @has_one_speed() {
+    old @written() + out.size - old out.size == @received() * 100 / @speed
+  }
+
   claim gains_alike(out, old out, @job().slowed(), @job().ready())
   claim terminates
 

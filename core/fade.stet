@@ -23,6 +23,7 @@ pub fn rising_weights(scale: Scale) -> List<Weight> {
 
   hop = scale.hop()
   var weights = List<Weight>()
+  weights.reserve_exact(hop)
   for i in 0..hop {
     invariant weights.size == i and every k in 0..i { weights[k] == mixing.weight(k, hop) }
 

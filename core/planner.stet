@@ -5,8 +5,9 @@ part proofs/planner
 
 import ../model/detecting
 import ../model/mixing { gains_alike }
+import ../model/pacing { all_at, due }
 import ../model/playing { Job }
-import ./buffer { Span, Window }
+import ./buffer { Span, Window, max_position }
 import ./fade { Weight }
 import ./player { Player }
 import ./scale { Scale }
@@ -23,14 +24,27 @@ pub unique type Planner {
   claim @detector.scale == @player.scale
   claim @player.can_reach(@ahead()) and @ahead().end <= @detector.horizon()
   claim if @transient is some(span) { span.start < span.end }
+  claim @ahead().end % @player.scale.block() == 0
+  claim @detector.position <= @player.schedule.end
 
-pub fn Planner.new(scale: Scale, speed: Speed) -> Planner {
-  claim result.player.written() == 0 and result.player.speed == speed
+pub fn Planner.new(scale: Scale) -> Planner {
+  claim result.player.written() == 0 and result.player.schedule.end == 0
   claim result.player.scale == scale and result.detector.position == 0
   claim result.player.sources == []
   claim every input: List<i16> { result.tracks(input) }
 
-  Planner { detector: Detector(scale), player: Player(scale, speed) }
+  Planner { detector: Detector(scale), player: Player(scale) }
+}
+
+// Gives the next `count` samples of input their speed. That comes before any step that reads them.
+pub fn Planner.schedule_input(edit self, count: Size, speed: Speed) {
+  proved require @player.schedule.end + count <= max_position
+  claim identical(self, Planner { ..old self, player: @player })
+  claim @player.is_rescheduled(old @player)
+  claim @player.schedule.speeds == old @player.schedule.speeds + all_at(speed, count)
+  claim if old @player.schedule.end == 0 { @player.schedule.reaches_back(0) }
+
+  @player.schedule_input(count, speed)
 }
 
 // The next transient, or the earliest place where one could start.
@@ -38,10 +52,8 @@ pub spec fn Planner.ahead(self) -> Span {
   @transient else Span { start: @detector.horizon(), end: @detector.horizon() }
 }
 
-// Whether the input holds all that's still needed.
-pub spec fn Planner.can_read(self, input: Window) -> Bool {
-  input.start <= @player.oldest_needed() and @detector.position <= input.end()
-}
+// Whether the input and the schedule hold all that's still needed.
+pub spec fn Planner.can_read(self, input: Window) -> Bool { @player.can_read(input) }
 
 // Whether it's in a state that this input leads to.
 pub spec fn Planner.tracks(self, input: [i16]) -> Bool {
@@ -154,7 +166,8 @@ pub fn Planner.finish(take self, input: Window, weights: [Weight], edit out: Lis
   proved require @tracks(input.whole)
   proved require weights.size == @player.scale.hop()
   proved require fade.is_window(weights)
-  claim old @player.written() + out.size - old out.size == input.end() * 100 / old @player.speed
+  claim old @player.written() + out.size - old out.size
+    == due(old @player.schedule.speeds, input.end())
   claim gains_alike(
     out,
     old out,

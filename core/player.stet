@@ -6,18 +6,20 @@
 
 import ../model/detecting { Part }
 import ../model/mixing { Source, gains_alike, render }
+import ../model/pacing { all_at, due, owed }
 import ../model/playing { Job, Progress }
 import ./buffer { Span, Window, max_position }
 import ./fade { Weight }
 import ./scale { Scale }
+import ./schedule { Schedule }
 import ./search { Search }
-import ./speeds { Speed, added_length }
+import ./speeds { Speed }
 import ./step { Step }
 import ./transients { part_of }
 
 pub type Player {
   pub readonly scale: Scale,
-  pub readonly speed: Speed,
+  pub readonly schedule: Schedule,
   // The input that follows on from the output so far.
   pub readonly cursor: Size = 0,
   // How much longer the output is than the input before the cursor.
@@ -30,12 +32,15 @@ pub type Player {
 }
   claim @earliest >= @scale.hop() and @cursor <= @earliest + @scale.reach() + @scale.hop()
   claim @sources.size == @cursor + @added
+  claim @schedule.scale == @scale
 
 // The number of samples that have been output.
 pub spec fn Player.written(self) -> Int { @cursor + @added }
 
 // The player in the model's terms.
-pub spec fn Player.job(self, input: [i16]) -> Job { Job { input, scale: @scale, speed: @speed } }
+pub spec fn Player.job(self, input: [i16]) -> Job {
+  Job { input, scale: @scale, speeds: @schedule.speeds }
+}
 
 pub spec fn Player.progress(self) -> Progress {
   Progress { sources: @sources, cursor: @cursor, earliest: @earliest }
@@ -54,12 +59,21 @@ pub spec fn Player.oldest_playable(self) -> Int { min(@cursor, @earliest) }
 // None of the span has been played, and the output is no longer than the input up to its end should
 // become.
 pub spec fn Player.can_reach(self, span: Span) -> Bool {
-  @cursor <= span.start and span.end <= max_position and @added <= added_length(span.end, @speed)
+  @cursor <= span.start and span.end <= @schedule.end and @added <= owed(@schedule.speeds, span.end)
 }
 
-// The same, and the input holds all that's still needed, up to the span's end.
+// Whether the input and the schedule hold all that's still needed.
+pub spec fn Player.can_read(self, input: Window) -> Bool {
+  input.start <= @oldest_needed()
+    and @schedule.end == input.end()
+    and @schedule.reaches_back(input.start)
+}
+
+// Both of those, for a span that ends with a block or with the input.
 pub spec fn Player.can_play(self, input: Window, span: Span) -> Bool {
-  @can_reach(span) and input.start <= @oldest_needed() and span.end <= input.end()
+  @can_reach(span)
+    and @can_read(input)
+    and (span.end % @scale.block() == 0 or span.end == input.end())
 }
 
 // Whether it's in a state that this input leads to.
@@ -68,17 +82,35 @@ pub spec fn Player.tracks(self, input: [i16]) -> Bool { @search.tracks(input, @s
 // Every sample that's output is counted, and nothing that was given up is needed again.
 pub spec fn Player.follows(self, before: Player, output_size: Int) -> Bool {
   @scale == before.scale
-    and @speed == before.speed
+    and identical(@schedule, before.schedule)
     and @written() == before.written() + output_size
     and @oldest_playable() >= before.oldest_playable()
     and @oldest_needed() >= before.oldest_needed()
 }
 
-pub fn Player.new(scale: Scale, speed: Speed) -> Player {
+// Whether nothing but the schedule has changed.
+pub spec fn Player.is_rescheduled(self, before: Player) -> Bool {
+  @scale == before.scale
+    and @progress() == before.progress()
+    and @added == before.added
+    and identical(@search, before.search)
+}
+
+pub fn Player.new(scale: Scale) -> Player {
   claim every input: List<i16> { result.tracks(input) }
 
   // The search compares the hop before a landing too, so nothing lands in the first hop.
-  Player { scale, speed, earliest: scale.hop() }
+  Player { scale, schedule: Schedule(scale), earliest: scale.hop() }
+}
+
+// Gives the next `count` samples of input their speed.
+pub fn Player.schedule_input(edit self, count: Size, speed: Speed) {
+  proved require @schedule.end + count <= max_position
+  claim @is_rescheduled(old self)
+  claim @schedule.speeds == old @schedule.speeds + all_at(speed, count)
+  claim if old @schedule.end == 0 { @schedule.reaches_back(0) }
+
+  @schedule.add(count, speed)
 }
 
 // The input before this position won't be read again.
@@ -129,7 +161,7 @@ pub fn Player.play_to_end(
   proved require weights.size == @scale.hop()
   proved require fade.is_window(weights)
   proved require @tracks(input.whole)
-  claim old @written() + out.size - old out.size == input.end() * 100 / old @speed
+  claim old @written() + out.size - old out.size == due(@schedule.speeds, input.end())
   claim out[old out.size + start + @added - old @written()..].starts_with(
     input.between(start, input.end())
   )
@@ -141,7 +173,7 @@ pub fn Player.play_to_end(
   claim gains_alike(
     out,
     old out,
-    @sound(input.whole) + mixing.silence(input.end() * 100 / @speed - @written()),
+    @sound(input.whole) + mixing.silence(due(@schedule.speeds, input.end()) - @written()),
     (old self).sound(input.whole),
   )
 
@@ -159,7 +191,7 @@ pub fn Player.play_to_end(
   proof unfold @job(input.whole).approach(@progress(), part_of(rest), @scale.hop())
   @step_through(rest).play(input, weights, edit out)
   prove gains_alike(out, old out, @sound(input.whole), (old self).sound(input.whole))
-  out.grow_by(added_length(input.end(), @speed) - @added, 0)
+  out.grow_by(@schedule.owed(input.end()) - @added, 0)
 }
 
 // Copies hops until one has to be a jump, or the cursor is within `margin` of `ahead`. Returns none
@@ -184,7 +216,7 @@ fn Player.step(edit self, input: Window, ahead: Span, margin: Int) -> Step? {
   if @cursor + margin > ahead.start { return none }
 
   (hop, start) = (@scale.hop(), @cursor)
-  allowed = added_length(ahead.end, @speed)
+  allowed = @schedule.owed(ahead.end)
   while @cursor + margin <= ahead.start {
     // The hops so far make one run of copied input.
     invariant start <= @cursor and @sources == old @sources + mixing.copied(start, @cursor)
@@ -193,7 +225,7 @@ fn Player.step(edit self, input: Window, ahead: Span, margin: Int) -> Step? {
 
     spec (job, before) = (@job(input.whole), @progress())
     @earliest = @earliest_landing(ahead.start, allowed)
-    prove @earliest == max(before.earliest, job.wanted(before.sources.size, part_of(ahead)))
+    prove @earliest == max(before.earliest, job.wanted(before, part_of(ahead)))
     if @cursor > @earliest + @scale.reach() {
       copied = Span { start, end: @cursor }
       landing = @best_landing(input)
@@ -213,16 +245,17 @@ fn Player.step(edit self, input: Window, ahead: Span, margin: Int) -> Step? {
 // Where the next hop should come from. Anywhere up to a search's width after that will do. The next
 // span starts at `span_start`, and by its end `allowed` samples should have been added.
 fn Player.earliest_landing(self, span_start: Size, allowed: Size) -> Size {
-  proved require @cursor <= span_start <= max_position and @added <= allowed <= max_position
+  proved require @cursor <= span_start <= @schedule.end and @added <= allowed <= max_position
+  proved require @schedule.reaches_back(@earliest)
 
   written = @cursor + @added
-  steady = written * @speed / 100
 
   // The cursor waits in the last gap before the span, until copying on from there would reach the
   // span's end on time.
   waiting = span_start - @scale.gap()
+  steady = @schedule.steady(written, @earliest, min(@cursor, waiting))
   on_time = written - allowed
-  wanted = max(min(steady, waiting), on_time)
+  wanted = max(steady, on_time)
 
   longest_jump = @scale.reach() + @scale.hop()
   max(wanted, max(@earliest, @cursor - longest_jump))

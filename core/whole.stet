@@ -3,6 +3,7 @@
 
 import parallel
 import ../model/mixing { Source }
+import ../model/pacing { all_at }
 import ../model/playing { Job }
 import ./buffer { Window }
 import ./fade { Weight }
@@ -18,12 +19,13 @@ type SectionSize = Int where 1 <= it <= section_steps
 
 pub fn stretch(samples: [i16], scale: Scale, speed: Speed, section: SectionSize) -> List<i16> {
   claim result.size == samples.size * 100 / speed
-  claim result == Job { input: samples, scale, speed }.slowed()
+  claim result == Job { input: samples, scale, speeds: all_at(speed, samples.size) }.slowed()
   claim terminates
 
   input = Window(samples)
   weights = fade.rising_weights(scale)
-  var plan = Planner(scale, speed), out = List<i16>()
+  var plan = Planner(scale), out = List<i16>()
+  plan.schedule_input(samples.size, speed)
   out.reserve_exact(samples.size + speeds.added_length(samples.size, speed))
 
   // A step is seldom shorter than a hop, so a shorter input is no more than a section or two.
@@ -31,7 +33,8 @@ pub fn stretch(samples: [i16], scale: Scale, speed: Speed, section: SectionSize)
     var ready = List<Step>(), next = List<Step>()
     plan_section(edit plan, input, section, edit ready)
     while not ready.is_empty() {
-      invariant plan.can_read(input) and plan.player.scale == scale and plan.player.speed == speed
+      invariant plan.can_read(input) and plan.player.scale == scale
+      invariant plan.player.schedule.speeds == all_at(speed, samples.size)
 
       // What has been played, and then the section that's ready, is all that has been planned.
       invariant out + mixing.render(samples, sources_of(ready, scale.hop()))

@@ -7,10 +7,16 @@ import ../core/speeds { Speed }
 import ./detecting { Part, are_in_order, detection, horizon }
 import ./matching { best_match }
 import ./mixing { Source, copied, faded, render }
+import ./pacing
 import ./sound { piece }
 
-// A recording, and how it's to be slowed.
-pub spec data Job { input: List<i16>, scale: Scale, speed: Speed }
+// A recording, and the speed of each of its samples.
+pub spec data Job { input: List<i16>, scale: Scale, speeds: List<Speed> }
+
+// The same with more input, all at one speed.
+pub spec fn Job.then(self, more: [i16], speed: Speed) -> Job {
+  Job { input: @input + more, scale: @scale, speeds: @speeds + pacing.all_at(speed, more.size) }
+}
 
 // The output so far, the input that follows on from it, and the earliest place where a jump may
 // land.
@@ -24,7 +30,7 @@ pub spec fn Job.slowed(self) -> [Int] {
 }
 
 pub spec fn Job.sources(self) -> [Source] { @passed(@parts()).sources }
-pub spec fn Job.silence(self) -> Int { @input.size * 100 / @speed - @sources().size }
+pub spec fn Job.silence(self) -> Int { @due(@input.size) - @sources().size }
 
 // The part of the output that's settled even if more input is to come.
 pub spec fn Job.ready(self) -> [Int] {
@@ -72,7 +78,10 @@ pub spec fn Job.waiting(self, parts: [Part], position: Int) -> Progress {
 }
 
 // How many samples longer the input before a position should become.
-pub spec fn Job.owed(self, position: Int) -> Int { position * 100 / @speed - position }
+pub spec fn Job.owed(self, position: Int) -> Int { pacing.owed(@speeds, position) }
+
+// Where a position is due in the output.
+pub spec fn Job.due(self, position: Int) -> Int { position + @owed(position) }
 
 // Plays hops until the cursor is within `margin` of a part.
 pub spec fn Job.approach(self, from: Progress, part: Part, margin: Int) -> Progress {
@@ -87,7 +96,7 @@ pub spec fn Job.approach(self, from: Progress, part: Part, margin: Int) -> Progr
 // Copies a hop, or fades back to a similar frame if the cursor has run too far ahead.
 pub spec fn Job.hop(self, from: Progress, part: Part) -> Progress {
   (size, cursor) = (@scale.hop(), from.cursor)
-  earliest = max(from.earliest, @wanted(from.sources.size, part))
+  earliest = max(from.earliest, @wanted(from, part))
   if cursor <= earliest + @scale.reach() {
     return Progress {
       sources: from.sources + copied(cursor, cursor + size),
@@ -104,10 +113,11 @@ pub spec fn Job.hop(self, from: Progress, part: Part) -> Progress {
   }
 }
 
-// Where the cursor should be once so many samples are written. It keeps to the speed, but waits in
-// the gap before the next part until copying on from there would reach that part's end on time.
-pub spec fn Job.wanted(self, written: Int, part: Part) -> Int {
-  max(min(written * @speed / 100, part.start - @scale.gap()), written - @owed(part.end))
+// Where the cursor should be by now. It keeps to the speeds, but waits in the gap before the next
+// part until copying on from there would reach that part's end on time.
+pub spec fn Job.wanted(self, from: Progress, part: Part) -> Int {
+  (written, limit) = (from.sources.size, min(from.cursor, part.start - @scale.gap()))
+  max(pacing.steady(@speeds, @scale, written, from.earliest, limit), written - @owed(part.end))
 }
 
 // The middle of the frame that's most like the cursor's, at least a quarter of a hop before it.
@@ -165,12 +175,10 @@ pub spec fn Progress.follows(self, before: Progress, end: Int) -> Bool {
     and @added() >= before.added()
 }
 
-// Whether the output is no further on than the speed has the cursor be.
-pub spec fn Job.is_steady(self, progress: Progress) -> Bool {
-  progress.sources.size * @speed / 100 <= progress.cursor
-}
-
 // Whether a job is the same as another, but with more input.
 pub spec fn Job.extends(self, job: Job) -> Bool {
-  @scale == job.scale and @speed == job.speed and job.input.is_prefix_of(@input)
+  @scale == job.scale
+    and job.input.is_prefix_of(@input)
+    and job.speeds.is_prefix_of(@speeds)
+    and job.input.size <= job.speeds.size
 }

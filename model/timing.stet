@@ -32,7 +32,7 @@ pub spec fn leave_a_gap(parts: [Part], position: Int, scale: Scale) -> Bool {
 proof fn part_ends_on_time(job: Job, earlier: [Part], part: Part) {
   require are_in_order(earlier, part.start), part.start <= part.end <= job.input.size
 
-  spec early = part.end * 100 / job.speed - job.passed(earlier + [part]).sources.size
+  spec early = job.due(part.end) - job.passed(earlier + [part]).sources.size
   claim early >= 0
   claim if leave_a_gap(earlier, part.start, job.scale) { early <= job.scale.reach() }
 
@@ -57,7 +57,7 @@ pub proof fn transient_ends_on_time(job: Job, i: Int) {
   require 0 <= i < job.closed().size
 
   spec part = job.closed()[i]
-  spec early = part.end * 100 / job.speed - (job.place(i) + part.end - part.start)
+  spec early = job.due(part.end) - (job.place(i) + part.end - part.start)
   claim early >= 0
   claim if leave_a_gap(job.closed()[..i], part.start, job.scale) { early <= job.scale.reach() }
 
@@ -122,7 +122,9 @@ pub proof fn stream_waits_near_the_tail(job: Job) {
 }
 
 proof fn full_speed_never_jumps(job: Job, from: Progress, part: Part) {
-  require job.speed == 100, from.cursor >= 0, from.sources == copied(0, from.cursor)
+  require job.speeds.all(speed => speed == 100),
+    from.cursor >= 0,
+    from.sources == copied(0, from.cursor)
 
   spec to = job.approach(from, part, job.scale.hop())
   claim to.sources == copied(0, to.cursor)
@@ -135,7 +137,7 @@ proof fn full_speed_never_jumps(job: Job, from: Progress, part: Part) {
 }
 
 pub proof fn full_speed_copies(job: Job, earlier: [Part], part: Part) {
-  require job.speed == 100,
+  require job.speeds.all(speed => speed == 100),
     are_in_order(earlier, part.start),
     part.start <= part.end <= job.input.size
   claim job.passed(earlier + [part]).sources == copied(0, part.end)

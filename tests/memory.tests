@@ -2,6 +2,7 @@
 
 import sim
 import slowspeech { Stretcher, stretch, stretched_size }
+import ./changes { by_turns, each_speed, push_in_chunks }
 import ./sounds { phrase, tone }
 
 test "apart from its output, stretch needs under 100 KB" {
@@ -24,4 +25,12 @@ test "and nothing after that, if there's room for the output" {
   expect sim.bytes_allocated(() => {
     for chunk in input.chunks(size) { stretcher.push(chunk, edit out) }
   }) == 0
+}
+
+test "even if the speed changes at every sample" {
+  input = phrase(16_000, 120.0).repeat(5).first_items(114_000)
+  speeds = each_speed(input.size, 75, by_turns([75, 76], input.size))
+  var stretcher = Stretcher(16_000, 75), out = List<i16>()
+  out.reserve(2 * input.size)
+  expect sim.bytes_allocated(() => push_in_chunks(edit stretcher, input, speeds, 1, edit out)) == 0
 }

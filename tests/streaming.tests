@@ -1,7 +1,8 @@
 // What a Stretcher gives out, and when, however its input is cut.
 
 import random
-import slowspeech { Speed, Stretcher, stretch }
+import slowspeech { Speed, Stretcher, output_position, stretch }
+import ./changes { Moves, changes_of, streamed }
 import ./sounds { Piece, Pieces, clicks, phrase, render, tone }
 
 // Lengths are in units of about 0.25 ms. A Stretcher's buffer holds 2,048 of them.
@@ -56,12 +57,36 @@ test "nor at any rate that has vector code of its own" {
   expect_same_in_chunks(each(1, 2), each(2, 3, 4, 6, 8, 12, 24), each(50, 83))
 }
 
+test "nor do they if the speed changes" (seed: u32, speed: Speed, moves: Moves, size: u8) {
+  var rng = random.new(seed)
+  (input, changes) = (long_sound(edit rng, 2), changes_of(moves))
+  out = streamed(input, 8000, speed, changes, input.size)
+  expect out.size == output_position(input.size, speed, changes)
+  expect streamed(input, 8000, speed, changes, 1 + Int(size)) == out
+}
+
 test "what the list already held is kept" (pieces: Pieces, held: List<i16>, speed: Speed) {
   input = render(pieces)
   var stretcher = Stretcher(8000, speed), out = held
   for chunk in input.chunks(700) { stretcher.push(chunk, edit out) }
   stretcher.finish(edit out)
   expect out == held + stretch(input, 8000, speed)
+}
+
+test "only the last speed that's set before a sample counts" (pieces: Pieces, others: [Speed]) {
+  input = render(pieces)
+  var stretcher = Stretcher(8000, 90), out = List<i16>()
+  for chunk in input.chunks(300) {
+    stretcher.set_speed(60)
+    stretcher.push(chunk, edit out)
+    for speed in others {
+      stretcher.set_speed(speed)
+      stretcher.push([], edit out)
+    }
+  }
+
+  stretcher.finish(edit out)
+  expect out == stretch(input, 8000, 60)
 }
 
 // The most input that's ever waiting, in ms. At full speed, it's what went in and hasn't come out.

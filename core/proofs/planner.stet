@@ -74,8 +74,7 @@ proof fn last_hops_are_right(job: Job) {
   spec sources =
     job.approach(job.waiting(closed, tail.start), tail, job.scale.hop()).through(tail).sources
   claim job.slowed()
-    == mixing.render(job.input, sources)
-      + mixing.silence(job.input.size * 100 / job.speed - sources.size)
+    == mixing.render(job.input, sources) + mixing.silence(job.due(job.input.size) - sources.size)
 
   detecting.transients_are_in_order(job.input, job.scale, job.input.size / job.scale.block())
   playing.waiting_leads_on(job, closed, tail.start, tail, job.scale.hop())

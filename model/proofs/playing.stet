@@ -39,7 +39,7 @@ pub proof fn passed_stays_before(job: Job, parts: [Part], next: Part) {
   require are_in_order(parts, next.start), next.start <= next.end <= job.input.size
 
   spec progress = job.passed(parts)
-  claim job.is_before(progress, next) and job.is_steady(progress)
+  claim job.is_before(progress, next)
   claim lie_between(progress.sources, 0, 0, progress.cursor)
   claim progress.cursor == (parts.last()?.end else 0) == progress.oldest()
   claim progress.earliest == max(progress.cursor, job.scale.hop())
@@ -53,13 +53,13 @@ pub proof fn passed_stays_before(job: Job, parts: [Part], next: Part) {
   }
 }
 
+// Over a gap before a part, keeping to the speeds is enough to reach its end in time.
 proof fn far_part_changes_nothing(job: Job, from: Progress, part: Part) {
-  require job.is_steady(from),
-    0 <= from.cursor <= part.start - job.scale.gap(),
-    part.start <= part.end
-  claim job.wanted(from.sources.size, part) == from.sources.size * job.speed / 100 by {
-    cases job.speed
-  }
+  require 0 <= from.cursor <= part.start - job.scale.gap(), part.start <= part.end
+  require from.added() <= job.owed(part.end), part.end <= job.speeds.size
+
+  spec steady = pacing.steady(job.speeds, job.scale, from.sources.size, from.earliest, from.cursor)
+  claim job.wanted(from, part) == steady
 }
 
 // A hop that's over a gap before the next part doesn't depend on where that is, so a stream can
@@ -73,7 +73,7 @@ pub proof fn early_hops_are_right(
 ) {
   spec soonest = Part { start: position, end: position }
 
-  require job.is_before(from, soonest), job.is_steady(from), position <= part.start <= part.end
+  require job.is_before(from, soonest), position <= part.start <= part.end
   require job.scale.hop() <= margin <= job.scale.gap()
 
   claim job.approach(job.approach(from, soonest, job.scale.gap()), part, margin)
