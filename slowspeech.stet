@@ -49,6 +49,33 @@ pub fn stretch(samples: [i16], rate: SampleRate, speed: Speed) -> List<i16> {
   whole.stretch(samples, Scale(rate), speed, whole.section_steps)
 }
 
+// The same, for a speed that starts at `speed` and then changes. A change that's at the end or past
+// it does nothing.
+pub fn stretch_with_changes(
+  samples: [i16],
+  rate: SampleRate,
+  speed: Speed,
+  changes: Changes,
+) -> List<i16> {
+  spec each_speed = speeds_of(speed, changes, samples.size)
+  claim result.size == due(each_speed, samples.size)
+  claim result == Job { input: samples, scale: Scale(rate), speeds: each_speed }.slowed()
+  claim terminates
+
+  var stretcher = Stretcher(rate, speed), out = List<i16>(), at = 0
+  out.reserve_exact(output_position(samples.size, speed, changes))
+  for change in changes {
+    end = min(change.position, samples.size)
+    stretcher.push(samples[at..end], edit out)
+    stretcher.set_speed(change.speed)
+    at = end
+  }
+
+  stretcher.push(samples[at..], edit out)
+  stretcher.finish(edit out)
+  out
+}
+
 // The number of samples that `size` samples become.
 pub fn stretched_size(size: Size, speed: Speed) -> Int {
   claim result == size * 100 / speed

@@ -2,7 +2,8 @@
 // the transients first, and has no buffers or vector code. Lengths are in units of about 0.25 ms.
 
 import random
-import slowspeech { Span, Speed, find_transients, stretch }
+import slowspeech { Changes, Span, Speed, find_transients, stretch, stretch_with_changes }
+import ./changes { Moves, by_turns, changes_of, each_speed }
 import ./sounds { Pieces, clicks, phrase, render }
 
 fn plain_transients(input: [Int], unit: Int) -> List<(Int, Int)> {
@@ -75,14 +76,47 @@ fn copied_parts(input: [Int], unit: Int) -> List<(Int, Int)> {
   parts
 }
 
-fn plain_stretch(input: [Int], unit: Int, speed: Int) -> List<Int> {
+// Where each position is due. Each sample's 100 / speed is rounded up to 20 decimal places.
+fn plain_due(speeds: [Speed]) -> List<Int> {
+  one: i128 = 100_000_000_000_000_000_000
+  var due: List<Int> = [0], sum: i128 = 0
+  for speed in speeds {
+    sum += (100 * one + speed - 1) / speed
+    due.push(Int(sum / one))
+  }
+
+  due
+}
+
+// Where the speeds have the cursor be, up to a limit. From a gap before the first change, that's
+// the furthest that any block's end calls for.
+fn plain_steady(speeds: [Speed], due: [Int], unit: Int, written: Int, limit: Int) -> Int {
+  if speeds[..limit + 144 * unit].all(speed => speed == speeds[0]) {
+    return min(limit, written * speeds[0] / 100)
+  }
+
+  var end = 0
+  while end < limit and due[end] < written { end += 8 * unit }
+  min(limit, written + end - due[end])
+}
+
+fn plain_stretch(input: [Int], unit: Int, speeds: [Speed]) -> List<Int> {
+  due = plain_due(speeds)
+  is_even = speeds.all(speed => speed == speeds[0])
   hop = 40 * unit
   reach = 64 * unit
   var out = List<Int>(), cursor = 0, earliest = hop
   for (start, end) in copied_parts(input, unit) {
     while cursor + hop <= start {
-      earliest = max(earliest, min(out.size * speed / 100, start - reach - 2 * hop))
-      earliest = max(earliest, out.size + end - end * 100 / speed)
+      waiting = start - reach - 2 * hop
+      if is_even {
+        earliest = max(earliest, min(out.size * speeds[0] / 100, waiting))
+        earliest = max(earliest, out.size + end - end * 100 / speeds[0])
+      } else {
+        earliest = max(earliest, plain_steady(speeds, due, unit, out.size, min(cursor, waiting)))
+        earliest = max(earliest, out.size + end - due[end])
+      }
+
       var landing = cursor
       if cursor > earliest + reach {
         latest = min(earliest + reach, cursor - hop / 4)
@@ -101,7 +135,7 @@ fn plain_stretch(input: [Int], unit: Int, speed: Int) -> List<Int> {
     (cursor, earliest) = (end, end)
   }
 
-  out.grow_to(input.size * 100 / speed, 0)
+  out.grow_to(due[input.size], 0)
   out
 }
 
@@ -111,7 +145,8 @@ fn expect_agreement(input: [i16], rate: Int, speed: Speed) {
   expected =
     plain_transients(wide, unit).map(((start, end)) => Span { start, end: min(end, input.size) })
   expect find_transients(input, rate) == expected
-  expect stretch(input, rate, speed).map(sample => Int(sample)) == plain_stretch(wide, unit, speed)
+  expect stretch(input, rate, speed).map(sample => Int(sample))
+    == plain_stretch(wide, unit, List.filled(input.size, speed))
 }
 
 test "any input agrees with the plain version" (pieces: Pieces, speed: Speed, is_faster: Bool) {
@@ -147,4 +182,20 @@ test "so do the loudest sounds, at each common rate and at some odd ones" {
   }
 
   expect_agreement(input, 4000 * unit, 50)
+}
+
+fn expect_agreement_with(changes: Changes, input: [i16], rate: Int, speed: Speed) {
+  speeds = each_speed(input.size, speed, changes)
+  expect stretch_with_changes(input, rate, speed, changes).map(sample => Int(sample))
+    == plain_stretch(input.map(sample => Int(sample)), (rate + 3999) / 4000, speeds)
+}
+
+test "so does any input whose speed changes" (pieces: Pieces, speed: Speed, moves: Moves) {
+  expect_agreement_with(changes_of(moves), render(pieces), 8000, speed)
+}
+
+test "and a phrase whose speed changes at every sample" {
+  rate = each(8000, 11_025)
+  input = phrase(rate, 130.0)
+  expect_agreement_with(by_turns([50, 100, 61], input.size), input, rate, 50)
 }

@@ -1,0 +1,71 @@
+// What a change of speed does to the sound.
+
+import slowspeech { Speed, find_transients, output_position, stretch, stretch_with_changes }
+import ../demo/speech { Speech, Vowel }
+import ./changes { Moves, by_turns, changes_at, changes_of, streamed }
+import ./sounds { Pieces, phrase, pitch, render, tone }
+
+fn speech(size: Int) -> List<i16> { phrase(16_000, 120.0).repeat(5).first_items(size) }
+
+test "a recording is as long as its passages ask for, and the same from a stream" {
+  (input, changes) = (speech(36_000), changes_at([(16_000, 50), (24_000, 75)]))
+  out = stretch_with_changes(input, 16_000, 100, changes)
+  expect out.size == 48_000 and out[..11_200] == input[..11_200]
+  expect streamed(input, 16_000, 100, changes, each(1, 500, 36_000)) == out
+}
+
+test "changes that are replaced, or past the end, do nothing" {
+  input = speech(8000)
+  changes = changes_at([(0, 100), (4000, 60), (4000, 50), (each(8000, 9000), 90)])
+  out = stretch_with_changes(input, 16_000, 75, changes)
+  expect out.size == 12_000
+  expect out == stretch_with_changes(input, 16_000, 100, changes_at([(4000, 50)]))
+}
+
+test "nor do changes to the speed that's in force" (pieces: Pieces, speed: Speed, moves: Moves) {
+  input = render(pieces)
+  changes = changes_at(changes_of(moves).map(change => (change.position, Int(speed))))
+  expect stretch_with_changes(input, 8000, speed, changes) == stretch(input, 8000, speed)
+}
+
+test "the speed can change at every sample" {
+  (input, changes) = (speech(114_000), by_turns([75, 76], 114_000))
+  out = stretch_with_changes(input, 16_000, 75, changes)
+  expect out.size == 151_000 == output_position(114_000, 75, changes)
+  expect streamed(input, 16_000, 75, changes, 1) == out
+}
+
+test "a transient with a change inside it is heard once, and ends on time" {
+  var input = List.filled(16_000, i16(0))
+  input[8000] = 20_000
+  expect find_transients(input, 16_000).map(span => (span.start, span.end)) == [(7936, 8352)]
+
+  changes = changes_at([(8100, 50)])
+  out = stretch_with_changes(input, 16_000, 100, changes)
+  expect out.size == 23_900 and output_position(8352, 100, changes) == 8604
+  expect out.filter(sample => sample != 0) == [20_000] and out[8000..=8252].has(20_000)
+}
+
+test "a vowel carries on through a change, at its own pitch" {
+  var vowel = Speech(16_000)
+  vowel.vowel(each(Vowel.all), 1125, 120.0, 120.0)
+  input = vowel.samples.map(sample => sample | 1)
+  out = stretch_with_changes(input, 16_000, 50, changes_at([(9000, 75)]))
+  expect out.size == 30_000
+  for middle in [9000, 18_000, 24_000] {
+    expect (pitch(out[middle - 1000..][..2000], 16_000, 120.0) / 120.0 - 1.0).abs() < 0.01
+  }
+
+  // A fade may pass through zero, but it doesn't stay there.
+  for at in 0..30_000 - 256 { expect out[at] != 0 or out[at + 1] != 0 }
+  expect find_transients(out[..30_000 - 256], 16_000).all(span => span.end <= 1100)
+}
+
+test "a tone has no click or hole wherever the speed changes" (speed: Speed, moves: Moves) {
+  out = stretch_with_changes(tone(8000, 130.0, 4000), 8000, speed, changes_of(moves))
+
+  // The tone's steepest step is 2,042, and its peak is 20,000.
+  sound = out[..out.size - 128]
+  for at in 1..sound.size { expect (Int(sound[at]) - sound[at - 1]).abs() <= 2060 }
+  for at in 0..sound.size - 62 by 31 { expect sound[at..][..62].any(sample => sample > 19_500) }
+}
