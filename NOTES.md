@@ -28,5 +28,5 @@ None.
   200 ms, only the first does.
 - The last 4 to 6 ms of the input are always copied once, whether or not they hold a transient.
 - Added silence comes at the very end, even if the last passage is at speed 100.
-- The demo rounds `--from` and `--to` down to a sample, and takes a time past the file's end to be
-  its end. So it only refuses a `--from` for being after a `--to` that was given.
+- The demo rounds `--from` and `--to` down to a sample, and slows only what the file has of that
+  passage. With no `--to`, it refuses a `--from` that's past the file's end.

@@ -1,0 +1,38 @@
+#!/bin/sh
+# Runs the demo on its own phrase, which lasts 1,500 ms at 16 kHz.
+set -e
+stet build demo/main.stet --dev -o tmp/demo-dev
+folder=$(mktemp -d)
+trap 'rm -rf "$folder"' EXIT
+tmp/demo-dev say "$folder/in.wav"
+
+slow() {
+  rm -f "$folder/out.wav"
+  tmp/demo-dev slow "$folder/in.wav" "$folder/out.wav" --speed 50 "$@" > "$folder/said" 2>&1
+}
+
+becomes() {
+  ms=$1
+  shift
+  slow "$@"
+  grep -qx "1500 ms became $ms ms" "$folder/said"
+  test "$(wc -c < "$folder/out.wav")" -eq $((44 + 32 * ms))
+}
+
+is_refused() {
+  if slow "$@"; then exit 1; fi
+  grep -q -e "--from is after --to" "$folder/said"
+  test ! -e "$folder/out.wav"
+}
+
+becomes 3000
+becomes 2000 --from 500 --to 1000
+becomes 1800 --to 300
+becomes 1900 --from 1100
+becomes 1900 --from 1100 --to 70000000000000000
+becomes 1500 --from 700 --to 700
+cmp "$folder/in.wav" "$folder/out.wav"
+
+is_refused --from 1000 --to 500
+is_refused --from 3000 --to 2000
+is_refused --from 1501
