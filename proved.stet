@@ -6,10 +6,13 @@ import ./core/transients { part_of }
 import ./model/detecting
 import ./model/hearing { is_heard_once }
 import ./model/mixing { render, silence }
-import ./model/pacing { all_at }
+import ./model/pacing { all_at, speeds_of }
 import ./model/playing { Job, lie_between, reached }
 import ./model/timing
-import ./slowspeech { SampleRate, Span, Speed, Stretcher, find_transients, stretch }
+import ./slowspeech {
+  Changes, SampleRate, Span, Speed, Stretcher, find_transients, output_position, stretch,
+  stretch_with_changes,
+}
 
 // How many samples last for so many milliseconds. That's exact if the rate is a multiple of 4 kHz,
 // and other rates are rounded up to one.
@@ -46,6 +49,63 @@ pub fn in_chunks(
   stretcher.finish(edit out)
 }
 
+// The same for a stream whose speed is set before each chunk. The output is that of any list of
+// changes that gives each sample the same speed.
+pub fn in_chunks_at_speeds(
+  samples: [i16],
+  chunks: [(Size, Speed)],
+  rate: SampleRate,
+  speed: Speed,
+  changes: Changes,
+) -> List<i16> {
+  spec given = chunks.flat_map(chunk => all_at(chunk.1, chunk.0))
+
+  proved require given == speeds_of(speed, changes, samples.size)
+  claim if stretch_with_changes(samples, rate, speed, changes) returns whole { result == whole }
+
+  var stretcher = Stretcher(rate, speed), out = List<i16>(), at = 0
+  for i, chunk in chunks {
+    invariant 0 <= at <= samples.size
+    invariant stretcher.job().speeds
+      == chunks[..i].flat_map(chunk_so_far => all_at(chunk_so_far.1, chunk_so_far.0))
+    invariant stretcher.job().speeds.size == at
+    invariant stretcher.job().input == samples[..at] and stretcher.job().scale == Scale(rate)
+    invariant out == stretcher.job().ready()
+
+    stretcher.set_speed(chunk.1)
+    stretcher.push(samples[at..][..chunk.0], edit out)
+    at += chunk.0
+  }
+
+  prove stretcher.job().input == samples and stretcher.job().speeds == given
+  stretcher.finish(edit out)
+  out
+}
+
+// So the rules below, which are for any list of changes, cover `stretch` and `stretched_size` too.
+pub proof fn no_change_is_one_speed(samples: [i16], rate: SampleRate, speed: Speed, at: Size) {
+  claim if stretch(samples, rate, speed) returns out
+      and stretch_with_changes(samples, rate, speed, []) returns changed {
+    out == changed
+  }
+
+  spec speeds = speeds_of(speed, [], samples.size)
+  claim if at <= samples.size { at + pacing.owed(speeds, at) == at * 100 / speed }
+
+  prove speeds == all_at(speed, samples.size)
+  if at <= samples.size { pacing.one_speed_is_exact(speeds, at, speed) }
+}
+
+// `output_position` says where the rules below take a position to be due.
+pub proof fn positions_are_due(size: Size, speed: Speed, changes: Changes, at: Size) {
+  require at <= size
+  claim if output_position(at, speed, changes) returns due {
+    due == at + pacing.owed(speeds_of(speed, changes, size), at)
+  }
+
+  pacing.owed_is_kept(speeds_of(speed, changes, at), speeds_of(speed, changes, size), at)
+}
+
 // No sudden rise is left out, whatever comes before or after it. If block `n` is one, then each
 // sample from 4 ms before it to 20 ms after it is in a span that `find_transients` reports.
 pub proof fn every_rise_is_marked(samples: [i16], rate: SampleRate, n: Size, at: Size) {
@@ -64,9 +124,20 @@ pub proof fn every_rise_is_marked(samples: [i16], rate: SampleRate, n: Size, at:
 // Each span that `find_transients` reports is in the output unchanged, and after the one before it.
 // Every other sample is made of input from before the span if it's earlier, and from after the span
 // if it's later, so no part of a transient is repeated or blended in anywhere.
-pub proof fn transients_are_heard_once(samples: [i16], rate: SampleRate, speed: Speed, i: Size) {
-  spec job = Job { input: samples, scale: Scale(rate), speeds: all_at(speed, samples.size) }
-  claim if stretch(samples, rate, speed) returns out
+pub proof fn transients_are_heard_once(
+  samples: [i16],
+  rate: SampleRate,
+  speed: Speed,
+  changes: Changes,
+  i: Size,
+) {
+  spec job = Job {
+    input: samples,
+    scale: Scale(rate),
+    speeds: speeds_of(speed, changes, samples.size),
+  }
+
+  claim if stretch_with_changes(samples, rate, speed, changes) returns out
       and find_transients(samples, rate) returns spans
       and i < spans.size {
     (span, at) = (spans[i], job.place(i))
@@ -99,8 +170,18 @@ pub proof fn only_long_runs_are_crowded(samples: [i16], rate: SampleRate, i: Siz
 // The output is made of input, and then at most 16 ms of silence. There can be more if the clip
 // ends within 42 ms of a crowded span. Otherwise only a clip of under 288 ms can have more, and
 // only if it's under 52 ms or its one transient starts in its first 46 ms.
-pub proof fn little_silence_is_added(samples: [i16], rate: SampleRate, speed: Speed) {
-  spec job = Job { input: samples, scale: Scale(rate), speeds: all_at(speed, samples.size) }
+pub proof fn little_silence_is_added(
+  samples: [i16],
+  rate: SampleRate,
+  speed: Speed,
+  changes: Changes,
+) {
+  spec job = Job {
+    input: samples,
+    scale: Scale(rate),
+    speeds: speeds_of(speed, changes, samples.size),
+  }
+
   claim job.slowed() == render(samples, job.sources()) + silence(job.silence())
   claim lie_between(job.sources(), 0, 0, samples.size) and job.silence() >= 0
   claim if find_transients(samples, rate) returns spans and job.silence() > ms(16, rate) {
@@ -117,32 +198,51 @@ pub proof fn little_silence_is_added(samples: [i16], rate: SampleRate, speed: Sp
   timing.tail_is_near_the_end(job)
 }
 
-// A transient ends when the speed says that it should, or up to 16 ms sooner, unless it's crowded
+// A transient ends when its end is due, or up to 16 ms sooner, unless it's crowded
 // or within 46 ms of the input's start or 42 ms of its end. So any more silence than that only
 // makes up the time of the input after it.
-pub proof fn transients_end_on_time(samples: [i16], rate: SampleRate, speed: Speed, i: Size) {
-  spec job = Job { input: samples, scale: Scale(rate), speeds: all_at(speed, samples.size) }
+pub proof fn transients_end_on_time(
+  samples: [i16],
+  rate: SampleRate,
+  speed: Speed,
+  changes: Changes,
+  i: Size,
+) {
+  spec job = Job {
+    input: samples,
+    scale: Scale(rate),
+    speeds: speeds_of(speed, changes, samples.size),
+  }
+
   claim if find_transients(samples, rate) returns spans
       and spans.get(i) is some(span)
       and span.start >= ms(46, rate)
       and not is_crowded(spans, i, rate) {
-    early = span.end * 100 / speed - (job.place(i) + span.end - span.start)
+    early = job.due(span.end) - (job.place(i) + span.end - span.start)
     job.silence() <= ms(16, rate) + job.owed(samples.size) - job.owed(span.end)
       and if span.end + ms(42, rate) <= samples.size { 0 <= early <= ms(16, rate) }
   }
 
   timing.silence_is_short(job)
   if i < job.closed().size { timing.transient_ends_on_time(job, i) }
+  if detecting.detection(samples, job.scale).open is some(last) {
+    pacing.owed_grows(job.speeds, min(last.end, samples.size), samples.size)
+  }
 }
 
 // After each push, the output so far is `job.ready()`. That has reached to within 278 ms of the end
 // of the input so far, and to within 42 ms unless a transient has ended in that time or is going
 // on.
-pub proof fn little_is_held_back(samples: [i16], rate: SampleRate, speed: Speed) {
+pub proof fn little_is_held_back(samples: [i16], rate: SampleRate, speed: Speed, changes: Changes) {
   // Every list in a program is this short. The proof is much quicker for being told.
   require samples.size <= Size.max_items()
 
-  spec job = Job { input: samples, scale: Scale(rate), speeds: all_at(speed, samples.size) }
+  spec job = Job {
+    input: samples,
+    scale: Scale(rate),
+    speeds: speeds_of(speed, changes, samples.size),
+  }
+
   spec held_back = samples.size - reached(job.ready_sources())
   claim job.ready() == render(samples, job.ready_sources()) and 0 <= held_back < ms(278, rate)
   claim if find_transients(samples, rate) returns spans

@@ -17,7 +17,7 @@ import ./core/transients { Detector, part_of }
 import ./core/whole
 import ./model/detecting
 import ./model/mixing { gains_alike }
-import ./model/pacing { all_at, due, speeds_of }
+import ./model/pacing { all_at, due, passage_after, speeds_of }
 import ./model/playing { Job }
 
 // Samples per second, from 8,000 to 384,000.
@@ -64,14 +64,31 @@ pub fn stretch_with_changes(
 
   var stretcher = Stretcher(rate, speed), out = List<i16>(), at = 0
   out.reserve_exact(output_position(samples.size, speed, changes))
-  for change in changes {
+  for i, change in changes {
+    invariant at == min(passage_after(speed, changes, i).position, samples.size)
+    invariant stretcher.speed == passage_after(speed, changes, i).speed
+    invariant stretcher.job()
+      == Job { input: samples[..at], scale: Scale(rate), speeds: each_speed[..at] }
+    invariant out == stretcher.job().ready() and out.size == stretcher.written()
+
     end = min(change.position, samples.size)
+    proof if at < end {
+      pacing.passage_has_one_speed(speed, changes, i, end, samples.size)
+    }
+
+    prove each_speed[..at] + all_at(stretcher.speed, end - at) == each_speed[..end]
     stretcher.push(samples[at..end], edit out)
     stretcher.set_speed(change.speed)
     at = end
   }
 
+  proof if at < samples.size {
+    pacing.passage_has_one_speed(speed, changes, changes.size, samples.size, samples.size)
+  }
+
+  prove each_speed[..at] + all_at(stretcher.speed, samples.size - at) == each_speed
   stretcher.push(samples[at..], edit out)
+  prove stretcher.job().input == samples
   stretcher.finish(edit out)
   out
 }
@@ -197,11 +214,11 @@ pub fn Stretcher.push(edit self, chunk: [i16], edit out: List<i16>) {
 
     keep_from = @planner.player.oldest_needed()
     piece = chunk[at..].first_items(@input.capacity() - (@input.end - keep_from))
-    spec before = @input.whole
+    spec (before, waiting) = (@input.whole, @planner)
     @input.add(piece, keep_from)
     @planner.schedule_input(piece.size, @speed)
-    proof planner.waiting_is_ready(@planner, before)
-    proof planner.planner_keeps_track(@planner, before, @input.whole)
+    proof planner.waiting_is_ready(waiting, before)
+    proof planner.planner_keeps_track(waiting, @planner, before, @input.whole)
     at += piece.size
 
     // The next chunk usually follows this one in memory, and can be on its way while we work.
@@ -220,6 +237,10 @@ pub fn Stretcher.finish(take self, edit out: List<i16>) {
 
   claim gains_alike(out, old out, @job().slowed(), @job().ready())
   claim terminates
+
+  proof if @has_one_speed() {
+    pacing.one_speed_is_exact(@job().speeds, @received(), @speed)
+  }
 
   @planner.finish(@input.window(), @weights, edit out)
 }

@@ -32,6 +32,7 @@ pub fn Planner.new(scale: Scale) -> Planner {
   claim result.player.scale == scale and result.detector.position == 0
   claim result.player.sources == []
   claim every input: List<i16> { result.tracks(input) }
+  claim result.is_waiting(0)
 
   Planner { detector: Detector(scale), player: Player(scale) }
 }
@@ -44,7 +45,9 @@ pub fn Planner.schedule_input(edit self, count: Size, speed: Speed) {
   claim @player.schedule.speeds == old @player.schedule.speeds + all_at(speed, count)
   claim if old @player.schedule.end == 0 { @player.schedule.reaches_back(0) }
 
+  spec before = @player.schedule.speeds
   @player.schedule_input(count, speed)
+  proof pacing.owed_is_kept(before, @player.schedule.speeds, @ahead().end)
 }
 
 // The next transient, or the earliest place where one could start.
@@ -130,6 +133,7 @@ pub fn Planner.next_step(edit self, input: Window) -> Step? {
     if @detector.position + @player.scale.block() > input.end() { return none }
     spec before = self
     @transient = @detector.examine(input)
+    proof pacing.owed_grows(@player.schedule.speeds, horizon, @ahead().end)
     proof examining_keeps_course(before, self, input.whole)
   }
 
@@ -138,6 +142,7 @@ pub fn Planner.next_step(edit self, input: Window) -> Step? {
   if @player.step_before(input, span) is some(step) { return step }
   proof unfold @player.job(input.whole).approach(@player.progress(), part_of(span), hop)
   proof unfold @player.job(input.whole).passed(@detector.model(input.whole).closed)
+  proof pacing.owed_grows(@player.schedule.speeds, span.end, @detector.horizon())
   @transient = none
   @player.step_through(span)
 }
@@ -177,6 +182,8 @@ pub fn Planner.finish(take self, input: Window, weights: [Weight], edit out: Lis
 
   proof waiting_is_ready(self, input.whole)
   proof last_hops_are_right(@player.job(input.whole))
+
+  proof pacing.owed_grows(@player.schedule.speeds, @detector.horizon(), input.end())
 
   // A transient that's still open has no gap after it, so it runs on to the end.
   var ending = take @player

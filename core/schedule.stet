@@ -60,24 +60,52 @@ pub fn Schedule.add(edit self, count: Size, speed: Speed) {
 
   if count == 0 { return }
   start = @end
+  spec before = @speeds
   @end += count
   @speeds = proof_only(@speeds + all_at(speed, count))
+  proof pacing.owed_is_kept(before, @speeds, start)
   if @even_size == start {
     if start == 0 or speed == @first_speed {
       (@first_speed, @even_size) = (speed, @end)
       return
     }
 
+    proof pacing.one_speed_is_exact(@speeds, start, @first_speed)
     @length = share(@first_speed) * start
   }
 
   (block, each_share) = (@scale.block(), share(speed))
+  proof holding_is_kept(@recent, before, @speeds, block, @even_size / block, start / block)
   for n in start / block + 1..@end / block + 1 {
+    invariant holds(@recent, @speeds, block, @even_size / block, n - 1)
+
+    prove start < n * block <= @end
+    proof pacing.passage_adds_shares(@speeds, start, n * block, speed)
     length = @length + each_share * (n * block - start)
     @recent[n % kept_blocks] = Int(length / one_sample) - n * block
   }
 
+  proof pacing.passage_adds_shares(@speeds, start, @end, speed)
   @length += each_share * count
+}
+
+proof fn holding_is_kept(
+  recent: [Size],
+  speeds: [Speed],
+  longer: [Speed],
+  block: Int,
+  first: Int,
+  last: Int,
+) {
+  require speeds.is_prefix_of(longer), block > 0, last * block <= speeds.size
+  require holds(recent, speeds, block, first, last)
+  claim holds(recent, longer, block, first, last)
+
+  prove every n in first + 1..=last {
+    pacing.owed(longer, n * block) == pacing.owed(speeds, n * block)
+  } by {
+    pacing.owed_is_kept(speeds, longer, n * block)
+  }
 }
 
 // How many samples longer the input before a position should become. That has to be the end of a
@@ -87,9 +115,18 @@ pub fn Schedule.owed(self, position: Size) -> Size {
   proved require position % @scale.block() == 0 or position == @end
   claim result == pacing.owed(@speeds, position)
 
-  if position <= @even_size { return added_length(position, @first_speed) }
+  if position <= @even_size {
+    proof pacing.one_speed_is_exact(@speeds, position, @first_speed)
+    return added_length(position, @first_speed)
+  }
+
   if position == @end { return Int(@length / one_sample) - position }
-  @recent[position / @scale.block() % kept_blocks]
+  blocks = position / @scale.block()
+  prove blocks * @scale.block() == position
+  prove @even_size / @scale.block() < blocks <= @end / @scale.block()
+  prove @end / @scale.block() - kept_blocks < blocks
+  prove @recent[blocks.floor_mod(kept_blocks)] == pacing.owed(@speeds, blocks * @scale.block())
+  @recent[blocks % kept_blocks]
 }
 
 // The input that should be playing once so many samples are written. It only matters between
@@ -104,6 +141,9 @@ pub fn Schedule.steady(self, written: Size, earliest: Size, limit: Int) -> Int {
   block = @scale.block()
   var blocks = earliest / block + 1
   while blocks * block < limit and blocks * block + @owed(blocks * block) < written {
+    invariant earliest < blocks * block < limit + block
+    invariant pacing.blocks_due(@speeds, block, written, blocks, limit)
+      == pacing.blocks_due(@speeds, block, written, earliest / block + 1, limit)
     decreases limit - blocks * block
 
     blocks += 1

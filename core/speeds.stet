@@ -1,6 +1,6 @@
 // Speeds, changes of speed, and where they make each position of the input due in the output.
 
-import ../model/pacing { due, speeds_of }
+import ../model/pacing { due, passage_after, passage_has_one_speed, shares, speeds_of }
 
 // A percentage of the original speed.
 pub type Speed = Int where 50 <= it <= 100
@@ -15,11 +15,6 @@ pub fn added_length(size: Size, speed: Speed) -> Size {
   claim result <= size and size + result == size * 100 / speed
 
   size * (100 - speed) / speed
-}
-
-pub proof fn added_length_grows(less: Size, more: Size, speed: Speed) {
-  require less <= more
-  claim added_length(less, speed) <= added_length(more, speed)
 }
 
 // Lengths are added up in 2^64ths of a sample, and each sample's share is rounded up. Even 2^56
@@ -37,14 +32,29 @@ pub fn share(speed: Speed) -> i128 {
 pub fn output_position(position: Size, speed: Speed, changes: Changes) -> Int {
   claim result == due(speeds_of(speed, changes, position), position)
 
+  spec speeds = speeds_of(speed, changes, position)
   var passage = Change { position: 0, speed }, length: i128 = 0
-  for change in changes {
-    if change.position >= position { break }
-    length += share(passage.speed) * (change.position - passage.position)
+  for i, change in changes {
+    invariant passage == passage_after(speed, changes, i) and passage.position <= position
+    invariant length == shares(speeds, passage.position)
+
+    proof passage_has_one_speed(speed, changes, i, min(change.position, position), position)
+    if change.position >= position { return Int(passage.extend(length, position) / one_sample) }
+    length = passage.extend(length, change.position)
     passage = change
   }
 
-  Int((length + share(passage.speed) * (position - passage.position)) / one_sample)
+  proof passage_has_one_speed(speed, changes, changes.size, position, position)
+  Int(passage.extend(length, position) / one_sample)
+}
+
+// Adds the passage from a change up to `end` to the length of what came before.
+fn Change.extend(self, length: i128, end: Size) -> i128 {
+  proved require @position <= end and 0 <= length <= 2 * one_sample * @position
+  claim result == length + pacing.share(@speed) * (end - @position)
+  claim 0 <= result <= 2 * one_sample * end
+
+  length + share(@speed) * (end - @position)
 }
 
 pub fn input_position(position: Size, speed: Speed, changes: Changes) -> Size {
@@ -52,13 +62,35 @@ pub fn input_position(position: Size, speed: Speed, changes: Changes) -> Size {
   claim due(speeds, result) <= position < due(speeds, result + 1)
 
   // The longest length that rounds down to the position.
-  var passage = Change { position: 0, speed }, room = one_sample * (position + 1) - 1
-  for change in changes {
-    length = share(passage.speed) * (change.position - passage.position)
-    if length > room { break }
-    room -= length
-    passage = change
+  longest = one_sample * (position + 1) - 1
+  var passage = Change { position: 0, speed }, length: i128 = 0, passed = 0
+  while passed < changes.size and passage.extend(length, changes[passed].position) <= longest {
+    invariant 0 <= passed <= changes.size and passage == passage_after(speed, changes, passed)
+    invariant passage.position <= position and length == shares(speeds, passage.position) <= longest
+    decreases changes.size - passed
+
+    proof passage_has_one_speed(
+      speed,
+      changes,
+      passed,
+      min(changes[passed].position, position + 1),
+      position + 1,
+    )
+    length = passage.extend(length, changes[passed].position)
+    (passage, passed) = (changes[passed], passed + 1)
   }
 
-  passage.position + Int(room / share(passage.speed))
+  found = passage.position + passage.samples_in(longest - length)
+  proof passage_has_one_speed(speed, changes, passed, found, position + 1)
+  proof passage_has_one_speed(speed, changes, passed, found + 1, position + 1)
+  found
+}
+
+// How many samples at a change's speed fit in a length.
+fn Change.samples_in(self, length: i128) -> Size {
+  proved require 0 <= length < one_sample * ((1 << 56) + 1)
+  claim pacing.share(@speed) * result <= length < pacing.share(@speed) * (result + 1)
+  claim one_sample * result <= length
+
+  Int(length / share(@speed))
 }

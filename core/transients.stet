@@ -27,6 +27,7 @@ pub type Detector {
 }
   claim @position <= max_position
   claim @position == @blocks * @scale.block()
+  claim if @open is some(span) { is_whole_blocks(span, @scale.block()) }
   claim if @open is some(span) {
     span.start <= max(0, @position - lead_blocks * @scale.block())
       and span.start < min(span.end, @position)
@@ -34,6 +35,10 @@ pub type Detector {
       and span.end <= @position + hold_blocks * @scale.block()
       and @position - lead_blocks * @scale.block() < span.end + @scale.gap()
   }
+
+spec fn is_whole_blocks(span: Span, block: Int) -> Bool {
+  block > 0 and span.start % block == 0 and span.end % block == 0
+}
 
 // What the model knows after the blocks that have been examined.
 pub spec fn Detector.model(self, input: [i16]) -> Detection { detected(input, @scale, @blocks) }
@@ -58,6 +63,8 @@ pub fn Detector.new(scale: Scale) -> Detector {
 
 // No transient that has yet to be returned starts before this.
 pub fn Detector.horizon(self) -> Size {
+  claim result % @scale.block() == 0 and result <= @position
+
   @open?.start else max(0, @position - lead_blocks * @scale.block())
 }
 
@@ -75,6 +82,7 @@ pub fn Detector.examine(edit self, input: Window) -> Span? {
   claim @position <= old @position + batch_blocks * @scale.block()
   claim @horizon() >= old @horizon()
   claim if result is some(span) { old @horizon() == span.start < span.end <= @horizon() }
+  claim if result is some(span) { span.end % @scale.block() == 0 }
 
   // A transient can only be returned after a batch's last block. One that's open ends the batch
   // when it's due, and one that starts in the batch isn't due until 31 blocks later. Once a rise
@@ -103,6 +111,7 @@ pub fn Detector.examine(edit self, input: Window) -> Span? {
   var open = @open
   for i in rises.trailing_zeros()..min(count, rises.bit_width()) {
     invariant maybe_part(open) == marked(whole, @scale, before, first_block, min(i, count))
+    invariant if open is some(span) { is_whole_blocks(span, block) }
     invariant if open is some(span) {
       span.start <= max(0, start + min(i, count - 1) * block - lead)
         and span.start < min(span.end, end)

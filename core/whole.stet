@@ -25,7 +25,10 @@ pub fn stretch(samples: [i16], scale: Scale, speed: Speed, section: SectionSize)
   input = Window(samples)
   weights = fade.rising_weights(scale)
   var plan = Planner(scale), out = List<i16>()
+  spec empty = plan
   plan.schedule_input(samples.size, speed)
+  proof planner.planner_keeps_track(empty, plan, [], samples)
+  proof pacing.one_speed_is_exact(plan.player.schedule.speeds, samples.size, speed)
   out.reserve_exact(samples.size + speeds.added_length(samples.size, speed))
 
   // A step is seldom shorter than a hop, so a shorter input is no more than a section or two.

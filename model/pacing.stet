@@ -1,5 +1,7 @@
 // When each sample of the input is due in the output, given the speed of every sample.
 
+part proofs/pacing
+
 import ../core/scale { Scale }
 import ../core/speeds { Change, Speed }
 
@@ -7,7 +9,7 @@ import ../core/speeds { Change, Speed }
 pub spec fn share(speed: Speed) -> Int {
   opaque
 
-  claim (1 << 64) <= result <= (2 << 64) and (speed < 100 or result == (1 << 64))
+  claim (1 << 64) <= result <= (2 << 64) and (speed < 100 or result == (1 << 64)) by { cases speed }
 
   (100 * (1 << 64) + speed - 1) / speed
 }
@@ -17,6 +19,7 @@ pub spec fn shares(speeds: [Speed], position: Int) -> Int {
   opaque
 
   decreases position
+  claim max(0, position) * (1 << 64) <= result <= max(0, position) * (2 << 64)
 
   if position <= 0 { return 0 }
   shares(speeds, position - 1) + share(speeds.get(position - 1) else 100)
@@ -28,6 +31,9 @@ pub spec fn due(speeds: [Speed], position: Int) -> Int { shares(speeds, position
 // How many samples longer that is than the input.
 pub spec fn owed(speeds: [Speed], position: Int) -> Int {
   opaque
+
+  claim 0 <= result <= max(0, position)
+  claim if position >= 0 { position + result == due(speeds, position) }
 
   due(speeds, position) - max(0, position)
 }

@@ -4,6 +4,7 @@ import ../core/scale { Scale }
 import ./detecting { Part, are_in_order, detection }
 import ./hearing { parts_are_in_order, parts_are_sorted }
 import ./mixing { copied }
+import ./pacing
 import ./playing { Job, Progress, approach_stays_before, passed_stays_before, reached }
 
 // The cursor only gets past the gap before a part once copying on would reach its end on time.
@@ -132,6 +133,7 @@ proof fn full_speed_never_jumps(job: Job, from: Progress, part: Part) {
   decreases part.start - from.cursor
 
   if from.cursor + job.scale.hop() <= part.start {
+    pacing.full_speed_owes_nothing(job.speeds, 0, max(0, part.end))
     full_speed_never_jumps(job, job.hop(from, part), part)
   }
 }

@@ -58,19 +58,27 @@ pub proof fn waiting_is_ready(planner: Planner, input: [i16]) {
   prove planner.detector.blocks == input.size / job.scale.block()
 }
 
-pub proof fn planner_keeps_track(planner: Planner, input: [i16], longer: [i16]) {
-  require input.is_prefix_of(longer), planner.tracks(input)
-  require planner.is_waiting(input.size), planner.detector.position <= input.size
-  claim planner.tracks(longer) and planner.player.sound(longer) == planner.player.sound(input)
+// More input, and its speeds, leave a planner that was waiting on its course.
+pub proof fn planner_keeps_track(before: Planner, after: Planner, input: [i16], longer: [i16]) {
+  spec (job, closed) = (before.player.job(input), before.detector.model(input).closed)
 
-  spec (job, closed) = (planner.player.job(input), planner.detector.model(input).closed)
-  is_where_the_model_waits(planner, input)
-  transients.detector_keeps_track(planner.detector, input, longer)
-  playing.waiting_is_kept(job, planner.player.job(longer), closed, planner.detector.horizon())
+  require after.player.job(longer).extends(job), before.tracks(input)
+  require before.is_waiting(input.size), before.detector.position <= input.size
+  require identical(after.detector, before.detector), after.transient is none
+  require after.player.is_rescheduled(before.player)
+
+  claim after.tracks(longer) and after.player.sound(longer) == before.player.sound(input)
+
+  is_where_the_model_waits(before, input)
+  transients.detector_keeps_track(before.detector, input, longer)
+  playing.waiting_is_kept(job, after.player.job(longer), closed, before.detector.horizon())
 }
 
 proof fn last_hops_are_right(job: Job) {
   spec (closed, tail) = (job.closed(), job.tail())
+
+  require job.input.size <= job.speeds.size
+
   spec sources =
     job.approach(job.waiting(closed, tail.start), tail, job.scale.hop()).through(tail).sources
   claim job.slowed()

@@ -48,6 +48,7 @@ pub proof fn passed_stays_before(job: Job, parts: [Part], next: Part) {
 
   unfold job.passed(parts)
   if parts.last() is some(last) {
+    pacing.owed_grows(job.speeds, last.end, next.end)
     passed_stays_before(job, parts[..parts.size - 1], last)
     approach_stays_before(job, job.passed(parts[..parts.size - 1]), last, job.scale.hop())
   }
@@ -56,10 +57,14 @@ pub proof fn passed_stays_before(job: Job, parts: [Part], next: Part) {
 // Over a gap before a part, keeping to the speeds is enough to reach its end in time.
 proof fn far_part_changes_nothing(job: Job, from: Progress, part: Part) {
   require 0 <= from.cursor <= part.start - job.scale.gap(), part.start <= part.end
-  require from.added() <= job.owed(part.end), part.end <= job.speeds.size
+  require 0 <= from.added() <= job.owed(part.end), from.earliest >= 0
+  require from.cursor + job.scale.gap() <= job.speeds.size
 
   spec steady = pacing.steady(job.speeds, job.scale, from.sources.size, from.earliest, from.cursor)
   claim job.wanted(from, part) == steady
+
+  pacing.steady_is_in_time(job.speeds, job.scale, from.sources.size, from.earliest, from.cursor)
+  pacing.owed_grows(job.speeds, from.cursor + job.scale.gap(), part.end)
 }
 
 // A hop that's over a gap before the next part doesn't depend on where that is, so a stream can
@@ -74,7 +79,7 @@ pub proof fn early_hops_are_right(
   spec soonest = Part { start: position, end: position }
 
   require job.is_before(from, soonest), position <= part.start <= part.end
-  require job.scale.hop() <= margin <= job.scale.gap()
+  require job.scale.hop() <= margin <= job.scale.gap(), position <= job.speeds.size
 
   claim job.approach(job.approach(from, soonest, job.scale.gap()), part, margin)
     == job.approach(from, part, margin)
@@ -82,6 +87,7 @@ pub proof fn early_hops_are_right(
   decreases position + job.owed(position) - from.sources.size
 
   if from.cursor + job.scale.gap() <= position {
+    pacing.owed_grows(job.speeds, position, part.end)
     far_part_changes_nothing(job, from, soonest)
 
     // Both want the cursor where the speed says, so they take the same hop.
@@ -95,7 +101,7 @@ pub proof fn early_hops_are_right(
 }
 
 pub proof fn waiting_leads_on(job: Job, parts: [Part], position: Int, part: Part, margin: Int) {
-  require are_in_order(parts, position), position <= job.input.size
+  require are_in_order(parts, position), position <= job.input.size, position <= job.speeds.size
   require position <= part.start <= part.end, job.scale.hop() <= margin <= job.scale.gap()
   claim job.approach(job.waiting(parts, position), part, margin)
     == job.approach(job.passed(parts), part, margin)
@@ -110,10 +116,22 @@ pub proof fn approach_is_kept(job: Job, longer: Job, from: Progress, part: Part,
   decreases part.start + job.owed(part.end) - from.sources.size
 
   if from.cursor + margin <= part.start {
+    wanted_is_kept(job, longer, from, part)
     landing_is_kept(job, longer, from.cursor, job.hop(from, part).earliest)
     hop_stays_before(job, from, part)
     approach_is_kept(job, longer, job.hop(from, part), part, margin)
   }
+}
+
+proof fn wanted_is_kept(job: Job, longer: Job, from: Progress, part: Part) {
+  require longer.extends(job), job.is_before(from, part)
+  claim longer.wanted(from, part) == job.wanted(from, part)
+
+  spec limit = min(from.cursor, part.start - job.scale.gap())
+  pacing.steady_is_kept(
+    job.speeds, longer.speeds, job.scale, from.sources.size, from.earliest, limit,
+  )
+  pacing.owed_is_kept(job.speeds, longer.speeds, part.end)
 }
 
 proof fn landing_is_kept(job: Job, longer: Job, cursor: Int, earliest: Int) {
