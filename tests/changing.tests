@@ -1,9 +1,10 @@
 // What a change of speed does to the sound.
 
+import random
 import slowspeech { Speed, find_transients, output_position, stretch, stretch_with_changes }
 import ../demo/speech { Speech, Vowel }
 import ./changes { Moves, by_turns, changes_at, changes_of, streamed }
-import ./sounds { Pieces, phrase, pitch, render, tone }
+import ./sounds { Pieces, clicks, phrase, pitch, render, tone }
 
 fn speech(size: Int) -> List<i16> { phrase(16_000, 120.0).repeat(5).first_items(size) }
 
@@ -68,4 +69,50 @@ test "a tone has no click or hole wherever the speed changes" (speed: Speed, mov
   sound = out[..out.size - 128]
   for at in 1..sound.size { expect (Int(sound[at]) - sound[at - 1]).abs() <= 2060 }
   for at in 0..sound.size - 62 by 31 { expect sound[at..][..62].any(sample => sample > 19_500) }
+}
+
+// The range of 8 kHz input that is within 300 ms of a slow passage, or of a long run of rises that
+// comes that near to it.
+fn unsettled(input: [i16], start: Int, end: Int) -> (Int, Int) {
+  var runs = List<(Int, Int)>()
+  for span in find_transients(input, 8000) {
+    if edit runs.last() is some(run) and span.start < run.1 + 288 {
+      run.1 = span.end
+    } else {
+      runs.push((span.start, span.end))
+    }
+  }
+
+  var from = start, to = end
+  for run in runs {
+    if run.1 - run.0 > 1600 and run.0 < end + 2400 and run.1 > start - 2400 {
+      (from, to) = (min(from, run.0), max(to, run.1))
+    }
+  }
+
+  (max(0, from - 2400), min(input.size, to + 2400))
+}
+
+test "what's left at speed 100 comes out sample for sample" (seed: u32, speed: Speed) {
+  var rng = random.new(seed), input = List<i16>()
+  while input.size < 12_000 {
+    input.extend(match rng.below(3) {
+      0 => tone(8000, F64(rng.between(63, 300)), rng.below(2000))
+      1 => clicks(rng.below(9), 8 * rng.between(25, 80))
+      else => List.filled(rng.below(600), i16(0))
+    })
+  }
+
+  // Noise in the lowest bits makes each part of the input different from every other.
+  for edit sample in input { sample ^= i16(rng.below(4)) }
+  start = rng.below(3) * rng.below(3000)
+  end = start + rng.below(2000)
+  changes = changes_at([(start, speed), (end, 100)])
+  out = stretch_with_changes(input, 8000, 100, changes)
+
+  (from, to) = unsettled(input, start, end)
+  expect out.starts_with(input[..from])
+
+  // Up to 16 ms that are still owed come as silence at the end.
+  expect List.filled_by(129, i => out.size - i).any(last => out[..last].ends_with(input[to..]))
 }

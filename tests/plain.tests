@@ -2,9 +2,9 @@
 // the transients first, and has no buffers or vector code. Lengths are in units of about 0.25 ms.
 
 import random
-import slowspeech { Changes, Span, Speed, find_transients, stretch, stretch_with_changes }
+import slowspeech { Change, Changes, Span, Speed, find_transients, stretch, stretch_with_changes }
 import ./changes { Moves, by_turns, changes_of, each_speed }
-import ./sounds { Pieces, clicks, phrase, render }
+import ./sounds { Pieces, clicks, phrase, render, tone }
 
 fn plain_transients(input: [Int], unit: Int) -> List<(Int, Int)> {
   size = 8 * unit
@@ -100,7 +100,13 @@ fn plain_steady(speeds: [Speed], due: [Int], unit: Int, written: Int, limit: Int
   min(limit, written + end - due[end])
 }
 
-fn plain_stretch(input: [Int], unit: Int, speeds: [Speed]) -> List<Int> {
+// Also lists the two positions in the input that each sample is made of, up to any added silence.
+fn plain_stretch(
+  input: [Int],
+  unit: Int,
+  speeds: [Speed],
+  edit heard: List<[Int; 2]>,
+) -> List<Int> {
   due = plain_due(speeds)
   is_even = speeds.all(speed => speed == speeds[0])
   hop = 40 * unit
@@ -126,12 +132,14 @@ fn plain_stretch(input: [Int], unit: Int, speeds: [Speed]) -> List<Int> {
 
       for i in 0..hop {
         out.push(plain_fade(input[cursor + i], input[landing + i], i, hop))
+        heard.push([cursor + i, landing + i])
       }
 
       cursor = landing + hop
     }
 
     out.extend(input[cursor..end])
+    for at in cursor..end { heard.push([at, at]) }
     (cursor, earliest) = (end, end)
   }
 
@@ -145,8 +153,9 @@ fn expect_agreement(input: [i16], rate: Int, speed: Speed) {
   expected =
     plain_transients(wide, unit).map(((start, end)) => Span { start, end: min(end, input.size) })
   expect find_transients(input, rate) == expected
+  var heard = List<[Int; 2]>()
   expect stretch(input, rate, speed).map(sample => Int(sample))
-    == plain_stretch(wide, unit, List.filled(input.size, speed))
+    == plain_stretch(wide, unit, List.filled(input.size, speed), edit heard)
 }
 
 test "any input agrees with the plain version" (pieces: Pieces, speed: Speed, is_faster: Bool) {
@@ -186,8 +195,36 @@ test "so do the loudest sounds, at each common rate and at some odd ones" {
 
 fn expect_agreement_with(changes: Changes, input: [i16], rate: Int, speed: Speed) {
   speeds = each_speed(input.size, speed, changes)
+  (wide, unit) = (input.map(sample => Int(sample)), (rate + 3999) / 4000)
+  var heard = List<[Int; 2]>()
   expect stretch_with_changes(input, rate, speed, changes).map(sample => Int(sample))
-    == plain_stretch(input.map(sample => Int(sample)), (rate + 3999) / 4000, speeds)
+    == plain_stretch(wide, unit, speeds, edit heard)
+  expect_near_due(heard, plain_due(speeds), plain_transients(wide, unit), 4 * unit)
+}
+
+// README.md's limits on how much earlier or later than it's due a sound is heard.
+fn expect_near_due(heard: [[Int; 2]], due: [Int], transients: [(Int, Int)], ms: Int) {
+  size = due.size - 1
+  var latest = List.filled(size, 4 * ms), earliest = List.filled(size, 60 * ms), on_time = 0
+  for at in max(0, size - 42 * ms)..size { latest[at] = 42 * ms }
+  for i, (start, end) in transients {
+    last = if end + 42 * ms > size { size } else { end }
+    for at in max(0, start - 36 * ms)..last { latest[at] = max(latest[at], last - at) }
+    if start >= 46 * ms and (i == 0 or start >= transients[i - 1].1 + 36 * ms) {
+      on_time = end
+      continue
+    }
+
+    for at in max(start, on_time)..min(size, end + 42 * ms) {
+      earliest[at] = max(earliest[at], 60 * ms + (due[at] - at) - (due[on_time] - on_time))
+    }
+  }
+
+  for position, sources in heard {
+    for at in sources {
+      expect -earliest[at] <= position - due[at] <= latest[at] < 278 * ms
+    }
+  }
 }
 
 test "so does any input whose speed changes" (pieces: Pieces, speed: Speed, moves: Moves) {
@@ -198,4 +235,15 @@ test "and a phrase whose speed changes at every sample" {
   rate = each(8000, 11_025)
   input = phrase(rate, 130.0)
   expect_agreement_with(by_turns([50, 100, 61], input.size), input, rate, 50)
+}
+
+test "and long sounds whose speed jumps between the extremes" (seed: u32, pieces: Pieces) {
+  var rng = random.new(seed), changes = List<Change>()
+  hum = tone(8000, F64(rng.between(63, 200)), rng.below(3000))
+  input = hum + render(pieces) + hum + clicks(rng.below(12), 8 * rng.between(25, 70)) + hum
+  for at in 0..input.size by rng.between(1, 3000) {
+    changes.push(Change { position: at, speed: if rng.below(3) == 0 { 100 } else { 50 } })
+  }
+
+  expect_agreement_with(changes, input, 8000, 50)
 }
