@@ -7,7 +7,7 @@ only integer arithmetic.
 Add it to your project with `stet add PATH/TO/THIS/FOLDER local/slowspeech`.
 
 ```stet
-import local/slowspeech { Stretcher }
+import local/slowspeech { Change, Changes, Stretcher }
 
 fn main() {
   recording = List.filled_by(16_000, i => i16(i % 128 * 100))  // A second's buzz, at 16 kHz.
@@ -21,20 +21,49 @@ fn main() {
   for chunk in recording.chunks(500) { stretcher.push(chunk, edit out) }
   stretcher.finish(edit out)
   Console.print("{out == slowed}")  // true
+
+  // Or with just the third quarter at half speed. A stream has `set_speed` for that.
+  changes: Changes = [Change { position: 8000, speed: 50 }, Change { position: 12_000, speed: 100 }]
+  varied = slowspeech.stretch_with_changes(recording, 16_000, 100, changes)
+  Console.print("{varied.size} samples")  // 20000 samples
+
+  // A caption that starts at sample 10,000 is now due at 12,000.
+  Console.print("{slowspeech.output_position(10_000, 100, changes)}")
 }
 ```
 
 | Call | What it does |
 |-|-|
 | `stretch(samples, rate, speed)` | Slows a whole recording, on two cores if it's over about 10 s. The speed is a percentage, from 50 to 100. |
+| `stretch_with_changes(samples, rate, speed, changes)` | The same on one core, from a starting speed. Each change is a position in the input, and the speed from that sample on. Of several at one position the last counts, and one at or past the end does nothing. |
 | `Stretcher(rate, speed)` | Starts a stream, and allocates its buffers: 52 KB at 48 kHz. |
+| `set_speed(speed)` | Sets the speed from the next sample that's pushed. Input that's held back keeps its own. |
 | `push(chunk, edit out)` | Appends the output that's ready. It holds back under 42 ms of input, or under 278 ms around a transient. |
 | `finish(edit out)` | Appends the rest. |
 | `stretched_size(size, speed)` | The output's length, which is `size * 100 / speed`, rounded down. |
+| `output_position(in_input, speed, changes)` | Where an input position is due in the output, which is the length that the input before it becomes. The last speed goes on without end. |
+| `input_position(in_output, speed, changes)` | The last input position that's due at an output position, or earlier. |
 | `find_transients(samples, rate)` | The spans that are copied unchanged. |
 
 A rate or a speed that's out of range panics, so check one from outside with
-`slowspeech.SampleRate.of(n)` or `slowspeech.Speed.of(n)`.
+`slowspeech.SampleRate.of(n)` or `slowspeech.Speed.of(n)`. So does a list of changes whose positions
+go backwards, which `slowspeech.Changes.of(list)` checks.
+
+Each input sample asks for 100 / speed samples of output, and a length is their sum, rounded down.
+A sum that's within 1/256 of the next whole number may be rounded up to it, but never at one speed.
+
+## When a sound is heard
+Ordinary sound is heard from 60 ms before it's due to 4 ms after. Around transients it's different:
+- **Later.** A transient ends when its end is due, or up to 16 ms sooner, so a long one starts late.
+  A sound in it, or in the 36 ms before it, can be late by as much as the time from there to its
+  end. The input's last 42 ms are treated alike, along with a transient that reaches into them.
+  Nothing is as much as 278 ms late.
+- **Earlier.** The time of a transient in the input's first 46 ms, and of a run of rises after its
+  first 200 ms, is only made up afterwards. A sound in those, or in the 42 ms after them, can be
+  earlier still by the time that's owed so far. At half speed that's as long as they have lasted.
+
+Speech that's left at speed 100 comes out sample for sample, except within 300 ms of a slower
+passage, or of a run of rises over 200 ms that comes that near to one.
 
 ## Limits
 - **A long run of rises never stutters, so it keeps time less well.** Rises that are less than about
@@ -57,6 +86,10 @@ It synthesises a phrase, and slows that or any other 16-bit mono WAV file.
     stet build demo/main.stet -o tmp/demo
     tmp/demo say tmp/phrase.wav
     tmp/demo slow tmp/phrase.wav tmp/slow.wav --speed 50
+    tmp/demo slow tmp/phrase.wav tmp/word.wav --speed 50 --from 500 --to 1000
+
+`--from` and `--to` are in milliseconds, and default to the file's start and end. The rest of the
+file is left at speed 100.
 
 ## How it works
 Frames are 20 ms long, and overlap by half under a smoothstep window (core/fade.stet). The input is
@@ -73,6 +106,9 @@ trill or a creak, is cut into several. Those after the first are *crowded*: they
 other sound before them, so the sound after the run makes up their time. NOTES.md has the corner
 cases.
 
+The speeds only tell the player how much time is owed. A schedule keeps that for the end of each
+recent block, so its size doesn't depend on how often they change (core/schedule.stet).
+
 Those decisions come out as steps, each a run of copied input and a fade (core/planner.stet). A stream
 plays each step at once. For a long recording, one core plans while another plays (core/whole.stet).
 
@@ -87,7 +123,8 @@ nearly twice as long. A stream comes in chunks of 1,024 samples.
 | 48 kHz | 36 ms | 39 ms | 18 ms | 20 ms |
 
 Apart from its output, `stretch` needs under 100 KB at any rate or length. A program that calls it
-also links Stet's runtime for threads, which takes about 2 MB.
+also links Stet's runtime for threads, which takes about 2 MB. `stretch_with_changes` needs a
+Stretcher's buffers instead. The two calls for positions take time in proportion to the list.
 
 Time a built program. `stet run` and `--dev` run the vector code a lane at a time, with every guard,
 and take about 10 s at 48 kHz. The vector code isn't tuned for JavaScript either.
@@ -97,11 +134,16 @@ After a change to the vector code, time the builds from bench/imported.sh too, s
 imports the package may keep guards that a build here drops.
 
 ## What's proved
-These hold for every input, rate and speed. The rules about a whole run are in proved.stet. Times
+These hold for every input, rate, speed and list of changes. The rules about a whole run are in
+proved.stet. Times
 are for rates that are multiples of 4 kHz, and NOTES.md says how much longer they are at others.
 
-- The output is identical however the input is divided into chunks, and is what `stretch` returns.
-  `push` and `finish` only append to `out`.
+- The output depends only on the samples and the speed of each. It's identical however the input is
+  divided into chunks, and is what `stretch` or `stretch_with_changes` returns. `push` and `finish`
+  only append to `out`.
+- `output_position` is the length that the input before a position becomes, and `input_position` is
+  the last position that's due by then. A length is the sum of each sample's 100 / speed, rounded up
+  to a 2^64th, and then rounded down. At one speed that's exactly `size * 100 / speed`.
 - Every 2 ms block that counts as a sudden rise is inside the spans that `find_transients` reports, and so are the 4 ms
   before it and the 20 ms after it. The input's last block isn't examined unless it's whole.
 - Each span that `find_transients` reports is in the output sample for sample, after the one before
@@ -112,17 +154,17 @@ are for rates that are multiples of 4 kHz, and NOTES.md says how much longer the
   - The clip is under 288 ms, and it's under 52 ms or its one transient starts in its first 46 ms.
   - It ends within 42 ms of a crowded transient. The extra silence is then at most the time that's
     owed since the last transient that wasn't crowded or in the first 46 ms, if there was one.
-- A transient ends when the speed says that it should, or up to 16 ms sooner, unless it's crowded,
+- A transient ends when its end is due, or up to 16 ms sooner, unless it's crowded,
   or within 46 ms of the input's start or 42 ms of its end. It's only crowded if its first 26 ms
   wouldn't fit in the 200 ms of the one before.
 - After a `push`, the output has reached to within 278 ms of the end of the input, and to within
   42 ms unless there was a transient in that time. That's about which input has been heard. The
   output's length may lag the speed by more, until the sound that follows has made up the time.
-- At speed 100, the output is the input.
+- At speed 100 throughout, the output is the input.
 - No sum or sample wraps, no output is clipped, no index is out of range, and every call ends. With
-  a valid rate and speed, the only panic is for a stream of over 2^55 samples.
-- The input buffer never grows, and never drops a sample that's still needed. Filling it and
-  planning a step never allocate.
+  a valid rate, speed and list, the only panic is for a stream of over 2^55 samples.
+- The input buffer never grows, and never drops a sample that's still needed. Filling it, setting
+  a speed, keeping the schedule and planning a step never allocate.
 - The output and the transients are exactly those of the model in model/, which works a block and a
   hop at a time with all of the input in view. So the vector code's energies, means and distances
   are exact, and the reduced-rate copy that's kept between searches is never stale.
@@ -140,14 +182,19 @@ package has to prove them again.
 ## What's only tested
 The tests use synthesised speech and generated signals, and no recordings of real voices.
 - Vowels and tones from 63 to 400 Hz keep their pitch, and the search finds a good match.
+- A vowel keeps its pitch through a change of speed, and a tone has no hole or click.
+- Speech at speed 100 comes out sample for sample away from a slower passage, and sounds are heard as
+  near to when they're due as "When a sound is heard" says. Of that, only a transient's end is proved.
+- With changes, a length is within a sample of the exact sum, and is that sum if each passage asks
+  for a whole number.
 - The detector marks stops and clicks, and leaves steady vowels and noise alone.
 - `stretch` asks the heap for under 100 KB apart from its output, and a Stretcher for 52 KB at
   48 kHz and nothing later, apart from what `out` grows by. That leaves out the stack and the
   runtime for threads.
-- A built program streams ten minutes of speech in under 2 s at up to 48 kHz, and gives the same
-  output on two cores as in a stream (test/built.sh).
+- A built program streams ten minutes of speech in under 2 s at up to 48 kHz, even with a change
+  before every chunk, and gives the same output on two cores as in a stream (test/built.sh).
 - The output equals that of a second plain version, which shares nothing with the model or the code
   (tests/plain.tests).
 
-No rule is left to a check at run time, apart from the ranges of the rate and the speed, and the
-length of a stream.
+No rule is left to a check at run time, apart from the ranges of the rate and the speed, the order
+of a list of changes, and the length of a stream.
