@@ -38,7 +38,7 @@ pub fn Planner.new(scale: Scale) -> Planner {
 }
 
 // Gives the next `count` samples of input their speed. That comes before any step that reads them.
-pub fn Planner.schedule_input(edit self, count: Size, speed: Speed) {
+pub inline fn Planner.schedule_input(edit self, count: Size, speed: Speed) {
   proved require @player.schedule.end + count <= max_position
   claim identical(self, Planner { ..old self, player: @player })
   claim @player.is_rescheduled(old @player)

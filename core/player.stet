@@ -104,7 +104,7 @@ pub fn Player.new(scale: Scale) -> Player {
 }
 
 // Gives the next `count` samples of input their speed.
-pub fn Player.schedule_input(edit self, count: Size, speed: Speed) {
+pub inline fn Player.schedule_input(edit self, count: Size, speed: Speed) {
   proved require @schedule.end + count <= max_position
   claim @is_rescheduled(old self)
   claim @schedule.speeds == old @schedule.speeds + all_at(speed, count)

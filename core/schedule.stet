@@ -52,24 +52,35 @@ pub spec fn Schedule.reaches_back(self, position: Int) -> Bool {
 }
 
 // Adds samples at the end, all at one speed.
-pub fn Schedule.add(edit self, count: Size, speed: Speed) {
+pub inline fn Schedule.add(edit self, count: Size, speed: Speed) {
   proved require @end + count <= max_position
   claim @scale == old @scale and @speeds == old @speeds + all_at(speed, count)
   claim if old @end == 0 { @reaches_back(0) }
   claim never allocates
 
   if count == 0 { return }
+  if @even_size < @end or (@end > 0 and speed != @first_speed) {
+    @add_uneven(count, speed)
+    return
+  }
+
+  @end += count
+  (@first_speed, @even_size) = (speed, @end)
+  @speeds = proof_only(@speeds + all_at(speed, count))
+}
+
+// The same from the first change on. It's kept apart so that tiny chunks at one speed stay cheap.
+fn Schedule.add_uneven(edit self, count: Size, speed: Speed) {
+  proved require count > 0 and @end + count <= max_position
+  proved require @even_size < @end or (@end > 0 and speed != @first_speed)
+  claim @scale == old @scale and @speeds == old @speeds + all_at(speed, count)
+
   start = @end
   spec before = @speeds
   @end += count
   @speeds = proof_only(@speeds + all_at(speed, count))
   proof pacing.owed_is_kept(before, @speeds, start)
   if @even_size == start {
-    if start == 0 or speed == @first_speed {
-      (@first_speed, @even_size) = (speed, @end)
-      return
-    }
-
     proof pacing.one_speed_is_exact(@speeds, start, @first_speed)
     @length = share(@first_speed) * start
   }
