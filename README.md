@@ -114,7 +114,8 @@ plays each step at once. For a long recording, one core plans while another play
 
 ## Speed
 These are the times for ten minutes of speech, on an x86-64 with AVX-512. With only AVX2 they're
-nearly twice as long. A stream comes in chunks of 1,024 samples.
+nearly twice as long. A stream comes in chunks of 1,024 samples. A change of speed before every chunk
+adds next to nothing, and one at every sample takes about a second at 48 kHz.
 
 | Rate | 50%, whole | 50%, stream | 75%, whole | 75%, stream |
 |-|-|-|-|-|

@@ -65,10 +65,8 @@ pub fn in_chunks_at_speeds(
 
   var stretcher = Stretcher(rate, speed), out = List<i16>(), at = 0
   for i, chunk in chunks {
-    invariant 0 <= at <= samples.size
     invariant stretcher.job().speeds
       == chunks[..i].flat_map(chunk_so_far => all_at(chunk_so_far.1, chunk_so_far.0))
-    invariant stretcher.job().speeds.size == at
     invariant stretcher.job().input == samples[..at] and stretcher.job().scale == Scale(rate)
     invariant out == stretcher.job().ready()
 
@@ -102,8 +100,6 @@ pub proof fn positions_are_due(size: Size, speed: Speed, changes: Changes, at: S
   claim if output_position(at, speed, changes) returns due {
     due == at + pacing.owed(speeds_of(speed, changes, size), at)
   }
-
-  pacing.owed_is_kept(speeds_of(speed, changes, at), speeds_of(speed, changes, size), at)
 }
 
 // No sudden rise is left out, whatever comes before or after it. If block `n` is one, then each

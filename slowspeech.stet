@@ -76,14 +76,9 @@ pub fn stretch_with_changes(
       pacing.passage_has_one_speed(speed, changes, i, end, samples.size)
     }
 
-    prove each_speed[..at] + all_at(stretcher.speed, end - at) == each_speed[..end]
     stretcher.push(samples[at..end], edit out)
     stretcher.set_speed(change.speed)
     at = end
-  }
-
-  proof if at < samples.size {
-    pacing.passage_has_one_speed(speed, changes, changes.size, samples.size, samples.size)
   }
 
   prove each_speed[..at] + all_at(stretcher.speed, samples.size - at) == each_speed

@@ -90,7 +90,6 @@ fn Schedule.add_uneven(edit self, count: Size, speed: Speed) {
   for n in start / block + 1..@end / block + 1 {
     invariant holds(@recent, @speeds, block, @even_size / block, n - 1)
 
-    prove start < n * block <= @end
     proof pacing.passage_adds_shares(@speeds, start, n * block, speed)
     length = @length + each_share * (n * block - start)
     @recent[n % kept_blocks] = Int(length / one_sample) - n * block
@@ -111,12 +110,6 @@ proof fn holding_is_kept(
   require speeds.is_prefix_of(longer), block > 0, last * block <= speeds.size
   require holds(recent, speeds, block, first, last)
   claim holds(recent, longer, block, first, last)
-
-  prove every n in first + 1..=last {
-    pacing.owed(longer, n * block) == pacing.owed(speeds, n * block)
-  } by {
-    pacing.owed_is_kept(speeds, longer, n * block)
-  }
 }
 
 // How many samples longer the input before a position should become. That has to be the end of a
@@ -133,9 +126,6 @@ pub fn Schedule.owed(self, position: Size) -> Size {
 
   if position == @end { return Int(@length / one_sample) - position }
   blocks = position / @scale.block()
-  prove blocks * @scale.block() == position
-  prove @even_size / @scale.block() < blocks <= @end / @scale.block()
-  prove @end / @scale.block() - kept_blocks < blocks
   prove @recent[blocks.floor_mod(kept_blocks)] == pacing.owed(@speeds, blocks * @scale.block())
   @recent[blocks % kept_blocks]
 }
@@ -152,7 +142,6 @@ pub fn Schedule.steady(self, written: Size, earliest: Size, limit: Int) -> Int {
   block = @scale.block()
   var blocks = earliest / block + 1
   while blocks * block < limit and blocks * block + @owed(blocks * block) < written {
-    invariant earliest < blocks * block < limit + block
     invariant pacing.blocks_due(@speeds, block, written, blocks, limit)
       == pacing.blocks_due(@speeds, block, written, earliest / block + 1, limit)
     decreases limit - blocks * block

@@ -81,7 +81,6 @@ pub fn input_position(position: Size, speed: Speed, changes: Changes) -> Size {
   }
 
   found = passage.position + passage.samples_in(longest - length)
-  proof passage_has_one_speed(speed, changes, passed, found, position + 1)
   proof passage_has_one_speed(speed, changes, passed, found + 1, position + 1)
   found
 }

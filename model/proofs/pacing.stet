@@ -9,7 +9,6 @@ pub proof fn shares_grow(speeds: [Speed], start: Int, end: Int) {
     <= (end - start) * (2 << 64)
   decreases end
 
-  unfold shares(speeds, end)
   if end > start { shares_grow(speeds, start, end - 1) }
 }
 
@@ -18,8 +17,6 @@ pub proof fn owed_grows(speeds: [Speed], start: Int, end: Int) {
   require start <= end
   claim 0 <= owed(speeds, start) <= owed(speeds, end) <= owed(speeds, start) + end - start
 
-  unfold shares(speeds, start)
-  unfold shares(speeds, end)
   if end >= 0 { shares_grow(speeds, max(0, start), end) }
 }
 
@@ -28,7 +25,6 @@ pub proof fn passage_adds_shares(speeds: [Speed], start: Int, end: Int, speed: S
   claim shares(speeds, end) == shares(speeds, start) + share(speed) * (end - start)
   decreases end
 
-  unfold shares(speeds, end)
   if end > start { passage_adds_shares(speeds, start, end - 1, speed) }
 }
 
@@ -38,7 +34,6 @@ pub proof fn full_speed_owes_nothing(speeds: [Speed], start: Int, end: Int) {
   claim owed(speeds, end) == owed(speeds, start)
   decreases end
 
-  unfold shares(speeds, end)
   if end > start { full_speed_owes_nothing(speeds, start, end - 1) }
 }
 
@@ -68,8 +63,6 @@ pub proof fn owed_is_kept(speeds: [Speed], longer: [Speed], position: Int) {
   claim owed(longer, position) == owed(speeds, position)
   decreases position
 
-  unfold shares(longer, position)
-  unfold shares(speeds, position)
   if position > 0 { owed_is_kept(speeds, longer, position - 1) }
 }
 
@@ -148,6 +141,8 @@ pub proof fn steady_is_in_time(
   if limit > earliest {
     if is_even(speeds, end) {
       one_speed_is_exact(speeds, end, speeds[0])
+
+      // Even at speed 99, a gap owes more than the two roundings can differ by.
       if written * speeds[0] / 100 < limit { gap_covers_rounding(written, end, speeds[0]) }
     } else {
       blocks_due_are_near(speeds, block, written, first, limit)
@@ -172,6 +167,7 @@ pub proof fn speed_after(speed: Speed, changes: [Change], count: Int, position: 
   decreases changes.size
 
   if count < changes.size {
+    // The last change is no earlier than the next, so it comes after the position too.
     changes_are_sorted(changes, count, changes.size - 1)
     speed_after(speed, changes[..changes.size - 1], count, position)
   }
@@ -205,6 +201,7 @@ pub proof fn passage_has_one_speed(
   claim shares(speeds, end)
     == shares(speeds, passage.position) + share(passage.speed) * (end - passage.position)
 
+  // Each sample has the passage's speed, so each adds the same share.
   prove every i in passage.position..end { speeds[i] == passage.speed } by {
     speed_after(speed, changes, count, i)
   }
