@@ -1,7 +1,12 @@
 # Notes
 
 ## Open questions
-None.
+- **Should a transient in the last 4 ms be faded too?** The request for a fade covers all of the last
+  4 ms, but rule 2 has every transient heard unchanged. I kept rule 2: a sample that's in a reported
+  transient isn't faded, and any after it get their usual k / N. So a clip that's cut inside a
+  transient still stops dead, and one that's cut just after one steps down into its fade. That
+  includes a clip of 2 to 22 ms that starts with sound, since it's all transient. Fading those too
+  would need an exception to rule 2.
 
 ## Rules that must always hold
 1. The voice keeps its pitch, from 62.5 Hz up, and through a change of speed.
@@ -15,6 +20,9 @@ None.
    changes.
 7. Speech that I leave at speed 100 comes out sample for sample, except within 300 ms of a slower
    passage, or of a run of rises over 200 ms that comes that near to one.
+8. The fade at a clip's end changes only the input's last 4 ms, where they're heard. It changes no
+   other sample, nor the output's length.
+9. That fade never makes a sample louder, or turns it to the opposite sign.
 
 ## Other rules
 - The lengths of frames, blocks and transients in README.md are for rates that are multiples of 4 kHz.
@@ -26,7 +34,8 @@ None.
   smaller.
 - It's a transient's end that keeps time with the speed, so a long one starts late. In a run of over
   200 ms, only the first does.
-- The last 4 to 6 ms of the input are always copied once, whether or not they hold a transient.
+- The last 4 to 6 ms of the input are always played once, whether or not they hold a transient.
+- A burst in the input's last, incomplete 2 ms block isn't a transient, so it's faded.
 - Added silence comes at the very end, even if the last passage is at speed 100.
 - The demo rounds `--from` and `--to` down to a sample, and slows only what the file has of that
   passage. With no `--to`, it refuses a `--from` that's past the file's end.
