@@ -14,6 +14,8 @@ pub type Schedule {
   pub readonly scale: Scale,
   // The number of samples so far.
   pub readonly end: Size = 0,
+  // The speed of the last of them.
+  pub readonly last_speed: Speed = 100,
   // The first `even_size` of them have the first one's speed, and the next has another. Up to there
   // a formula says what's owed, so the next two fields are left alone until the speed changes.
   first_speed: Speed = 100,
@@ -26,6 +28,7 @@ pub type Schedule {
   pub readonly speeds: ProofOnly<List<Speed>> = proof_only([]),
 }
   claim @even_size <= @end <= max_position and @speeds.size == @end
+  claim @last_speed == (@speeds.last() else 100)
   claim every i in 0..@even_size { @speeds[i] == @first_speed }
   claim if @even_size < @end {
     @even_size > 0 and @speeds[@even_size] != @first_speed and @length == shares(@speeds, @end)
@@ -65,7 +68,7 @@ pub inline fn Schedule.add(edit self, count: Size, speed: Speed) {
   }
 
   @end += count
-  (@first_speed, @even_size) = (speed, @end)
+  (@first_speed, @last_speed, @even_size) = (speed, speed, @end)
   @speeds = proof_only(@speeds + all_at(speed, count))
 }
 
@@ -78,6 +81,7 @@ fn Schedule.add_uneven(edit self, count: Size, speed: Speed) {
   start = @end
   spec before = @speeds
   @end += count
+  @last_speed = speed
   @speeds = proof_only(@speeds + all_at(speed, count))
   proof pacing.owed_is_kept(before, @speeds, start)
   if @even_size == start {

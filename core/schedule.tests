@@ -26,3 +26,18 @@ test "the steady position follows one speed exactly, and later ones to within a 
   expect schedule.steady(3750, 2400, 2600) == 2500
   expect schedule.steady(3750, 2400, 2450) == 2450
 }
+
+test "the last speed is that of the last sample" {
+  var schedule = Schedule(Scale(8000))
+  expect schedule.last_speed == 100
+  for (count, speed, last) in [
+    (5, 80, 80),
+    (0, 100, 80),
+    (1, 100, 100),
+    (0, 50, 100),
+    (1, 80, 80),
+  ] {
+    schedule.add(count, speed)
+    expect schedule.last_speed == last
+  }
+}
