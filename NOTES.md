@@ -5,8 +5,8 @@
   4 ms, but rule 2 has every transient heard unchanged. I kept rule 2: a sample that's in a reported
   transient isn't faded, and any after it get their usual k / N. So a clip that's cut inside a
   transient still stops dead, and one that's cut just after one steps down into its fade. That
-  includes a clip of 2 to 22 ms that starts with sound, since it's all transient. Fading those too
-  would need an exception to rule 2.
+  includes a clip of 2 to about 22 ms that starts with sound, since it's all transient. Fading those
+  too would need an exception to rule 2.
 
 ## Rules that must always hold
 1. The voice keeps its pitch, from 62.5 Hz up, and through a change of speed.

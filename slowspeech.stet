@@ -39,7 +39,7 @@ pub type Span = buffer.Span
 // About half a second. The schedule keeps a little more.
 const buffer_blocks = 248
 
-// Returns a whole recording, slowed down.
+// Returns a whole recording, slowed down. It ends as a stream does, with a short fade.
 pub fn stretch(samples: [i16], rate: SampleRate, speed: Speed) -> List<i16> {
   claim result.size == samples.size * 100 / speed
   claim result
@@ -223,7 +223,8 @@ pub fn Stretcher.push(edit self, chunk: [i16], edit out: List<i16>) {
   }
 }
 
-// Ends the stream, and appends the rest of the output to `out`.
+// Ends the stream, and appends the rest of the output to `out`. If the last sample was slowed, the
+// input's last 4 ms fade out, apart from any that are in a transient.
 pub fn Stretcher.finish(take self, edit out: List<i16>) {
   claim old @written() + out.size - old out.size == due(@job().speeds, @received())
   claim if @has_one_speed() {

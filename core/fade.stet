@@ -1,5 +1,6 @@
 // The overlap-add of two frames. The window's halves are a smoothstep curve and its mirror image,
-// which are within 1% of a Hann window's, and add up to exactly one.
+// which are within 1% of a Hann window's, and add up to exactly one. The fade that ends a clip is a
+// straight line.
 
 must not panic
 
@@ -73,6 +74,17 @@ pub simd fn cross_fade(from: [i16], to: [i16], weights: [Weight], edit out: [i16
 
   if missed == 0 { return }
   for i in 0..out.size { out[i] = mix(from[i], to[i], weights[i]) }
+}
+
+// Fades the last `count` samples of a sound, on a slope that takes 4 ms to get down to zero.
+pub fn fade_out(edit sound: [i16], count: Size, scale: Scale) {
+  proved require count <= min(sound.size, scale.fade_out())
+  claim sound == mixing.faded_out(old sound, count, scale.fade_out())
+
+  for at in sound.size - count..sound.size {
+    after = sound.size - 1 - at
+    sound[at] = i16(Int(sound[at]) * after / scale.fade_out())
+  }
 }
 
 // A part of a difference, rounded to the nearest.

@@ -165,7 +165,7 @@ pub fn Planner.play(edit self, input: Window, weights: [Weight], edit out: List<
   }
 }
 
-// Plays the rest of an input that has ended, and adds what's still owed as silence.
+// Plays the rest of an input that has ended, fades it out, and adds what's still owed as silence.
 pub fn Planner.finish(take self, input: Window, weights: [Weight], edit out: List<i16>) {
   proved require @can_read(input) and @is_waiting(input.end())
   proved require @tracks(input.whole)
@@ -186,6 +186,15 @@ pub fn Planner.finish(take self, input: Window, weights: [Weight], edit out: Lis
   proof pacing.owed_grows(@player.schedule.speeds, @detector.horizon(), input.end())
 
   // A transient that's still open has no gap after it, so it runs on to the end.
+  fading = @fading(input.end())
   var ending = take @player
-  ending.play_to_end(input, @detector.horizon(), weights, edit out)
+  ending.play_to_end(input, @detector.horizon(), fading, weights, edit out)
+}
+
+// How many samples fade out if the input ends at `end`. A transient has to be heard unchanged, so
+// none of its samples do. Only one that's still open can reach the last 4 ms.
+fn Planner.fading(self, end: Size) -> Size {
+  if @player.schedule.last_speed == 100 { return 0 }
+  transient_end = min(@detector.open?.end else 0, end)
+  min(@player.scale.fade_out(), end - transient_end)
 }

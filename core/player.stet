@@ -150,20 +150,23 @@ pub fn Player.step_through(edit self, span: Span) -> Step {
 }
 
 // Plays the rest of the input, copying what follows `start`, and adds what's still owed as silence.
+// The input's last `fading` samples fade out.
 pub fn Player.play_to_end(
   edit self,
   input: Window,
   start: Size,
+  fading: Size,
   weights: [Weight],
   edit out: List<i16>,
 ) {
   proved require start <= input.end() and @can_play(input, Span { start, end: input.end() })
+  proved require fading <= min(input.end() - start, @scale.fade_out())
   proved require weights.size == @scale.hop()
   proved require fade.is_window(weights)
   proved require @tracks(input.whole)
   claim old @written() + out.size - old out.size == due(@schedule.speeds, input.end())
   claim out[old out.size + start + @added - old @written()..].starts_with(
-    input.between(start, input.end())
+    input.between(start, input.end() - fading)
   )
 
   claim @progress()
@@ -173,7 +176,8 @@ pub fn Player.play_to_end(
   claim gains_alike(
     out,
     old out,
-    @sound(input.whole) + mixing.silence(due(@schedule.speeds, input.end()) - @written()),
+    mixing.faded_out(@sound(input.whole), fading, @scale.fade_out())
+      + mixing.silence(due(@schedule.speeds, input.end()) - @written()),
     (old self).sound(input.whole),
   )
 
@@ -191,6 +195,7 @@ pub fn Player.play_to_end(
   proof unfold @job(input.whole).approach(@progress(), part_of(rest), @scale.hop())
   @step_through(rest).play(input, weights, edit out)
   prove gains_alike(out, old out, @sound(input.whole), (old self).sound(input.whole))
+  fade.fade_out(edit out[..], fading, @scale)
   out.grow_by(@schedule.owed(input.end()) - @added, 0)
 }
 

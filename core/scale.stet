@@ -19,6 +19,9 @@ pub fn Scale.new(rate: SampleRate) -> Scale { Scale { unit: rate.ceil_div(4000) 
 // 2 ms: the input is handled a block at a time, however it arrives.
 pub fn Scale.block(self) -> Int { 8 * @unit }
 
+// 4 ms: the length of the fade at the end of a slowed clip.
+pub fn Scale.fade_out(self) -> Int { 16 * @unit }
+
 // 10 ms: the distance between frames in the output, and the length of their overlap.
 pub fn Scale.hop(self) -> Int { hop_units * @unit }
 

@@ -60,6 +60,32 @@ pub spec fn render(input: [i16], sources: [Source]) -> [Int] {
   sources.map(source => source.value(input))
 }
 
+// A sound whose last `count` samples fade out. One that has k more after it is multiplied by
+// k / `length`, and rounded towards zero.
+pub spec fn faded_out(sound: [Int], count: Int, length: Int) -> [Int] {
+  opaque
+
+  claim result.size == sound.size
+  claim every i in 0..sound.size {
+    result[i]
+      == if i < sound.size - count {
+        sound[i]
+      } else {
+        scaled(sound[i], sound.size - 1 - i, length)
+      }
+  }
+
+  range_list(0, sound.size).map(i => {
+    if i < sound.size - count { sound[i] } else { scaled(sound[i], sound.size - 1 - i, length) }
+  })
+}
+
+pub spec fn scaled(value: Int, k: Int, length: Int) -> Int {
+  opaque
+
+  value * k / max(length, 1)
+}
+
 pub spec fn silence(size: Int) -> [Int] {
   opaque
 

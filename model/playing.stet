@@ -26,7 +26,15 @@ pub spec data Progress { sources: List<Source>, cursor: Int, earliest: Int }
 pub spec fn Job.slowed(self) -> [Int] {
   opaque
 
-  render(@input, @sources()) + mixing.silence(@silence())
+  mixing.faded_out(render(@input, @sources()), @fading(), @scale.fade_out())
+    + mixing.silence(@silence())
+}
+
+// How many samples fade out: those of the last 4 ms that are after the last transient, unless the
+// input ends at full speed.
+pub spec fn Job.fading(self) -> Int {
+  if (@speeds.get(@input.size - 1) else 100) == 100 { return 0 }
+  min(@scale.fade_out(), @input.size - (detecting.transients(@input, @scale).last()?.end else 0))
 }
 
 pub spec fn Job.sources(self) -> [Source] { @passed(@parts()).sources }

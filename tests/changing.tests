@@ -3,7 +3,8 @@
 import random
 import slowspeech { Speed, find_transients, output_position, stretch, stretch_with_changes }
 import ../demo/speech { Speech, Vowel }
-import ./changes { Moves, by_turns, changes_at, changes_of, streamed }
+import ./changes { Moves, by_turns, changes_at, changes_of, each_speed, streamed }
+import ./fades { undo_fade }
 import ./sounds { Pieces, clicks, phrase, pitch, render, tone }
 
 fn speech(size: Int) -> List<i16> { phrase(16_000, 120.0).repeat(5).first_items(size) }
@@ -63,7 +64,9 @@ test "a vowel carries on through a change, at its own pitch" {
 }
 
 test "a tone has no click or hole wherever the speed changes" (speed: Speed, moves: Moves) {
-  out = stretch_with_changes(tone(8000, 130.0, 4000), 8000, speed, changes_of(moves))
+  (input, changes) = (tone(8000, 130.0, 4000), changes_of(moves))
+  var out = stretch_with_changes(input, 8000, speed, changes)
+  if each_speed(4000, speed, changes)[3999] < 100 { undo_fade(input, edit out) }
 
   // The tone's steepest step is 2,042, and its peak is 20,000.
   sound = out[..out.size - 128]

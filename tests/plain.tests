@@ -143,8 +143,20 @@ fn plain_stretch(
     (cursor, earliest) = (end, end)
   }
 
+  if (speeds.last() else 100) < 100 { plain_fade_out(input, unit, heard, edit out) }
   out.grow_to(due[input.size], 0)
   out
+}
+
+// Fades the input's last 4 ms wherever they're heard, except in a transient.
+fn plain_fade_out(input: [Int], unit: Int, heard: [[Int; 2]], edit out: List<Int>) {
+  transients = plain_transients(input, unit)
+  for position, sources in heard {
+    at = max(sources[0], sources[1])
+    k = input.size - 1 - at
+    if k >= 16 * unit or transients.any(((start, end)) => start <= at < end) { continue }
+    out[position] = out[position].sign() * (out[position].abs() * k).floor_div(16 * unit)
+  }
 }
 
 fn expect_agreement(input: [i16], rate: Int, speed: Speed) {
