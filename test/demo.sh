@@ -1,5 +1,5 @@
 #!/bin/sh
-# Runs the demo on its own phrase, which lasts 1,500 ms at 16 kHz.
+# Runs the demo on its own phrase, which lasts 1,500 ms at 16 kHz, and on a sound that's cut off.
 set -e
 stet build demo/main.stet --dev -o tmp/demo-dev
 folder=$(mktemp -d)
@@ -36,3 +36,18 @@ cmp "$folder/in.wav" "$folder/out.wav"
 is_refused --from 1000 --to 500
 is_refused --from 3000 --to 2000
 is_refused --from 1501
+
+# Checks the last four levels in the output, or fewer if that's all it has.
+ends_with() {
+  expected=$1
+  shift
+  slow "$@"
+  od -An -v -td2 -w2 -j44 "$folder/out.wav" | uniq | tail -n 4 | xargs | grep -qx "$expected"
+}
+
+# A sound that's cut off at a level of 6,425 fades out, unless its end is left at speed 100.
+{ head -c 44 "$folder/in.wav"; head -c 48000 /dev/zero | tr '\0' '\31'; } > "$folder/cut.wav"
+mv "$folder/cut.wav" "$folder/in.wav"
+ends_with "301 200 100 0"
+ends_with "301 200 100 0" --from 1400 --to 1500
+ends_with "6425 0" --to 500
