@@ -76,15 +76,24 @@ pub simd fn cross_fade(from: [i16], to: [i16], weights: [Weight], edit out: [i16
   for i in 0..out.size { out[i] = mix(from[i], to[i], weights[i]) }
 }
 
-// Fades the last `count` samples of a sound, on a slope that takes 4 ms to get down to zero.
-pub fn fade_out(edit sound: [i16], count: Size, scale: Scale) {
-  proved require count <= min(sound.size, scale.fade_out())
-  claim sound == mixing.faded_out(old sound, count, scale.fade_out())
-
-  for at in sound.size - count..sound.size {
-    after = sound.size - 1 - at
-    sound[at] = i16(Int(sound[at]) * after / scale.fade_out())
+// Fades a sound out, on a slope that takes 4 ms to get down to zero.
+pub fn fade_out(edit sound: [i16], scale: Scale) {
+  require sound.size <= scale.fade_out()
+  claim every i in 0..sound.size {
+    sound[i] == mixing.scaled((old sound)[i], sound.size - 1 - i, scale.fade_out())
   }
+
+  for i in 0..sound.size {
+    sound[i] = scaled(sound[i], sound.size - 1 - i, scale.fade_out())
+  }
+}
+
+// A sample times k / `length`, rounded towards zero.
+inline fn scaled(sample: i16, k: Int, length: Int) -> i16 {
+  require 0 <= k < length <= 32_768
+  claim result == mixing.scaled(sample, k, length)
+
+  i16(i32(sample) * i32(k) / i32(length))
 }
 
 // A part of a difference, rounded to the nearest.

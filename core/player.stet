@@ -195,7 +195,7 @@ pub fn Player.play_to_end(
   proof unfold @job(input.whole).approach(@progress(), part_of(rest), @scale.hop())
   @step_through(rest).play(input, weights, edit out)
   prove gains_alike(out, old out, @sound(input.whole), (old self).sound(input.whole))
-  fade.fade_out(edit out[..], fading, @scale)
+  fade.fade_out(edit out[out.size - fading..], @scale)
   out.grow_by(@schedule.owed(input.end()) - @added, 0)
 }
 
