@@ -5,7 +5,7 @@ import ./core/scale { Scale }
 import ./core/transients { part_of }
 import ./model/detecting
 import ./model/hearing { is_heard_once }
-import ./model/mixing { render, silence }
+import ./model/mixing { faded_out, render, silence }
 import ./model/pacing { all_at, speeds_of }
 import ./model/playing { Job, lie_between, reached }
 import ./model/timing
@@ -138,7 +138,9 @@ pub proof fn transients_are_heard_once(
       and i < spans.size {
     (span, at) = (spans[i], job.place(i))
     end = at + span.end - span.start
-    out == render(samples, job.sources()) + silence(job.silence())
+    out
+        == faded_out(render(samples, job.sources()), job.fading(), ms(4, rate))
+          + silence(job.silence())
       and is_heard_once(job.sources(), part_of(span), at)
       and end <= out.size
       and span.end <= samples.size
@@ -178,7 +180,8 @@ pub proof fn little_silence_is_added(
     speeds: speeds_of(speed, changes, samples.size),
   }
 
-  claim job.slowed() == render(samples, job.sources()) + silence(job.silence())
+  claim job.slowed()
+    == faded_out(render(samples, job.sources()), job.fading(), ms(4, rate)) + silence(job.silence())
   claim lie_between(job.sources(), 0, 0, samples.size) and job.silence() >= 0
   claim if find_transients(samples, rate) returns spans and job.silence() > ms(16, rate) {
     if is_crowded(spans, spans.size - 1, rate) {

@@ -187,6 +187,7 @@ pub fn Planner.finish(take self, input: Window, weights: [Weight], edit out: Lis
 
   // A transient that's still open has no gap after it, so it runs on to the end.
   fading = @fading(input.end())
+  proof fading_is_right(self, input.whole)
   var ending = take @player
   ending.play_to_end(input, @detector.horizon(), fading, weights, edit out)
 }

@@ -28,6 +28,7 @@ pub proof fn transient_is_heard_once(job: Job, i: Int) {
   spec end = at + part.end - part.start
   claim is_heard_once(job.sources(), part, at) and 0 <= part.start < part.end <= job.input.size
   claim render(job.input, job.sources())[at..end] == job.input[part.start..part.end]
+  claim end <= job.sources().size - job.fading()
   claim if i + 1 < all.size { end <= job.place(i + 1) }
 
   parts_are_in_order(job)
@@ -37,10 +38,32 @@ pub proof fn transient_is_heard_once(job: Job, i: Int) {
   }
 
   part_is_heard_once(job, job.closed(), job.tail(), i)
-  if i + 1 < all.size {
-    part_is_heard_once(job, job.closed(), job.tail(), i + 1)
-    prove job.sources()[end - 1].from == part.end - 1
-  }
+  ending_is_heard_once(job)
+  fade_follows_transients(job)
+  prove job.sources()[end - 1].from == part.end - 1
+  if i + 1 < all.size { part_is_heard_once(job, job.closed(), job.tail(), i + 1) }
+}
+
+// The sound ends with a copy of the input's last 4 ms, which aren't heard anywhere else.
+pub proof fn ending_is_heard_once(job: Job) {
+  spec size = min(job.input.size, job.scale.fade_out())
+  spec last = Part { start: job.input.size - size, end: job.input.size }
+  claim is_heard_once(job.sources(), last, job.sources().size - size)
+
+  parts_are_in_order(job)
+  detecting.transients_are_in_order(job.input, job.scale, job.input.size / job.scale.block())
+  part_is_heard_once(job, job.closed(), job.tail(), job.closed().size)
+}
+
+// The fade is in the last 4 ms, and after every transient.
+pub proof fn fade_follows_transients(job: Job) {
+  claim 0 <= job.fading() <= min(job.input.size, job.scale.fade_out())
+  claim every part in transients(job.input, job.scale) { part.end <= job.input.size - job.fading() }
+
+  parts_are_in_order(job)
+  parts_are_sorted(job.closed(), job.tail().start)
+  detecting.transients_are_in_order(job.input, job.scale, job.input.size / job.scale.block())
+  unfold job.fading()
 }
 
 pub proof fn sources_are_in_the_input(job: Job) {

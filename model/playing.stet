@@ -22,7 +22,7 @@ pub spec fn Job.then(self, more: [i16], speed: Speed) -> Job {
 // land.
 pub spec data Progress { sources: List<Source>, cursor: Int, earliest: Int }
 
-// The whole output. Silence makes up any time that the sound couldn't.
+// The whole output. The sound's end fades out, and silence makes up any time that it couldn't.
 pub spec fn Job.slowed(self) -> [Int] {
   opaque
 
@@ -33,6 +33,8 @@ pub spec fn Job.slowed(self) -> [Int] {
 // How many samples fade out: those of the last 4 ms that are after the last transient, unless the
 // input ends at full speed.
 pub spec fn Job.fading(self) -> Int {
+  opaque
+
   if (@speeds.get(@input.size - 1) else 100) == 100 { return 0 }
   min(@scale.fade_out(), @input.size - (detecting.transients(@input, @scale).last()?.end else 0))
 }

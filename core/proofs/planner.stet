@@ -82,8 +82,23 @@ proof fn last_hops_are_right(job: Job) {
   spec sources =
     job.approach(job.waiting(closed, tail.start), tail, job.scale.hop()).through(tail).sources
   claim job.slowed()
-    == mixing.render(job.input, sources) + mixing.silence(job.due(job.input.size) - sources.size)
+    == mixing.faded_out(mixing.render(job.input, sources), job.fading(), job.scale.fade_out())
+      + mixing.silence(job.due(job.input.size) - sources.size)
 
   detecting.transients_are_in_order(job.input, job.scale, job.input.size / job.scale.block())
   playing.waiting_leads_on(job, closed, tail.start, tail, job.scale.hop())
+}
+
+// Only a transient that's still open can reach the last 4 ms.
+proof fn fading_is_right(planner: Planner, input: [i16]) {
+  spec job = planner.player.job(input)
+
+  require planner.tracks(input), planner.is_waiting(input.size)
+  require planner.detector.position <= input.size, job.speeds.size == input.size
+
+  claim planner.fading(input.size) == job.fading() <= input.size - planner.detector.horizon()
+
+  prove planner.detector.blocks == input.size / job.scale.block()
+  unfold planner.detector.tracks(input)
+  detecting.transients_are_in_order(input, job.scale, planner.detector.blocks)
 }
