@@ -3,10 +3,10 @@
 
 import ./core/scale { Scale }
 import ./core/transients { part_of }
-import ./model/detecting
+import ./model/detecting { Part }
 import ./model/hearing { is_heard_once }
 import ./model/mixing { faded_out, render, silence }
-import ./model/pacing { all_at, speeds_of }
+import ./model/pacing { all_at, speed_at, speeds_of }
 import ./model/playing { Job, lie_between, reached }
 import ./model/timing
 import ./slowspeech {
@@ -149,6 +149,67 @@ pub proof fn transients_are_heard_once(
   }
 
   if i < detecting.transients(samples, job.scale).size { hearing.transient_is_heard_once(job, i) }
+}
+
+// The input's last 4 ms are heard once, just before any added silence. If the last sample was
+// slowed, one that has `k` more after it is multiplied by k / N, unless it's in a transient.
+pub proof fn clip_fades_out(
+  samples: [i16],
+  rate: SampleRate,
+  speed: Speed,
+  changes: Changes,
+  k: Size,
+) {
+  spec job = Job {
+    input: samples,
+    scale: Scale(rate),
+    speeds: speeds_of(speed, changes, samples.size),
+  }
+
+  require k < min(ms(4, rate), samples.size)
+
+  spec (at, heard_at) = (samples.size - 1 - k, job.sources().size - 1 - k)
+  claim is_heard_once(job.sources(), Part { start: at, end: at + 1 }, heard_at)
+  claim if stretch_with_changes(samples, rate, speed, changes) returns out
+      and find_transients(samples, rate) returns spans {
+    is_faded = speed_at(speed, changes, samples.size - 1) < 100
+      and not spans.any(span => span.start <= at < span.end)
+    out[heard_at] == if is_faded { samples[at] * k / ms(4, rate) } else { samples[at] }
+  }
+
+  hearing.ending_is_heard_once(job)
+  hearing.fade_follows_transients(job)
+  hearing.fade_takes_all_it_may(job, at)
+}
+
+// The fade leaves the output as long as its sources and silence make it. It only changes a sample
+// that's copied from the input's last 4 ms, and never makes one louder or turns it to the opposite
+// sign.
+pub proof fn fade_does_no_harm(
+  samples: [i16],
+  rate: SampleRate,
+  speed: Speed,
+  changes: Changes,
+  i: Size,
+) {
+  spec job = Job {
+    input: samples,
+    scale: Scale(rate),
+    speeds: speeds_of(speed, changes, samples.size),
+  }
+
+  spec unfaded = render(samples, job.sources()) + silence(job.silence())
+  claim if stretch_with_changes(samples, rate, speed, changes) returns out {
+    out.size == unfaded.size
+      and if i < out.size and out[i] != unfaded[i] {
+        min(0, unfaded[i]) <= out[i] <= max(0, unfaded[i])
+          and job.sources().get(i) is some(source)
+          and source.from == source.to >= samples.size - ms(4, rate)
+      }
+  }
+
+  hearing.ending_is_heard_once(job)
+  hearing.fade_follows_transients(job)
 }
 
 // Whether a span starts less than 36 ms after the one before it.

@@ -1,4 +1,4 @@
-// What the model does with transients.
+// What the model does with transients, and with the end of the input.
 
 import ./detecting { Part, are_in_order, transients }
 import ./mixing { Source, copy_of, render }
@@ -63,6 +63,23 @@ pub proof fn fade_follows_transients(job: Job) {
   parts_are_in_order(job)
   parts_are_sorted(job.closed(), job.tail().start)
   detecting.transients_are_in_order(job.input, job.scale, job.input.size / job.scale.block())
+  unfold job.fading()
+}
+
+// If the input ends slowed, a sample of its last 4 ms is either in a transient or in the fade.
+pub proof fn fade_takes_all_it_may(job: Job, at: Int) {
+  spec size = job.input.size
+
+  require max(0, size - job.scale.fade_out()) <= at < size == job.speeds.size
+
+  claim if job.speeds[size - 1] == 100 {
+    job.fading() == 0
+  } else {
+    at >= size - job.fading()
+      or transients(job.input, job.scale).any(part => part.start <= at < part.end)
+  }
+
+  detecting.transients_are_in_order(job.input, job.scale, size / job.scale.block())
   unfold job.fading()
 }
 

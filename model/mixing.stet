@@ -83,6 +83,8 @@ pub spec fn faded_out(sound: [Int], count: Int, length: Int) -> [Int] {
 pub spec fn scaled(value: Int, k: Int, length: Int) -> Int {
   opaque
 
+  claim if 0 <= k <= length { min(0, value) <= result <= max(0, value) }
+
   value * k / max(length, 1)
 }
 
