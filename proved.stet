@@ -209,7 +209,6 @@ pub proof fn fade_does_no_harm(
   }
 
   hearing.ending_is_heard_once(job)
-  hearing.fade_follows_transients(job)
 }
 
 // Whether a span starts less than 36 ms after the one before it.

@@ -50,7 +50,6 @@ pub proof fn ending_is_heard_once(job: Job) {
   spec last = Part { start: job.input.size - size, end: job.input.size }
   claim is_heard_once(job.sources(), last, job.sources().size - size)
 
-  parts_are_in_order(job)
   detecting.transients_are_in_order(job.input, job.scale, job.input.size / job.scale.block())
   part_is_heard_once(job, job.closed(), job.tail(), job.closed().size)
 }
@@ -62,8 +61,6 @@ pub proof fn fade_follows_transients(job: Job) {
 
   parts_are_in_order(job)
   parts_are_sorted(job.closed(), job.tail().start)
-  detecting.transients_are_in_order(job.input, job.scale, job.input.size / job.scale.block())
-  unfold job.fading()
 }
 
 // If the input ends slowed, a sample of its last 4 ms is either in a transient or in the fade.
@@ -80,7 +77,6 @@ pub proof fn fade_takes_all_it_may(job: Job, at: Int) {
   }
 
   detecting.transients_are_in_order(job.input, job.scale, size / job.scale.block())
-  unfold job.fading()
 }
 
 pub proof fn sources_are_in_the_input(job: Job) {

@@ -99,6 +99,5 @@ proof fn fading_is_right(planner: Planner, input: [i16]) {
   claim planner.fading(input.size) == job.fading() <= input.size - planner.detector.horizon()
 
   prove planner.detector.blocks == input.size / job.scale.block()
-  unfold planner.detector.tracks(input)
   detecting.transients_are_in_order(input, job.scale, planner.detector.blocks)
 }
