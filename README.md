@@ -39,7 +39,7 @@ fn main() {
 | `Stretcher(rate, speed)` | Starts a stream, and allocates its buffers: 52 KB at 48 kHz. |
 | `set_speed(speed)` | Sets the speed from the next sample that's pushed. Input that's held back keeps its own. |
 | `push(chunk, edit out)` | Appends the output that's ready. It holds back under 42 ms of input, or under 278 ms around a transient. |
-| `finish(edit out)` | Appends the rest. |
+| `finish(edit out)` | Appends the rest, with the fade that ends a slowed clip. |
 | `stretched_size(size, speed)` | The output's length, which is `size * 100 / speed`, rounded down. |
 | `output_position(in_input, speed, changes)` | Where an input position is due in the output, which is the length that the input before it becomes. The last speed goes on without end. |
 | `input_position(in_output, speed, changes)` | The last input position that's due at an output position, or earlier. |
@@ -65,7 +65,21 @@ Ordinary sound is heard from 60 ms before it's due to 4 ms after. Around transie
 Speech that's left at speed 100 comes out sample for sample, except within 300 ms of a slower
 passage, or of a run of rises over 200 ms that comes that near to one.
 
+## How a clip ends
+If the input's last sample has a speed under 100, its last 4 ms fade out, so that a cut in the middle
+of a sound doesn't click. They're heard just before any added silence. That's so for a whole
+recording, for a stream when you call `finish`, and in the demo. A speed that's set after the last
+sample doesn't count.
+
+The 4 ms are N samples, which is 64 at 16 kHz, and 192 at 44.1 and 48 kHz. A sample that has k more
+after it, where k is less than N, is multiplied by k / N and rounded toward zero. A sample that's in
+a transient is left as it is, since transients are always heard unchanged.
+
 ## Limits
+- **A clip that's cut inside a transient still stops dead.** Of 1,000 clips that were cut at random
+  from the demo's phrase, 40 stopped at a level of over 1,000, against 463 with no fade. If the cut
+  is under 4 ms after a transient, the sound steps down to what's left of the fade. To avoid both,
+  cut at least 4 ms after a span that `find_transients` reports, or before it.
 - **A long run of rises never stutters, so it keeps time less well.** Rises that are less than about
   60 ms apart, such as a trill, a creak or a fast ticking, are copied once however long they go on.
   The sound before them makes up the time of their first 200 ms at most. The first 36 ms of ordinary
@@ -150,11 +164,15 @@ are for rates that are multiples of 4 kHz, and NOTES.md says how much longer the
 - Each span that `find_transients` reports is in the output sample for sample, after the one before
   it. Only earlier input is heard before it, and only later input after it, so no part of it is
   repeated or blended in anywhere.
-- The output has exactly the requested length. It's made of input, and then at most 16 ms of added
-  silence. There can be more in two cases:
+- The output has exactly the requested length. It's made of input, whose end may be faded, and then
+  at most 16 ms of added silence. There can be more in two cases:
   - The clip is under 288 ms, and it's under 52 ms or its one transient starts in its first 46 ms.
   - It ends within 42 ms of a crowded transient. The extra silence is then at most the time that's
     owed since the last transient that wasn't crowded or in the first 46 ms, if there was one.
+- The input's last 4 ms are heard once, just before any added silence. If the last sample has a
+  speed under 100, each that isn't in a reported span is multiplied by k / N. The rest are unchanged.
+- That fade changes no other sample, nor the length. It never makes a sample louder, or turns it to
+  the opposite sign.
 - A transient ends when its end is due, or up to 16 ms sooner, unless it's crowded,
   or within 46 ms of the input's start or 42 ms of its end. It's only crowded if its first 26 ms
   wouldn't fit in the 200 ms of the one before.
@@ -183,7 +201,8 @@ package has to prove them again.
 ## What's only tested
 The tests use synthesised speech and generated signals, and no recordings of real voices.
 - Vowels and tones from 63 to 400 Hz keep their pitch, and the search finds a good match.
-- A vowel keeps its pitch through a change of speed, and a tone has no hole or click.
+- A vowel keeps its pitch through a change of speed, and a tone has no hole or click before its
+  last 4 ms.
 - Speech at speed 100 comes out sample for sample away from a slower passage, and sounds are heard as
   near to when they're due as "When a sound is heard" says. Of that, only a transient's end is proved.
 - With changes, a length is within a sample of the exact sum, and is that sum if each passage asks
