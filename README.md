@@ -47,7 +47,7 @@ fn main() {
 
 A rate or a speed that's out of range panics, so check one from outside with
 `slowspeech.SampleRate.of(n)` or `slowspeech.Speed.of(n)`. So does a list of changes whose positions
-go backwards, which `slowspeech.Changes.of(list)` checks.
+go backwards, which `slowspeech.Changes.of(list)` checks, and so does a negative position or size.
 
 Each input sample asks for 100 / speed samples of output, and a length is their sum, rounded down.
 A sum that's within 1/256 of the next whole number may be rounded up to it, but never at one speed.
@@ -91,8 +91,9 @@ a transient is left as it is, since transients are always heard unchanged.
   syllable of up to about 90 ms.
 - **Pitch is kept from 62.5 Hz up.** Below that, a period doesn't fit in the search, and a vowel's
   pulses come out unevenly. Below about 45 Hz, each pulse may be a rise.
-- **A soft burst just after a louder sound may go unmarked.** Within about 20 ms of that sound it
-  isn't a rise, so it may be repeated.
+- **A burst just after another sound may go unmarked, and stutter.** Within about 20 ms of that
+  sound, it's only a rise if it has four times the energy. So even a p that peaks higher than the
+  vowel before it can be heard two or three times.
 
 ## The demo
 It synthesises a phrase, and slows that or any other 16-bit mono WAV file.
@@ -150,48 +151,58 @@ imports the package may keep guards that a build here drops.
 
 ## What's proved
 These hold for every input, rate, speed and list of changes. The rules about a whole run are in
-proved.stet. Times
-are for rates that are multiples of 4 kHz, and NOTES.md says how much longer they are at others.
+proved.stet. Times are for rates that are multiples of 4 kHz. They're 9% longer at 44.1 kHz, and
+less than 50% longer at any rate.
 
+**Chunks and length**
 - The output depends only on the samples and the speed of each. It's identical however the input is
   divided into chunks, and is what `stretch` or `stretch_with_changes` returns. `push` and `finish`
   only append to `out`.
-- `output_position` is the length that the input before a position becomes, and `input_position` is
-  the last position that's due by then. A length is the sum of each sample's 100 / speed, rounded up
-  to a 2^64th, and then rounded down. At one speed that's exactly `size * 100 / speed`.
-- Every 2 ms block that counts as a sudden rise is inside the spans that `find_transients` reports, and so are the 4 ms
-  before it and the 20 ms after it. The input's last block isn't examined unless it's whole.
-- Each span that `find_transients` reports is in the output sample for sample, after the one before
-  it. Only earlier input is heard before it, and only later input after it, so no part of it is
-  repeated or blended in anywhere.
-- The output has exactly the requested length. It's made of input, whose end may be faded, and then
-  at most 16 ms of added silence. There can be more in two cases:
-  - The clip is under 288 ms, and it's under 52 ms or its one transient starts in its first 46 ms.
-  - It ends within 42 ms of a crowded transient. The extra silence is then at most the time that's
-    owed since the last transient that wasn't crowded or in the first 46 ms, if there was one.
+- At speed 100 throughout, the output is the input.
+- At one speed, the output's length is `size * 100 / speed`, rounded down. With changes, each
+  sample's 100 / speed is rounded up to a 2^64th, and the length is their sum, rounded down.
+- `output_position` is the length that the input before a position becomes. `input_position` is the
+  last input position that's due at an output position, or earlier.
+
+**Transients.** A transient is a span that `find_transients` reports. It's *crowded* if it starts
+under 36 ms after the one before, which only happens in a run of rises that's over 200 ms long.
+- Every 2 ms block that the detector counts as a rise is in a transient, and so are the 4 ms before
+  it and the 20 ms after it. The input's last block isn't examined unless it's whole.
+- Each transient is in the output sample for sample, after the one before it. No part of it is
+  repeated or blended in anywhere else.
+- A transient ends when its end is due, or up to 16 ms sooner. That leaves out one that's crowded,
+  or within 46 ms of the input's start or 42 ms of its end.
+
+**The end of the output**
+- The output is made of input, and then at most 16 ms of added silence. In two cases there can be
+  more, up to half of the output:
+  - The clip is under 52 ms, or it's under 288 ms and its one transient starts in its first 46 ms.
+  - The clip ends within 42 ms of a crowded transient. If an earlier transient was neither crowded
+    nor in the first 46 ms, the extra silence is at most the time that's owed since that one.
 - The input's last 4 ms are heard once, just before any added silence. If the last sample has a
-  speed under 100, each that isn't in a reported span is multiplied by k / N. The rest are unchanged.
+  speed under 100, they fade as "How a clip ends" says, apart from any samples in a transient.
+  Otherwise they're unchanged.
 - That fade changes no other sample, nor the length. It never makes a sample louder, or turns it to
   the opposite sign.
-- A transient ends when its end is due, or up to 16 ms sooner, unless it's crowded,
-  or within 46 ms of the input's start or 42 ms of its end. It's only crowded if its first 26 ms
-  wouldn't fit in the 200 ms of the one before.
+
+**Streams and safety**
 - After a `push`, the output has reached to within 278 ms of the end of the input, and to within
   42 ms unless there was a transient in that time. That's about which input has been heard. The
   output's length may lag the speed by more, until the sound that follows has made up the time.
-- At speed 100 throughout, the output is the input.
 - No sum or sample wraps, no output is clipped, no index is out of range, and every call ends. With
-  a valid rate, speed and list, the only panic is for a stream of over 2^55 samples.
+  valid arguments, the only panic is for a stream of over 2^55 samples.
 - The input buffer never grows, and never drops a sample that's still needed. Filling it, setting
-  a speed, keeping the schedule and planning a step never allocate.
-- The output and the transients are exactly those of the model in model/, which works a block and a
-  hop at a time with all of the input in view. So the vector code's energies, means and distances
-  are exact, and the reduced-rate copy that's kept between searches is never stale.
+  a speed and deciding what to play never allocate.
+- The fast code gives exactly the output and the transients of the plain model in model/.
 
-The proofs stop at that model. They don't say that its detector marks the right sounds, or that its
-search sounds good. The model takes the lengths of blocks, hops and searches from core/scale.stet,
-as the code does. The proofs also take it that Stet compiles vector code correctly, and that work on
-two cores gives what it would in order.
+**What the proofs leave out.** That the detector marks the right sounds is only tested, and so is
+pitch. A consonant that the detector misses can stutter. A steady sound that it takes for a run of
+rises isn't slowed, and may be padded with silence, as an 80 Hz sawtooth can be. REVIEWS.md has a
+case of each. The demo, with its reading and writing of WAV files, is only tested too.
+
+The model takes the lengths of blocks, hops and searches from core/scale.stet, as the code does. The
+proofs also take it that Stet compiles vector code correctly, and that work on two cores gives what
+it would in order.
 
 To change what the package does, change the model and tests/plain.tests too. The lemmas that only
 serve the proofs are in core/proofs/ and model/proofs/, and in model/hearing.stet and timing.stet.
@@ -216,5 +227,5 @@ The tests use synthesised speech and generated signals, and no recordings of rea
 - The output equals that of a second plain version, which shares nothing with the model or the code
   (tests/plain.tests).
 
-No rule is left to a check at run time, apart from the ranges of the rate and the speed, the order
-of a list of changes, and the length of a stream.
+No rule is left to a check at run time, apart from the ranges of rates, speeds, positions and sizes,
+the order of a list of changes, and the length of a stream.
