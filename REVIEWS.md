@@ -64,3 +64,56 @@ README.md or NOTES.md names each of these gaps. I tried them, and each could hur
 - Ten minutes at 384 kHz, and at 48 kHz in chunks of one sample, as ticking, and with 1.4 million
   changes. Each took under a second. Positions up to 2^56 work, and a negative one panics.
 - The demo with files cut short, a pipe, a link, one file as both input and output, and bad options.
+
+## 2027-01-06, second review, at 0fb297c
+I found one more bug. The code is as it was for the review above, so that one's findings stand.
+Inputs are at 16 kHz and speed 50 unless they say otherwise, and sounds are from demo/speech.stet.
+
+### Bug: before a stop with a short closure, a vowel's end stutters or loses its pitch
+**Input.** Both are a vowel, a short silence, a t and another vowel.
+- A: the first 4,800 samples of `vowel(:ee, 500, 150.0, 150.0)`, 320 zeros, and then a new Speech's
+  `stop(:t)` and `vowel(:ee, 200, 150.0, 150.0)`, from sample 960 on.
+- B: one Speech's `vowel(:ah, 300, 115.0, 115.0)`, `stop(:t)` and `vowel(:ah, 200, 115.0, 115.0)`,
+  without the 800 samples from 4,800 on. That leaves 10 ms of the closure.
+
+**The right answer** is one unbroken vowel at its own pitch, one silence, and then the t. SPEC.md and
+rule 1 in NOTES.md have the voice keep its pitch. None of README.md's limits applies: both pitches are
+well over 62.5 Hz, the t is marked, and its transient is at most 70 ms long and isn't crowded.
+
+**What the program did,** both through `stretch` and in the demo:
+- A: the vowel stops at 9,067, and then starts and stops five more times, at its full peak of 13,998.
+  There are 86 zeros at each of 9,067, 9,387, 9,707, 10,027 and 10,347, before the closure itself at
+  10,667. So a voice at 150 Hz becomes a 50 Hz stutter for 100 ms.
+- B: the vowel's pulses are 139 samples apart in the input. The ten from 9,023 to 10,460 in the output
+  are 159 or 160 apart, at a level of about 3,200. So 115 Hz becomes 100 Hz for 100 ms.
+
+I tried A with 54 vowels from 80 to 250 Hz. With 20 ms of silence, 49 started again at least twice, at
+a level of over 3,000. With 18 ms, 44 did, and 35 still did when the vowel faded out over 5 ms. None
+did with 14 ms or less, with 30 ms or more, or with a fade of 25 ms. It also happens at speed 75, and
+at 8, 44.1 and 48 kHz, though not at every pitch.
+
+### For the owner to decide
+1. **The demo takes a WAV file whose data size was never filled in for an empty one.** Set bytes 40 to
+   43 of the demo's phrase to 0, as in a recording that wasn't closed. The demo prints "0 ms became
+   0 ms", and exits with 0. With that file as the output too, its 48,044 bytes become 44, and the
+   sound is lost. A file with a size of 0xffffffff is refused.
+2. **A syllable of well over README.md's "about 90 ms" may not be slowed.** The 120 ms of the demo's
+   phrase from sample 5,280 are a k with 40 ms of its closure and 50 ms of its vowel. They're played
+   once, and 120 ms of silence follow. The same goes for the 140 ms from 14,880. That's within the
+   proved limit of 288 ms, but a teacher who reads "Limits" wouldn't expect it.
+
+### What else I tried, and found nothing wrong with
+- 400 drawn inputs, at every frame size and with changes of speed, through builds for AVX-512, AVX2,
+  Wasm and JavaScript. All four gave the same samples. I couldn't run one for ARM.
+- 51 calls of `stretch` at once, by `parallel.map` and by `tasks.map`, on four cores and on one. Each
+  equalled a stream's output, where the stream had an empty push at speed 100 after every chunk.
+- Seven hours at 48 kHz, which become over 2^31 samples. Whole and streamed output agreed, and each
+  took under 5 s. Positions went there and back through 100,000 changes, with three at each position.
+- The pitch of steady vowels up to 1,000 Hz, and of seven vowels from 63 to 200 Hz with their bass
+  cut or their treble raised. None of 720 slightly uneven vowels from 63 to 120 Hz had a false transient.
+- The demo's phrase at a thousandth of its level, under noise, and with a room's echo. All four stops
+  were marked each time. I had no recording of a real voice.
+- 600 slow passages of 1 to 9,000 samples in speech at speed 100. Nothing changed more than 53 ms
+  before one, or 28 ms after.
+- The demo with an extensible header, chunks that are odd in size, out of order or after the data, a
+  WAV file inside another or twice over, a full disk and a missing folder.
