@@ -37,3 +37,10 @@ test "other files are refused" {
   file[22] = 2
   expect decode(file) fails :not_16_bit_mono
 }
+
+test "a file whose data size was left at 0 is refused, unless it really is empty" {
+  var file = encode(8000, [1, -2])
+  file.store_le32(40, 0)
+  expect decode(file[..each(45, 46, 48)]) fails :not_wav
+  expect decode(encode(8000, [])).samples.is_empty()
+}

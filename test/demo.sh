@@ -37,6 +37,20 @@ is_refused --from 1000 --to 500
 is_refused --from 3000 --to 2000
 is_refused --from 1501
 
+# A file whose data size was left at 0 is refused, and keeps its sound even if it's the output too.
+{ head -c 40 "$folder/in.wav"; head -c 4 /dev/zero; tail -c +45 "$folder/in.wav"; } > "$folder/0.wav"
+cp "$folder/0.wav" "$folder/both.wav"
+status=0
+tmp/demo-dev slow "$folder/both.wav" "$folder/both.wav" > "$folder/said" 2>&1 || status=$?
+test $status -eq 1
+grep -q "that isn't a whole WAV file" "$folder/said"
+cmp "$folder/0.wav" "$folder/both.wav"
+
+# Its header alone is an empty recording.
+head -c 44 "$folder/0.wav" > "$folder/both.wav"
+tmp/demo-dev slow "$folder/both.wav" "$folder/both.wav" > "$folder/said"
+grep -qx "0 ms became 0 ms" "$folder/said"
+
 # Checks the last four levels in the output, or fewer if that's all it has.
 ends_with() {
   expected=$1
