@@ -44,3 +44,14 @@ test "a file whose data size was left at 0 is refused, unless it really is empty
   expect decode(file[..each(45, 46, 48)]) fails :not_wav
   expect decode(encode(8000, [])).samples.is_empty()
 }
+
+test "a data size of 0 is only believed at the file's end" (note: List<u8>, rest: List<u8>) {
+  header = encode(8000, [])
+  padding = List.filled(note.size % 2, u8(0))
+  file = concat([header[..36], "LIST", u32(note.size).le_bytes(), note, padding, header[36..]])
+  expect decode(file).samples.is_empty()
+
+  // Sound can look like anything, even like another chunk.
+  more = each(rest + [0], concat(["LIST", u32(rest.size).le_bytes(), rest]))
+  expect decode(file + more) fails :not_wav
+}
