@@ -106,6 +106,9 @@ It synthesises a phrase, and slows that or any other 16-bit mono WAV file.
 `--from` and `--to` are in milliseconds, and default to the file's start and end. The rest of the
 file is left at speed 100.
 
+A file that isn't whole is refused, and nothing is written. That includes one whose data size is 0
+though bytes follow it, as a recorder that's cut off may leave.
+
 ## How it works
 Frames are 20 ms long, and overlap by half under a smoothstep window (core/fade.stet). The input is
 copied until it runs ahead of the requested speed, and the output then fades back to the most similar

@@ -34,6 +34,9 @@ fn find_chunk(file: [u8], name: Str) -> [u8]? {
   var at = 12
   loop {
     size = Int(try file.le32(at + 4))
+
+    // A recorder that's cut off may leave the data's size at 0, with the sound after it.
+    if file[at..].starts_with("data") and size == 0 and at + 8 < file.size { return none }
     if file[at..].starts_with(name) { return file.slice(at + 8, at + 8 + size) }
     at += 8 + size.round_up(2)
   }
