@@ -1,0 +1,27 @@
+// A steady buzz is slowed like any other steady sound.
+
+import slowspeech { Speed, find_transients, stretch }
+
+fn sawtooth(size: Int, period: Int, start: Int) -> List<i16> {
+  List.filled_by(size, i => i16((i + start) % period * 20_000 / period))
+}
+
+// The output goes on repeating until its last 4 ms fade, and at most 16 ms of silence follow.
+fn expect_slowed(buzz: [i16], period: Int, rate: Int, speed: Speed) {
+  spans = find_transients(buzz, rate)
+  expect spans.size == 1 and spans[0].start == 0 and spans[0].end <= 46 * rate / 1000
+
+  out = stretch(buzz, rate, speed)
+  expect out.size == buzz.size * 100 / speed
+  steady = out[..out.size - 20 * rate / 1000]
+  expect steady.chunks(period).all(cycle => buzz.starts_with(cycle))
+}
+
+test "an 80 Hz sawtooth is slowed, wherever in its period it starts" {
+  expect_slowed(sawtooth(16_000, 200, each(0..200)), 200, 16_000, 50)
+}
+
+test "and at other rates and speeds" {
+  rate = each(8000, 16_000, 48_000)
+  expect_slowed(sawtooth(rate, rate / 80, 0), rate / 80, rate, each(50, 75))
+}
