@@ -13,6 +13,7 @@ import ./slowspeech {
   Changes, SampleRate, Span, Speed, Stretcher, find_transients, output_position, stretch,
   stretch_with_changes,
 }
+import ./model/sound
 
 // How many samples last for so many milliseconds. That's exact if the rate is a multiple of 4 kHz,
 // and other rates are rounded up to one.
@@ -115,6 +116,33 @@ pub proof fn every_rise_is_marked(samples: [i16], rate: SampleRate, n: Size, at:
   }
 
   detecting.rise_stays_marked(samples, Scale(rate), samples.size / block, n, at)
+}
+
+// A sound that repeats every 16 ms or less, whatever its shape, has no transient after its first
+// 38 ms. If it lasts for 80 ms, it's slowed with at most 16 ms of added silence.
+pub proof fn steady_buzz_is_slowed(
+  samples: [i16],
+  rate: SampleRate,
+  speed: Speed,
+  changes: Changes,
+  period: Size,
+) {
+  spec job = Job {
+    input: samples,
+    scale: Scale(rate),
+    speeds: speeds_of(speed, changes, samples.size),
+  }
+
+  require 0 < period <= ms(16, rate), sound.repeats(samples, period)
+
+  claim if find_transients(samples, rate) returns spans {
+    spans.size <= 1 and spans.all(span => span.end <= ms(38, rate))
+  }
+
+  claim if samples.size >= ms(80, rate) { job.silence() <= ms(16, rate) }
+
+  detecting.buzz_has_one_transient(samples, job.scale, period, samples.size / ms(2, rate))
+  timing.silence_is_short(job)
 }
 
 // Each span that `find_transients` reports is in the output unchanged, and after the one before it.

@@ -4,7 +4,7 @@
 part proofs/detecting
 
 import ../core/scale { Scale }
-import ./sound { distance, energy, piece }
+import ./sound { distance, energy, piece, repeats }
 
 // The sum of a block's squared samples, and that of its squared steps from sample to sample.
 pub spec fn level_of(block: [i16]) -> Int { energy(block, 0, block.size) }

@@ -47,3 +47,8 @@ pub spec fn distance(a: [Int], i: Int, b: [Int], j: Int, size: Int) -> Int {
 pub spec fn energy(sound: [Int], start: Int, size: Int) -> Int {
   dot(sound, start, sound, start, size)
 }
+
+// Whether a sound is the same in every period.
+pub spec fn repeats(sound: [i16], period: Int) -> Bool {
+  period > 0 and every i in period..sound.size { sound[i] == sound[i - period] }
+}

@@ -1,5 +1,6 @@
 // A steady buzz is slowed like any other steady sound.
 
+import random
 import slowspeech { Speed, find_transients, stretch }
 
 fn sawtooth(size: Int, period: Int, start: Int) -> List<i16> {
@@ -24,4 +25,25 @@ test "an 80 Hz sawtooth is slowed, wherever in its period it starts" {
 test "and at other rates and speeds" {
   rate = each(8000, 16_000, 48_000)
   expect_slowed(sawtooth(rate, rate / 80, 0), rate / 80, rate, each(50, 75))
+}
+
+test "so is a buzz of any shape from 62.5 Hz up, at any rate" (seed: u32, speed: Speed) {
+  var rng = random.new(seed)
+  rate = [8000, 16_000, rng.between(8000, 48_000)][rng.below(3)]
+  period = rng.between(rate / 200, 2 * rate / 125)
+
+  // A few straight lines, with a step between each and the next.
+  var cycle = List<i16>()
+  while cycle.size < period {
+    (size, from, to) = (rng.between(1, 2 * period), rng.below(30_000), rng.below(30_000))
+    for i in 0..size { cycle.push(i16(from + (to - from) * i / size)) }
+  }
+
+  buzz = List.filled_by(rate / 4, i => cycle[i % period] | 1)
+  spans = find_transients(buzz, rate)
+  ms = 4 * rate.ceil_div(4000)
+  expect spans.size == 1 and spans[0].end <= 38 * ms
+
+  out = stretch(buzz, rate, speed)
+  expect out[..out.size - 20 * ms].last_items(ms).any(sample => sample != 0)
 }

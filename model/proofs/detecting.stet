@@ -72,3 +72,55 @@ pub proof fn detection_is_kept(input: [i16], longer: [i16], scale: Scale, count:
     prove is_rise(longer, scale.block(), count - 1) == is_rise(input, scale.block(), count - 1)
   }
 }
+
+pub proof fn buzz_has_one_transient(input: [i16], scale: Scale, period: Int, count: Int) {
+  spec (found, size) = (detected(input, scale, count), scale.block())
+
+  require period <= 8 * size, repeats(input, period), 0 <= count * size <= input.size
+
+  claim found.closed.size + (if found.open is none { 0 } else { 1 }) <= 1
+  claim every part in found.closed { part.end <= 19 * size and count > 9 }
+  claim if found.open is some(part) { part.end <= 19 * size }
+
+  decreases count
+
+  if count > 0 {
+    buzz_has_one_transient(input, scale, period, count - 1)
+    transients_are_in_order(input, scale, count - 1)
+    if count > 9 { buzz_has_no_rise(input, size, period, count - 1) }
+  }
+}
+
+// A period earlier, the same samples lay in two blocks, which can't both be so much fainter.
+proof fn buzz_has_no_rise(input: [i16], size: Int, period: Int, n: Int) {
+  require period <= 8 * size, repeats(input, period), n >= 9, (n + 1) * size <= input.size
+  claim not is_rise(input, size, n)
+  decreases 2 * size - period
+
+  if period < 2 * size {
+    // The block just before isn't compared with, so this needs a longer period.
+    prove repeats(input, 2 * period)
+    buzz_has_no_rise(input, size, 2 * period, n)
+  } else {
+    spec (start, past) = (n * size - period, (n * size - period - 1) / size)
+    prove n - 9 <= past <= n - 3
+    prove piece(input, n * size, size) == piece(input, start, size)
+    two_blocks_hold_it(input, size, past, start)
+  }
+}
+
+proof fn two_blocks_hold_it(input: [i16], size: Int, n: Int, start: Int) {
+  require size > 0, 0 <= n * size <= start <= (n + 1) * size, (n + 2) * size <= input.size
+
+  spec part = piece(input, start, size)
+  claim level_of(part) <= level_at(input, size, n) + level_at(input, size, n + 1)
+  claim edge_of(part) <= edge_at(input, size, n) + edge_at(input, size, n + 1)
+
+  spec (first, second) = (n * size, (n + 1) * size)
+  sound.piece_has_its_sums(input, start, size)
+  sound.piece_has_its_sums(input, first, size)
+  sound.piece_has_its_sums(input, second, size)
+  sound.sums_grow(input, first, start)
+  sound.sums_grow(input, start + size, second + size)
+  sound.sums_grow(input, start + size - 1, second + size - 1)
+}

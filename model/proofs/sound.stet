@@ -55,3 +55,29 @@ pub proof fn distance_by_dots(a: [Int], i: Int, b: [Int], j: Int, size: Int) {
 
   if size > 0 { distance_by_dots(a, i, b, j, size - 1) }
 }
+
+// The sums of the squared samples before a position, and of the squared steps up to it.
+pub spec fn squares_to(sound: [Int], end: Int) -> Int { energy(sound, 0, end) }
+pub spec fn steps_to(sound: [Int], end: Int) -> Int { distance(sound, 1, sound, 0, end) }
+
+pub proof fn sums_grow(sound: [Int], start: Int, end: Int) {
+  require start <= end
+  claim squares_to(sound, start) <= squares_to(sound, end)
+  claim steps_to(sound, start) <= steps_to(sound, end)
+  decreases end - start
+
+  if start < end { sums_grow(sound, start, end - 1) }
+}
+
+pub proof fn piece_has_its_sums(sound: [i16], start: Int, size: Int) {
+  require start >= 0, 0 < size <= sound.size - start
+
+  spec part = piece(sound, start, size)
+  claim every n in 0..=size {
+    energy(part, 0, n) == squares_to(sound, start + n) - squares_to(sound, start)
+  }
+
+  claim every n in 0..size {
+    distance(part, 1, part, 0, n) == steps_to(sound, start + n) - steps_to(sound, start)
+  }
+}
