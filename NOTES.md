@@ -23,6 +23,8 @@
 8. The fade at a clip's end changes only the input's last 4 ms, where they're heard. It changes no
    other sample, nor the output's length.
 9. That fade never makes a sample louder, or turns it to the opposite sign.
+10. A steady buzz from 62.5 Hz up has no transient but the one at its start, and is slowed at its own
+    pitch, wherever in its period it starts and at any rate.
 
 ## Other rules
 - The lengths of frames, blocks and transients in README.md are for rates that are multiples of 4 kHz.

@@ -93,7 +93,7 @@ a transient is left as it is, since transients are always heard unchanged.
   pulses come out unevenly. Below about 45 Hz, each pulse may be a rise.
 - **A burst just after another sound may go unmarked, and stutter.** Within about 20 ms of that
   sound, it's only a rise if it has four times the energy. So even a p that peaks higher than the
-  vowel before it can be heard two or three times.
+  vowel before it can be heard two or three times. That's likelier if the vowel stops dead.
 
 ## The demo
 It synthesises a phrase, and slows that or any other 16-bit mono WAV file.
@@ -123,6 +123,10 @@ less than about 60 ms apart join into one transient, of up to 200 ms. A longer r
 trill or a creak, is cut into several. Those after the first are *crowded*: they have under 36 ms of
 other sound before them, so the sound after the run makes up their time. NOTES.md has the corner
 cases.
+
+Energy is measured both in the samples and in the steps between them, so that a sharp sound is
+marked even if it's no louder. A step that falls between two blocks never makes a rise, but it can
+rule one out, so that the next step of a buzz isn't taken for something new.
 
 The speeds only tell the player how much time is owed. A schedule keeps that for the end of each
 recent block, so its size doesn't depend on how often they change (core/schedule.stet).
@@ -171,6 +175,8 @@ less than 50% longer at any rate.
 under 36 ms after the one before, which only happens in a run of rises that's over 200 ms long.
 - Every 2 ms block that the detector counts as a rise is in a transient, and so are the 4 ms before
   it and the 20 ms after it. The input's last block isn't examined unless it's whole.
+- A sound that repeats exactly, every 16 ms or less, has at most one transient, which ends in its
+  first 38 ms. If it lasts for 80 ms or more, at most 16 ms of silence are added to it.
 - Each transient is in the output sample for sample, after the one before it. No part of it is
   repeated or blended in anywhere else.
 - A transient ends when its end is due, or up to 16 ms sooner. That leaves out one that's crowded,
@@ -198,10 +204,9 @@ under 36 ms after the one before, which only happens in a run of rises that's ov
   a speed and deciding what to play never allocate.
 - The fast code gives exactly the output and the transients of the plain model in model/.
 
-**What the proofs leave out.** That the detector marks the right sounds is only tested, and so is
-pitch. A consonant that the detector misses can stutter. A steady sound that it takes for a run of
-rises isn't slowed, and may be padded with silence, as an 80 Hz sawtooth can be. REVIEWS.md has a
-case of each. The demo, with its reading and writing of WAV files, is only tested too.
+**What the proofs leave out.** That the detector marks the right sounds is only tested, apart from
+those that repeat exactly, and so is pitch. A consonant that the detector misses can stutter, and
+REVIEWS.md has a case. The demo, with its reading and writing of WAV files, is only tested too.
 
 The model takes the lengths of blocks, hops and searches from core/scale.stet, as the code does. The
 proofs also take it that Stet compiles vector code correctly, and that work on two cores gives what
@@ -221,7 +226,8 @@ The tests use synthesised speech and generated signals, and no recordings of rea
   near to when they're due as "When a sound is heard" says. Of that, only a transient's end is proved.
 - With changes, a length is within a sample of the exact sum, and is that sum if each passage asks
   for a whole number.
-- The detector marks stops and clicks, and leaves steady vowels and noise alone.
+- The detector marks stops and clicks, and leaves steady vowels and noise alone. It does the same
+  with a sawtooth that's noisy, or whose period isn't a whole number of samples.
 - `stretch` asks the heap for under 100 KB apart from its output, and a Stretcher for 52 KB at
   48 kHz and nothing later, apart from what `out` grows by. That leaves out the stack and the
   runtime for threads.

@@ -8,9 +8,9 @@ must not panic
 part proofs/meter
 
 import cpu/simd512
-import ../model/detecting { edge_at, edge_of, is_rise, level_at, level_of }
+import ../model/detecting { edge_at, edge_of, full_edge_at, is_rise, level_at, level_of }
 import ../model/sound {
-  distance, distance_by_dots, dot, dot_gains_row, dot_of_rows, dots_join, piece,
+  distance, distance_by_dots, dot, dot_gains_row, dot_of_rows, dots_join, piece, sample,
 }
 import ./rows { Row, Sums, keep_first, load, split }
 import ./scale { max_unit }
@@ -19,6 +19,10 @@ pub const batch_blocks = 24
 
 const memory_blocks = 10
 const rise_factor = 4
+
+// This is enough to tell a rise from a sound that repeats. Any more would hide more of the bursts
+// that follow a sound's sudden end.
+const full_edge_factor = 2
 
 // A block whose mean square is no more than this, about -72 dBFS, is too faint to be a rise.
 const faint = 64
@@ -35,14 +39,20 @@ type Energies = [Energy; past_blocks + batch_blocks]
 // A block's level is the sum of its squared samples, and its edge is that of its squared steps from
 // sample to sample. The edge hears a t whose burst is sharper than the sound before it, but no
 // louder.
+//
+// Its full edge also counts the step into it from the block before. A buzz may have just one sharp
+// step in each period. If one that fell between two blocks were forgotten, the next would be a
+// rise.
 pub type Meter {
   levels: Energies = [0; past_blocks + batch_blocks],
   edges: Energies = [0; past_blocks + batch_blocks],
+  full_edges: Energies = [0; past_blocks + batch_blocks],
+  last_sample: i16 = 0,
 }
 
 // Whether it holds the energies of the blocks that come before block `next` of the input.
 pub spec fn Meter.remembers(self, input: [i16], size: Int, next: Int) -> Bool {
-  @holds(input, size, next, 0)
+  @holds(input, size, next, 0) and @last_sample == sample(input, next * size - 1)
 }
 
 // The same, and those of the first `count` blocks from there on.
@@ -50,6 +60,7 @@ spec fn Meter.holds(self, input: [i16], size: Int, next: Int, count: Int) -> Boo
   count <= batch_blocks and every k in 0..past_blocks + count {
     @levels[k] == level_at(input, size, next - past_blocks + k)
       and @edges[k] == edge_at(input, size, next - past_blocks + k)
+      and @full_edges[k] == full_edge_at(input, size, next - past_blocks + k)
   }
 }
 
@@ -87,6 +98,7 @@ pub simd fn Meter.find_rises(
   prove every i in 0..count {
     @levels[past_blocks + i] == level_at(place.input, size, place.block + i)
       and @edges[past_blocks + i] == edge_at(place.input, size, place.block + i)
+      and @full_edges[past_blocks + i] == full_edge_at(place.input, size, place.block + i)
   }
 
   prove @holds(place.input, size, place.block, count)
@@ -101,12 +113,19 @@ pub simd fn Meter.find_rises(
 
     if 8 * group >= count { break }
     at = past_blocks + 8 * group
-    eight = rises_of(@levels, at, faint * size) | rises_of(@edges, at, faint * size)
-    rises |= u32(eight) << (8 * group)
+    louder = rises_of(@levels, @levels, rise_factor, at, faint * size)
+    var sharper = rises_of(@edges, @edges, rise_factor, at, faint * size)
+    if sharper != 0 {
+      sharper &= rises_of(@edges, @full_edges, full_edge_factor, at, faint * size)
+    }
+
+    rises |= u32(louder | sharper) << (8 * group)
   }
 
   forget(edit @levels, count)
   forget(edit @edges, count)
+  forget(edit @full_edges, count)
+  @last_sample = sound[sound.size - 1]
   rises & ((u32(1) << count) - 1)
 }
 
@@ -114,12 +133,16 @@ inline fn Meter.measure(edit self, sound: [i16], count: Int, size: BlockSize, is
   proved require count <= batch_blocks and sound.size == count * size
   proved require if is_by_rows { 32 <= size <= 256 }
   claim every k in 0..past_blocks {
-    @levels[k] == (old @levels)[k] and @edges[k] == (old @edges)[k]
+    @levels[k] == (old @levels)[k]
+      and @edges[k] == (old @edges)[k]
+      and @full_edges[k] == (old @full_edges)[k]
   }
 
   claim every i in 0..count {
+    step = step_into(sound, i * size, old @last_sample)
     @levels[past_blocks + i] == level_of(piece(sound, i * size, size))
       and @edges[past_blocks + i] == edge_of(piece(sound, i * size, size))
+      and @full_edges[past_blocks + i] == @edges[past_blocks + i] + step * step
   }
 
   for i in 0..count {
@@ -131,24 +154,36 @@ inline fn Meter.measure(edit self, sound: [i16], count: Int, size: BlockSize, is
     } else {
       energy(block)
     }
+
+    step = step_into(sound, i * size, @last_sample)
+    @full_edges[past_blocks + i] = @edges[past_blocks + i] + step * step
   }
 }
 
-// Returns a bit for each of eight blocks.
-inline fn rises_of(energies: [Energy], at: Int, floor: Int) -> u8 {
-  proved require past_blocks <= at <= energies.size - 8
-  proved require floor >= 0
-  claim every k in 0..8 { has_bit(result, k) == rises_at(energies, at + k, floor) }
+// The step up to a sample, in a sound that follows the sample `before`.
+inline fn step_into(sound: [i16], at: Int, before: i16) -> Int {
+  require 0 <= at < sound.size
+
+  Int(sound[at]) - if at > 0 { sound[at - 1] } else { before }
+}
+
+// Returns a bit for each of eight blocks, if its energy is over `factor` times each in its past.
+inline fn rises_of(energies: [Energy], past: [Energy], factor: Int, at: Int, floor: Int) -> u8 {
+  proved require past_blocks <= at <= energies.size - 8 and past.size == energies.size
+  proved require floor >= 0 and 0 < factor <= rise_factor
+  claim every k in 0..8 {
+    has_bit(result, k) == rises_at(energies, past, factor, at + k, floor)
+  }
 
   // The block just before is left out, since it may hold the first few samples of the same rise.
   var loudest: [Energy; 8] = [0; 8]
   for back in 2..2 + memory_blocks {
-    for k in 0..8 { loudest[k] = max(loudest[k], energies[at + k - back]) }
+    for k in 0..8 { loudest[k] = max(loudest[k], past[at + k - back]) }
   }
 
   var rises: u8 = 0
   for k in 0..8 {
-    rises |= if energies[at + k] > max(floor, rise_factor * loudest[k]) { u8(1) << k } else { 0 }
+    rises |= if energies[at + k] > max(floor, factor * loudest[k]) { u8(1) << k } else { 0 }
   }
 
   rises
@@ -166,7 +201,7 @@ inline fn forget(edit energies: Energies, count: Int) {
 // Returns a block's level and its edge.
 inline fn energy(block: [i16]) -> (Energy, Energy) {
   proved require block.size <= 8 * max_unit
-  claim result == (level_of(block), edge_of(block))
+  claim result == (level_of(block), edge_of(block)) and result.1 <= 1 << 43
 
   var level = 0, edge = 0
   for sample in block { level += Int(i32(sample) * i32(sample)) }
@@ -185,7 +220,7 @@ inline fn energy(block: [i16]) -> (Energy, Energy) {
 // apart, as (a - b)² = a² + b² - 2ab.
 inline fn energy_by_rows(block: [i16]) -> (Energy, Energy) {
   proved require 32 <= block.size <= 256
-  claim result == (level_of(block), edge_of(block))
+  claim result == (level_of(block), edge_of(block)) and result.1 <= 1 << 43
 
   // The first row only counts up to where the whole rows start.
   rest = (block.size - 1) / 32

@@ -4,7 +4,7 @@
 part proofs/detecting
 
 import ../core/scale { Scale }
-import ./sound { distance, energy, piece, repeats }
+import ./sound { distance, energy, piece, repeats, sample }
 
 // The sum of a block's squared samples, and that of its squared steps from sample to sample.
 pub spec fn level_of(block: [i16]) -> Int { energy(block, 0, block.size) }
@@ -22,16 +22,26 @@ pub spec fn edge_at(input: [i16], size: Int, n: Int) -> Int {
   edge_of(piece(input, n * size, size))
 }
 
+// A block's edge, along with the squared step into it from the block before.
+pub spec fn full_edge_at(input: [i16], size: Int, n: Int) -> Int {
+  opaque
+
+  step = sample(input, n * size) - sample(input, n * size - 1)
+  edge_at(input, size, n) + step * step
+}
+
 // Whether a block isn't faint, and has over four times the level, or the edge, of each of the ten
-// that come before the block just before it.
+// that come before the block just before it. An edge also has to be over twice their full edges.
 pub spec fn is_rise(input: [i16], size: Int, n: Int) -> Bool {
   opaque
 
   (level_at(input, size, n) > 64 * size and every past in n - 11..n - 1 {
     level_at(input, size, n) > 4 * level_at(input, size, past)
   })
-    or (edge_at(input, size, n) > 64 * size
-      and every past in n - 11..n - 1 { edge_at(input, size, n) > 4 * edge_at(input, size, past) })
+    or (edge_at(input, size, n) > 64 * size and every past in n - 11..n - 1 {
+      edge_at(input, size, n) > 4 * edge_at(input, size, past)
+        and edge_at(input, size, n) > 2 * full_edge_at(input, size, past)
+    })
 }
 
 // The samples from `start` up to, but not including, `end`.

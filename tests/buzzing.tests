@@ -47,3 +47,15 @@ test "so is a buzz of any shape from 62.5 Hz up, at any rate" (seed: u32, speed:
   out = stretch(buzz, rate, speed)
   expect out[..out.size - 20 * ms].last_items(ms).any(sample => sample != 0)
 }
+
+test "a sawtooth that doesn't repeat exactly has no transient after its start" (seed: u32) {
+  var rng = random.new(seed)
+  rate = rng.between(8000, 48_000)
+  (tenths_of_hz, start, noise) = (rng.between(625, 2000), rng.below(rate), rng.below(500))
+  buzz = List.filled_by(rate / 4, i => {
+    i16((i + start) * tenths_of_hz % (10 * rate) * 2000 / rate + rng.between(-noise, noise))
+  })
+
+  spans = find_transients(buzz, rate)
+  expect spans.size == 1 and spans[0].end <= 38 * 4 * rate.ceil_div(4000)
+}

@@ -32,6 +32,14 @@ test "a click is marked on top of a louder hum" {
   expect covers(find_transients(sound, 8000), 2005, 2006)
 }
 
+test "and on top of a buzz, wherever its steps fall" {
+  start = each(0..100)
+  var sound = List.filled_by(4000, i => i16((i + start) % 100 * 100))
+  sound[2005] += 20_000
+  spans = find_transients(sound, 8000)
+  expect spans.size == 2 and covers(spans, 2005, 2006)
+}
+
 test "a steady vowel has no transient after its start" {
   var speech = Speech(16_000)
   hz = each(55.0, 83.0, 120.0, 300.0)

@@ -11,10 +11,13 @@ fn plain_transients(input: [Int], unit: Int) -> List<(Int, Int)> {
   blocks = List.filled_by(input.size / size, i => copy input[i * size..(i + 1) * size])
   levels = blocks.map(block => block.sum(sample => sample * sample))
   edges = blocks.map(block => distance(block[1..], block[..size - 1]))
+  delayed = [0] + input
+  full_edges = List.filled_by(blocks.size, i => distance(blocks[i], delayed[i * size..]))
 
   var found = List<(Int, Int)>()
   for i in 0..blocks.size {
-    if not rises(levels, i, size) and not rises(edges, i, size) { continue }
+    is_sharper = rises(edges, i, size) and past(full_edges, i).all(full => edges[i] > 2 * full)
+    if not rises(levels, i, size) and not is_sharper { continue }
     (start, end) = (max(0, i - 2) * size, (i + 11) * size)
     if edit found.last() is some(last) {
       if start < last.1 + 144 * unit and end - last.0 <= 800 * unit {
@@ -32,9 +35,10 @@ fn plain_transients(input: [Int], unit: Int) -> List<(Int, Int)> {
 }
 
 fn rises(energies: [Int], i: Int, size: Int) -> Bool {
-  before = energies[max(0, i - 11)..max(0, i - 1)]
-  energies[i] > 64 * size and before.all(past => energies[i] > 4 * past)
+  energies[i] > 64 * size and past(energies, i).all(earlier => energies[i] > 4 * earlier)
 }
+
+fn past(energies: [Int], i: Int) -> [Int] { energies[max(0, i - 11)..max(0, i - 1)] }
 
 fn distance(a: [Int], b: [Int]) -> Int {
   var total = 0

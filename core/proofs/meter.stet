@@ -3,15 +3,18 @@
 part of meter
 
 spec fn Meter.has_rise(self, i: Int, floor: Int) -> Bool {
-  rises_at(@levels, past_blocks + i, floor) or rises_at(@edges, past_blocks + i, floor)
+  at = past_blocks + i
+  rises_at(@levels, @levels, rise_factor, at, floor)
+    or (rises_at(@edges, @edges, rise_factor, at, floor)
+      and rises_at(@edges, @full_edges, full_edge_factor, at, floor))
 }
 
-spec fn rises_at(energies: [Int], at: Int, floor: Int) -> Bool {
+spec fn rises_at(energies: [Int], past: [Int], factor: Int, at: Int, floor: Int) -> Bool {
   opaque
 
-  past_blocks <= at < energies.size
+  past_blocks <= at < energies.size == past.size
     and energies[at] > floor
-    and every past in at - 1 - memory_blocks..at - 1 { energies[at] > rise_factor * energies[past] }
+    and every k in at - 1 - memory_blocks..at - 1 { energies[at] > factor * past[k] }
 }
 
 proof fn edge_by_dots(block: [i16]) {

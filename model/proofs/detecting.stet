@@ -58,6 +58,7 @@ pub proof fn energies_are_kept(input: [i16], longer: [i16], size: Int, count: In
   claim every n in -16..count {
     level_at(longer, size, n) == level_at(input, size, n)
       and edge_at(longer, size, n) == edge_at(input, size, n)
+      and full_edge_at(longer, size, n) == full_edge_at(input, size, n)
   }
 }
 
@@ -114,7 +115,7 @@ proof fn two_blocks_hold_it(input: [i16], size: Int, n: Int, start: Int) {
 
   spec part = piece(input, start, size)
   claim level_of(part) <= level_at(input, size, n) + level_at(input, size, n + 1)
-  claim edge_of(part) <= edge_at(input, size, n) + edge_at(input, size, n + 1)
+  claim edge_of(part) <= edge_at(input, size, n) + full_edge_at(input, size, n + 1)
 
   spec (first, second) = (n * size, (n + 1) * size)
   sound.piece_has_its_sums(input, start, size)
