@@ -1,11 +1,16 @@
 // What becomes of a vowel that a stop follows, however short the closure between them is.
 
+import random
 import slowspeech { Speed, find_transients, stretch }
-import ../demo/speech { Speech }
+import ../demo/speech { Speech, Vowel }
+
+fn is_marked(input: [i16], burst: Int, rate: Int) -> Bool {
+  find_transients(input, rate).any(span => span.start <= burst < span.end)
+}
 
 // Where a burst is in the output, having checked that it's marked, and heard once.
 fn place_of_burst(input: [i16], burst: Int, out: [i16], rate: Int) -> Int {
-  expect find_transients(input, rate).any(span => span.start <= burst < span.end)
+  expect is_marked(input, burst, rate)
 
   sound = input[burst..][..rate / 100]
   places = List.filled_by(out.size, at => at).filter(at => out[at..].starts_with(sound))
@@ -64,4 +69,59 @@ test "a vowel that fades out 10 ms before a t keeps its pitch" {
 
   expect pulses.size >= 64
   for i in 1..pulses.size { expect 135 <= pulses[i] - pulses[i - 1] <= 143 }
+}
+
+// A vowel whose periods are all alike until it fades. None of its samples is zero.
+fn steady_vowel(vowel: Vowel, rate: Int, period: Int, size: Int, fade: Int) -> List<i16> {
+  var speech = Speech(rate)
+  hz = F64(rate) / F64(period)
+  speech.vowel(vowel, 150, hz, hz)
+  cycle = speech.samples[rate / 10..]
+  List.filled_by(size, i => i16(Int(cycle[i % period]) * min(fade, size - i) / fade) | 1)
+}
+
+// The vowel is heard in one piece, and has the sign that it had a period earlier wherever it's
+// loud. Only its last `echo` samples may differ.
+fn expect_one_vowel(sound: [i16], rate: Int, period: Int, echo: Int) {
+  (hole, end) = first_hole_and_end(sound, rate)
+  expect end <= hole + echo
+
+  // The search may settle for a match that's a sample or so from the best, so this allows 0.25 ms.
+  slack = rate / 4000
+  for at in period + slack..end - echo {
+    if sound[at].abs() <= 2000 { continue }
+    expect sound[at - period - slack..=at - period + slack].any(earlier => {
+      earlier.sign() == sound[at].sign()
+    })
+  }
+}
+
+test "any steady vowel is heard in one piece at its own pitch, before any closure" (seed: u32) {
+  var rng = random.new(seed)
+  rate = [8000, 16_000, rng.between(8000, 48_000)][rng.below(3)]
+  (ms, speed) = (rate / 1000, [50, rng.between(50, 100)][rng.below(2)])
+  period = rng.between(rate / 400, 2 * rate / 125)
+  fade = [1, rng.between(1, 50 * ms)][rng.below(2)]
+  size = rng.between(150 * ms, 200 * ms)
+  vowel = steady_vowel(Vowel.all[rng.below(3)], rate, period, size, fade)
+  closure = rng.below([30, 100][rng.below(2)] * ms)
+
+  var stop = Speech(rate)
+  stop.stop(:t)
+  stop.pause(rng.below(80))
+  input = vowel + List.filled(closure, i16(0)) + stop.samples[60 * rate / 1000..].list()
+
+  // The rule is for a marked burst, and README.md says that one so near a vowel may be missed.
+  if closure < 22 * ms and not is_marked(input, size + closure, rate) { return }
+
+  out = stretch(input, rate, speed)
+  burst = place_of_burst(input, size + closure, out, rate)
+  expect_one_vowel(out[..burst], rate, period, if closure < 30 * ms { 0 } else { 30 * ms })
+}
+
+test "and so is one that ends just before the clip does" {
+  period = each(36, 53, 70, 115)
+  vowel = steady_vowel(each(Vowel.all), 8000, period, 1600, each(1, 200))
+  out = stretch(vowel + List.filled(each(80, 160, 200), i16(0)), 8000, 50)
+  expect_one_vowel(out, 8000, period, 0)
 }
