@@ -18,13 +18,15 @@
 5. Even the loudest input never makes a sum or a sample wrap around.
 6. Ten minutes of speech take a few seconds, in buffers that never grow, however often the speed
    changes.
-7. Speech that I leave at speed 100 comes out sample for sample, except within 300 ms of a slower
+7. Speech that I leave at speed 100 comes out sample for sample, except within 326 ms of a slower
    passage, or of a run of rises over 200 ms that comes that near to one.
 8. The fade at a clip's end changes only the input's last 4 ms, where they're heard. It changes no
    other sample, nor the output's length.
 9. That fade never makes a sample louder, or turns it to the opposite sign.
 10. A steady buzz from 62.5 Hz up has no transient but the one at its start, and is slowed at its own
     pitch, wherever in its period it starts and at any rate.
+11. A steady vowel of 150 ms or more keeps its pitch and doesn't stutter, however soon a marked stop
+    follows it. One that stops abruptly may be echoed for up to 30 ms.
 
 ## Other rules
 - The lengths of frames, blocks and transients in README.md are for rates that are multiples of 4 kHz.
@@ -36,7 +38,10 @@
   smaller.
 - It's a transient's end that keeps time with the speed, so a long one starts late. In a run of over
   200 ms, only the first does.
-- The last 4 to 6 ms of the input are always played once, whether or not they hold a transient.
+- A closure of 60 ms or more makes up its stop's time. If a vowel stops so abruptly that its end is a
+  rise, and that joins the stop's transient, the vowel makes it up instead.
+- The last 4 to 6 ms of the input are always played once, whether or not they hold a transient. A
+  sound that dies away just before them is held as it would be before a stop.
 - A burst in the input's last, incomplete 2 ms block isn't a transient, so it's faded.
 - Added silence comes at the very end, even if the last passage is at speed 100.
 - The demo rounds `--from` and `--to` down to a sample, and slows only what the file has of that

@@ -38,7 +38,7 @@ fn main() {
 | `stretch_with_changes(samples, rate, speed, changes)` | The same on one core, from a starting speed. Each change is a position in the input, and the speed from that sample on. Of several at one position the last counts, and one at or past the end does nothing. |
 | `Stretcher(rate, speed)` | Starts a stream, and allocates its buffers: 52 KB at 48 kHz. |
 | `set_speed(speed)` | Sets the speed from the next sample that's pushed. Input that's held back keeps its own. |
-| `push(chunk, edit out)` | Appends the output that's ready. It holds back under 42 ms of input, or under 278 ms around a transient. |
+| `push(chunk, edit out)` | Appends the output that's ready. It holds back under 90 ms of input, or under 326 ms around a transient. |
 | `finish(edit out)` | Appends the rest, with the fade that ends a slowed clip. |
 | `stretched_size(size, speed)` | The output's length, which is `size * 100 / speed`, rounded down. |
 | `output_position(in_input, speed, changes)` | Where an input position is due in the output, which is the length that the input before it becomes. The last speed goes on without end. |
@@ -55,14 +55,14 @@ A sum that's within 1/256 of the next whole number may be rounded up to it, but 
 ## When a sound is heard
 Ordinary sound is heard from 60 ms before it's due to 4 ms after. Around transients it's different:
 - **Later.** A transient ends when its end is due, or up to 16 ms sooner, so a long one starts late.
-  A sound in it, or in the 36 ms before it, can be late by as much as the time from there to its
-  end. The input's last 42 ms are treated alike, along with a transient that reaches into them.
-  Nothing is as much as 278 ms late.
+  A sound in it, or in the 84 ms before it, can be late by as much as the time from there to its
+  end. The input's last 90 ms are treated alike, along with a transient that reaches into its last
+  42 ms. Nothing is as much as 326 ms late.
 - **Earlier.** The time of a transient in the input's first 46 ms, and of a run of rises after its
   first 200 ms, is only made up afterwards. A sound in those, or in the 42 ms after them, can be
   earlier still by the time that's owed so far. At half speed that's as long as they have lasted.
 
-Speech that's left at speed 100 comes out sample for sample, except within 300 ms of a slower
+Speech that's left at speed 100 comes out sample for sample, except within 326 ms of a slower
 passage, or of a run of rises over 200 ms that comes that near to one.
 
 ## How a clip ends
@@ -89,6 +89,12 @@ a transient is left as it is, since transients are always heard unchanged.
 - **A clip with no gap is padded with silence.** If no 46 ms of it are free of transients, it may
   have nothing that can be repeated, and is played as it is. That happens to a tightly trimmed
   syllable of up to about 90 ms.
+- **A vowel's last moments aren't always clean.** Before a closure of about 30 ms or more, its end
+  may be echoed for up to 30 ms, so its last pulse or two can be out of step. Before a shorter one,
+  the vowel is held from 88 to 52 ms before the burst. If it's already fading or changing there, it
+  wavers. One of under 150 ms may have no steady part to hold, and can still stutter.
+- **A closure has to stand out from the vowel.** Noise or hum that's half as strong as the vowel
+  hides a short one. A long one that still rings with a room's echo may be taken for a short one.
 - **Pitch is kept from 62.5 Hz up.** Below that, a period doesn't fit in the search, and a vowel's
   pulses come out unevenly. Below about 45 Hz, each pulse may be a rise.
 - **A burst just after another sound may go unmarked, and stutter.** Within about 20 ms of that
@@ -123,6 +129,10 @@ less than about 60 ms apart join into one transient, of up to 200 ms. A longer r
 trill or a creak, is cut into several. Those after the first are *crowded*: they have under 36 ms of
 other sound before them, so the sound after the run makes up their time. NOTES.md has the corner
 cases.
+
+A closure of under about 40 ms is too short for that, since the vowel's end would be repeated with
+it. So if the sound dies away in the 36 ms before a transient, up to 48 ms before it are copied too,
+as a *run-up*, and the steady vowel before those makes up the time (core/closure.stet).
 
 Energy is measured both in the samples and in the steps between them, so that a sharp sound is
 marked even if it's no louder. A step that falls between two blocks never makes a rise, but it can
@@ -195,8 +205,8 @@ under 36 ms after the one before, which only happens in a run of rises that's ov
   the opposite sign.
 
 **Streams and safety**
-- After a `push`, the output has reached to within 278 ms of the end of the input, and to within
-  42 ms unless there was a transient in that time. That's about which input has been heard. The
+- After a `push`, the output has reached to within 326 ms of the end of the input, and to within
+  90 ms unless there was a transient in the last 42 ms. That's about which input has been heard. The
   output's length may lag the speed by more, until the sound that follows has made up the time.
 - No sum or sample wraps, no output is clipped, no index is out of range, and every call ends. With
   valid arguments, the only panic is for a stream of over 2^55 samples.
@@ -220,6 +230,9 @@ package has to prove them again.
 ## What's only tested
 The tests use synthesised speech and generated signals, and no recordings of real voices.
 - Vowels and tones from 63 to 400 Hz keep their pitch, and the search finds a good match.
+- A steady vowel of 150 ms or more is heard in one piece, at its own pitch, before a marked t with any
+  closure. From 30 ms of closure up, that leaves out its last 30 ms. A closure of 60 ms makes up the
+  time itself.
 - A vowel keeps its pitch through a change of speed, and a tone has no hole or click before its
   last 4 ms.
 - Speech at speed 100 comes out sample for sample away from a slower passage, and sounds are heard as

@@ -317,9 +317,9 @@ pub proof fn transients_end_on_time(
   }
 }
 
-// After each push, the output so far is `job.ready()`. That has reached to within 278 ms of the end
-// of the input so far, and to within 42 ms unless a transient has ended in that time or is going
-// on.
+// After each push, the output so far is `job.ready()`. That has reached to within 326 ms of the end
+// of the input so far, and to within 90 ms unless a transient has ended in the last 42 ms or is
+// going on.
 pub proof fn little_is_held_back(samples: [i16], rate: SampleRate, speed: Speed, changes: Changes) {
   // Every list in a program is this short. The proof is much quicker for being told.
   require samples.size <= Size.max_items()
@@ -331,10 +331,10 @@ pub proof fn little_is_held_back(samples: [i16], rate: SampleRate, speed: Speed,
   }
 
   spec held_back = samples.size - reached(job.ready_sources())
-  claim job.ready() == render(samples, job.ready_sources()) and 0 <= held_back < ms(278, rate)
+  claim job.ready() == render(samples, job.ready_sources()) and 0 <= held_back < ms(326, rate)
   claim if find_transients(samples, rate) returns spans
       and spans.all(span => span.end + ms(42, rate) <= samples.size) {
-    held_back < ms(42, rate)
+    held_back < ms(90, rate)
   }
 
   timing.stream_waits_near_the_tail(job)

@@ -18,7 +18,7 @@ import ./transients { Detector, part_of }
 pub unique type Planner {
   pub readonly detector: Detector,
   pub readonly player: Player,
-  // A transient that the detector has returned, and the player has yet to copy.
+  // A transient that the detector has returned, and the player has yet to copy, with any run-up.
   pub readonly transient: Span? = none,
 }
   claim @detector.scale == @player.scale
@@ -68,24 +68,31 @@ pub spec fn Planner.is_on_course(self, input: [i16]) -> Bool {
   opaque
 
   (job, closed, scale) = (@player.job(input), @detector.model(input).closed, @player.scale)
-  span = @transient else return @player.destination(input, @ahead(), scale.gap())
-    == job.waiting(closed, @ahead().start)
+  span = @transient
+    else return @player.destination(input, @ahead(), scale.look_ahead())
+      == job.waiting(closed, @ahead().start)
 
-  closed.last() == part_of(span)
+  closed.last() is some(last)
+    and last.end == span.end
     and @player.destination(input, span, scale.hop())
-      == job.approach(job.passed(closed[..closed.size - 1]), part_of(span), scale.hop())
+      == job.lead_up(job.passed(closed[..closed.size - 1]), last)
 }
 
 // Whether nothing more can be decided until there's input after `end`.
 pub spec fn Planner.is_waiting(self, end: Int) -> Bool {
   @transient is none
-    and @player.cursor + @player.scale.gap() > @detector.horizon()
+    and @player.cursor + @player.scale.look_ahead() > @detector.horizon()
     and @detector.position + @player.scale.block() > end
+}
+
+// Whether all of a transient is in the span that's next to be copied.
+spec fn Planner.holds(self, span: Span) -> Bool {
+  @transient is some(next) and next.start <= span.start and next.end == span.end
 }
 
 // Whether a transient still lies ahead, or else the step copies it and it can't be played again.
 spec fn Planner.honours(self, span: Span, step: Step?) -> Bool {
-  @transient == span
+  @holds(span)
     or (step is some(last)
       and last.landing is none
       and last.copied.start <= span.start
@@ -124,7 +131,10 @@ pub fn Planner.next_step(edit self, input: Window) -> Step? {
     invariant @tracks(input.whole)
 
     // The loop ends at the first transient that's found.
-    invariant every Detector.examine(_, _) returned found { found is none or found == @transient }
+    invariant every Detector.examine(_, _) returned found {
+      if found is some(span) { @holds(span) }
+    }
+
     decreases input.end() - @detector.position
 
     horizon = @detector.horizon()
@@ -132,9 +142,10 @@ pub fn Planner.next_step(edit self, input: Window) -> Step? {
     if @player.step_towards(input, horizon) is some(step) { return step }
     if @detector.position + @player.scale.block() > input.end() { return none }
     spec before = self
-    @transient = @detector.examine(input)
-    proof pacing.owed_grows(@player.schedule.speeds, horizon, @ahead().end)
-    proof examining_keeps_course(before, self, input.whole)
+    found = @detector.examine(input)
+    proof pacing.owed_grows(@player.schedule.speeds, horizon, found?.end else @detector.horizon())
+    if found is some(span) { @transient = @player.with_run_up(input, span) }
+    proof examining_keeps_course(before, self, found, input.whole)
   }
 
   span = @transient else never
@@ -188,8 +199,9 @@ pub fn Planner.finish(take self, input: Window, weights: [Weight], edit out: Lis
   // A transient that's still open has no gap after it, so it runs on to the end.
   fading = @fading(input.end())
   proof fading_is_right(self, input.whole)
+  rest = @player.with_run_up(input, Span { start: @detector.horizon(), end: input.end() })
   var ending = take @player
-  ending.play_to_end(input, @detector.horizon(), fading, weights, edit out)
+  ending.play_to_end(input, rest.start, fading, weights, edit out)
 }
 
 // How many samples fade out if the input ends at `end`. A transient has to be heard unchanged, so

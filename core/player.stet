@@ -9,6 +9,7 @@ import ../model/mixing { Source, gains_alike, render }
 import ../model/pacing { all_at, due, owed }
 import ../model/playing { Job, Progress }
 import ./buffer { Span, Window, max_position }
+import ./closure
 import ./fade { Weight }
 import ./scale { Scale }
 import ./schedule { Schedule }
@@ -121,7 +122,25 @@ pub fn Player.step_towards(edit self, input: Window, horizon: Size) -> Step? {
   proved require @can_play(input, Span { start: horizon, end: horizon })
   proved require @tracks(input.whole)
 
-  @step(input, Span { start: horizon, end: horizon }, @scale.gap())
+  @step(input, Span { start: horizon, end: horizon }, @scale.look_ahead())
+}
+
+// What should be copied for a span. After a short closure that includes the end of the vowel, so
+// that the steady sound before it makes up the time.
+pub fn Player.with_run_up(self, input: Window, span: Span) -> Span {
+  proved require @can_play(input, span)
+  claim part_of(result) == @job(input.whole).with_run_up(part_of(span), @earliest)
+  claim @can_reach(result) and result.start <= span.start and result.end == span.end
+
+  (gap, reach) = (@scale.gap(), @scale.reach())
+  start = max(span.start - @scale.run_up(), @earliest + gap)
+  if start >= span.start { return span }
+
+  // A search's width holds a period, so it holds one of any voice's pulses.
+  earlier = input.between(start - gap, start - gap + reach)
+  between = input.between(span.start - gap - reach / 2, span.start - gap + reach / 2)
+  last = input.between(span.start - reach / 2, span.start)
+  if closure.is_short(earlier, between, last) { Span { start, end: span.end } } else { span }
 }
 
 // Returns a step of the sound before a span, which makes up its time, or none if it's the span's
@@ -202,7 +221,7 @@ pub fn Player.play_to_end(
 // Copies hops until one has to be a jump, or the cursor is within `margin` of `ahead`. Returns none
 // if it's there already.
 fn Player.step(edit self, input: Window, ahead: Span, margin: Int) -> Step? {
-  proved require @can_play(input, ahead) and @scale.hop() <= margin <= @scale.gap()
+  proved require @can_play(input, ahead) and @scale.hop() <= margin <= @scale.look_ahead()
   proved require @tracks(input.whole)
   claim @tracks(input.whole)
   claim @destination(input.whole, ahead, margin)

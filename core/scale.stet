@@ -35,5 +35,11 @@ pub fn Scale.reach(self) -> Int { reach_units * @unit }
 // width, a hop to fade in and a hop to fade out again.
 pub fn Scale.gap(self) -> Int { @reach() + 2 * @hop() }
 
+// 48 ms: the most sound before a transient that's copied along with it, if its closure is short.
+pub fn Scale.run_up(self) -> Int { 192 * @unit }
+
+// 84 ms: a hop that's this far before the next transient doesn't depend on where that is.
+pub fn Scale.look_ahead(self) -> Int { @gap() + @run_up() }
+
 expect Scale(8000).frame() == 160 and Scale(48_000).frame() == 960
 expect Scale(44_100).frame() == 960

@@ -8,7 +8,7 @@ import ./detecting { Part, are_in_order, detection, horizon }
 import ./matching { best_match }
 import ./mixing { Source, copied, faded, render }
 import ./pacing
-import ./sound { piece }
+import ./sound { piece, swing_of }
 
 // A recording, and the speed of each of its samples.
 pub spec data Job { input: List<i16>, scale: Scale, speeds: List<Speed> }
@@ -79,12 +79,38 @@ pub spec fn Job.passed(self, parts: [Part]) -> Progress {
   decreases parts.size
 
   last = parts.last() else return Progress { sources: [], cursor: 0, earliest: @scale.hop() }
-  @approach(@passed(parts[..parts.size - 1]), last, @scale.hop()).through(last)
+  @lead_up(@passed(parts[..parts.size - 1]), last).through(last)
 }
 
-// The same, and then the hops that are over a gap before a position where another part may start.
+// The same, and then the hops that are well before a position where another part may start.
 pub spec fn Job.waiting(self, parts: [Part], position: Int) -> Progress {
-  @approach(@passed(parts), Part { start: position, end: position }, @scale.gap())
+  @approach(@passed(parts), Part { start: position, end: position }, @scale.look_ahead())
+}
+
+// Plays the sound that makes up a part's time.
+pub spec fn Job.lead_up(self, from: Progress, part: Part) -> Progress {
+  @approach(from, @with_run_up(part, from.earliest), @scale.hop())
+}
+
+// What's copied for a part. If a sound dies away in the gap before it, that's copied too, from as
+// far back as a run-up goes and still leaves a gap after `earliest`.
+pub spec fn Job.with_run_up(self, part: Part, earliest: Int) -> Part {
+  opaque
+
+  claim result.end == part.end and part.start - @scale.run_up() <= result.start <= part.start
+  claim result == part or earliest + @scale.gap() <= result.start
+
+  (gap, reach, block) = (@scale.gap(), @scale.reach(), @scale.block())
+  start = max(part.start - @scale.run_up(), earliest + gap)
+  earlier = swing_of(piece(@input, start - gap, reach))
+  between = swing_of(piece(@input, part.start - gap - reach / 2, reach))
+  dies_away = 2 * swing_of(piece(@input, part.start - reach / 2, reach / 2)) < between
+    or 32 * swing_of(piece(@input, part.start - block, block)) < between
+  if start < part.start and earlier <= 6 * between and dies_away {
+    Part { start, end: part.end }
+  } else {
+    part
+  }
 }
 
 // How many samples longer the input before a position should become.

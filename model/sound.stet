@@ -52,3 +52,6 @@ pub spec fn energy(sound: [Int], start: Int, size: Int) -> Int {
 pub spec fn repeats(sound: [i16], period: Int) -> Bool {
   period > 0 and every i in period..sound.size { sound[i] == sound[i - period] }
 }
+
+// How far a sound's highest sample is above its lowest.
+pub spec fn swing_of(sound: [i16]) -> Int { (sound.max() else 0) - (sound.min() else 0) }

@@ -5,7 +5,9 @@ import ./detecting { Part, are_in_order, detection }
 import ./hearing { parts_are_in_order, parts_are_sorted }
 import ./mixing { copied }
 import ./pacing
-import ./playing { Job, Progress, approach_stays_before, passed_stays_before, reached }
+import ./playing {
+  Job, Progress, approach_stays_before, lead_up_stays_before, passed_stays_before, reached,
+}
 
 // The cursor only gets past the gap before a part once copying on would reach its end on time.
 proof fn approach_makes_up_the_time(job: Job, from: Progress, part: Part) {
@@ -38,9 +40,10 @@ proof fn part_ends_on_time(job: Job, earlier: [Part], part: Part) {
   claim if leave_a_gap(earlier, part.start, job.scale) { early <= job.scale.reach() }
 
   passed_stays_before(job, earlier, part)
-  approach_stays_before(job, job.passed(earlier), part, job.scale.hop())
+  spec from = job.passed(earlier)
+  lead_up_stays_before(job, from, part)
   if leave_a_gap(earlier, part.start, job.scale) {
-    approach_makes_up_the_time(job, job.passed(earlier), part)
+    approach_makes_up_the_time(job, from, job.with_run_up(part, from.earliest))
   }
 }
 
@@ -79,7 +82,7 @@ proof fn added_time_is_kept(job: Job, earlier: [Part], last: Part, i: Int) {
   decreases earlier.size
 
   passed_stays_before(job, earlier, last)
-  approach_stays_before(job, job.passed(earlier), last, job.scale.hop())
+  lead_up_stays_before(job, job.passed(earlier), last)
   spec (rest, previous) = (earlier[..earlier.size - 1], earlier[earlier.size - 1])
   if i < rest.size { added_time_is_kept(job, rest, previous, i) }
 }
@@ -114,12 +117,12 @@ pub proof fn tail_is_near_the_end(job: Job) {
 }
 
 pub proof fn stream_waits_near_the_tail(job: Job) {
-  claim job.tail().start - job.scale.gap() < reached(job.ready_sources()) <= job.input.size
+  claim job.tail().start - job.scale.look_ahead() < reached(job.ready_sources()) <= job.input.size
 
   spec soonest = Part { start: job.tail().start, end: job.tail().start }
   parts_are_in_order(job)
   passed_stays_before(job, job.closed(), soonest)
-  approach_stays_before(job, job.passed(job.closed()), soonest, job.scale.gap())
+  approach_stays_before(job, job.passed(job.closed()), soonest, job.scale.look_ahead())
 }
 
 proof fn full_speed_never_jumps(job: Job, from: Progress, part: Part) {
@@ -148,6 +151,7 @@ pub proof fn full_speed_copies(job: Job, earlier: [Part], part: Part) {
   passed_stays_before(job, earlier, part)
   if earlier.last() is some(last) { full_speed_copies(job, earlier[..earlier.size - 1], last) }
 
-  approach_stays_before(job, job.passed(earlier), part, job.scale.hop())
-  full_speed_never_jumps(job, job.passed(earlier), part)
+  spec from = job.passed(earlier)
+  lead_up_stays_before(job, from, part)
+  full_speed_never_jumps(job, from, job.with_run_up(part, from.earliest))
 }

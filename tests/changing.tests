@@ -74,7 +74,7 @@ test "a tone has no click or hole wherever the speed changes" (speed: Speed, mov
   for at in 0..sound.size - 62 by 31 { expect sound[at..][..62].any(sample => sample > 19_500) }
 }
 
-// The range of 8 kHz input that is within 300 ms of a slow passage, or of a long run of rises that
+// The range of 8 kHz input that is within 326 ms of a slow passage, or of a long run of rises that
 // comes that near to it.
 fn unsettled(input: [i16], start: Int, end: Int) -> (Int, Int) {
   var runs = List<(Int, Int)>()
@@ -88,12 +88,12 @@ fn unsettled(input: [i16], start: Int, end: Int) -> (Int, Int) {
 
   var from = start, to = end
   for run in runs {
-    if run.1 - run.0 > 1600 and run.0 < end + 2400 and run.1 > start - 2400 {
+    if run.1 - run.0 > 1600 and run.0 < end + 2608 and run.1 > start - 2608 {
       (from, to) = (min(from, run.0), max(to, run.1))
     }
   }
 
-  (max(0, from - 2400), min(input.size, to + 2400))
+  (max(0, from - 2608), min(input.size, to + 2608))
 }
 
 test "what's left at speed 100 comes out sample for sample" (seed: u32, speed: Speed) {

@@ -117,9 +117,24 @@ test "any steady vowel is heard in one piece at its own pitch, before any closur
   out = stretch(input, rate, speed)
   burst = place_of_burst(input, size + closure, out, rate)
   expect_one_vowel(out[..burst], rate, period, if closure < 30 * ms { 0 } else { 30 * ms })
+
+  // A long closure is slowed too, unless the vowel's sudden end has joined the stop's transient.
+  is_joined = find_transients(input, rate).any(span => span.start < size + 1 < span.end)
+  if closure >= 60 * 4 * rate.ceil_div(4000) and not is_joined {
+    (_, end) = first_hole_and_end(out[..burst], rate)
+    expect burst - end >= closure * 100 / speed - 30 * ms
+  }
 }
 
-test "and so is one that ends just before the clip does" {
+test "a short closure is found in a quiet recording, and on top of a DC offset" {
+  (divisor, offset): (i16, i16) = each((100, 0), (1, 8000))
+  input = ee_t_ee(320).map(sample => sample / divisor + offset)
+  out = stretch(input, 16_000, 50)
+  burst = place_of_burst(input, 5120, out, 16_000)
+  expect out[burst - 800..burst] == input[4320..5120]
+}
+
+test "a vowel is in one piece too if it ends just before the clip does" {
   period = each(36, 53, 70, 115)
   vowel = steady_vowel(each(Vowel.all), 8000, period, 1600, each(1, 200))
   out = stretch(vowel + List.filled(each(80, 160, 200), i16(0)), 8000, 50)

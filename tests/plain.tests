@@ -80,6 +80,24 @@ fn copied_parts(input: [Int], unit: Int) -> List<(Int, Int)> {
   parts
 }
 
+// Where the sound that makes up a part's time starts. That's 36 ms before the part, or up to 48 ms
+// earlier if a sound carries on to there and then dies away.
+fn plain_waiting(input: [Int], unit: Int, start: Int, earliest: Int) -> Int {
+  usual = start - 144 * unit
+  if usual <= earliest { return usual }
+  earlier = max(earliest, usual - 192 * unit)
+  carried = peak_to_peak(input[usual - 32 * unit..usual + 32 * unit])
+  carries_on = peak_to_peak(input[earlier..earlier + 64 * unit]) <= 6 * carried
+  fades = 2 * peak_to_peak(input[start - 32 * unit..start]) < carried
+  stops = 32 * peak_to_peak(input[start - 8 * unit..start]) < carried
+  if carries_on and (fades or stops) { earlier } else { usual }
+}
+
+fn peak_to_peak(sound: [Int]) -> Int {
+  sorted = sound.sorted()
+  sorted[sorted.size - 1] - sorted[0]
+}
+
 // Where each position is due. Each sample's 100 / speed is rounded up to 20 decimal places.
 fn plain_due(speeds: [Speed]) -> List<Int> {
   one: i128 = 100_000_000_000_000_000_000
@@ -117,8 +135,8 @@ fn plain_stretch(
   reach = 64 * unit
   var out = List<Int>(), cursor = 0, earliest = hop
   for (start, end) in copied_parts(input, unit) {
+    waiting = plain_waiting(input, unit, start, earliest)
     while cursor + hop <= start {
-      waiting = start - reach - 2 * hop
       if is_even {
         earliest = max(earliest, min(out.size * speeds[0] / 100, waiting))
         earliest = max(earliest, out.size + end - end * 100 / speeds[0])
@@ -222,10 +240,10 @@ fn expect_agreement_with(changes: Changes, input: [i16], rate: Int, speed: Speed
 fn expect_near_due(heard: [[Int; 2]], due: [Int], transients: [(Int, Int)], ms: Int) {
   size = due.size - 1
   var latest = List.filled(size, 4 * ms), earliest = List.filled(size, 60 * ms), on_time = 0
-  for at in max(0, size - 42 * ms)..size { latest[at] = 42 * ms }
+  for at in max(0, size - 90 * ms)..size { latest[at] = max(latest[at], size - at) }
   for i, (start, end) in transients {
     last = if end + 42 * ms > size { size } else { end }
-    for at in max(0, start - 36 * ms)..last { latest[at] = max(latest[at], last - at) }
+    for at in max(0, start - 84 * ms)..last { latest[at] = max(latest[at], last - at) }
     if start >= 46 * ms and (i == 0 or start >= transients[i - 1].1 + 36 * ms) {
       on_time = end
       continue
@@ -238,7 +256,7 @@ fn expect_near_due(heard: [[Int; 2]], due: [Int], transients: [(Int, Int)], ms: 
 
   for position, sources in heard {
     for at in sources {
-      expect -earliest[at] <= position - due[at] <= latest[at] < 278 * ms
+      expect -earliest[at] <= position - due[at] <= latest[at] < 326 * ms
     }
   }
 }

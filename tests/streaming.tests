@@ -100,19 +100,19 @@ fn most_held_back(input: [i16], rate: Int) -> F64 {
   1000.0 * F64(most) / F64(rate)
 }
 
-test "under 42 ms are held back if there's no transient" {
+test "under 90 ms are held back if there's no transient" {
   rate = each(8000, 48_000)
-  expect most_held_back(tone(rate, 100.0, rate / 4).map(sample => sample / 2500), rate) < 42.0
+  expect most_held_back(tone(rate, 100.0, rate / 4).map(sample => sample / 2500), rate) < 90.0
 }
 
-test "and under 278 ms around the longest, wherever it falls in a hop" {
+test "and under 326 ms around the longest, wherever it falls in a hop" {
   pause = List.filled(each(800, 816, 832, 848, 864), i16(0))
-  expect 250.0 < most_held_back(pause + clicks(7, 232) + pause, 8000) < 278.0
-  expect most_held_back(pause + clicks(20, 232), 8000) < 278.0
-  expect most_held_back(phrase(8000, 120.0), 8000) < 278.0
+  expect 298.0 < most_held_back(pause + clicks(7, 232) + pause, 8000) < 326.0
+  expect most_held_back(pause + clicks(20, 232), 8000) < 326.0
+  expect most_held_back(phrase(8000, 120.0), 8000) < 326.0
 }
 
-test "at any speed, a click is heard within 278 ms of going in" (speed: Speed, spacing: u8) {
+test "at any speed, a click is heard within 326 ms of going in" (speed: Speed, spacing: u8) {
   period = 200 + 2 * Int(spacing)
   var stretcher = Stretcher(8000, speed), out = List<i16>(), heard = 0
   for at in 0..4000 {
@@ -128,6 +128,6 @@ test "at any speed, a click is heard within 278 ms of going in" (speed: Speed, s
     stretcher.push([sample], edit out)
     heard += out.count(value => value == 30_000)
     out.clear()
-    if at >= 1000 + 278 * 8 { expect heard == 1 }
+    if at >= 1000 + 326 * 8 { expect heard == 1 }
   }
 }

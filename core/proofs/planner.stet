@@ -8,7 +8,7 @@ proof fn is_where_the_model_waits(planner: Planner, input: [i16]) {
   spec horizon = planner.detector.horizon()
 
   require planner.tracks(input), planner.transient is none
-  require planner.player.cursor + planner.player.scale.gap() > horizon
+  require planner.player.cursor + planner.player.scale.look_ahead() > horizon
 
   claim planner.player.progress() == job.waiting(closed, horizon)
   claim horizon
@@ -20,26 +20,27 @@ proof fn is_where_the_model_waits(planner: Planner, input: [i16]) {
   detecting.transients_are_in_order(input, job.scale, planner.detector.blocks)
 }
 
-proof fn examining_keeps_course(before: Planner, after: Planner, input: [i16]) {
+proof fn examining_keeps_course(before: Planner, after: Planner, found: Span?, input: [i16]) {
   spec (job, closed) = (before.player.job(input), before.detector.model(input).closed)
   spec horizon = before.detector.horizon()
 
   require before.tracks(input), before.transient is none, before.detector.position <= input.size
-  require before.player.cursor + job.scale.gap() > horizon, identical(after.player, before.player)
-  require after.ahead().start >= horizon
+  require before.player.cursor + job.scale.look_ahead() > horizon,
+    identical(after.player, before.player)
+  require (found?.start else after.detector.horizon()) >= horizon
   require after.detector.model(input).closed
-    == closed + if after.transient is some(span) { [part_of(span)] } else { [] }
+    == closed + if found is some(span) { [part_of(span)] } else { [] }
+  require transients.maybe_part(after.transient)
+    == found.map(span => job.with_run_up(part_of(span), before.player.progress().earliest))
 
   claim after.is_on_course(input)
 
   is_where_the_model_waits(before, input)
-  playing.waiting_leads_on(
-    job,
-    closed,
-    horizon,
-    part_of(after.ahead()),
-    if after.transient is none { job.scale.gap() } else { job.scale.hop() },
-  )
+  if found is some(span) {
+    playing.waiting_leads_up(job, closed, horizon, part_of(span))
+  } else {
+    playing.waiting_leads_on(job, closed, horizon, after.detector.horizon())
+  }
 }
 
 // Once it has played all that it can, the output so far depends on nothing but the input so far.
@@ -79,14 +80,13 @@ proof fn last_hops_are_right(job: Job) {
 
   require job.input.size <= job.speeds.size
 
-  spec sources =
-    job.approach(job.waiting(closed, tail.start), tail, job.scale.hop()).through(tail).sources
+  spec sources = job.lead_up(job.waiting(closed, tail.start), tail).through(tail).sources
   claim job.slowed()
     == mixing.faded_out(mixing.render(job.input, sources), job.fading(), job.scale.fade_out())
       + mixing.silence(job.due(job.input.size) - sources.size)
 
   detecting.transients_are_in_order(job.input, job.scale, job.input.size / job.scale.block())
-  playing.waiting_leads_on(job, closed, tail.start, tail, job.scale.hop())
+  playing.waiting_leads_up(job, closed, tail.start, tail)
 }
 
 // Only a transient that's still open can reach the last 4 ms.

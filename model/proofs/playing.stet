@@ -35,6 +35,15 @@ pub proof fn approach_stays_before(job: Job, from: Progress, part: Part, margin:
   }
 }
 
+pub proof fn lead_up_stays_before(job: Job, from: Progress, part: Part) {
+  require job.is_before(from, part)
+
+  spec to = job.lead_up(from, part)
+  claim job.is_before(to, part) and to.follows(from, part.start)
+
+  approach_stays_before(job, from, job.with_run_up(part, from.earliest), job.scale.hop())
+}
+
 pub proof fn passed_stays_before(job: Job, parts: [Part], next: Part) {
   require are_in_order(parts, next.start), next.start <= next.end <= job.input.size
 
@@ -50,7 +59,7 @@ pub proof fn passed_stays_before(job: Job, parts: [Part], next: Part) {
   if parts.last() is some(last) {
     pacing.owed_grows(job.speeds, last.end, next.end)
     passed_stays_before(job, parts[..parts.size - 1], last)
-    approach_stays_before(job, job.passed(parts[..parts.size - 1]), last, job.scale.hop())
+    lead_up_stays_before(job, job.passed(parts[..parts.size - 1]), last)
   }
 }
 
@@ -67,26 +76,22 @@ proof fn far_part_changes_nothing(job: Job, from: Progress, part: Part) {
   pacing.owed_grows(job.speeds, from.cursor + job.scale.gap(), part.end)
 }
 
-// A hop that's over a gap before the next part doesn't depend on where that is, so a stream can
-// play it before it knows.
-pub proof fn early_hops_are_right(
-  job: Job,
-  from: Progress,
-  position: Int,
-  part: Part,
-  margin: Int,
-) {
-  spec soonest = Part { start: position, end: position }
+// A hop that's over a gap before the next part's run-up doesn't depend on where that is, so a
+// stream can play it before it knows.
+proof fn early_hops_are_right(job: Job, from: Progress, position: Int, part: Part, margin: Int) {
+  spec (soonest, limit) =
+    (Part { start: position, end: position }, position - job.scale.look_ahead())
 
-  require job.is_before(from, soonest), position <= part.start <= part.end
-  require job.scale.hop() <= margin <= job.scale.gap(), position <= job.speeds.size
+  require job.is_before(from, soonest), position <= part.end, position <= job.speeds.size
+  require margin >= job.scale.hop(), limit + max(margin, job.scale.gap()) <= part.start <= part.end
 
-  claim job.approach(job.approach(from, soonest, job.scale.gap()), part, margin)
-    == job.approach(from, part, margin)
+  spec early = job.approach(from, soonest, job.scale.look_ahead())
+  claim job.approach(early, part, margin) == job.approach(from, part, margin)
+  claim from.earliest <= early.earliest <= max(from.earliest, limit)
 
   decreases position + job.owed(position) - from.sources.size
 
-  if from.cursor + job.scale.gap() <= position {
+  if from.cursor <= limit {
     pacing.owed_grows(job.speeds, position, part.end)
     far_part_changes_nothing(job, from, soonest)
 
@@ -100,14 +105,29 @@ pub proof fn early_hops_are_right(
   }
 }
 
-pub proof fn waiting_leads_on(job: Job, parts: [Part], position: Int, part: Part, margin: Int) {
+pub proof fn waiting_leads_on(job: Job, parts: [Part], position: Int, later: Int) {
   require are_in_order(parts, position), position <= job.input.size, position <= job.speeds.size
-  require position <= part.start <= part.end, job.scale.hop() <= margin <= job.scale.gap()
-  claim job.approach(job.waiting(parts, position), part, margin)
-    == job.approach(job.passed(parts), part, margin)
+  require position <= later
+
+  spec (part, margin) = (Part { start: later, end: later }, job.scale.look_ahead())
+  claim job.approach(job.waiting(parts, position), part, margin) == job.waiting(parts, later)
 
   passed_stays_before(job, parts, Part { start: position, end: position })
   early_hops_are_right(job, job.passed(parts), position, part, margin)
+}
+
+// Those hops also leave room for all of the run-up.
+pub proof fn waiting_leads_up(job: Job, parts: [Part], position: Int, part: Part) {
+  require are_in_order(parts, position), position <= job.input.size, position <= job.speeds.size
+  require position <= part.start <= part.end
+
+  spec (passed, waiting) = (job.passed(parts), job.waiting(parts, position))
+  claim job.lead_up(waiting, part) == job.lead_up(passed, part)
+
+  spec copied_part = job.with_run_up(part, passed.earliest)
+  passed_stays_before(job, parts, Part { start: position, end: position })
+  early_hops_are_right(job, passed, position, copied_part, job.scale.hop())
+  prove job.with_run_up(part, waiting.earliest) == copied_part
 }
 
 pub proof fn approach_is_kept(job: Job, longer: Job, from: Progress, part: Part, margin: Int) {
@@ -139,6 +159,11 @@ proof fn landing_is_kept(job: Job, longer: Job, cursor: Int, earliest: Int) {
   claim longer.landing(cursor, earliest) == job.landing(cursor, earliest)
 }
 
+proof fn run_up_is_kept(job: Job, longer: Job, part: Part, earliest: Int) {
+  require longer.extends(job), part.start <= job.input.size
+  claim longer.with_run_up(part, earliest) == job.with_run_up(part, earliest)
+}
+
 pub proof fn passed_is_kept(job: Job, longer: Job, parts: [Part], end: Int) {
   require longer.extends(job), are_in_order(parts, end), end <= job.input.size
   claim longer.passed(parts) == job.passed(parts)
@@ -148,7 +173,9 @@ pub proof fn passed_is_kept(job: Job, longer: Job, parts: [Part], end: Int) {
     spec earlier = parts[..parts.size - 1]
     passed_is_kept(job, longer, earlier, last.start)
     passed_stays_before(job, earlier, last)
-    approach_is_kept(job, longer, job.passed(earlier), last, job.scale.hop())
+    spec from = job.passed(earlier)
+    run_up_is_kept(job, longer, last, from.earliest)
+    approach_is_kept(job, longer, from, job.with_run_up(last, from.earliest), job.scale.hop())
   }
 }
 
@@ -163,6 +190,6 @@ pub proof fn waiting_is_kept(job: Job, longer: Job, parts: [Part], position: Int
   spec soonest = Part { start: position, end: position }
   passed_is_kept(job, longer, parts, position)
   passed_stays_before(job, parts, soonest)
-  approach_is_kept(job, longer, job.passed(parts), soonest, job.scale.gap())
-  approach_stays_before(job, job.passed(parts), soonest, job.scale.gap())
+  approach_is_kept(job, longer, job.passed(parts), soonest, job.scale.look_ahead())
+  approach_stays_before(job, job.passed(parts), soonest, job.scale.look_ahead())
 }
