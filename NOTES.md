@@ -19,7 +19,8 @@
 6. Ten minutes of speech take a few seconds, in buffers that never grow, however often the speed
    changes.
 7. Speech that I leave at speed 100 comes out sample for sample, except within 326 ms of a slower
-   passage, or of a run of rises over 200 ms that comes that near to one.
+   passage, or of a run of rises over 200 ms that comes that near to one. Those times scale with the
+   rate, as the others do, so the 326 ms are at most 489 ms, at 8,001 Hz.
 8. The fade at a clip's end changes only the input's last 4 ms, where they're heard. It changes no
    other sample, nor the output's length.
 9. That fade never makes a sample louder, or turns it to the opposite sign.
@@ -29,8 +30,8 @@
     follows it. One that stops abruptly may be echoed for up to 30 ms.
 
 ## Other rules
-- The lengths of frames, blocks and transients in README.md are for rates that are multiples of 4 kHz.
-  At others they're longer: by 9% at 44.1 kHz, and by less than half at any rate.
+- The times in README.md and here are for rates that are multiples of 4 kHz. At others they're
+  longer: by 9% at 44.1 kHz, and by less than half at any rate.
 - The input is taken to follow silence, so a clip that starts with sound starts with a transient. The
   sound after it makes up its time, since there's none before.
 - A rise that's fainter than about -72 dBFS isn't a transient. On top of a hum or a DC offset, a

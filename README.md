@@ -65,6 +65,10 @@ Ordinary sound is heard from 60 ms before it's due to 4 ms after. Around transie
 Speech that's left at speed 100 comes out sample for sample, except within 326 ms of a slower
 passage, or of a run of rises over 200 ms that comes that near to one.
 
+All of these times, and those for input that's held back, are for rates that are multiples of 4 kHz.
+Any other rate has the numbers of samples of the next multiple up, so its times are longer, by less
+than half. For example, the 326 ms are 355 ms at 44.1 kHz, 435 ms at 9 kHz and 489 ms at 8,001 Hz.
+
 ## How a clip ends
 If the input's last sample has a speed under 100, its last 4 ms fade out, so that a cut in the middle
 of a sound doesn't click. They're heard just before any added silence. That's so for a whole
@@ -235,8 +239,9 @@ The tests use synthesised speech and generated signals, and no recordings of rea
   time itself.
 - A vowel keeps its pitch through a change of speed, and a tone has no hole or click before its
   last 4 ms.
-- Speech at speed 100 comes out sample for sample away from a slower passage, and sounds are heard as
-  near to when they're due as "When a sound is heard" says. Of that, only a transient's end is proved.
+- Speech at speed 100 comes out sample for sample away from a slower passage, at usual and unusual
+  rates, and sounds are heard as near to when they're due as "When a sound is heard" says. Of that,
+  only a transient's end is proved.
 - With changes, a length is within a sample of the exact sum, and is that sum if each passage asks
   for a whole number.
 - The detector marks stops and clicks, and leaves steady vowels and noise alone. It does the same

@@ -74,12 +74,16 @@ test "a tone has no click or hole wherever the speed changes" (speed: Speed, mov
   for at in 0..sound.size - 62 by 31 { expect sound[at..][..62].any(sample => sample > 19_500) }
 }
 
-// The range of 8 kHz input that is within 326 ms of a slow passage, or of a long run of rises that
-// comes that near to it.
-fn unsettled(input: [i16], start: Int, end: Int) -> (Int, Int) {
+// The samples in one of README.md's milliseconds, which are longer at some rates.
+fn scaled_ms(rate: Int) -> Int { 4 * rate.ceil_div(4000) }
+
+// The range of input that is within 326 ms of a slow passage, or of a long run of rises that comes
+// that near to it.
+fn unsettled(input: [i16], rate: Int, start: Int, end: Int) -> (Int, Int) {
+  ms = scaled_ms(rate)
   var runs = List<(Int, Int)>()
-  for span in find_transients(input, 8000) {
-    if edit runs.last() is some(run) and span.start < run.1 + 288 {
+  for span in find_transients(input, rate) {
+    if edit runs.last() is some(run) and span.start < run.1 + 36 * ms {
       run.1 = span.end
     } else {
       runs.push((span.start, span.end))
@@ -88,34 +92,63 @@ fn unsettled(input: [i16], start: Int, end: Int) -> (Int, Int) {
 
   var from = start, to = end
   for run in runs {
-    if run.1 - run.0 > 1600 and run.0 < end + 2608 and run.1 > start - 2608 {
+    if run.1 - run.0 > 200 * ms and run.0 < end + 326 * ms and run.1 > start - 326 * ms {
       (from, to) = (min(from, run.0), max(to, run.1))
     }
   }
 
-  (max(0, from - 2608), min(input.size, to + 2608))
+  (max(0, from - 326 * ms), min(input.size, to + 326 * ms))
 }
 
 test "what's left at speed 100 comes out sample for sample" (seed: u32, speed: Speed) {
   var rng = random.new(seed), input = List<i16>()
-  while input.size < 12_000 {
+  rate = [8000, rng.between(8000, 24_000)][rng.below(2)]
+  ms = scaled_ms(rate)
+  while input.size < 1500 * ms {
     input.extend(match rng.below(3) {
-      0 => tone(8000, F64(rng.between(63, 300)), rng.below(2000))
-      1 => clicks(rng.below(9), 8 * rng.between(25, 80))
-      else => List.filled(rng.below(600), i16(0))
+      0 => tone(rate, F64(rng.between(63, 300)), rng.below(250 * ms))
+      1 => clicks(rng.below(9), ms * rng.between(25, 80))
+      else => List.filled(rng.below(75 * ms), i16(0))
     })
   }
 
   // Noise in the lowest bits makes each part of the input different from every other.
   for edit sample in input { sample ^= i16(rng.below(4)) }
-  start = rng.below(3) * rng.below(3000)
-  end = start + rng.below(2000)
+  start = rng.below(3) * rng.below(375 * ms)
+  end = start + rng.below(250 * ms)
   changes = changes_at([(start, speed), (end, 100)])
-  out = stretch_with_changes(input, 8000, 100, changes)
+  out = stretch_with_changes(input, rate, 100, changes)
 
-  (from, to) = unsettled(input, start, end)
+  (from, to) = unsettled(input, rate, start, end)
   expect out.starts_with(input[..from])
 
   // Up to 16 ms that are still owed come as silence at the end.
-  expect List.filled_by(129, i => out.size - i).any(last => out[..last].ends_with(input[to..]))
+  expect List
+    .filled_by(16 * ms + 1, i => out.size - i)
+    .any(last => { out[..last].ends_with(input[to..]) })
+}
+
+// Sound changes soonest when time is still owed from an earlier passage, and the next one starts at
+// the end of the longest transient. That may have a run-up too, and the clip may end just after it.
+test "and so does all that's between two slow passages, at rates whose times are longer" {
+  rate = each(8000, 8001, 9000, 22_050)
+  ms = scaled_ms(rate)
+  spacing = 87 * ms / 2  // About 65 ms at 8,001 Hz, and 58 ms at 9,000 Hz.
+  first_click = 1000 * ms
+  last_click = first_click + 4 * spacing
+
+  var rng = random.new(1), input = tone(rate, 70.0, last_click + each(62, 400) * ms)
+  for edit sample in input { sample = sample / 10 + i16(rng.below(4)) }
+  if each(false, true) { input[first_click - 20 * ms..first_click].fill(0) }
+  for at in first_click..=last_click by spacing { input[at] += 20_000 }
+  expect find_transients(input, rate).count(span => span.start > 0) == 1
+
+  (end, start) = (116 * ms, last_click + each(-2, 0, 20, 58) * ms)
+  changes = changes_at([(100 * ms, 50), (end, 100), (start, 50)])
+  out = stretch_with_changes(input, rate, 100, changes)
+
+  (from, to) = (end + 326 * ms, start - 326 * ms)
+  expect List
+    .filled_by(16 * ms + 1, i => from + i)
+    .any(at => out[at..].starts_with(input[from..to]))
 }
