@@ -1,17 +1,13 @@
 # Notes
 
 ## Open questions
-- **Should a transient in the last 4 ms be faded too?** The request for a fade covers all of the last
-  4 ms, but rule 2 has every transient heard unchanged. I kept rule 2: a sample that's in a reported
-  transient isn't faded, and any after it get their usual k / N. So a clip that's cut inside a
-  transient still stops dead, and one that's cut just after one steps down into its fade. That
-  includes a clip of 2 to about 22 ms that starts with sound, since it's all transient. Fading those
-  too would need an exception to rule 2.
+None.
 
 ## Rules that must always hold
 1. The voice keeps its pitch, from 62.5 Hz up, and through a change of speed.
 2. Every sudden rise that's detected is part of a transient, and every transient is heard exactly
-   once, unchanged, and in its original order, even if the speed changes inside it.
+   once, unchanged, and in its original order, even if the speed changes inside it. That wins over
+   the fade at a clip's end, so a transient in the last 4 ms isn't faded.
 3. The output is as long as I asked for, to within a frame, however often the speed changes.
 4. The output depends only on the samples and the speed of each: not on chunks, on whole or stream,
    or on setting a speed that's already in force.

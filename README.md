@@ -90,9 +90,16 @@ a transient is left as it is, since transients are always heard unchanged.
   sound after them are held for all the rest, or silence is added if the input ends first. So 5 s of
   ticking at half speed are followed by nearly 5 s of one sound, which a stream gives out in one
   `push`.
-- **A clip with no gap is padded with silence.** If no 46 ms of it are free of transients, it may
-  have nothing that can be repeated, and is played as it is. That happens to a tightly trimmed
-  syllable of up to about 90 ms.
+- **A clip of under 288 ms may only be padded with silence.** That can happen if it's under 52 ms,
+  or if its one transient starts in its first 46 ms and ends in its last 42 ms, so that nothing can
+  be repeated. A tightly trimmed syllable is often like that, since a clip that starts with sound
+  starts with a transient, which a stop soon after joins. Of clips from the demo's phrase, it happens
+  to about 1 in 10 at 120 ms, 1 in 25 at 140 ms, and a few at 160 ms.
+
+  To have a syllable slowed, carry on past its end until the clip is at least 288 ms long. A shorter
+  one will do if it's 52 ms or more, and goes on for 42 ms after the last span that
+  `find_transients` reports for the clip itself. At rates that aren't multiples of 4 kHz these times
+  are longer, so allow 314 ms at 44.1 kHz.
 - **A vowel's last moments aren't always clean.** Before a closure of about 30 ms or more, its end
   may be echoed for up to 30 ms, so its last pulse or two can be out of step. Before a shorter one,
   the vowel is held from 88 to 52 ms before the burst. If it's already fading or changing there, it
@@ -199,7 +206,8 @@ under 36 ms after the one before, which only happens in a run of rises that's ov
 **The end of the output**
 - The output is made of input, and then at most 16 ms of added silence. In two cases there can be
   more, up to half of the output:
-  - The clip is under 52 ms, or it's under 288 ms and its one transient starts in its first 46 ms.
+  - The clip is under 52 ms, or it's under 288 ms and its one transient starts in its first 46 ms
+    and ends in its last 42 ms.
   - The clip ends within 42 ms of a crowded transient. If an earlier transient was neither crowded
     nor in the first 46 ms, the extra silence is at most the time that's owed since that one.
 - The input's last 4 ms are heard once, just before any added silence. If the last sample has a

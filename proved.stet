@@ -255,7 +255,7 @@ pub proof fn only_long_runs_are_crowded(samples: [i16], rate: SampleRate, i: Siz
 
 // The output is made of input, and then at most 16 ms of silence. There can be more if the clip
 // ends within 42 ms of a crowded span. Otherwise only a clip of under 288 ms can have more, and
-// only if it's under 52 ms or its one transient starts in its first 46 ms.
+// only if it's under 52 ms, or its one transient starts in its first 46 ms and ends in its last 42.
 pub proof fn little_silence_is_added(
   samples: [i16],
   rate: SampleRate,
@@ -276,7 +276,10 @@ pub proof fn little_silence_is_added(
       spans[spans.size - 1].end + ms(42, rate) > samples.size
     } else {
       samples.size < ms(288, rate)
-        and (samples.size < ms(52, rate) or (spans.size == 1 and spans[0].start < ms(46, rate)))
+        and (samples.size < ms(52, rate)
+          or (spans.size == 1
+            and spans[0].start < ms(46, rate)
+            and spans[0].end + ms(42, rate) > samples.size))
     }
   }
 

@@ -150,3 +150,19 @@ test "a clip that's all transient is played as it is, and then silence makes up 
   input = each(clicks(2, 200), clicks(30, 240), clicks(30, 400))
   expect stretch(input, 8000, 50) == input + List.filled(input.size, i16(0))
 }
+
+test "so is a tightly trimmed syllable, but not one that's cut as README.md advises" {
+  (start, size) = each((5280, 1920), (14_880, 2240))
+  rest = phrase(16_000, 120.0)[start..].list()
+  expect stretch(rest[..size], 16_000, 50)[size..] == List.filled(size, i16(0))
+
+  transient_end = find_transients(rest[..288 * 16], 16_000)[0].end
+  out = stretch(rest[..each(288 * 16, transient_end + 42 * 16)], 16_000, 50)
+  expect out[..out.size - 256].last_items(16).any(sample => sample != 0)
+}
+
+test "a clip can be over 275 ms long, and still not be slowed" {
+  input =
+    (List.filled(336, i16(0)) + clicks(5, 344) + List.filled(151, i16(0))).map(sample => sample | 1)
+  expect input.size == 276 * 8 - 1 and added_silence(input, 50) > 128
+}
