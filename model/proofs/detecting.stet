@@ -105,6 +105,8 @@ proof fn buzz_has_no_rise(input: [i16], size: Int, period: Int, n: Int) {
   } else {
     spec (start, past) = (n * size - period, (n * size - period - 1) / size)
     prove n - 9 <= past <= n - 3
+
+    // The block is a copy of samples that lie in block `past` and the next.
     prove piece(input, n * size, size) == piece(input, start, size)
     two_blocks_hold_it(input, size, past, start)
   }
@@ -122,6 +124,5 @@ proof fn two_blocks_hold_it(input: [i16], size: Int, n: Int, start: Int) {
   sound.piece_has_its_sums(input, first, size)
   sound.piece_has_its_sums(input, second, size)
   sound.sums_grow(input, first, start)
-  sound.sums_grow(input, start + size, second + size)
   sound.sums_grow(input, start + size - 1, second + size - 1)
 }

@@ -127,6 +127,8 @@ pub proof fn waiting_leads_up(job: Job, parts: [Part], position: Int, part: Part
   spec copied_part = job.with_run_up(part, passed.earliest)
   passed_stays_before(job, parts, Part { start: position, end: position })
   early_hops_are_right(job, passed, position, copied_part, job.scale.hop())
+
+  // They never take `earliest` past the gap before the longest run-up, so the run-up is the same.
   prove job.with_run_up(part, waiting.earliest) == copied_part
 }
 
