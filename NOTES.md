@@ -26,8 +26,8 @@ None.
     follows it. One that stops abruptly may be echoed for up to 30 ms.
 
 ## Other rules
-- The times in README.md and here are for rates that are multiples of 4 kHz. At others they're
-  longer: by 9% at 44.1 kHz, and by less than half at any rate.
+- The lengths of frames, blocks, transients and run-ups in README.md are for rates that are multiples
+  of 4 kHz. At others they're longer: by 9% at 44.1 kHz, and by less than half at any rate.
 - The input is taken to follow silence, so a clip that starts with sound starts with a transient. The
   sound after it makes up its time, since there's none before.
 - A rise that's fainter than about -72 dBFS isn't a transient. On top of a hum or a DC offset, a

@@ -96,10 +96,10 @@ a transient is left as it is, since transients are always heard unchanged.
   starts with a transient, which a stop soon after joins. Of clips from the demo's phrase, it happens
   to about 1 in 10 at 120 ms, 1 in 25 at 140 ms, and a few at 160 ms.
 
-  To have a syllable slowed, carry on past its end until the clip is at least 288 ms long. A shorter
-  one will do if it's 52 ms or more, and goes on for 42 ms after the last span that
-  `find_transients` reports for the clip itself. At rates that aren't multiples of 4 kHz these times
-  are longer, so allow 314 ms at 44.1 kHz.
+  To have a syllable slowed, carry on past its end until the clip is at least 288 ms long, and don't
+  stop in a long run of rises. A shorter clip will do if it's 52 ms or more, and goes on for 42 ms
+  after the last span that `find_transients` reports for the clip itself. At rates that aren't
+  multiples of 4 kHz these times are longer, so allow 314 ms at 44.1 kHz.
 - **A vowel's last moments aren't always clean.** Before a closure of about 30 ms or more, its end
   may be echoed for up to 30 ms, so its last pulse or two can be out of step. Before a shorter one,
   the vowel is held from 88 to 52 ms before the burst. If it's already fading or changing there, it
@@ -107,7 +107,9 @@ a transient is left as it is, since transients are always heard unchanged.
 - **A closure has to stand out from the vowel.** Noise or hum that's half as strong as the vowel
   hides a short one. A long one that still rings with a room's echo may be taken for a short one.
 - **Pitch is kept from 62.5 Hz up.** Below that, a period doesn't fit in the search, and a vowel's
-  pulses come out unevenly. Below about 45 Hz, each pulse may be a rise.
+  pulses come out unevenly. Below about 45 Hz, each pulse may be a rise. From about 22 kHz up, a
+  buzz whose pulses are a single sample wide may have some out of step, since the search's
+  reduced-rate copy can't place them.
 - **A burst just after another sound may go unmarked, and stutter.** Within about 20 ms of that
   sound, it's only a rise if it has four times the energy. So even a p that peaks higher than the
   vowel before it can be heard two or three times. That's likelier if the vowel stops dead.
@@ -141,9 +143,9 @@ trill or a creak, is cut into several. Those after the first are *crowded*: they
 other sound before them, so the sound after the run makes up their time. NOTES.md has the corner
 cases.
 
-A closure of under about 40 ms is too short for that, since the vowel's end would be repeated with
-it. So if the sound dies away in the 36 ms before a transient, up to 48 ms before it are copied too,
-as a *run-up*, and the steady vowel before those makes up the time (core/closure.stet).
+A closure of under about 40 ms is too short to make up the time, since the vowel's end would be
+repeated with it. So if the sound dies away in the 36 ms before a transient, up to 48 ms before it
+are copied too, as a *run-up*, and the steady vowel before those lasts longer (core/closure.stet).
 
 Energy is measured both in the samples and in the steps between them, so that a sharp sound is
 marked even if it's no louder. A step that falls between two blocks never makes a rise, but it can
