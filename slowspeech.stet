@@ -240,3 +240,6 @@ pub fn Stretcher.finish(take self, edit out: List<i16>) {
 
   @planner.finish(@input.window(), @weights, edit out)
 }
+
+// tests/streaming.tests aims its chunks at this size.
+expect Stretcher(16_000, 50).input.capacity() == 7936

@@ -3,6 +3,7 @@
 import random
 import slowspeech { Speed, find_transients, stretch }
 import ../demo/speech { Speech, Vowel }
+import ./sounds { buzz }
 
 fn is_marked(input: [i16], burst: Int, rate: Int) -> Bool {
   find_transients(input, rate).any(span => span.start <= burst < span.end)
@@ -52,6 +53,14 @@ test "a closure of 60 ms makes up the time itself" {
   burst = place_of_burst(input, 5760, out, 16_000)
   (_, end) = first_hole_and_end(out[..burst], 16_000)
   expect end <= 9600 and burst - end >= 1920
+}
+
+test "a buzz makes up a click's time before a short closure, and a long closure does so itself" {
+  (closure, place, silence) = each((320, 9152, 320), (960, 10_368, 2688))
+  input = buzz(4096) + List.filled(closure, i16(0)) + [32_000] + List.filled(3999, i16(0))
+  out = stretch(input, 16_000, 50)
+  expect out.count(sample => sample == 32_000) == 1 and out[place] == 32_000
+  expect out[..place].find_last_where(sample => sample != 0) == place - silence - 1
 }
 
 test "a vowel that fades out 10 ms before a t keeps its pitch" {

@@ -1,5 +1,6 @@
 // What is and isn't a transient.
 
+import math { tau }
 import slowspeech { Span, find_transients }
 import ../demo/speech { Speech, Stop, Vowel }
 import ./sounds { Pieces, clicks, phrase, render, tone }
@@ -38,6 +39,18 @@ test "and on top of a buzz, wherever its steps fall" {
   sound[2005] += 20_000
   spans = find_transients(sound, 8000)
   expect spans.size == 2 and covers(spans, 2005, 2006)
+}
+
+test "a faint burst on top of a DC offset is marked at 48 kHz, but not at 384 kHz" {
+  (rate, marked): (Int, List<(Size, Size)>) =
+    each((48_000, [(0, 1152), (11_808, 13_152)]), (384_000, [(0, 9216)]))
+  var sound = List.filled(rate / 2, i16(5000))
+  for i in 0..rate / 100 {
+    level = 300.0 * (tau * 1000.0 * F64(i) / F64(rate)).sin()
+    sound[rate / 4 + i] += i16(level.to_int() else panic("a sine is finite"))
+  }
+
+  expect find_transients(sound, rate).map(span => (span.start, span.end)) == marked
 }
 
 test "a steady vowel has no transient after its start" {

@@ -2,6 +2,7 @@
 
 import slowspeech { Span, Stretcher, find_transients, stretch, stretch_with_changes }
 import ./changes { changes_at }
+import ./sounds { phrase }
 
 fn steady(size: Int, level: i16) -> List<i16> { List.filled(size, level) }
 
@@ -79,4 +80,26 @@ test "one that's cut just after a transient fades what follows it" {
   start = out.find(6400) else panic("the transient is heard")
   sound = steady(384, 6400) + ramp(100 * (after - 1))
   expect out[start..] == sound + steady(out.size - start - sound.size, 0)
+}
+
+test "a click at the very end is faded away, unless it completes a block" {
+  in_part_of_a_block = steady(16_009, 0) + [20_000]
+  expect find_transients(in_part_of_a_block, 16_000).is_empty()
+  expect stretch(in_part_of_a_block, 16_000, 50) == steady(32_020, 0)
+
+  in_a_whole_block = steady(16_031, 0) + [20_000]
+  expect find_transients(in_a_whole_block, 16_000) == [Span { start: 15_936, end: 16_032 }]
+  expect stretch(in_a_whole_block, 16_000, 50) == steady(32_031, 0) + [20_000] + steady(32, 0)
+}
+
+test "it's a clip's own transients that keep it from fading, and not its recording's" {
+  recording = phrase(16_000, 120.0)
+  expect find_transients(recording, 16_000).has(Span { start: 12_512, end: 13_056 })
+
+  clip = recording[9541..13_169]
+  expect find_transients(clip, 16_000)
+    == [Span { start: 288, end: 1376 }, Span { start: 2944, end: 3628 }]
+
+  out = stretch(clip, 16_000, 50)
+  expect out.size == 7256 and out.ends_with([i16(4373)] + steady(188, 0))
 }

@@ -16,6 +16,9 @@ pub fn tone(rate: Int, hz: F64, size: Int) -> List<i16> {
   })
 }
 
+// A sawtooth that's 125 Hz at 16 kHz, and peaks at 12,700.
+pub fn buzz(size: Int) -> List<i16> { List.filled_by(size, i => i16(i % 128 * 100)) }
+
 // Full-scale clicks at 8 kHz, each 1 ms long and different from the others.
 pub fn clicks(count: Int, spacing: Int) -> List<i16> {
   var pieces = List<Piece>()

@@ -5,7 +5,7 @@ import slowspeech { Speed, Stretcher, output_position, stretch }
 import ./changes { Moves, changes_of, streamed }
 import ./sounds { Piece, Pieces, clicks, phrase, render, tone }
 
-// Lengths are in units of about 0.25 ms. A Stretcher's buffer holds 2,048 of them.
+// Lengths are in units of about 0.25 ms. A Stretcher's buffer holds 1,984 of them.
 type Unit = Int where 2 <= it <= 96
 
 // Bursts, buzzes and pauses that last for over two buffers.
@@ -22,7 +22,7 @@ fn long_sound(edit rng: random.Rng, unit: Unit) -> List<i16> {
 
 // Any size, or one that's within a sample of nothing, a block, a hop, a batch or the buffer.
 fn chunk_size(edit rng: random.Rng, unit: Unit) -> Int {
-  units = [0, 8, 40, 192, 2048][rng.below(5)]
+  units = [0, 8, 40, 192, 1984][rng.below(5)]
   if rng.below(2) == 0 {
     max(0, units * unit + rng.between(-1, 1))
   } else {
@@ -63,6 +63,12 @@ test "nor do they if the speed changes" (seed: u32, speed: Speed, moves: Moves, 
   out = streamed(input, 8000, speed, changes, input.size)
   expect out.size == output_position(input.size, speed, changes)
   expect streamed(input, 8000, speed, changes, 1 + Int(size)) == out
+}
+
+test "a phrase is the same in chunks that are within a sample of the buffer's size" {
+  input = phrase(16_000, 120.0)
+  out = streamed(input, 16_000, 50, [], each(7935, 7936, 7937))
+  expect out.size == 48_000 and out == stretch(input, 16_000, 50)
 }
 
 test "what the list already held is kept" (pieces: Pieces, held: List<i16>, speed: Speed) {

@@ -4,7 +4,7 @@ import random
 import slowspeech { Speed, find_transients, stretch }
 import ../demo/speech { Speech, Stop }
 import ./fades { undo_fade }
-import ./sounds { Pieces, clicks, energy, phrase, render }
+import ./sounds { Pieces, buzz, clicks, energy, phrase, render }
 
 fn places_of(part: [i16], sound: [i16]) -> List<Int> {
   var places = List<Int>()
@@ -144,6 +144,19 @@ test "one gap makes up the time, except for a long run at the end" (pieces: Piec
 
   owed = input.size * 100 / speed - input.size - (on_time * 100 / speed - on_time)
   expect added_silence(input, speed) <= 128 + owed
+}
+
+test "a long run of clicks isn't slowed, and the buzz after it is held at its own pitch" {
+  input = ([i16(20_000)] + List.filled(799, i16(0))).repeat(20) + buzz(8000)
+  expect find_transients(input, 16_000).map(span => span.start)
+    == [0, 3136, 6336, 9536, 12_736, 15_936]
+
+  out = stretch(input, 16_000, 50)
+  expect out.size == 48_000 and out[..16_000] == input[..16_000]
+
+  peaks = List.filled_by(out.size, at => at).filter(at => out[at] == 12_700)
+  expect peaks.size >= 248
+  for i in 1..peaks.size { expect peaks[i] - peaks[i - 1] == 128 }
 }
 
 test "a clip that's all transient is played as it is, and then silence makes up the time" {
