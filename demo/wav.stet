@@ -21,8 +21,7 @@ const extensible = 0xfffe
 
 pub fn decode(file: [u8]) -> Recording fails Problem {
   if not file.starts_with("RIFF") or file.slice(8, 12) != "WAVE".bytes { fail :not_wav }
-  format = find_chunk(file, "fmt ") else fail :not_wav
-  data = find_chunk(file, "data") else fail :not_wav
+  (format, data) = format_and_data(file) else fail :not_wav
 
   encoding = if format.le16(0) == extensible { format.le16(24) } else { format.le16(0) }
   if encoding != pcm or format.le16(2) != 1 or format.le16(14) != 16 { fail :not_16_bit_mono }
@@ -30,16 +29,33 @@ pub fn decode(file: [u8]) -> Recording fails Problem {
   Recording { rate, samples: List.filled_by(data.size / 2, i => i16.wrap(data.load_le16(2 * i))) }
 }
 
-fn find_chunk(file: [u8], name: Str) -> [u8]? {
-  var at = 12
-  loop {
-    size = Int(try file.le32(at + 4))
-
-    // A recorder that's cut off may leave the data's size at 0, with the sound after it.
-    if file[at..].starts_with("data") and size == 0 and at + 8 < file.size { return none }
-    if file[at..].starts_with(name) { return file.slice(at + 8, at + 8 + size) }
-    at += 8 + size.round_up(2)
+// Reads chunks until it has the first of each, in either order. Returns none if the file isn't
+// whole up to there.
+fn format_and_data(file: [u8]) -> ([u8], [u8])? {
+  var format: [u8]? = none, data: [u8]? = none, at = 12
+  while format is none or data is none {
+    chunk = try chunk_at(file, at)
+    if is_unfinished(chunk, file) { return none }
+    if chunk.name == "fmt ".bytes { format = format else chunk.body }
+    if chunk.name == "data".bytes { data = data else chunk.body }
+    at = chunk.next
   }
+
+  (try format, try data)
+}
+
+// `next` is where the chunk after it would start.
+type Chunk { name: [u8], body: [u8], next: Int }
+
+fn chunk_at(file: [u8], at: Int) -> Chunk? {
+  size = Int(try file.le32(at + 4))
+  body = try file.slice(at + 8, at + 8 + size)
+  Chunk { name: file[at..at + 4], body, next: at + 8 + size.round_up(2) }
+}
+
+// A recorder that's cut off may leave the data's size at 0, with the sound after it.
+fn is_unfinished(chunk: Chunk, file: [u8]) -> Bool {
+  chunk.name == "data".bytes and chunk.body.is_empty() and chunk.next < file.size
 }
 
 pub fn encode(rate: SampleRate, samples: [i16]) -> List<u8> fails Problem {

@@ -55,3 +55,15 @@ test "a data size of 0 is only believed at the file's end" (note: List<u8>, rest
   more = each(rest + [0], concat(["LIST", u32(rest.size).le_bytes(), rest]))
   expect decode(file + more) fails :not_wav
 }
+
+test "the first format and the first data count, and nothing after both is read" {
+  (file, other) = (encode(8000, [1, -2]), encode(16_000, [3]))
+  (start, format, data) = (file[..12], file[12..36], file[36..])
+  expected = Recording { rate: 8000, samples: [1, -2] }
+  expect decode(concat([start, format, other[12..36], data])) == expected
+  expect decode(concat([start, data, other[36..], format])) == expected
+
+  unfinished = concat(["data", u32(0).le_bytes()])
+  expect decode(concat([file, unfinished, format])) == expected
+  expect decode(concat([start, data, unfinished, format])) fails :not_wav
+}
