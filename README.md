@@ -145,7 +145,7 @@ cases.
 
 A closure of under about 40 ms is too short to make up the time, since the vowel's end would be
 repeated with it. So if the sound dies away in the 36 ms before a transient, up to 48 ms before it
-are copied too, as a *run-up*, and the steady vowel before those lasts longer (core/closure.stet).
+are copied too, as a *run-up*, and the steady vowel before those lasts longer (core/run_up.stet).
 
 Energy is measured both in the samples and in the steps between them, so that a sharp sound is
 marked even if it's no louder. A step that falls between two blocks never makes a rise, but it can

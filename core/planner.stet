@@ -18,12 +18,12 @@ import ./transients { Detector, part_of }
 pub unique type Planner {
   pub readonly detector: Detector,
   pub readonly player: Player,
-  // A transient that the detector has returned, and the player has yet to copy, with any run-up.
-  pub readonly transient: Span? = none,
+  // What the player copies next: a transient that the detector has returned, with any run-up.
+  pub readonly to_copy: Span? = none,
 }
   claim @detector.scale == @player.scale
   claim @player.can_reach(@ahead()) and @ahead().end <= @detector.horizon()
-  claim if @transient is some(span) { span.start < span.end }
+  claim if @to_copy is some(span) { span.start < span.end }
   claim @ahead().end % @player.scale.block() == 0
   claim @detector.position <= @player.schedule.end
 
@@ -50,9 +50,9 @@ pub inline fn Planner.schedule_input(edit self, count: Size, speed: Speed) {
   proof pacing.owed_is_kept(before, @player.schedule.speeds, @ahead().end)
 }
 
-// The next transient, or the earliest place where one could start.
+// The span to copy next. If there's none yet, the earliest place where a transient could start.
 pub spec fn Planner.ahead(self) -> Span {
-  @transient else Span { start: @detector.horizon(), end: @detector.horizon() }
+  @to_copy else Span { start: @detector.horizon(), end: @detector.horizon() }
 }
 
 // Whether the input and the schedule hold all that's still needed.
@@ -63,31 +63,32 @@ pub spec fn Planner.tracks(self, input: [i16]) -> Bool {
   @detector.tracks(input) and @player.tracks(input) and @is_on_course(input)
 }
 
-// Whether the player's hops lead to where the model's do, before the next transient or the horizon.
+// Whether the player's hops lead to where the model's do. They stop at the span to copy, whose end
+// is that of the last transient that was closed, or else well before the horizon.
 pub spec fn Planner.is_on_course(self, input: [i16]) -> Bool {
   opaque
 
   (job, closed, scale) = (@player.job(input), @detector.model(input).closed, @player.scale)
-  span = @transient
+  span = @to_copy
     else return @player.destination(input, @ahead(), scale.look_ahead())
       == job.waiting(closed, @ahead().start)
 
   closed.last() is some(last)
     and last.end == span.end
     and @player.destination(input, span, scale.hop())
-      == job.lead_up(job.passed(closed[..closed.size - 1]), last)
+      == job.arrival(job.passed(closed[..closed.size - 1]), last)
 }
 
 // Whether nothing more can be decided until there's input after `end`.
 pub spec fn Planner.is_waiting(self, end: Int) -> Bool {
-  @transient is none
+  @to_copy is none
     and @player.cursor + @player.scale.look_ahead() > @detector.horizon()
     and @detector.position + @player.scale.block() > end
 }
 
 // Whether all of a transient is in the span that's next to be copied.
 spec fn Planner.holds(self, span: Span) -> Bool {
-  @transient is some(next) and next.start <= span.start and next.end == span.end
+  @to_copy is some(next) and next.start <= span.start and next.end == span.end
 }
 
 // Whether a transient still lies ahead, or else the step copies it and it can't be played again.
@@ -121,12 +122,12 @@ pub fn Planner.next_step(edit self, input: Window) -> Step? {
   claim if result is none { @player.follows(old @player, 0) and @is_waiting(input.end()) }
 
   // A transient that's been found is never dropped.
-  claim if old @transient is some(span) { @honours(span, result) }
+  claim if old @to_copy is some(span) { @honours(span, result) }
   claim every Detector.examine(_, _) returned found {
     if found is some(span) { @honours(span, result) }
   }
 
-  while @transient is none {
+  while @to_copy is none {
     invariant @can_read(input) and identical(@player, old @player)
     invariant @tracks(input.whole)
 
@@ -144,17 +145,17 @@ pub fn Planner.next_step(edit self, input: Window) -> Step? {
     spec before = self
     found = @detector.examine(input)
     proof pacing.owed_grows(@player.schedule.speeds, horizon, found?.end else @detector.horizon())
-    if found is some(span) { @transient = @player.with_run_up(input, span) }
+    if found is some(span) { @to_copy = @player.with_run_up(input, span) }
     proof examining_keeps_course(before, self, found, input.whole)
   }
 
-  span = @transient else never
+  span = @to_copy else never
   proof unfold @is_on_course(input.whole)
   if @player.step_before(input, span) is some(step) { return step }
   proof unfold @player.job(input.whole).approach(@player.progress(), part_of(span), hop)
   proof unfold @player.job(input.whole).passed(@detector.model(input.whole).closed)
   proof pacing.owed_grows(@player.schedule.speeds, span.end, @detector.horizon())
-  @transient = none
+  @to_copy = none
   @player.step_through(span)
 }
 

@@ -9,8 +9,8 @@ import ../model/mixing { Source, gains_alike, render }
 import ../model/pacing { all_at, due, owed }
 import ../model/playing { Job, Progress }
 import ./buffer { Span, Window, max_position }
-import ./closure
 import ./fade { Weight }
+import ./run_up
 import ./scale { Scale }
 import ./schedule { Schedule }
 import ./search { Search }
@@ -125,22 +125,13 @@ pub fn Player.step_towards(edit self, input: Window, horizon: Size) -> Step? {
   @step(input, Span { start: horizon, end: horizon }, @scale.look_ahead())
 }
 
-// What should be copied for a span. After a short closure that includes the end of the vowel, so
-// that the steady sound before it makes up the time.
+// What should be copied for a transient, or for the input's tail.
 pub fn Player.with_run_up(self, input: Window, span: Span) -> Span {
   proved require @can_play(input, span)
   claim part_of(result) == @job(input.whole).with_run_up(part_of(span), @earliest)
   claim @can_reach(result) and result.start <= span.start and result.end == span.end
 
-  (gap, reach) = (@scale.gap(), @scale.reach())
-  start = max(span.start - @scale.run_up(), @earliest + gap)
-  if start >= span.start { return span }
-
-  // A search's width holds a period, so it holds one of any voice's pulses.
-  earlier = input.between(start - gap, start - gap + reach)
-  between = input.between(span.start - gap - reach / 2, span.start - gap + reach / 2)
-  last = input.between(span.start - reach / 2, span.start)
-  if closure.is_short(earlier, between, last) { Span { start, end: span.end } } else { span }
+  run_up.add_to(span, @earliest, input, @scale)
 }
 
 // Returns a step of the sound before a span, which makes up its time, or none if it's the span's

@@ -35,11 +35,14 @@ pub fn Scale.reach(self) -> Int { reach_units * @unit }
 // width, a hop to fade in and a hop to fade out again.
 pub fn Scale.gap(self) -> Int { @reach() + 2 * @hop() }
 
-// 48 ms: the most sound before a transient that's copied along with it, if its closure is short.
-pub fn Scale.run_up(self) -> Int { 192 * @unit }
+// 48 ms: the most sound before a transient that's copied along with it. That's longer than a gap,
+// so the gap before it is clear of a vowel that ends anywhere in the last one. More would keep
+// clear of a vowel that dies away slowly, but it all adds to a stream's delay, and 50 ms are
+// allowed for it.
+pub fn Scale.longest_run_up(self) -> Int { 192 * @unit }
 
 // 84 ms: a hop that's this far before the next transient doesn't depend on where that is.
-pub fn Scale.look_ahead(self) -> Int { @gap() + @run_up() }
+pub fn Scale.look_ahead(self) -> Int { @gap() + @longest_run_up() }
 
 expect Scale(8000).frame() == 160 and Scale(48_000).frame() == 960
 expect Scale(44_100).frame() == 960

@@ -2,7 +2,7 @@
 
 import ./detecting { Part, are_in_order, transients }
 import ./mixing { Source, copy_of, render }
-import ./playing { Job, lead_up_stays_before, lie_between, passed_stays_before }
+import ./playing { Job, arrival_stays_before, lie_between, passed_stays_before }
 
 // Whether a part of the input is copied to the output from `at` on, and is the source of no other
 // sample. Only earlier input is heard before it, and only later input after it.
@@ -84,7 +84,7 @@ pub proof fn sources_are_in_the_input(job: Job) {
 
   parts_are_in_order(job)
   passed_stays_before(job, job.closed(), job.tail())
-  lead_up_stays_before(job, job.passed(job.closed()), job.tail())
+  arrival_stays_before(job, job.passed(job.closed()), job.tail())
   prove job.parts()[..job.closed().size] == job.closed()
 }
 
@@ -122,9 +122,9 @@ proof fn part_is_heard_once(job: Job, earlier: [Part], last: Part, i: Int) {
   decreases earlier.size
 
   spec before = job.passed(earlier)
-  spec near = job.lead_up(before, last)
+  spec near = job.arrival(before, last)
   passed_stays_before(job, earlier, last)
-  lead_up_stays_before(job, before, last)
+  arrival_stays_before(job, before, last)
   prove parts[..earlier.size] == earlier
   prove job.passed(parts) == near.through(last)
   if i == earlier.size {

@@ -79,7 +79,7 @@ pub spec fn Job.passed(self, parts: [Part]) -> Progress {
   decreases parts.size
 
   last = parts.last() else return Progress { sources: [], cursor: 0, earliest: @scale.hop() }
-  @lead_up(@passed(parts[..parts.size - 1]), last).through(last)
+  @arrival(@passed(parts[..parts.size - 1]), last).through(last)
 }
 
 // The same, and then the hops that are well before a position where another part may start.
@@ -87,8 +87,8 @@ pub spec fn Job.waiting(self, parts: [Part], position: Int) -> Progress {
   @approach(@passed(parts), Part { start: position, end: position }, @scale.look_ahead())
 }
 
-// Plays the sound that makes up a part's time.
-pub spec fn Job.lead_up(self, from: Progress, part: Part) -> Progress {
+// The progress once the sound that makes up a part's time has been played.
+pub spec fn Job.arrival(self, from: Progress, part: Part) -> Progress {
   @approach(from, @with_run_up(part, from.earliest), @scale.hop())
 }
 
@@ -97,11 +97,12 @@ pub spec fn Job.lead_up(self, from: Progress, part: Part) -> Progress {
 pub spec fn Job.with_run_up(self, part: Part, earliest: Int) -> Part {
   opaque
 
-  claim result.end == part.end and part.start - @scale.run_up() <= result.start <= part.start
+  claim result.end == part.end
+    and part.start - @scale.longest_run_up() <= result.start <= part.start
   claim result == part or earliest + @scale.gap() <= result.start
 
   (gap, reach, block) = (@scale.gap(), @scale.reach(), @scale.block())
-  start = max(part.start - @scale.run_up(), earliest + gap)
+  start = max(part.start - @scale.longest_run_up(), earliest + gap)
   earlier = swing_of(piece(@input, start - gap, reach))
   between = swing_of(piece(@input, part.start - gap - reach / 2, reach))
   dies_away = 2 * swing_of(piece(@input, part.start - reach / 2, reach / 2)) < between

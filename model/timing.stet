@@ -6,7 +6,7 @@ import ./hearing { parts_are_in_order, parts_are_sorted }
 import ./mixing { copied }
 import ./pacing
 import ./playing {
-  Job, Progress, approach_stays_before, lead_up_stays_before, passed_stays_before, reached,
+  Job, Progress, approach_stays_before, arrival_stays_before, passed_stays_before, reached,
 }
 
 // The cursor only gets past the gap before a part once copying on would reach its end on time.
@@ -41,7 +41,7 @@ proof fn part_ends_on_time(job: Job, earlier: [Part], part: Part) {
 
   passed_stays_before(job, earlier, part)
   spec from = job.passed(earlier)
-  lead_up_stays_before(job, from, part)
+  arrival_stays_before(job, from, part)
   if leave_a_gap(earlier, part.start, job.scale) {
     approach_makes_up_the_time(job, from, job.with_run_up(part, from.earliest))
   }
@@ -82,7 +82,7 @@ proof fn added_time_is_kept(job: Job, earlier: [Part], last: Part, i: Int) {
   decreases earlier.size
 
   passed_stays_before(job, earlier, last)
-  lead_up_stays_before(job, job.passed(earlier), last)
+  arrival_stays_before(job, job.passed(earlier), last)
   spec (rest, previous) = (earlier[..earlier.size - 1], earlier[earlier.size - 1])
   if i < rest.size { added_time_is_kept(job, rest, previous, i) }
 }
@@ -152,6 +152,6 @@ pub proof fn full_speed_copies(job: Job, earlier: [Part], part: Part) {
   if earlier.last() is some(last) { full_speed_copies(job, earlier[..earlier.size - 1], last) }
 
   spec from = job.passed(earlier)
-  lead_up_stays_before(job, from, part)
+  arrival_stays_before(job, from, part)
   full_speed_never_jumps(job, from, job.with_run_up(part, from.earliest))
 }

@@ -7,7 +7,7 @@ proof fn is_where_the_model_waits(planner: Planner, input: [i16]) {
   spec (job, closed) = (planner.player.job(input), planner.detector.model(input).closed)
   spec horizon = planner.detector.horizon()
 
-  require planner.tracks(input), planner.transient is none
+  require planner.tracks(input), planner.to_copy is none
   require planner.player.cursor + planner.player.scale.look_ahead() > horizon
 
   claim planner.player.progress() == job.waiting(closed, horizon)
@@ -24,20 +24,20 @@ proof fn examining_keeps_course(before: Planner, after: Planner, found: Span?, i
   spec (job, closed) = (before.player.job(input), before.detector.model(input).closed)
   spec horizon = before.detector.horizon()
 
-  require before.tracks(input), before.transient is none, before.detector.position <= input.size
+  require before.tracks(input), before.to_copy is none, before.detector.position <= input.size
   require before.player.cursor + job.scale.look_ahead() > horizon,
     identical(after.player, before.player)
   require (found?.start else after.detector.horizon()) >= horizon
   require after.detector.model(input).closed
     == closed + if found is some(span) { [part_of(span)] } else { [] }
-  require transients.maybe_part(after.transient)
+  require transients.maybe_part(after.to_copy)
     == found.map(span => job.with_run_up(part_of(span), before.player.progress().earliest))
 
   claim after.is_on_course(input)
 
   is_where_the_model_waits(before, input)
   if found is some(span) {
-    playing.waiting_leads_up(job, closed, horizon, part_of(span))
+    playing.waiting_keeps_arrival(job, closed, horizon, part_of(span))
   } else {
     playing.waiting_leads_on(job, closed, horizon, after.detector.horizon())
   }
@@ -65,7 +65,7 @@ pub proof fn planner_keeps_track(before: Planner, after: Planner, input: [i16], 
 
   require after.player.job(longer).extends(job), before.tracks(input)
   require before.is_waiting(input.size), before.detector.position <= input.size
-  require identical(after.detector, before.detector), after.transient is none
+  require identical(after.detector, before.detector), after.to_copy is none
   require after.player.is_rescheduled(before.player)
 
   claim after.tracks(longer) and after.player.sound(longer) == before.player.sound(input)
@@ -80,13 +80,13 @@ proof fn last_hops_are_right(job: Job) {
 
   require job.input.size <= job.speeds.size
 
-  spec sources = job.lead_up(job.waiting(closed, tail.start), tail).through(tail).sources
+  spec sources = job.arrival(job.waiting(closed, tail.start), tail).through(tail).sources
   claim job.slowed()
     == mixing.faded_out(mixing.render(job.input, sources), job.fading(), job.scale.fade_out())
       + mixing.silence(job.due(job.input.size) - sources.size)
 
   detecting.transients_are_in_order(job.input, job.scale, job.input.size / job.scale.block())
-  playing.waiting_leads_up(job, closed, tail.start, tail)
+  playing.waiting_keeps_arrival(job, closed, tail.start, tail)
 }
 
 // Only a transient that's still open can reach the last 4 ms.

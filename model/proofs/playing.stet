@@ -35,10 +35,10 @@ pub proof fn approach_stays_before(job: Job, from: Progress, part: Part, margin:
   }
 }
 
-pub proof fn lead_up_stays_before(job: Job, from: Progress, part: Part) {
+pub proof fn arrival_stays_before(job: Job, from: Progress, part: Part) {
   require job.is_before(from, part)
 
-  spec to = job.lead_up(from, part)
+  spec to = job.arrival(from, part)
   claim job.is_before(to, part) and to.follows(from, part.start)
 
   approach_stays_before(job, from, job.with_run_up(part, from.earliest), job.scale.hop())
@@ -59,7 +59,7 @@ pub proof fn passed_stays_before(job: Job, parts: [Part], next: Part) {
   if parts.last() is some(last) {
     pacing.owed_grows(job.speeds, last.end, next.end)
     passed_stays_before(job, parts[..parts.size - 1], last)
-    lead_up_stays_before(job, job.passed(parts[..parts.size - 1]), last)
+    arrival_stays_before(job, job.passed(parts[..parts.size - 1]), last)
   }
 }
 
@@ -117,12 +117,12 @@ pub proof fn waiting_leads_on(job: Job, parts: [Part], position: Int, later: Int
 }
 
 // Those hops also leave room for all of the run-up.
-pub proof fn waiting_leads_up(job: Job, parts: [Part], position: Int, part: Part) {
+pub proof fn waiting_keeps_arrival(job: Job, parts: [Part], position: Int, part: Part) {
   require are_in_order(parts, position), position <= job.input.size, position <= job.speeds.size
   require position <= part.start <= part.end
 
   spec (passed, waiting) = (job.passed(parts), job.waiting(parts, position))
-  claim job.lead_up(waiting, part) == job.lead_up(passed, part)
+  claim job.arrival(waiting, part) == job.arrival(passed, part)
 
   spec copied_part = job.with_run_up(part, passed.earliest)
   passed_stays_before(job, parts, Part { start: position, end: position })
