@@ -1,7 +1,9 @@
 // Finds the blocks whose energy rises suddenly, a batch of blocks at a time.
 //
-// A block is a rise if it has four times the energy of every block in the 20 ms before it. That's
-// longer than a voice's period, so the pulses of a steady vowel aren't rises.
+// A block is compared with its past, which is the 20 ms that end one block before it. That's longer
+// than a voice's period, so the pulses of a steady vowel aren't rises. A block that isn't too faint
+// can be a rise in two ways. It's louder if its level is over four times every level in its past.
+// It's sharper if its edge is over four times every edge there, and over twice every full edge.
 
 must not panic
 
@@ -18,11 +20,28 @@ import ./scale { max_unit }
 pub const batch_blocks = 24
 
 const memory_blocks = 10
-const rise_factor = 4
 
-// This is enough to tell a rise from a sound that repeats. Any more would hide more of the bursts
-// that follow a sound's sudden end.
-const full_edge_factor = 2
+// The ways to measure a block's energy.
+//
+// Its level is the sum of its squared samples, and its edge is that of its squared steps from
+// sample to sample. The edge hears a t whose burst is sharper than the sound before it, but no
+// louder.
+//
+// Its full edge also counts the step into it from the block before. A buzz may have just one sharp
+// step in each period. If one that fell between two blocks were forgotten, the next would be a
+// rise.
+type Measure = level | edge | full_edge
+
+type Factor = Int where 1 <= it <= 4
+
+// A block passes a comparison if its `own` energy is over `factor` times each of its past's. The
+// last factor is enough to tell a rise from a sound that repeats. Any more would hide more of the
+// bursts that follow a sound's sudden end.
+table Comparison | own: Measure | past: Measure | factor: Factor {
+  louder         | :level       | :level        | 4
+  sharper        | :edge        | :edge         | 4
+  not_a_repeat   | :edge        | :full_edge    | 2
+}
 
 // A block whose mean square is no more than this, about -72 dBFS, is too faint to be a rise.
 const faint = 64
@@ -33,22 +52,19 @@ const past_blocks = 16
 type BlockSize = Int where 16 <= it <= 8 * max_unit
 type Energy = Int where -(1 << 44) <= it <= 1 << 44
 
+// An edge leaves room in an Energy for the step that a full edge adds to it.
+const max_edge = 1 << 43
+
 // The energies of the blocks before a batch, oldest first, and then room for the batch's own.
 type Energies = [Energy; past_blocks + batch_blocks]
 
-// A block's level is the sum of its squared samples, and its edge is that of its squared steps from
-// sample to sample. The edge hears a t whose burst is sharper than the sound before it, but no
-// louder.
-//
-// Its full edge also counts the step into it from the block before. A buzz may have just one sharp
-// step in each period. If one that fell between two blocks were forgotten, the next would be a
-// rise.
 pub type Meter {
-  levels: Energies = [0; past_blocks + batch_blocks],
-  edges: Energies = [0; past_blocks + batch_blocks],
-  full_edges: Energies = [0; past_blocks + batch_blocks],
+  // These are in the order of the Measures.
+  energies: [Energies; 3] = [[0; past_blocks + batch_blocks]; 3],
   last_sample: i16 = 0,
 }
+
+inline fn Meter.by(self, measure: Measure) -> edit Energies { @energies[Int(measure)] }
 
 // Whether it holds the energies of the blocks that come before block `next` of the input.
 pub spec fn Meter.remembers(self, input: [i16], size: Int, next: Int) -> Bool {
@@ -57,10 +73,10 @@ pub spec fn Meter.remembers(self, input: [i16], size: Int, next: Int) -> Bool {
 
 // The same, and those of the first `count` blocks from there on.
 spec fn Meter.holds(self, input: [i16], size: Int, next: Int, count: Int) -> Bool {
-  count <= batch_blocks and every k in 0..past_blocks + count {
-    @levels[k] == level_at(input, size, next - past_blocks + k)
-      and @edges[k] == edge_at(input, size, next - past_blocks + k)
-      and @full_edges[k] == full_edge_at(input, size, next - past_blocks + k)
+  count <= batch_blocks and every measure: Measure {
+    every k in 0..past_blocks + count {
+      @by(measure)[k] == energy_at(measure, input, size, next - past_blocks + k)
+    }
   }
 }
 
@@ -95,10 +111,10 @@ pub simd fn Meter.find_rises(
     else => @measure(sound, count, size, false)
   }
 
-  prove every i in 0..count {
-    @levels[past_blocks + i] == level_at(place.input, size, place.block + i)
-      and @edges[past_blocks + i] == edge_at(place.input, size, place.block + i)
-      and @full_edges[past_blocks + i] == full_edge_at(place.input, size, place.block + i)
+  prove every measure: Measure {
+    every i in 0..count {
+      @by(measure)[past_blocks + i] == energy_at(measure, place.input, size, place.block + i)
+    }
   }
 
   prove @holds(place.input, size, place.block, count)
@@ -113,18 +129,15 @@ pub simd fn Meter.find_rises(
 
     if 8 * group >= count { break }
     at = past_blocks + 8 * group
-    louder = rises_of(@levels, @levels, rise_factor, at, faint * size)
-    var sharper = rises_of(@edges, @edges, rise_factor, at, faint * size)
-    if sharper != 0 {
-      sharper &= rises_of(@edges, @full_edges, full_edge_factor, at, faint * size)
-    }
+    louder = @compare(:louder, at, faint * size)
+    var sharper = @compare(:sharper, at, faint * size)
 
+    // This only saves time. Few groups have a sharper block, and the rest have nothing to rule out.
+    if sharper != 0 { sharper &= @compare(:not_a_repeat, at, faint * size) }
     rises |= u32(louder | sharper) << (8 * group)
   }
 
-  forget(edit @levels, count)
-  forget(edit @edges, count)
-  forget(edit @full_edges, count)
+  for edit energies in @energies { forget(edit energies, count) }
   @last_sample = sound[sound.size - 1]
   rises & ((u32(1) << count) - 1)
 }
@@ -132,31 +145,26 @@ pub simd fn Meter.find_rises(
 inline fn Meter.measure(edit self, sound: [i16], count: Int, size: BlockSize, is_by_rows: Bool) {
   proved require count <= batch_blocks and sound.size == count * size
   proved require if is_by_rows { 32 <= size <= 256 }
-  claim every k in 0..past_blocks {
-    @levels[k] == (old @levels)[k]
-      and @edges[k] == (old @edges)[k]
-      and @full_edges[k] == (old @full_edges)[k]
+  claim every measure: Measure {
+    every k in 0..past_blocks { @by(measure)[k] == (old self).by(measure)[k] }
   }
 
-  claim every i in 0..count {
-    step = step_into(sound, i * size, old @last_sample)
-    @levels[past_blocks + i] == level_of(piece(sound, i * size, size))
-      and @edges[past_blocks + i] == edge_of(piece(sound, i * size, size))
-      and @full_edges[past_blocks + i] == @edges[past_blocks + i] + step * step
+  claim every measure: Measure {
+    every i in 0..count {
+      step = step_into(sound, i * size, old @last_sample)
+      @by(measure)[past_blocks + i] == energy_of(measure, piece(sound, i * size, size), step)
+    }
   }
 
   for i in 0..count {
     // This is the first to read a whole recording, so it asks for a later batch in good time.
     for at in 0..size by 32 { sound.prefetch((i + 2 * batch_blocks) * size + at) }
     block = sound[i * size..][..size]
-    (@levels[past_blocks + i], @edges[past_blocks + i]) = if is_by_rows {
-      energy_by_rows(block)
-    } else {
-      energy(block)
-    }
-
+    (level, edge) = if is_by_rows { energy_by_rows(block) } else { energy(block) }
     step = step_into(sound, i * size, @last_sample)
-    @full_edges[past_blocks + i] = @edges[past_blocks + i] + step * step
+    @by(:level)[past_blocks + i] = level
+    @by(:edge)[past_blocks + i] = edge
+    @by(:full_edge)[past_blocks + i] = edge + step * step
   }
 }
 
@@ -167,12 +175,18 @@ inline fn step_into(sound: [i16], at: Int, before: i16) -> Int {
   Int(sound[at]) - if at > 0 { sound[at - 1] } else { before }
 }
 
-// Returns a bit for each of eight blocks, if its energy is over `factor` times each in its past.
-inline fn rises_of(energies: [Energy], past: [Energy], factor: Int, at: Int, floor: Int) -> u8 {
+// Returns a bit for each of the eight blocks from `at` on, if it passes and is over the floor.
+inline fn Meter.compare(self, comparison: Comparison, at: Int, floor: Int) -> u8 {
+  proved require past_blocks <= at <= past_blocks + batch_blocks - 8 and floor >= 0
+
+  exceeding(@by(comparison.own), @by(comparison.past), comparison.factor, at, floor)
+}
+
+inline fn exceeding(energies: [Energy], past: [Energy], factor: Factor, at: Int, floor: Int) -> u8 {
   proved require past_blocks <= at <= energies.size - 8 and past.size == energies.size
-  proved require floor >= 0 and 0 < factor <= rise_factor
+  proved require floor >= 0
   claim every k in 0..8 {
-    has_bit(result, k) == rises_at(energies, past, factor, at + k, floor)
+    has_bit(result, k) == exceeds(energies, past, factor, at + k, floor)
   }
 
   // The block just before is left out, since it may hold the first few samples of the same rise.
@@ -201,7 +215,7 @@ inline fn forget(edit energies: Energies, count: Int) {
 // Returns a block's level and its edge.
 inline fn energy(block: [i16]) -> (Energy, Energy) {
   proved require block.size <= 8 * max_unit
-  claim result == (level_of(block), edge_of(block)) and result.1 <= 1 << 43
+  claim result == (level_of(block), edge_of(block)) and result.1 <= max_edge
 
   var level = 0, edge = 0
   for sample in block { level += Int(i32(sample) * i32(sample)) }
@@ -220,7 +234,7 @@ inline fn energy(block: [i16]) -> (Energy, Energy) {
 // apart, as (a - b)² = a² + b² - 2ab.
 inline fn energy_by_rows(block: [i16]) -> (Energy, Energy) {
   proved require 32 <= block.size <= 256
-  claim result == (level_of(block), edge_of(block)) and result.1 <= 1 << 43
+  claim result == (level_of(block), edge_of(block)) and result.1 <= max_edge
 
   // The first row only counts up to where the whole rows start.
   rest = (block.size - 1) / 32

@@ -2,14 +2,35 @@
 
 part of meter
 
-spec fn Meter.has_rise(self, i: Int, floor: Int) -> Bool {
-  at = past_blocks + i
-  rises_at(@levels, @levels, rise_factor, at, floor)
-    or (rises_at(@edges, @edges, rise_factor, at, floor)
-      and rises_at(@edges, @full_edges, full_edge_factor, at, floor))
+// The model's measure of block `n` of an input.
+spec fn energy_at(measure: Measure, input: [i16], size: Int, n: Int) -> Int {
+  match measure {
+    :level => level_at(input, size, n)
+    :edge => edge_at(input, size, n)
+    :full_edge => full_edge_at(input, size, n)
+  }
 }
 
-spec fn rises_at(energies: [Int], past: [Int], factor: Int, at: Int, floor: Int) -> Bool {
+// The same for a block by itself, given the step into it.
+spec fn energy_of(measure: Measure, block: [i16], step: Int) -> Int {
+  match measure {
+    :level => level_of(block)
+    :edge => edge_of(block)
+    :full_edge => edge_of(block) + step * step
+  }
+}
+
+spec fn Meter.has_rise(self, i: Int, floor: Int) -> Bool {
+  at = past_blocks + i
+  @passes(:louder, at, floor)
+    or (@passes(:sharper, at, floor) and @passes(:not_a_repeat, at, floor))
+}
+
+spec fn Meter.passes(self, comparison: Comparison, at: Int, floor: Int) -> Bool {
+  exceeds(@by(comparison.own), @by(comparison.past), comparison.factor, at, floor)
+}
+
+spec fn exceeds(energies: [Int], past: [Int], factor: Int, at: Int, floor: Int) -> Bool {
   opaque
 
   past_blocks <= at < energies.size == past.size
