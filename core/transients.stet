@@ -4,7 +4,7 @@ part proofs/transients
 
 import ../model/detecting { Detection, Part, detected, is_due, is_rise, with_block }
 import ./buffer { Span, Window, max_position }
-import ./meter { Meter, Place, batch_blocks }
+import ./meter { Meter, Place, batch_blocks, has_bit }
 import ./scale { Scale }
 
 // A transient begins 4 ms before the block that rose, and ends 20 ms after it.
@@ -84,48 +84,74 @@ pub fn Detector.examine(edit self, input: Window) -> Span? {
   claim if result is some(span) { old @horizon() == span.start < span.end <= @horizon() }
   claim if result is some(span) { span.end % @scale.block() == 0 }
 
-  // A transient can only be returned after a batch's last block. One that's open ends the batch
-  // when it's due, and one that starts in the batch isn't due until 31 blocks later. Once a rise
-  // would be too late to join, each block is a batch of its own.
+  count = @batch_size(input.end())
+  end = @position + count * @scale.block()
+  place: ProofOnly<Place> = proof_only(Place { input: input.whole, block: @blocks })
+  rises = @meter.find_rises(input.between(@position, end), count, @scale.block(), place)
+  latest = @join_rises(rises, count, input.whole)
+
+  proof batch_closes_last(input.whole, @scale, @blocks, count)
+  (closed, open) = @close(latest, end)
+  (@open, @position) = (open, end)
+  @blocks = proof_only(@blocks + count)
+  closed
+}
+
+// How many blocks to examine at once, if the input ends at `end`.
+//
+// A transient can only be returned after a batch's last block. So one that's open ends the batch
+// once a gap could have followed it, and one that starts in the batch can't have a gap until 31
+// blocks later. Once a rise would be too late to join, each block is a batch of its own.
+inline fn Detector.batch_size(self, end: Size) -> Int {
   block = @scale.block()
-  lead = lead_blocks * block
-  rest = input.end() - @position
-  due = if @open is some(span) {
-    full = span.start + (longest_blocks - hold_blocks) * block
-    min(span.end + @scale.gap() + lead, full) - @position
-  } else {
-    rest
+  var size = end - @position
+  if @open is some(span) {
+    with_gap = span.end + @scale.gap() + lead_blocks * block
+    when_full = span.start + (longest_blocks - hold_blocks) * block
+    size = min(size, max(min(with_gap, when_full) - @position, block))
   }
 
-  count = min(min(rest, max(due, block)) / block, batch_blocks)
+  min(size / block, batch_blocks)
+}
 
-  (start, end) = (@position, @position + count * block)
-  spec (whole, first_block, before) = (input.whole, Int(@blocks), maybe_part(@open))
-  place: ProofOnly<Place> = proof_only(Place { input: whole, block: first_block })
-  rises = @meter.find_rises(input.between(start, end), count, block, place)
+// Returns the latest transient once a batch's rises are marked. Each joins the transient before it,
+// if that has room, and otherwise starts a new one.
+inline fn Detector.join_rises(self, rises: u32, count: Int, input: ProofOnly<List<i16>>) -> Span? {
+  proved require 1 <= count <= batch_blocks
+  proved require every i in 0..count {
+    has_bit(rises, i) == is_rise(input, @scale.block(), @blocks + i)
+  }
 
+  proved require if @open is some(span) {
+    count == 1 or has_room(part_of(span), @scale, @blocks + count)
+  }
+
+  claim maybe_part(result) == marked(input, @scale, maybe_part(@open), @blocks, count)
+
+  block = @scale.block()
+  lead = lead_blocks * block
+  spec (end, before) = (@position + count * block, maybe_part(@open))
   spec (from, to) = (min(count, rises.trailing_zeros()), min(count, rises.bit_width()))
-
-  proof quiet_blocks_mark_nothing(whole, @scale, before, first_block, 0, from)
+  proof quiet_blocks_mark_nothing(input, @scale, before, @blocks, 0, from)
 
   var open = @open
   for i in rises.trailing_zeros()..min(count, rises.bit_width()) {
-    invariant maybe_part(open) == marked(whole, @scale, before, first_block, min(i, count))
+    invariant maybe_part(open) == marked(input, @scale, before, @blocks, min(i, count))
     invariant if open is some(span) { is_whole_blocks(span, block) }
     invariant if open is some(span) {
-      span.start <= max(0, start + min(i, count - 1) * block - lead)
+      span.start <= max(0, @position + min(i, count - 1) * block - lead)
         and span.start < min(span.end, end)
         and span.end - span.start <= longest_blocks * block
         and span.end <= end + hold_blocks * block
     }
 
-    // So the transient that's returned is the one that was open before the batch.
+    // So the transient that's closed is the one that was open before the batch.
     invariant if @open is some(first) {
       open is some(span)
         and (span.start == first.start or (count == 1 and span.start > first.start))
     }
 
-    at = start + i * block
+    at = @position + i * block
     if ((rises >> i) & 1) == 0 { continue }
     rise = Span { start: max(0, at - lead), end: at + (1 + hold_blocks) * block }
     open = if open is some(span) and rise.end - span.start <= longest_blocks * block {
@@ -135,19 +161,17 @@ pub fn Detector.examine(edit self, input: Window) -> Span? {
     }
   }
 
-  proof quiet_blocks_mark_nothing(whole, @scale, before, first_block, max(from, to), count)
-  prove maybe_part(open) == marked(whole, @scale, before, first_block, count)
-  proof batch_closes_last(whole, @scale, first_block, count)
-  earlier = replace(edit @open, open)
-  @position = end
-  @blocks = proof_only(@blocks + count)
+  proof quiet_blocks_mark_nothing(input, @scale, before, @blocks, max(from, to), count)
+  open
+}
 
-  span = try @open
-  if earlier is some(first) and first.start != span.start {
-    return Span { start: first.start, end: min(first.end, span.start) }
+// Returns any transient that's closed by a batch that ends at `end`, and any that's left open.
+inline fn Detector.close(self, latest: Span?, end: Size) -> (Span?, Span?) {
+  span = latest else return (none, none)
+  if @open is some(earlier) and earlier.start != span.start {
+    return (Span { start: earlier.start, end: min(earlier.end, span.start) }, span)
   }
 
-  if @position - lead < span.end + @scale.gap() { return none }
-  @open = none
-  span
+  has_gap = end - lead_blocks * @scale.block() >= span.end + @scale.gap()
+  if has_gap { (span, none) } else { (none, span) }
 }
