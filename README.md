@@ -129,8 +129,8 @@ A file that isn't whole is refused, and nothing is written. That includes one wh
 though bytes follow it, as a recorder that's cut off may leave.
 
 ## How it works
-Frames are 20 ms long, and overlap by half under a smoothstep window (core/fade.stet). The input is
-copied until it runs ahead of the requested speed, and the output then fades back to the most similar
+Frames are 20 ms long, and overlap by half under a smoothstep window (core/blend.stet). The input is
+copied until it runs ahead of the requested speed, and the output then blends back into the most similar
 frame within a range of 16 ms (core/player.stet). That's found at about 4 kHz, and refined at the full
 rate (core/search.stet, coarse.stet and refine.stet). The range holds a period of any voice above
 62.5 Hz.

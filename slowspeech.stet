@@ -8,10 +8,10 @@ pub module
 
 must only panic explicitly
 
+import ./core/blend { Weight }
 import ./core/buffer { Buffer, Window }
-import ./core/fade { Weight }
 import ./core/planner { Planner }
-import ./core/scale { Scale }
+import ./core/scale { Scale, buffer_blocks }
 import ./core/speeds
 import ./core/transients { Detector, part_of }
 import ./core/whole
@@ -35,9 +35,6 @@ pub type Changes = speeds.Changes
 
 // The samples from `start` up to, but not including, `end`.
 pub type Span = buffer.Span
-
-// About half a second. The schedule keeps a little more.
-const buffer_blocks = 248
 
 // Returns a whole recording, slowed down. It ends as a stream does, with a short fade.
 pub fn stretch(samples: [i16], rate: SampleRate, speed: Speed) -> List<i16> {
@@ -147,7 +144,7 @@ pub unique type Stretcher {
 }
   claim @input.capacity() == buffer_blocks * @planner.player.scale.block()
   claim @weights.size == @planner.player.scale.hop()
-  claim fade.is_window(@weights)
+  claim blend.is_window(@weights)
   // The player keeps close behind the detector, so the buffer never fills up.
   claim @planner.can_read(@input.window()) and @planner.is_waiting(@input.end)
   claim @planner.tracks(@input.whole)
@@ -180,7 +177,7 @@ pub fn Stretcher.new(rate: SampleRate, speed: Speed) -> Stretcher {
   Stretcher {
     input: Buffer(buffer_blocks * lengths.block()),
     planner: Planner(lengths),
-    weights: fade.rising_weights(lengths),
+    weights: blend.rising_weights(lengths),
     speed,
   }
 }

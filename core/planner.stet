@@ -7,8 +7,8 @@ import ../model/detecting
 import ../model/mixing { gains_alike }
 import ../model/pacing { all_at, due }
 import ../model/playing { Job }
+import ./blend { Weight }
 import ./buffer { Span, Window, max_position }
-import ./fade { Weight }
 import ./player { Player }
 import ./scale { Scale }
 import ./speeds { Speed }
@@ -162,7 +162,7 @@ pub fn Planner.next_step(edit self, input: Window) -> Step? {
 // Plays all that the input settles.
 pub fn Planner.play(edit self, input: Window, weights: [Weight], edit out: List<i16>) {
   proved require @can_read(input) and weights.size == @player.scale.hop()
-  proved require fade.is_window(weights)
+  proved require blend.is_window(weights)
   proved require @tracks(input.whole)
   claim @can_read(input) and @is_waiting(input.end())
   claim @tracks(input.whole)
@@ -182,7 +182,7 @@ pub fn Planner.finish(take self, input: Window, weights: [Weight], edit out: Lis
   proved require @can_read(input) and @is_waiting(input.end())
   proved require @tracks(input.whole)
   proved require weights.size == @player.scale.hop()
-  proved require fade.is_window(weights)
+  proved require blend.is_window(weights)
   claim old @player.written() + out.size - old out.size
     == due(old @player.schedule.speeds, input.end())
   claim gains_alike(

@@ -2,14 +2,15 @@
 //
 // A cursor moves through the input. While it's close to where the speed says it should be, the
 // input is simply copied, since no frame continues the output better than the one that follows it.
-// When it has run too far ahead, the output fades over to the most similar frame further back.
+// When it has run too far ahead, the output blends into the most similar frame further back.
 
 import ../model/detecting { Part }
 import ../model/mixing { Source, gains_alike, render }
 import ../model/pacing { all_at, due, owed }
 import ../model/playing { Job, Progress }
+import ./blend { Weight }
 import ./buffer { Span, Window, max_position }
-import ./fade { Weight }
+import ./fade
 import ./run_up
 import ./scale { Scale }
 import ./schedule { Schedule }
@@ -172,7 +173,7 @@ pub fn Player.play_to_end(
   proved require start <= input.end() and @can_play(input, Span { start, end: input.end() })
   proved require fading <= min(input.end() - start, @scale.fade_out())
   proved require weights.size == @scale.hop()
-  proved require fade.is_window(weights)
+  proved require blend.is_window(weights)
   proved require @tracks(input.whole)
   claim old @written() + out.size - old out.size == due(@schedule.speeds, input.end())
   claim out[old out.size + start + @added - old @written()..].starts_with(
@@ -245,7 +246,7 @@ fn Player.step(edit self, input: Window, ahead: Span, margin: Int) -> Step? {
       copied = Span { start, end: @cursor }
       landing = @best_landing(input)
       @added += @cursor - landing
-      @sources = proof_only(@sources + mixing.faded(@cursor, landing, hop))
+      @sources = proof_only(@sources + mixing.blended(@cursor, landing, hop))
       @cursor = landing + hop
       return Step { copied, landing }
     }
@@ -277,7 +278,7 @@ fn Player.earliest_landing(self, span_start: Size, allowed: Size) -> Size {
 }
 
 // Compares frames that have the cursor, or a landing, in their middle. So the search never looks
-// further ahead than the fade will.
+// further ahead than the blend will.
 fn Player.best_landing(edit self, input: Window) -> Size {
   proved require input.start <= @oldest_needed() and @cursor + @scale.hop() <= input.end()
   proved require @cursor > @earliest + @scale.reach()

@@ -9,6 +9,14 @@ pub const hop_units = 40
 pub const frame_units = 80
 pub const reach_units = 64
 
+// How many blocks the schedule remembers, which is about half a second. It's a ring, so a power of
+// two is the quickest.
+pub const kept_blocks = 256
+
+// How many a stream's buffer holds. The schedule has to reach back over all of them, so this has to
+// be fewer. With 8 fewer, a Stretcher fits in 52 KB at 48 kHz.
+pub const buffer_blocks = kept_blocks - 8
+
 // A unit is the number of samples that make one sample of the reduced-rate copy.
 pub type Unit = Int where 2 <= it <= max_unit
 pub data Scale { unit: Unit }
@@ -32,7 +40,7 @@ pub fn Scale.frame(self) -> Int { frame_units * @unit }
 pub fn Scale.reach(self) -> Int { reach_units * @unit }
 
 // 36 ms: the least sound that can be made to last for as long as we like. It holds a search's
-// width, a hop to fade in and a hop to fade out again.
+// width, a hop to blend into it and a hop to blend out again.
 pub fn Scale.gap(self) -> Int { @reach() + 2 * @hop() }
 
 // 48 ms: the most sound before a transient that's copied along with it. That's longer than a gap,

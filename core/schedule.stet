@@ -5,10 +5,8 @@
 
 import ../model/pacing { all_at, shares }
 import ./buffer { max_position }
-import ./scale { Scale }
+import ./scale { Scale, kept_blocks }
 import ./speeds { Speed, added_length, one_sample, share }
-
-pub const kept_blocks = 256
 
 pub type Schedule {
   pub readonly scale: Scale,

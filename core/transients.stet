@@ -2,7 +2,7 @@
 
 part proofs/transients
 
-import ../model/detecting { Detection, Part, detected, is_due, is_rise, with_block }
+import ../model/detecting { Detection, Part, detected, has_gap_after, is_rise, with_block }
 import ./buffer { Span, Window, max_position }
 import ./meter { Meter, Place, batch_blocks, has_bit }
 import ./scale { Scale }

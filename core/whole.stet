@@ -5,8 +5,8 @@ import parallel
 import ../model/mixing { Source }
 import ../model/pacing { all_at }
 import ../model/playing { Job }
+import ./blend { Weight }
 import ./buffer { Window }
-import ./fade { Weight }
 import ./planner { Planner }
 import ./scale { Scale }
 import ./speeds { Speed }
@@ -23,7 +23,7 @@ pub fn stretch(samples: [i16], scale: Scale, speed: Speed, section: SectionSize)
   claim terminates
 
   input = Window(samples)
-  weights = fade.rising_weights(scale)
+  weights = blend.rising_weights(scale)
   var plan = Planner(scale), out = List<i16>()
   spec empty = plan
   plan.schedule_input(samples.size, speed)
@@ -91,7 +91,7 @@ fn plan_section(edit plan: Planner, input: Window, size: SectionSize, edit steps
 
 fn play_section(steps: [Step], input: Window, weights: [Weight], edit out: List<i16>) {
   proved require are_playable(steps, input, weights.size)
-  proved require fade.is_window(weights)
+  proved require blend.is_window(weights)
   claim out.size == old out.size + size_of(steps, weights.size)
   claim out == old out + mixing.render(input.whole, sources_of(steps, weights.size))
 

@@ -65,7 +65,7 @@ pub spec fn Detection.then(self, open: Part?, scale: Scale, count: Int) -> Detec
   part = open else return self
   if @open is some(earlier) and earlier.start != part.start {
     Detection { closed: @closed + [Part { ..earlier, end: min(earlier.end, part.start) }], open }
-  } else if is_due(part, scale, count) {
+  } else if has_gap_after(part, scale, count) {
     Detection { closed: @closed + [part], open: none }
   } else {
     Detection { closed: @closed, open }
@@ -86,7 +86,7 @@ pub spec fn with_block(input: [i16], scale: Scale, open: Part?, n: Int) -> Part?
 }
 
 // Whether a rise in block `n`, or after it, would leave a whole gap after a transient.
-pub spec fn is_due(part: Part, scale: Scale, n: Int) -> Bool {
+pub spec fn has_gap_after(part: Part, scale: Scale, n: Int) -> Bool {
   (n - 2) * scale.block() >= part.end + scale.gap()
 }
 

@@ -2,7 +2,7 @@
 
 import ./sound { sample }
 
-// Two positions in the input, and the second one's share in 32,768ths.
+// Two positions in the input, and the second one's weight in 32,768ths.
 pub spec data Source { from: Int, to: Int, weight: Int }
 
 pub spec fn copy_of(at: Int) -> Source { Source { from: at, to: at, weight: 0 } }
@@ -17,8 +17,8 @@ pub spec fn copied(start: Int, end: Int) -> [Source] {
   range_list(start, end).map(at => copy_of(at))
 }
 
-// A fade from the input at one position to that at another.
-pub spec fn faded(from: Int, to: Int, size: Int) -> [Source] {
+// A blend of the input at one position into that at another.
+pub spec fn blended(from: Int, to: Int, size: Int) -> [Source] {
   opaque
 
   claim result.size == max(0, size)
@@ -29,7 +29,7 @@ pub spec fn faded(from: Int, to: Int, size: Int) -> [Source] {
   range_list(0, size).map(i => Source { from: from + i, to: to + i, weight: weight(i, size) })
 }
 
-// 3x² - 2x³, in the middle of a fade's sample `i`.
+// 3x² - 2x³, in the middle of a blend's sample `i`.
 pub spec fn weight(i: Int, size: Int) -> Int {
   opaque
 

@@ -6,7 +6,7 @@ import ../core/scale { Scale }
 import ../core/speeds { Speed }
 import ./detecting { Part, are_in_order, detection, horizon }
 import ./matching { best_match }
-import ./mixing { Source, copied, faded, render }
+import ./mixing { Source, copied, blended, render }
 import ./pacing
 import ./sound { piece, swing_of }
 
@@ -130,7 +130,7 @@ pub spec fn Job.approach(self, from: Progress, part: Part, margin: Int) -> Progr
   @approach(@hop(from, part), part, margin)
 }
 
-// Copies a hop, or fades back to a similar frame if the cursor has run too far ahead.
+// Copies a hop, or blends back into a similar frame if the cursor has run too far ahead.
 pub spec fn Job.hop(self, from: Progress, part: Part) -> Progress {
   (size, cursor) = (@scale.hop(), from.cursor)
   earliest = max(from.earliest, @wanted(from, part))
@@ -144,7 +144,7 @@ pub spec fn Job.hop(self, from: Progress, part: Part) -> Progress {
 
   landing = @landing(cursor, earliest)
   Progress {
-    sources: from.sources + faded(cursor, landing, size),
+    sources: from.sources + blended(cursor, landing, size),
     cursor: landing + size,
     earliest,
   }

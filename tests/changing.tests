@@ -58,7 +58,7 @@ test "a vowel carries on through a change, at its own pitch" {
     expect (pitch(out[middle - 1000..][..2000], 16_000, 120.0) / 120.0 - 1.0).abs() < 0.01
   }
 
-  // A fade may pass through zero, but it doesn't stay there.
+  // A blend may pass through zero, but it doesn't stay there.
   for at in 0..30_000 - 256 { expect out[at] != 0 or out[at + 1] != 0 }
   expect find_transients(out[..30_000 - 256], 16_000).all(span => span.end <= 1100)
 }

@@ -61,7 +61,7 @@ fn plain_match(target: [Int], sound: [Int], unit: Int) -> Int {
   best
 }
 
-fn plain_fade(from: Int, to: Int, i: Int, hop: Int) -> Int {
+fn plain_blend(from: Int, to: Int, i: Int, hop: Int) -> Int {
   x = (2 * i + 1) * 32_768 / (2 * hop)
   weight = (3 * 32_768 * x.pow(2) - 2 * x.pow(3)) / (32_768 * 32_768)
   from + ((to - from) * weight + 16_384).floor_div(32_768)
@@ -88,9 +88,9 @@ fn plain_waiting(input: [Int], unit: Int, start: Int, earliest: Int) -> Int {
   earlier = max(earliest, usual - 192 * unit)
   carried = peak_to_peak(input[usual - 32 * unit..usual + 32 * unit])
   carries_on = peak_to_peak(input[earlier..earlier + 64 * unit]) <= 6 * carried
-  fades = 2 * peak_to_peak(input[start - 32 * unit..start]) < carried
+  dies = 2 * peak_to_peak(input[start - 32 * unit..start]) < carried
   stops = 32 * peak_to_peak(input[start - 8 * unit..start]) < carried
-  if carries_on and (fades or stops) { earlier } else { usual }
+  if carries_on and (dies or stops) { earlier } else { usual }
 }
 
 fn peak_to_peak(sound: [Int]) -> Int {
@@ -153,7 +153,7 @@ fn plain_stretch(
       }
 
       for i in 0..hop {
-        out.push(plain_fade(input[cursor + i], input[landing + i], i, hop))
+        out.push(plain_blend(input[cursor + i], input[landing + i], i, hop))
         heard.push([cursor + i, landing + i])
       }
 

@@ -34,14 +34,17 @@ proof fn quiet_blocks_mark_nothing(
   }
 }
 
-// In a batch that ends by the time the open transient is due or full, only the last block can close
-// one.
+// In a batch that ends by the time the open transient has a gap after it or is full, only the last
+// block can close one.
 proof fn batch_closes_last(input: [i16], scale: Scale, first: Int, count: Int) {
   spec (before, size) = (detected(input, scale, first), scale.block())
   spec open = marked(input, scale, before.open, first, count)
 
   require first >= 0, 1 <= count <= batch_blocks
-  require if before.open is some(part) { count == 1 or not is_due(part, scale, first + count - 1) }
+  require if before.open is some(part) {
+    count == 1 or not has_gap_after(part, scale, first + count - 1)
+  }
+
   require if before.open is some(part) { count == 1 or has_room(part, scale, first + count) }
   require if before.open is some(part) { part.end <= (first + hold_blocks) * size }
 

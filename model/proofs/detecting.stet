@@ -9,13 +9,16 @@ pub proof fn transients_are_in_order(input: [i16], scale: Scale, count: Int) {
   spec (found, size) = (detected(input, scale, count), scale.block())
   claim are_in_order(found.closed, horizon(input, scale, count))
   claim every part in found.closed { 11 * size <= part.end }
-  claim if found.open is none and found.closed.last() is some(last) { is_due(last, scale, count) }
+  claim if found.open is none and found.closed.last() is some(last) {
+    has_gap_after(last, scale, count)
+  }
+
   claim 0 <= horizon(input, scale, count) <= max(0, (count - 2) * size)
   claim if found.open is some(part) {
     11 * size <= part.end <= (count + 10) * size
       and part.start < min(part.end, count * size)
       and part.end <= part.start + 100 * size
-      and not is_due(part, scale, count)
+      and not has_gap_after(part, scale, count)
   }
 
   decreases count
