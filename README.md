@@ -237,7 +237,7 @@ proofs also take it that Stet compiles vector code correctly, and that work on t
 it would in order.
 
 To change what the package does, change the model and tests/plain.tests too. The lemmas that only
-serve the proofs are in core/proofs/ and model/proofs/, and in model/hearing.stet and timing.stet.
+serve the proofs are in core/proofs/ and model/proofs/.
 After a change to a proof, run slow/imported_proofs.sh, since a program whose own claims rely on the
 package has to prove them again.
 

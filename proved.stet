@@ -4,20 +4,25 @@
 import ./core/scale { Scale }
 import ./core/transients { part_of }
 import ./model/detecting { Part }
-import ./model/hearing { is_heard_once }
 import ./model/mixing { faded_out, render, silence }
 import ./model/pacing { all_at, speed_at, speeds_of }
-import ./model/playing { Job, lie_between, reached }
-import ./model/timing
+import ./model/playing { Job, is_heard_once, lie_between, reached }
+import ./model/proofs/hearing
+import ./model/proofs/timing
+import ./model/sound
 import ./slowspeech {
   Changes, SampleRate, Span, Speed, Stretcher, find_transients, output_position, stretch,
   stretch_with_changes,
 }
-import ./model/sound
 
 // How many samples last for so many milliseconds. That's exact if the rate is a multiple of 4 kHz,
 // and other rates are rounded up to one.
 spec fn ms(count: Int, rate: SampleRate) -> Int { count * 4 * rate.ceil_div(4000) }
+
+// The arguments of `stretch_with_changes`, in the model's terms.
+spec fn job_of(samples: [i16], rate: SampleRate, speed: Speed, changes: Changes) -> Job {
+  Job { input: samples, scale: Scale(rate), speeds: speeds_of(speed, changes, samples.size) }
+}
 
 // The output is the same however the input is divided. This pushes a chunk of each size, and then
 // the rest, and appends the output to what a list already held.
@@ -127,11 +132,7 @@ pub proof fn steady_buzz_is_slowed(
   changes: Changes,
   period: Size,
 ) {
-  spec job = Job {
-    input: samples,
-    scale: Scale(rate),
-    speeds: speeds_of(speed, changes, samples.size),
-  }
+  spec job = job_of(samples, rate, speed, changes)
 
   require 0 < period <= ms(16, rate), sound.repeats(samples, period)
 
@@ -155,11 +156,7 @@ pub proof fn transients_are_heard_once(
   changes: Changes,
   i: Size,
 ) {
-  spec job = Job {
-    input: samples,
-    scale: Scale(rate),
-    speeds: speeds_of(speed, changes, samples.size),
-  }
+  spec job = job_of(samples, rate, speed, changes)
 
   claim if stretch_with_changes(samples, rate, speed, changes) returns out
       and find_transients(samples, rate) returns spans
@@ -188,11 +185,7 @@ pub proof fn clip_fades_out(
   changes: Changes,
   k: Size,
 ) {
-  spec job = Job {
-    input: samples,
-    scale: Scale(rate),
-    speeds: speeds_of(speed, changes, samples.size),
-  }
+  spec job = job_of(samples, rate, speed, changes)
 
   require k < min(ms(4, rate), samples.size)
 
@@ -220,11 +213,7 @@ pub proof fn fade_does_no_harm(
   changes: Changes,
   i: Size,
 ) {
-  spec job = Job {
-    input: samples,
-    scale: Scale(rate),
-    speeds: speeds_of(speed, changes, samples.size),
-  }
+  spec job = job_of(samples, rate, speed, changes)
 
   spec unfaded = render(samples, job.sources()) + silence(job.silence())
   claim if stretch_with_changes(samples, rate, speed, changes) returns out {
@@ -262,11 +251,7 @@ pub proof fn little_silence_is_added(
   speed: Speed,
   changes: Changes,
 ) {
-  spec job = Job {
-    input: samples,
-    scale: Scale(rate),
-    speeds: speeds_of(speed, changes, samples.size),
-  }
+  spec job = job_of(samples, rate, speed, changes)
 
   claim job.slowed()
     == faded_out(render(samples, job.sources()), job.fading(), ms(4, rate)) + silence(job.silence())
@@ -298,11 +283,7 @@ pub proof fn transients_end_on_time(
   changes: Changes,
   i: Size,
 ) {
-  spec job = Job {
-    input: samples,
-    scale: Scale(rate),
-    speeds: speeds_of(speed, changes, samples.size),
-  }
+  spec job = job_of(samples, rate, speed, changes)
 
   claim if find_transients(samples, rate) returns spans
       and spans.get(i) is some(span)
@@ -327,11 +308,7 @@ pub proof fn little_is_held_back(samples: [i16], rate: SampleRate, speed: Speed,
   // Every list in a program is this short. The proof is much quicker for being told.
   require samples.size <= Size.max_items()
 
-  spec job = Job {
-    input: samples,
-    scale: Scale(rate),
-    speeds: speeds_of(speed, changes, samples.size),
-  }
+  spec job = job_of(samples, rate, speed, changes)
 
   spec held_back = samples.size - reached(job.ready_sources())
   claim job.ready() == render(samples, job.ready_sources()) and 0 <= held_back < ms(326, rate)

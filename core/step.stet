@@ -1,6 +1,6 @@
 // The pieces that the output is made of.
 
-import ../model/mixing { Source, copied, blended, render }
+import ../model/mixing { Source, blended, copied, render }
 import ./blend { Weight }
 import ./buffer { Span, Window }
 

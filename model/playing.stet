@@ -6,7 +6,7 @@ import ../core/scale { Scale }
 import ../core/speeds { Speed }
 import ./detecting { Part, are_in_order, detection, horizon }
 import ./matching { best_match }
-import ./mixing { Source, copied, blended, render }
+import ./mixing { Source, blended, copied, copy_of, render }
 import ./pacing
 import ./sound { piece, swing_of }
 
@@ -218,4 +218,19 @@ pub spec fn Job.extends(self, job: Job) -> Bool {
     and job.input.is_prefix_of(@input)
     and job.speeds.is_prefix_of(@speeds)
     and job.input.size <= job.speeds.size
+}
+
+// Whether a part of the input is copied to the output from `at` on, and is the source of no other
+// sample. Only earlier input is heard before it, and only later input after it.
+pub spec fn is_heard_once(sources: [Source], part: Part, at: Int) -> Bool {
+  end = at + part.end - part.start
+  0 <= at <= end <= sources.size and every i, source in sources {
+    if i < at {
+      max(source.from, source.to) < part.start
+    } else if i < end {
+      source == copy_of(part.start + i - at)
+    } else {
+      min(source.from, source.to) >= part.end
+    }
+  }
 }

@@ -1,23 +1,8 @@
-// What the model does with transients, and with the end of the input.
+// Why the model has each transient, and the end of the input, heard just once.
 
-import ./detecting { Part, are_in_order, transients }
-import ./mixing { Source, copy_of, render }
-import ./playing { Job, arrival_stays_before, lie_between, passed_stays_before }
-
-// Whether a part of the input is copied to the output from `at` on, and is the source of no other
-// sample. Only earlier input is heard before it, and only later input after it.
-pub spec fn is_heard_once(sources: [Source], part: Part, at: Int) -> Bool {
-  end = at + part.end - part.start
-  0 <= at <= end <= sources.size and every i, source in sources {
-    if i < at {
-      max(source.from, source.to) < part.start
-    } else if i < end {
-      source == copy_of(part.start + i - at)
-    } else {
-      min(source.from, source.to) >= part.end
-    }
-  }
-}
+import ../detecting { Part, are_in_order, transients }
+import ../mixing { render }
+import ../playing { Job, arrival_stays_before, is_heard_once, lie_between, passed_stays_before }
 
 pub proof fn transient_is_heard_once(job: Job, i: Int) {
   spec all = transients(job.input, job.scale)

@@ -1,13 +1,13 @@
-// How well the model keeps time.
+// Why the model keeps time as well as it does.
 
-import ../core/scale { Scale }
-import ./detecting { Part, are_in_order, detection }
-import ./hearing { parts_are_in_order, parts_are_sorted }
-import ./mixing { copied }
-import ./pacing
-import ./playing {
+import ../../core/scale { Scale }
+import ../detecting { Part, are_in_order, detection }
+import ../mixing { copied }
+import ../pacing
+import ../playing {
   Job, Progress, approach_stays_before, arrival_stays_before, passed_stays_before, reached,
 }
+import ./hearing { parts_are_in_order, parts_are_sorted }
 
 // The cursor only gets past the gap before a part once copying on would reach its end on time.
 proof fn approach_makes_up_the_time(job: Job, from: Progress, part: Part) {
