@@ -202,6 +202,7 @@ pub fn Stretcher.push(edit self, chunk: [i16], edit out: List<i16>) {
   var at = 0
   while at < chunk.size {
     invariant @job() == (old self).job().then(chunk[..at], @speed)
+    invariant gains_alike(out, old out, @job().ready(), (old self).job().ready())
     decreases chunk.size - at
 
     keep_from = @planner.player.oldest_needed()

@@ -175,10 +175,9 @@ pub fn Player.play_to_end(
   proved require weights.size == @scale.hop()
   proved require blend.is_window(weights)
   proved require @tracks(input.whole)
+
+  // The claims after this one would allow a sound that ran past the end that's due.
   claim old @written() + out.size - old out.size == due(@schedule.speeds, input.end())
-  claim out[old out.size + start + @added - old @written()..].starts_with(
-    input.between(start, input.end() - fading)
-  )
 
   claim @progress()
     == (old self).destination(input.whole, Span { start, end: input.end() }, @scale.hop())

@@ -33,18 +33,7 @@ pub spec fn Step.lies_between(self, start: Int, end: Int, hop: Int) -> Bool {
 pub fn Step.play(self, input: Window, weights: [Weight], edit out: List<i16>) {
   proved require @lies_between(input.start, input.end(), weights.size)
   proved require blend.is_window(weights)
-  claim out.size == old out.size + @size(weights.size) and out[..old out.size] == old out
   claim out == old out + render(input.whole, @sources(weights.size))
-
-  spec blend_start = old out.size + @copied.end - @copied.start
-  claim out[old out.size..blend_start] == input.between(@copied.start, @copied.end)
-  claim if @landing is some(landing) {
-    blend.is_blend(
-      out[blend_start..],
-      input.between(@copied.end, @copied.end + weights.size),
-      input.between(landing, landing + weights.size),
-    )
-  }
 
   out.extend(input.between(@copied.start, @copied.end))
   landing = @landing else return
