@@ -1,4 +1,4 @@
-import ../tests/changes { Moves, changes_of }
+import ../tests/helpers/changes { Moves, changes_of }
 import ./speeds { output_position }
 
 test "what's owed is known for the end, and for each recent block" (speed: Speed, moves: Moves) {

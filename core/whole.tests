@@ -1,4 +1,4 @@
-import ../tests/sounds { Pieces, phrase, render }
+import ../tests/helpers/sounds { Pieces, phrase, render }
 
 fn expect_same_in_sections(input: [i16], speed: Speed, section: SectionSize) {
   at_once = stretch(input, Scale(8000), speed, section_steps)

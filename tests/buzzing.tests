@@ -2,6 +2,7 @@
 
 import random
 import slowspeech { Speed, find_transients, stretch }
+import ./helpers/measures { scaled_ms }
 
 fn sawtooth(size: Int, period: Int, start: Int) -> List<i16> {
   List.filled_by(size, i => i16((i + start) % period * 20_000 / period))
@@ -41,7 +42,7 @@ test "so is a buzz of any shape from 62.5 Hz up, at any rate" (seed: u32, speed:
 
   buzz = List.filled_by(rate / 4, i => cycle[i % period] | 1)
   spans = find_transients(buzz, rate)
-  ms = 4 * rate.ceil_div(4000)
+  ms = scaled_ms(rate)
   expect spans.size == 1 and spans[0].end <= 38 * ms
 
   out = stretch(buzz, rate, speed)
@@ -57,5 +58,5 @@ test "a sawtooth that doesn't repeat exactly has no transient after its start" (
   })
 
   spans = find_transients(buzz, rate)
-  expect spans.size == 1 and spans[0].end <= 38 * 4 * rate.ceil_div(4000)
+  expect spans.size == 1 and spans[0].end <= 38 * scaled_ms(rate)
 }

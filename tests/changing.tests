@@ -3,9 +3,9 @@
 import random
 import slowspeech { Speed, find_transients, output_position, stretch, stretch_with_changes }
 import ../demo/speech { Speech, Vowel }
-import ./changes { Moves, by_turns, changes_at, changes_of, each_speed, streamed }
-import ./fades { undo_fade }
-import ./sounds { Pieces, clicks, phrase, pitch, render, tone }
+import ./helpers/changes { Moves, by_turns, changes_at, changes_of, each_speed, streamed }
+import ./helpers/measures { pitch, scaled_ms, undo_fade }
+import ./helpers/sounds { Pieces, clicks, phrase, render, tone }
 
 fn speech(size: Int) -> List<i16> { phrase(16_000, 120.0).repeat(5).first_items(size) }
 
@@ -73,9 +73,6 @@ test "a tone has no click or hole wherever the speed changes" (speed: Speed, mov
   for at in 1..sound.size { expect (Int(sound[at]) - sound[at - 1]).abs() <= 2060 }
   for at in 0..sound.size - 62 by 31 { expect sound[at..][..62].any(sample => sample > 19_500) }
 }
-
-// The samples in one of README.md's milliseconds, which are longer at some rates.
-fn scaled_ms(rate: Int) -> Int { 4 * rate.ceil_div(4000) }
 
 // The range of input that is within 326 ms of a slow passage, or of a long run of rises that comes
 // that near to it.

@@ -3,27 +3,20 @@
 import random
 import slowspeech { Speed, find_transients, stretch }
 import ../demo/speech { Speech, Vowel }
-import ./sounds { buzz }
-
-fn is_marked(input: [i16], burst: Int, rate: Int) -> Bool {
-  find_transients(input, rate).any(span => span.start <= burst < span.end)
-}
+import ./helpers/measures { covers, place_of, scaled_ms, zeros_at_end }
+import ./helpers/sounds { buzz }
 
 // Where a burst is in the output, having checked that it's marked, and heard once.
 fn place_of_burst(input: [i16], burst: Int, out: [i16], rate: Int) -> Int {
-  expect is_marked(input, burst, rate)
-
-  sound = input[burst..][..rate / 100]
-  places = List.filled_by(out.size, at => at).filter(at => out[at..].starts_with(sound))
-  expect places.size == 1
-  places[0]
+  expect covers(find_transients(input, rate), burst, burst + 1)
+  place_of(input[burst..][..rate / 100], out)
 }
 
-// Where the first 2.5 ms of zeros start, and where the last sound ends.
-fn first_hole_and_end(sound: [i16], rate: Int) -> (Int, Int) {
+// Where the first 2.5 ms of zeros start.
+fn first_hole(sound: [i16], rate: Int) -> Int {
   var hole = 0
   while not sound[hole..].first_items(rate / 400).all(sample => sample == 0) { hole += 1 }
-  (hole, 1 + (sound.find_last_where(sample => sample != 0) else -1))
+  hole
 }
 
 // A vowel that stops dead, a closure of digital silence, a t and another vowel.
@@ -43,16 +36,15 @@ test "a vowel that has stopped doesn't start again before a t" {
   expect out.size == (8480 + closure) * 100 / speed
 
   burst = place_of_burst(input, 4800 + closure, out, 16_000)
-  (hole, end) = first_hole_and_end(out[..burst], 16_000)
-  expect end <= hole + 480
+  expect burst - zeros_at_end(out[..burst]) <= first_hole(out[..burst], 16_000) + 480
 }
 
 test "a closure of 60 ms makes up the time itself" {
   input = ee_t_ee(960)
   out = stretch(input, 16_000, 50)
   burst = place_of_burst(input, 5760, out, 16_000)
-  (_, end) = first_hole_and_end(out[..burst], 16_000)
-  expect end <= 9600 and burst - end >= 1920
+  silence = zeros_at_end(out[..burst])
+  expect burst - silence <= 9600 and silence >= 1920
 }
 
 test "a buzz makes up a click's time before a short closure, and a long closure does so itself" {
@@ -60,7 +52,7 @@ test "a buzz makes up a click's time before a short closure, and a long closure 
   input = buzz(4096) + List.filled(closure, i16(0)) + [32_000] + List.filled(3999, i16(0))
   out = stretch(input, 16_000, 50)
   expect out.count(sample => sample == 32_000) == 1 and out[place] == 32_000
-  expect out[..place].find_last_where(sample => sample != 0) == place - silence - 1
+  expect zeros_at_end(out[..place]) == silence
 }
 
 test "a vowel that fades out 10 ms before a t keeps its pitch" {
@@ -92,8 +84,8 @@ fn steady_vowel(vowel: Vowel, rate: Int, period: Int, size: Int, fade: Int) -> L
 // The vowel is heard in one piece, and has the sign that it had a period earlier wherever it's
 // loud. Only its last `echo` samples may differ.
 fn expect_one_vowel(sound: [i16], rate: Int, period: Int, echo: Int) {
-  (hole, end) = first_hole_and_end(sound, rate)
-  expect end <= hole + echo
+  end = sound.size - zeros_at_end(sound)
+  expect end <= first_hole(sound, rate) + echo
 
   // The search may settle for a match that's a sample or so from the best, so this allows 0.25 ms.
   slack = rate / 4000
@@ -121,17 +113,17 @@ test "any steady vowel is heard in one piece at its own pitch, before any closur
   input = vowel + List.filled(closure, i16(0)) + stop.samples[60 * rate / 1000..].list()
 
   // The rule is for a marked burst, and README.md says that one so near a vowel may be missed.
-  if closure < 22 * ms and not is_marked(input, size + closure, rate) { return }
+  spans = find_transients(input, rate)
+  if closure < 22 * ms and not covers(spans, size + closure, size + closure + 1) { return }
 
   out = stretch(input, rate, speed)
   burst = place_of_burst(input, size + closure, out, rate)
   expect_one_vowel(out[..burst], rate, period, if closure < 30 * ms { 0 } else { 30 * ms })
 
   // A long closure is slowed too, unless the vowel's sudden end has joined the stop's transient.
-  is_joined = find_transients(input, rate).any(span => span.start < size + 1 < span.end)
-  if closure >= 60 * 4 * rate.ceil_div(4000) and not is_joined {
-    (_, end) = first_hole_and_end(out[..burst], rate)
-    expect burst - end >= closure * 100 / speed - 30 * ms
+  is_joined = spans.any(span => span.start < size + 1 < span.end)
+  if closure >= 60 * scaled_ms(rate) and not is_joined {
+    expect zeros_at_end(out[..burst]) >= closure * 100 / speed - 30 * ms
   }
 }
 

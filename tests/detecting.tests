@@ -3,11 +3,8 @@
 import math { tau }
 import slowspeech { Span, find_transients }
 import ../demo/speech { Speech, Stop, Vowel }
-import ./sounds { Pieces, clicks, phrase, render, tone }
-
-fn covers(spans: [Span], start: Int, end: Int) -> Bool {
-  spans.any(span => span.start <= start and end <= span.end)
-}
+import ./helpers/measures { covers }
+import ./helpers/sounds { Pieces, clicks, phrase, render, tone }
 
 test "each stop of a phrase is marked, even in a quiet recording" {
   rate = each(8000, 16_000, 44_100)

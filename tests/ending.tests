@@ -1,8 +1,8 @@
 // How a slowed clip ends.
 
 import slowspeech { Span, Stretcher, find_transients, stretch, stretch_with_changes }
-import ./changes { changes_at }
-import ./sounds { phrase }
+import ./helpers/changes { changes_at }
+import ./helpers/sounds { phrase }
 
 fn steady(size: Int, level: i16) -> List<i16> { List.filled(size, level) }
 

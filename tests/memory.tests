@@ -2,8 +2,8 @@
 
 import sim
 import slowspeech { Stretcher, stretch, stretched_size }
-import ./changes { by_turns, each_speed, push_in_chunks }
-import ./sounds { phrase, tone }
+import ./helpers/changes { by_turns, each_speed, push_in_chunks }
+import ./helpers/sounds { phrase, tone }
 
 test "apart from its output, stretch needs under 100 KB" {
   // The longest inputs at 8 kHz fill several sections, and the highest rate has the longest window.

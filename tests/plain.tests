@@ -3,8 +3,8 @@
 
 import random
 import slowspeech { Change, Changes, Span, Speed, find_transients, stretch, stretch_with_changes }
-import ./changes { Moves, by_turns, changes_of, each_speed }
-import ./sounds { Pieces, clicks, phrase, render, tone }
+import ./helpers/changes { Moves, by_turns, changes_of, each_speed }
+import ./helpers/sounds { Pieces, clicks, phrase, render, tone }
 
 fn plain_transients(input: [Int], unit: Int) -> List<(Int, Int)> {
   size = 8 * unit

@@ -1,7 +1,7 @@
 // Where positions are due when the speed changes.
 
 import slowspeech { Change, Changes, Speed, input_position, output_position, stretched_size }
-import ./changes { Moves, by_turns, changes_at, changes_of, each_speed }
+import ./helpers/changes { Moves, by_turns, changes_at, changes_of, each_speed }
 
 test "positions are found both ways" {
   changes = changes_at([(16_000, 50), (24_000, 75)])

@@ -2,8 +2,8 @@
 
 import random
 import slowspeech { Speed, Stretcher, output_position, stretch }
-import ./changes { Moves, changes_of, streamed }
-import ./sounds { Piece, Pieces, clicks, phrase, render, tone }
+import ./helpers/changes { Moves, changes_of, streamed }
+import ./helpers/sounds { Piece, Pieces, clicks, phrase, render, tone }
 
 // Lengths are in units of about 0.25 ms. A Stretcher's buffer holds 1,984 of them.
 type Unit = Int where 2 <= it <= 96

@@ -2,7 +2,8 @@
 
 import slowspeech { Speed, Stretcher, stretch, stretched_size }
 import ../demo/speech { Speech, Vowel }
-import ./sounds { Pieces, energy, phrase, pitch, render, tone }
+import ./helpers/measures { energy, pitch, zeros_at_end }
+import ./helpers/sounds { Pieces, phrase, render, tone }
 
 test stretched_size {
   0, 50    => 0
@@ -34,8 +35,7 @@ test "every cycle of a tone is as long as it was, up to the last frame" {
     expect (F64(crossings[i] - crossings[i - 1]) - F64(rate) / hz).abs() < 1.5
   }
 
-  last_sound = out.find_last_where(sample => sample != 0) else 0
-  expect out.size - last_sound <= rate / 50
+  expect zeros_at_end(out) < rate / 50
 }
 
 test "at full speed the output is the input" (pieces: Pieces) {

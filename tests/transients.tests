@@ -3,27 +3,18 @@
 import random
 import slowspeech { Speed, find_transients, stretch }
 import ../demo/speech { Speech, Stop }
-import ./fades { undo_fade }
-import ./sounds { Pieces, buzz, clicks, energy, phrase, render }
-
-fn places_of(part: [i16], sound: [i16]) -> List<Int> {
-  var places = List<Int>()
-  for at in 0..=sound.size - part.size {
-    if sound[at] == part[0] and sound[at..].starts_with(part) { places.push(at) }
-  }
-
-  places
-}
+import ./helpers/measures { energy, place_of, undo_fade, zeros_at_end }
+import ./helpers/sounds { Pieces, buzz, clicks, phrase, render }
 
 // Returns where each transient starts in the output, having checked that it's there once, in order.
 fn places_of_transients(input: [i16], rate: Int, speed: Speed) -> List<Int> {
   out = stretch(input, rate, speed)
   var starts = List<Int>(), last_end = 0
   for span in find_transients(input, rate) {
-    places = places_of(input[span.start..span.end], out)
-    expect places.size == 1 and places[0] >= last_end
-    last_end = places[0] + span.end - span.start
-    starts.push(places[0])
+    place = place_of(input[span.start..span.end], out)
+    expect place >= last_end
+    last_end = place + span.end - span.start
+    starts.push(place)
   }
 
   starts
@@ -112,7 +103,7 @@ fn added_silence(input: [i16], speed: Speed) -> Int {
 
   var out = stretch(input, 8000, speed)
   if speed < 100 { undo_fade(input, edit out) }
-  out.size - 1 - (out.find_last_where(sample => sample != 0) else 0)
+  zeros_at_end(out)
 }
 
 test "the sound around transients makes up their time, and not silence at the end" {

@@ -1,8 +1,8 @@
-// Sounds and measurements that the other tests share.
+// Sounds that the other tests share.
 
 import math { tau }
 import random
-import ../demo/speech { Speech }
+import ../../demo/speech { Speech }
 
 pub fn phrase(rate: Int, pitch_hz: F64) -> List<i16> {
   var speech = Speech(rate)
@@ -51,18 +51,3 @@ pub fn render(pieces: [Piece]) -> List<i16> {
 
   out
 }
-
-// The pitch in Hz, taken from the shift between two periods at which the sound best matches itself.
-pub fn pitch(sound: [i16], rate: Int, near_hz: F64) -> F64 {
-  two_periods = (2.0 * F64(rate) / near_hz).to_int() else panic("the pitch is positive")
-  shifts = List.filled_by(two_periods / 2, i => two_periods * 3 / 4 + i)
-  best = shifts.min_by(shift => {
-    var total = 0
-    for i in 0..sound.size - 2 * two_periods { total += (Int(sound[i]) - sound[i + shift]).abs() }
-    total
-  })
-
-  2.0 * F64(rate) / F64(best else panic("a period has several samples"))
-}
-
-pub fn energy(sound: [i16]) -> Int { sound.sum(sample => Int(sample) * sample) }
