@@ -3,7 +3,8 @@
 import random
 import slowspeech { Speed, find_transients, output_position, stretch, stretch_with_changes }
 import ../demo/speech { Speech, Vowel }
-import ./helpers/changes { Moves, by_turns, changes_at, changes_of, each_speed, streamed }
+import ./helpers/changes { Moves, by_turns, changes_at, changes_of, each_speed }
+import ./helpers/chunks { cut_at_changes, streamed }
 import ./helpers/measures { pitch, scaled_ms, undo_fade }
 import ./helpers/sounds { Pieces, clicks, phrase, render, tone }
 
@@ -13,7 +14,7 @@ test "a recording is as long as its passages ask for, and the same from a stream
   (input, changes) = (speech(36_000), changes_at([(16_000, 50), (24_000, 75)]))
   out = stretch_with_changes(input, 16_000, 100, changes)
   expect out.size == 48_000 and out[..11_200] == input[..11_200]
-  expect streamed(input, 16_000, 100, changes, each(1, 500, 36_000)) == out
+  expect streamed(cut_at_changes(input, 100, changes, each(1, 500, 36_000)), 16_000, 100) == out
 }
 
 test "changes that are replaced, or past the end, do nothing" {
@@ -34,7 +35,7 @@ test "the speed can change at every sample" {
   (input, changes) = (speech(114_000), by_turns([75, 76], 114_000))
   out = stretch_with_changes(input, 16_000, 75, changes)
   expect out.size == 151_000 == output_position(114_000, 75, changes)
-  expect streamed(input, 16_000, 75, changes, 1) == out
+  expect streamed(cut_at_changes(input, 75, changes, 1), 16_000, 75) == out
 }
 
 test "a transient with a change inside it is heard once, and ends on time" {

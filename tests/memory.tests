@@ -2,7 +2,8 @@
 
 import sim
 import slowspeech { Stretcher, stretch, stretched_size }
-import ./helpers/changes { by_turns, each_speed, push_in_chunks }
+import ./helpers/changes { by_turns }
+import ./helpers/chunks { cut_at_changes, push_all }
 import ./helpers/sounds { phrase, tone }
 
 test "apart from its output, stretch needs under 100 KB" {
@@ -29,8 +30,8 @@ test "and nothing after that, if there's room for the output" {
 
 test "even if the speed changes at every sample" {
   input = phrase(16_000, 120.0).repeat(5).first_items(114_000)
-  speeds = each_speed(input.size, 75, by_turns([75, 76], input.size))
+  chunks = cut_at_changes(input, 75, by_turns([75, 76], input.size), 1)
   var stretcher = Stretcher(16_000, 75), out = List<i16>()
   out.reserve(2 * input.size)
-  expect sim.bytes_allocated(() => push_in_chunks(edit stretcher, input, speeds, 1, edit out)) == 0
+  expect sim.bytes_allocated(() => push_all(edit stretcher, chunks, edit out)) == 0
 }

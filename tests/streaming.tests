@@ -2,8 +2,21 @@
 
 import random
 import slowspeech { Speed, Stretcher, output_position, stretch }
-import ./helpers/changes { Moves, changes_of, streamed }
+import ./helpers/changes { Moves, changes_of }
+import ./helpers/chunks { cut, cut_at_changes, push_all, streamed }
 import ./helpers/sounds { Piece, Pieces, clicks, phrase, render, tone }
+
+test "the output is the same for any chunks" (pieces: Pieces, sizes: [u8], speed: Speed) {
+  input = render(pieces)
+  chunks = cut(input, sizes.map(size => Int(size)))
+  expect streamed(chunks, 8000, speed, :new_lists) == stretch(input, 8000, speed)
+}
+
+test "a phrase is the same in chunks of one sample, or of about a block" {
+  input = phrase(8000, 120.0)
+  chunks = cut(input, List.filled(input.size, each(1, 15, 16, 17, 255)))
+  expect streamed(chunks, 8000, 55, :new_lists) == stretch(input, 8000, 55)
+}
 
 // Lengths are in units of about 0.25 ms. A Stretcher's buffer holds 1,984 of them.
 type Unit = Int where 2 <= it <= 96
@@ -30,15 +43,18 @@ fn chunk_size(edit rng: random.Rng, unit: Unit) -> Int {
   }
 }
 
-fn expect_same_in_chunks(seed: Int, unit: Unit, speed: Speed) {
+fn expect_same_in_drawn_chunks(seed: Int, unit: Unit, speed: Speed) {
   var rng = random.new(seed)
   input = long_sound(edit rng, unit)
-  var stretcher = Stretcher(4000 * unit, speed), out = List<i16>(), at = 0
-  while at < input.size {
-    chunk = input[at..].first_items(chunk_size(edit rng, unit))
-    stretcher.push(chunk, edit out)
-    at += chunk.size
+  var sizes = List<Int>(), total = 0
+  while total < input.size {
+    size = chunk_size(edit rng, unit)
+    sizes.push(size)
+    total += size
   }
+
+  var stretcher = Stretcher(4000 * unit, speed), out = List<i16>()
+  push_all(edit stretcher, cut(input, sizes), edit out)
 
   // Even the output that's ready before the end is the same.
   var at_once = Stretcher(4000 * unit, speed), ready = List<i16>()
@@ -50,24 +66,24 @@ fn expect_same_in_chunks(seed: Int, unit: Unit, speed: Speed) {
 }
 
 test "chunks of any size make no difference at any rate" (seed: u32, unit: Unit, speed: Speed) {
-  expect_same_in_chunks(seed, unit, speed)
+  expect_same_in_drawn_chunks(seed, unit, speed)
 }
 
 test "nor at any rate that has vector code of its own" {
-  expect_same_in_chunks(each(1, 2), each(2, 3, 4, 6, 8, 12, 24), each(50, 83))
+  expect_same_in_drawn_chunks(each(1, 2), each(2, 3, 4, 6, 8, 12, 24), each(50, 83))
 }
 
 test "nor do they if the speed changes" (seed: u32, speed: Speed, moves: Moves, size: u8) {
   var rng = random.new(seed)
   (input, changes) = (long_sound(edit rng, 2), changes_of(moves))
-  out = streamed(input, 8000, speed, changes, input.size)
+  out = streamed(cut_at_changes(input, speed, changes, input.size), 8000, speed)
   expect out.size == output_position(input.size, speed, changes)
-  expect streamed(input, 8000, speed, changes, 1 + Int(size)) == out
+  expect streamed(cut_at_changes(input, speed, changes, 1 + Int(size)), 8000, speed) == out
 }
 
 test "a phrase is the same in chunks that are within a sample of the buffer's size" {
   input = phrase(16_000, 120.0)
-  out = streamed(input, 16_000, 50, [], each(7935, 7936, 7937))
+  out = streamed(cut_at_changes(input, 50, [], each(7935, 7936, 7937)), 16_000, 50)
   expect out.size == 48_000 and out == stretch(input, 16_000, 50)
 }
 

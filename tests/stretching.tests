@@ -1,9 +1,9 @@
-// Pitch, length and chunks, as a user of the package sees them.
+// Pitch and length, as a user of the package sees them.
 
-import slowspeech { Speed, Stretcher, stretch, stretched_size }
+import slowspeech { Speed, stretch, stretched_size }
 import ../demo/speech { Speech, Vowel }
 import ./helpers/measures { energy, pitch, zeros_at_end }
-import ./helpers/sounds { Pieces, phrase, render, tone }
+import ./helpers/sounds { Pieces, render, tone }
 
 test stretched_size {
   0, 50    => 0
@@ -54,33 +54,6 @@ test "so does that of an input of any small size" {
   for size in 0..500 {
     expect stretch(input[..size], 8000, speed).size == size * 100 / speed
   }
-}
-
-// Pushes chunks of the given sizes, and then the rest, with a new list for each chunk's output.
-fn in_chunks(input: [i16], sizes: [u8], rate: Int, speed: Speed) -> List<i16> {
-  var stretcher = Stretcher(rate, speed), out = List<i16>(), at = 0
-  for size in sizes {
-    chunk = input[at..].first_items(size)
-    var ready = List<i16>()
-    stretcher.push(chunk, edit ready)
-    out.extend(ready)
-    at += chunk.size
-  }
-
-  stretcher.push(input[at..], edit out)
-  stretcher.finish(edit out)
-  out
-}
-
-test "the output is the same for any chunks" (pieces: Pieces, sizes: [u8], speed: Speed) {
-  input = render(pieces)
-  expect in_chunks(input, sizes, 8000, speed) == stretch(input, 8000, speed)
-}
-
-test "a phrase is the same in chunks of one sample, or of about a block" {
-  input = phrase(8000, 120.0)
-  sizes = List.filled(input.size, u8(each(1, 15, 16, 17, 255)))
-  expect in_chunks(input, sizes, 8000, 55) == stretch(input, 8000, 55)
 }
 
 test "a signal that's stuck at full scale stays there" {

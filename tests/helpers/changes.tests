@@ -1,6 +1,6 @@
-// Lists of changes, and streams that follow them, for the other tests to share.
+// Lists of changes, for the other tests to share.
 
-import slowspeech { Change, Changes, Speed, Stretcher }
+import slowspeech { Change, Changes, Speed }
 
 pub fn changes_at(pairs: [(Int, Int)]) -> Changes {
   pairs.map(((position, speed)) => Change { position, speed })
@@ -48,29 +48,4 @@ pub fn each_speed(size: Int, speed: Speed, changes: Changes) -> List<Speed> {
 
   speeds.grow_to(size, current)
   speeds
-}
-
-// Pushes chunks of one size, cut short at each change, and sets the speed before every one.
-pub fn push_in_chunks(
-  edit stretcher: Stretcher,
-  input: [i16],
-  speeds: [Speed],
-  size: Int,
-  edit out: List<i16>,
-) {
-  var at = 0
-  while at < input.size {
-    ahead = speeds[at..].first_items(size)
-    count = ahead.find_where(speed => speed != speeds[at]) else ahead.size
-    stretcher.set_speed(speeds[at])
-    stretcher.push(input[at..][..count], edit out)
-    at += count
-  }
-}
-
-pub fn streamed(input: [i16], rate: Int, speed: Speed, changes: Changes, size: Int) -> List<i16> {
-  var stretcher = Stretcher(rate, speed), out = List<i16>()
-  push_in_chunks(edit stretcher, input, each_speed(input.size, speed, changes), size, edit out)
-  stretcher.finish(edit out)
-  out
 }
