@@ -18,11 +18,15 @@ fn expect_nearest(frame: [i16], samples: [i16], last: Int) {
     == plain_nearest(frame, samples, last)
 }
 
-test "it finds the nearest candidate in any sound" (frame: [i16; 80], sound: [i16; 144], last: u8) {
+test "the coarse search finds the nearest candidate in any sound" (
+  frame: [i16; 80],
+  sound: [i16; 144],
+  last: u8,
+) {
   expect_nearest(frame, sound, Int(last) % 65)
 }
 
-test "and among ties, near ties and the loudest sounds, however many candidates there are" {
+test "the nearest of however many candidates is found among ties, near ties and the loudest sounds" {
   values: [i16; 2] = each([0, 0], [0, 1], [-1, 0], [255, 256], [-32_768, 32_767], [-32_513, 32_767])
   odds = each(2, 40)
   var rng = random.new(1)

@@ -49,7 +49,9 @@ test "the loudest difference in the longest frame doesn't wrap" {
   expect best_match(high, low[..1000] + high + low[..1000], Scale(384_000)) == 1000
 }
 
-test "a search finds the same, whichever came before it" (moves: List<(i8, Bool, u8)>) {
+test "a search finds the same frame, whichever search came before it" (
+  moves: List<(i8, Bool, u8)>,
+) {
   scale = Scale(16_000)
   var rng = random.new(1), input = List<i16>(), search = Search(), at = 0
   for _ in 0..8000 { input.push(i16.wrap(rng.next())) }

@@ -9,6 +9,6 @@ test "any input is the same in sections" (pieces: Pieces, speed: Speed, section:
   expect_same_in_sections(render(pieces), speed, 1 + Int(section) % 8)
 }
 
-test "so is a phrase" {
+test "a phrase is the same in sections" {
   expect_same_in_sections(phrase(8000, 120.0), each(50, 75, 100), each(1, 2, 7, 100))
 }

@@ -14,7 +14,7 @@ test "another program's file is read, and the same is written" {
   expect encode(44_100, [1, -2, 3]) == file
 }
 
-test "that file is read or refused, however it's damaged" (edits: List<(u8, u8)>, cut: u8) {
+test "a WAV file is read or refused, however it's damaged" (edits: List<(u8, u8)>, cut: u8) {
   var file = codec.from_hex(sample_hex) else panic("that's hex")
   for (at, byte) in edits.first_items(4) { file[Int(at) % file.size] = byte }
   file.truncate(cut)
@@ -22,13 +22,13 @@ test "that file is read or refused, however it's damaged" (edits: List<(u8, u8)>
   expect 2 * recording.samples.size <= file.size - 20
 }
 
-test "other chunks are skipped" {
+test "chunks other than the format and the data are skipped" {
   file = encode(8000, [1, -2])
   with_comment = concat([file[..36], "LIST", u32(3).le_bytes(), "abc ", file[36..]])
   expect decode(with_comment).samples == [1, -2]
 }
 
-test "other files are refused" {
+test "a file is refused unless it's a whole mono WAV file at a supported rate" {
   var file = encode(8000, [1, -2])
   expect decode("a text") fails :not_wav
   expect decode(file[..file.size - 1]) fails :not_wav

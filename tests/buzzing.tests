@@ -23,12 +23,12 @@ test "an 80 Hz sawtooth is slowed, wherever in its period it starts" {
   expect_slowed(sawtooth(16_000, 200, each(0..200)), 200, 16_000, 50)
 }
 
-test "and at other rates and speeds" {
+test "an 80 Hz sawtooth is slowed at several rates and speeds" {
   rate = each(8000, 16_000, 48_000)
   expect_slowed(sawtooth(rate, rate / 80, 0), rate / 80, rate, each(50, 75))
 }
 
-test "so is a buzz of any shape from 62.5 Hz up, at any rate" (seed: u32, speed: Speed) {
+test "a buzz of any shape from 62.5 Hz up is slowed, at any rate" (seed: u32, speed: Speed) {
   var rng = random.new(seed)
   rate = [8000, 16_000, rng.between(8000, 48_000)][rng.below(3)]
   period = rng.between(rate / 200, 2 * rate / 125)

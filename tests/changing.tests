@@ -25,7 +25,11 @@ test "changes that are replaced, or past the end, do nothing" {
   expect out == stretch_with_changes(input, 16_000, 100, changes_at([(4000, 50)]))
 }
 
-test "nor do changes to the speed that's in force" (pieces: Pieces, speed: Speed, moves: Moves) {
+test "changes to the speed that's in force do nothing" (
+  pieces: Pieces,
+  speed: Speed,
+  moves: Moves,
+) {
   input = render(pieces)
   changes = changes_at(changes_of(moves).map(change => (change.position, Int(speed))))
   expect stretch_with_changes(input, 8000, speed, changes) == stretch(input, 8000, speed)
@@ -128,7 +132,7 @@ test "what's left at speed 100 comes out sample for sample" (seed: u32, speed: S
 
 // Sound changes soonest when time is still owed from an earlier passage, and the next one starts at
 // the end of the longest transient. That may have a run-up too, and the clip may end just after it.
-test "and so does all that's between two slow passages, at rates whose times are longer" {
+test "speed 100 between two slow passages comes out sample for sample, even at odd rates" {
   rate = each(8000, 8001, 9000, 22_050)
   ms = scaled_ms(rate)
   spacing = 87 * ms / 2  // About 65 ms at 8,001 Hz, and 58 ms at 9,000 Hz.

@@ -135,7 +135,7 @@ test "a short closure is found in a quiet recording, and on top of a DC offset" 
   expect out[burst - 800..burst] == input[4320..5120]
 }
 
-test "a vowel is in one piece too if it ends just before the clip does" {
+test "a vowel is heard in one piece if it ends just before the clip does" {
   period = each(36, 53, 70, 115)
   vowel = steady_vowel(each(Vowel.all), 8000, period, 1600, each(1, 200))
   out = stretch(vowel + List.filled(each(80, 160, 200), i16(0)), 8000, 50)

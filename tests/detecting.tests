@@ -30,7 +30,7 @@ test "a click is marked on top of a louder hum" {
   expect covers(find_transients(sound, 8000), 2005, 2006)
 }
 
-test "and on top of a buzz, wherever its steps fall" {
+test "a click is marked on top of a buzz, wherever its steps fall" {
   start = each(0..100)
   var sound = List.filled_by(4000, i => i16((i + start) % 100 * 100))
   sound[2005] += 20_000
@@ -57,12 +57,12 @@ test "a steady vowel has no transient after its start" {
   expect find_transients(speech.samples, 16_000).all(span => span.end <= 1100)
 }
 
-test "steady noise has none after its start" {
+test "steady noise has no transient after its start" {
   noise = render(List.filled(40, :noise(250)))
   expect find_transients(noise, 8000) == [Span { start: 0, end: 192 }]
 }
 
-test "silence and the noise of a room have none" {
+test "silence and the noise of a room have no transient" {
   var speech = Speech(8000)
   speech.pause(1000)
   expect find_transients(speech.samples, 8000).is_empty()

@@ -71,7 +71,7 @@ test "a clip that's cut inside a transient doesn't fade, however short it is" {
   expect stretch(input, 16_000, 50) == input + steady(input.size, 0)
 }
 
-test "one that's cut just after a transient fades what follows it" {
+test "a clip that's cut just after a transient fades what follows it" {
   after = each(1..=64)
   input = steady(4000, 0) + steady(384 + after, 6400)
   expect find_transients(input, 16_000) == [Span { start: 3936, end: 4384 }]

@@ -18,7 +18,7 @@ test "a Stretcher allocates 52 KB at 48 kHz" {
   expect sim.bytes_allocated(() => { _ = Stretcher(48_000, 50) }) <= 52_000
 }
 
-test "and nothing after that, if there's room for the output" {
+test "pushing allocates nothing, if there's room for the output" {
   input = phrase(8000, 120.0).repeat(3)
   var stretcher = Stretcher(8000, 50), out = List<i16>()
   out.reserve(2 * input.size)
@@ -28,7 +28,7 @@ test "and nothing after that, if there's room for the output" {
   }) == 0
 }
 
-test "even if the speed changes at every sample" {
+test "pushing allocates nothing, even if the speed changes at every sample" {
   input = phrase(16_000, 120.0).repeat(5).first_items(114_000)
   chunks = cut_at_changes(input, 75, by_turns([75, 76], input.size), 1)
   var stretcher = Stretcher(16_000, 75), out = List<i16>()

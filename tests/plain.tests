@@ -205,7 +205,11 @@ test "a train of clicks agrees with the plain version" {
   expect_agreement(clicks(20, each(200, 400, 496, 512)), 8000, each(50, 83))
 }
 
-test "so does any input at any rate" (pieces: Pieces, speed: Speed, unit: Unit) {
+test "any input at any rate agrees with the plain version" (
+  pieces: Pieces,
+  speed: Speed,
+  unit: Unit,
+) {
   // Each sample is held for a while, so that the input has room for some hops at a high rate.
   input = render(pieces).flat_map(sample => List.filled(1 + unit / 8, sample))
   expect_agreement(input.first_items(400 * unit), 4000 * unit, speed)
@@ -213,7 +217,7 @@ test "so does any input at any rate" (pieces: Pieces, speed: Speed, unit: Unit) 
 
 type Unit = Int where 2 <= it <= 96
 
-test "so do the loudest sounds, at each common rate and at some odd ones" {
+test "the loudest sounds agree with the plain version, at each common rate and at some odd ones" {
   unit = each(2, 3, 4, 5, 6, 8, 12, 13, 23, 24, 33, 48, 95, 96)
 
   // These are the samples whose high and low bytes are the largest.
@@ -261,17 +265,24 @@ fn expect_near_due(heard: [[Int; 2]], due: [Int], transients: [(Int, Int)], ms: 
   }
 }
 
-test "so does any input whose speed changes" (pieces: Pieces, speed: Speed, moves: Moves) {
+test "any input whose speed changes agrees with the plain version" (
+  pieces: Pieces,
+  speed: Speed,
+  moves: Moves,
+) {
   expect_agreement_with(changes_of(moves), render(pieces), 8000, speed)
 }
 
-test "and a phrase whose speed changes at every sample" {
+test "a phrase whose speed changes at every sample agrees with the plain version" {
   rate = each(8000, 11_025)
   input = phrase(rate, 130.0)
   expect_agreement_with(by_turns([50, 100, 61], input.size), input, rate, 50)
 }
 
-test "and long sounds whose speed jumps between the extremes" (seed: u32, pieces: Pieces) {
+test "long sounds whose speed jumps between the extremes agree with the plain version" (
+  seed: u32,
+  pieces: Pieces,
+) {
   var rng = random.new(seed), changes = List<Change>()
   hum = tone(8000, F64(rng.between(63, 200)), rng.below(3000))
   input = hum + render(pieces) + hum + clicks(rng.below(12), 8 * rng.between(25, 70)) + hum

@@ -29,7 +29,7 @@ test "at one speed, a position is due at its stretched size" (position: Size, sp
   expect input_position(position, speed, []) == ((position + 1) * speed - 1) / 100
 }
 
-test "so are the largest" {
+test "at one speed, the largest positions are due at their stretched sizes" {
   speed = each(50..=100)
   for position in (1 << 56) - 100..=1 << 56 {
     expect output_position(position, speed, []) == position * 100 / speed

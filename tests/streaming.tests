@@ -69,11 +69,16 @@ test "chunks of any size make no difference at any rate" (seed: u32, unit: Unit,
   expect_same_in_drawn_chunks(seed, unit, speed)
 }
 
-test "nor at any rate that has vector code of its own" {
+test "chunks make no difference at any rate that has vector code of its own" {
   expect_same_in_drawn_chunks(each(1, 2), each(2, 3, 4, 6, 8, 12, 24), each(50, 83))
 }
 
-test "nor do they if the speed changes" (seed: u32, speed: Speed, moves: Moves, size: u8) {
+test "chunks make no difference if the speed changes" (
+  seed: u32,
+  speed: Speed,
+  moves: Moves,
+  size: u8,
+) {
   var rng = random.new(seed)
   (input, changes) = (long_sound(edit rng, 2), changes_of(moves))
   out = streamed(cut_at_changes(input, speed, changes, input.size), 8000, speed)
@@ -127,7 +132,7 @@ test "under 90 ms are held back if there's no transient" {
   expect most_held_back(tone(rate, 100.0, rate / 4).map(sample => sample / 2500), rate) < 90.0
 }
 
-test "and under 326 ms around the longest, wherever it falls in a hop" {
+test "under 326 ms are held back around the longest transient, wherever it falls in a hop" {
   pause = List.filled(each(800, 816, 832, 848, 864), i16(0))
   expect 298.0 < most_held_back(pause + clicks(7, 232) + pause, 8000) < 326.0
   expect most_held_back(pause + clicks(20, 232), 8000) < 326.0

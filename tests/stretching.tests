@@ -48,7 +48,7 @@ test "the output has the requested length" (pieces: Pieces, speed: Speed) {
   expect stretch(input, 8000, speed).size == input.size * 100 / speed
 }
 
-test "so does that of an input of any small size" {
+test "the output of an input of any small size has the requested length" {
   input = tone(8000, 200.0, 500)
   speed = each(50, 67, 99)
   for size in 0..500 {

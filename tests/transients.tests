@@ -48,7 +48,10 @@ test "clicks are heard once each, with no echo however faint" {
 
 type Spacings = List<u8> where it.size <= 40
 
-test "so is each click of any run, however long and uneven" (spacings: Spacings, speed: Speed) {
+test "each click of any run is heard once, however long and uneven the run is" (
+  spacings: Spacings,
+  speed: Speed,
+) {
   // They're 24 to 88 ms apart. Any closer, and they'd be the pulses of a voice.
   var input = List.filled(800, i16(0))
   for i, spacing in spacings {
@@ -59,7 +62,7 @@ test "so is each click of any run, however long and uneven" (spacings: Spacings,
   expect without_silence(stretch(input, 8000, speed)) == without_silence(input)
 }
 
-test "so is a click anywhere in a clip, from its first sample to its last" {
+test "a click is heard once anywhere in a clip, from its first sample to its last" {
   speed = each(50, 80)
   size = each(100, 420, 900)
   for at in 0..size {
@@ -79,7 +82,7 @@ test "a stop doesn't stutter: at half speed it has the energy of one burst" {
   expect 100 * energy(stretch(speech.samples, 16_000, 50)) / energy(speech.samples) == 100
 }
 
-test "nor does a t that follows a creaky vowel" {
+test "a t that follows a creaky vowel doesn't stutter" {
   var vowel = Speech(16_000), stop = Speech(16_000)
   vowel.pause(300)
   vowel.vowel(:ah, 200, 30.0, 30.0)
@@ -155,7 +158,7 @@ test "a clip that's all transient is played as it is, and then silence makes up 
   expect stretch(input, 8000, 50) == input + List.filled(input.size, i16(0))
 }
 
-test "so is a tightly trimmed syllable, but not one that's cut as README.md advises" {
+test "a tightly trimmed syllable is only padded, but one cut as README.md advises is slowed" {
   (start, size) = each((5280, 1920), (14_880, 2240))
   rest = phrase(16_000, 120.0)[start..].list()
   expect stretch(rest[..size], 16_000, 50)[size..] == List.filled(size, i16(0))
