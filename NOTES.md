@@ -31,6 +31,5 @@ Their times scale with the rate, as those in README.md do.
 - The last 4 to 6 ms of the input are always played once, whether or not they hold a transient. A
   sound that dies away just before them is held as it would be before a stop.
 - A burst in the input's last, incomplete 2 ms block isn't a transient, so it's faded.
-- Added silence comes at the very end, even if the last passage is at speed 100.
 - The demo rounds `--from` and `--to` down to a sample, and slows only what the file has of that
   passage. With no `--to`, it refuses a `--from` that's past the file's end.

@@ -94,6 +94,20 @@ test "a t that follows a creaky vowel doesn't stutter" {
   expect 100 * energy(stretch(input, 16_000, 50)) / energy(input) == 100
 }
 
+test "README.md's loud p, just after a vowel that stops dead, isn't marked and stutters" {
+  var vowel = Speech(16_000), stop = Speech(16_000)
+  vowel.vowel(:ah, 500, 120.0, 120.0)
+  stop.stop(:p)
+  (closure, times) = each((160, 2), (240, 2), (288, 3))
+  var input = copy vowel.samples[..7200]
+  input.grow_by(closure, 0)
+  input.extend(stop.samples[960..])
+  input.grow_by(4000, 0)
+
+  expect find_transients(input, 16_000).all(span => span.end < 7200)
+  expect stretch(input, 16_000, 50).count(sample => sample.abs() > 19_000) == times
+}
+
 test "four clicks that are 60 ms apart don't become five" {
   pause = List.filled(800, i16(0))
   input = pause + clicks(4, 480) + pause
